@@ -1,0 +1,103 @@
+// Reads numbers as a journalist types them, and writes them as a newspaper prints them.
+import unicode
+
+// Amounts are counted in thousandths, so that rounding and apportioning them is exact.
+pub const one = 1000
+
+const million = 1_000_000 * one
+const billion = 1000 * million
+const trillion = 1000 * billion
+
+pub type Amount = Int where 0 <= it <= 500 * trillion
+
+// What's written around a number, such as "£" before it or "%" after it.
+pub data Signs { before: Text = "", after: Text = "" }
+
+pub data Reading { amount: Amount, signs: Signs }
+
+pub table Misread | advice: Str {
+  blank           | "Give it a value."
+  not_a_number    | "Write a number, such as 4,820 or 1.2m."
+  negative        | "Symbols can't show a value below zero."
+  stray_comma     | "Use commas for thousands, and a point for decimals."
+  too_precise     | "Use three decimal places at most."
+  too_large       | "Use a value of 500 trillion at most."
+}
+
+const currencies: List<Text> = ["$", "£", "€", "¥", "₹"]
+
+table zeros_in(word: Str) -> Size? {
+  ""                       => 0
+  "k" or "thousand"        => 3
+  "m" or "mn" or "million" => 6
+  "b" or "bn" or "billion" => 9
+  "tn" or "trillion"       => 12
+  else                     => none
+}
+
+// Reads text such as "4,820", "£1.2m" or "37.5%".
+pub fn parse(typed: Str) -> Reading fails Misread {
+  text = unicode.words(typed).join(" ").lower_ascii()
+  if text.is_empty() { fail Misread.blank }
+  before = currencies.first_where(sign => text.starts_with(sign)) else ""
+  after = if text.ends_with("%") { "%" } else { "" }
+  bare = text.trim_prefix(before).trim_suffix(after).trim()
+  if bare.starts_with("-") or bare.starts_with("−") { fail Misread.negative }
+
+  (number, word) = unicode.split_suffix_where(bare, unicode.is_letter)
+  zeros = zeros_in(word) else fail Misread.not_a_number
+  Reading { amount: parse_number(number.trim(), zeros + 3), signs: Signs { before, after } }
+}
+
+// Returns the number with its decimal point moved `places` to the right.
+fn parse_number(text: Str, places: Size) -> Amount fails Misread {
+  (whole, decimals) = text.cut('.')
+  grouped = whole.replace(" ", ",")
+  groups = grouped.split_text(",")
+  all_digits = groups.join("") + (decimals else "")
+  if all_digits.is_empty() or not all_digits.bytes.all(c => c.is_digit()) {
+    fail Misread.not_a_number
+  }
+
+  if not are_thousands(groups) { fail Misread.stray_comma }
+  fraction = (decimals else "").trim_end_chars(ascii_set("0"))
+  if fraction.size > places { fail Misread.too_precise }
+  shifted = (groups.join("") + fraction.pad_end(places, '0')).to_int() else fail Misread.too_large
+  Amount.of(shifted) else fail Misread.too_large
+}
+
+// In "1,5" or "0,125" the comma is a decimal one, and dropping it would give a very wrong value.
+fn are_thousands(groups: [Str]) -> Bool {
+  if groups.size <= 1 { return true }
+  1 <= groups[0].size <= 3 and groups[0][0] != '0' and groups[1..].all(group => group.size == 3)
+}
+
+// How one chart writes its numbers. A short notation has "£1.2m" for "£1,200,000".
+pub data Notation { signs: Signs = Signs {}, is_short: Bool = false }
+
+// A chart only abbreviates if all its large values can be, so that they're easy to compare.
+pub fn Notation.suiting(values: [Amount], signs: Signs) -> Notation {
+  Notation {
+    signs,
+    is_short: values.all(value => value < million or abbreviate(value) is not none),
+  }
+}
+
+// Writes the amount exactly, and never rounds it.
+pub fn Notation.write(self, amount: Int) -> Text {
+  short = if @is_short { abbreviate(amount) } else { none }
+  "{@signs.before}{short else in_full(amount)}{@signs.after}"
+}
+
+fn abbreviate(amount: Int) -> Text? {
+  for (scale, letters) in [(trillion, "tn"), (billion, "bn"), (million, "m")] {
+    step = scale / one
+    if amount >= scale and amount % step == 0 { return "{in_full(amount / step)}{letters}" }
+  }
+
+  none
+}
+
+fn in_full(amount: Int) -> Text {
+  "{amount / one}.{(amount % one).zero_pad(3)}".without_trailing_zeros().with_commas()
+}
