@@ -1,0 +1,58 @@
+// Shares a hundred squares among some values, by the method of largest remainders.
+import ./amounts { Amount }
+
+// Returns how many squares each value gets. They're handed out one at a time, each to the value
+// that's furthest short of its exact share.
+pub fn apportion(values: [Amount]) -> List<Int> {
+  proved require any value in values { value > 0 }
+  claim result.size == values.size and result.sum() == 100
+  claim every count in result { count >= 0 }
+
+  // A larger value never gets fewer squares than a smaller one.
+  claim every i, larger in values {
+    every j, smaller in values {
+      if larger > smaller { result[i] >= result[j] }
+    }
+  }
+
+  // Each value is less than one square away from its exact share.
+  claim every i, value in values {
+    -values.sum() < 100 * value - result[i] * values.sum() < values.sum()
+  }
+
+  total = values.sum(value => Int(value))
+  var counts = List.filled(values.size, 0)
+
+  // What each value is still owed is kept as a whole number, in which `total` is one square.
+  var owed = values.map(value => i128(value) * 100)
+  for given in 0..100 {
+    invariant counts.size == values.size and owed.size == values.size
+    invariant counts.sum() == given and owed.sum() == (100 - given) * total
+    invariant every i, value in values {
+      counts[i] >= 0 and owed[i] == 100 * value - counts[i] * total and owed[i] > -total
+    }
+
+    invariant every i in 0..values.size {
+      every j in 0..values.size { counts[j] == 0 or owed[i] <= owed[j] + total }
+    }
+
+    next = most_owed(owed, values)
+    counts[next] += 1
+    owed[next] -= total
+  }
+
+  counts
+}
+
+// A tie goes to the smaller value, which may keep it from vanishing, and then to the earlier one.
+fn most_owed(owed: [i128], values: [Amount]) -> Size {
+  proved require owed.size == values.size and owed.size > 0
+  claim result < owed.size and every other in owed { other <= owed[result] }
+
+  var most: Size = 0
+  for i in 1..owed.size {
+    if owed[i] > owed[most] or (owed[i] == owed[most] and values[i] < values[most]) { most = i }
+  }
+
+  most
+}
