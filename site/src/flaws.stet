@@ -1,0 +1,65 @@
+// The ways in which rounding can mislead a reader, which the page has to own up to.
+import ./tally { Row }
+
+pub type Flaw =
+  // A value that's above zero gets no symbol.
+  | vanishes(Row)
+  // These rows get the same symbols, though their values aren't all the same.
+  | look_equal(List<Row>)
+  // These rows have the same value, but a hundred squares don't divide evenly among them.
+  | look_unequal(List<Row>)
+
+// No flaw is a false alarm.
+spec fn Flaw.is_true_of(self, rows: [Row]) -> Bool {
+  match self {
+    :vanishes(row) => rows.has(row) and row.value > 0 and row.halves == 0
+    :look_equal(group) => any row in rows {
+      group == rows.filter(other => other.halves == row.halves)
+        and group.any(other => other.value != row.value)
+    }
+    :look_unequal(group) => any row in rows {
+      group == rows.filter(other => other.value == row.value)
+        and group.any(other => other.halves != row.halves)
+    }
+  }
+}
+
+// The flaws name every category that vanishes, and every two different values that look equal.
+pub spec fn leaves_none_out(flaws: [Flaw], rows: [Row]) -> Bool {
+  every row in rows { covers(flaws, row, rows) }
+}
+
+spec fn covers(flaws: [Flaw], row: Row, rows: [Row]) -> Bool {
+  has_vanished = row.value > 0 and row.halves == 0
+  has_double = any other in rows { other.value != row.value and other.halves == row.halves }
+  (not has_vanished or flaws.has(:vanishes(row)))
+    and (not has_double or flaws.has(:look_equal(rows.filter(other => other.halves == row.halves))))
+}
+
+pub fn find(rows: [Row]) -> List<Flaw> {
+  claim leaves_none_out(result, rows)
+  claim every flaw in result { flaw.is_true_of(rows) }
+
+  var found = List<Flaw>()
+  for at, row in rows {
+    invariant every earlier in rows[..at] { covers(found, earlier, rows) }
+    invariant every flaw in found { flaw.is_true_of(rows) }
+
+    same_symbols = rows.filter(other => other.halves == row.halves)
+    same_value = rows.filter(other => other.value == row.value)
+    if row.value > 0 and row.halves == 0 { found.push(:vanishes(row)) }
+    if same_symbols.any(other => other.value != row.value) {
+      add_once(edit found, :look_equal(same_symbols))
+    }
+
+    if same_value.any(other => other.halves != row.halves) {
+      add_once(edit found, :look_unequal(same_value))
+    }
+  }
+
+  found
+}
+
+fn add_once(edit flaws: List<Flaw>, take flaw: Flaw) {
+  if not flaws.has(flaw) { flaws.push(flaw) }
+}

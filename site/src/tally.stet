@@ -1,0 +1,73 @@
+// How many symbols each figure gets.
+import ./amounts { Amount }
+import ./apportion { apportion }
+
+pub data Figure { label: Text, value: Amount }
+
+// There's no chart to draw until something is above zero.
+pub type Figures = List<Figure> where any figure in it { figure.value > 0 }
+
+// What one symbol stands for.
+pub type Unit = Amount where it > 0
+
+// Symbols are counted in halves, so a row of three whole ones has six.
+pub data Row { label: Text, value: Amount, halves: Int }
+
+// A half symbol takes up as much of the grid as a whole one.
+pub fn Row.places(self) -> Int { (@halves + 1) / 2 }
+
+pub type Tally { pub readonly rows: List<Row> }
+  // A larger value never gets fewer symbols than a smaller one.
+  claim every a in @rows {
+    every b in @rows {
+      if a.value > b.value { a.halves >= b.halves }
+    }
+  }
+  claim every row in @rows { row.halves >= 0 }
+
+// No figure is dropped, renamed or changed.
+pub spec fn Tally.is_of(self, figures: [Figure]) -> Bool {
+  @rows.size == figures.size and every i, figure in figures {
+    @rows[i].label == figure.label and @rows[i].value == figure.value
+  }
+}
+
+// Rounds each figure to the nearest symbol, or the nearest half of one.
+pub fn Tally.in_units(figures: [Figure], unit: Unit, allows_halves: Bool) -> Tally {
+  claim result.is_of(figures)
+  claim every row in result.rows {
+    if allows_halves {
+      -unit < 2 * row.halves * unit - 4 * row.value <= unit
+    } else {
+      row.halves % 2 == 0 and -unit < row.halves * unit - 2 * row.value <= unit
+    }
+  }
+
+  Tally {
+    rows: figures.map(figure => figure.with_halves(round(figure.value, unit, allows_halves))),
+  }
+}
+
+fn round(value: Amount, unit: Unit, allows_halves: Bool) -> Int {
+  if allows_halves { (4 * value + unit) / (2 * unit) } else { (2 * value + unit) / (2 * unit) * 2 }
+}
+
+// Shares a hundred whole squares among the figures.
+pub fn Tally.in_hundredths(figures: Figures) -> Tally {
+  claim result.is_of(figures)
+  claim result.rows.sum(row => row.places()) == 100
+  claim every row in result.rows { row.halves % 2 == 0 }
+
+  counts = apportion(figures.map(figure => figure.value))
+  var rows = List<Row>()
+  for i, figure in figures { rows.push(figure.with_halves(2 * counts[i])) }
+  Tally { rows }
+}
+
+fn Figure.with_halves(self, halves: Int) -> Row { Row { label: @label, value: @value, halves } }
+
+// Writes seven halves as "3½".
+pub fn write_halves(halves: Int) -> Text {
+  whole = if halves == 1 { "" } else { (halves / 2).with_commas() }
+  if halves % 2 == 1 { "{whole}½" } else { whole }
+}
