@@ -9,6 +9,10 @@ pub type Flaw =
   // These rows have the same value, but a hundred squares don't divide evenly among them.
   | look_unequal(List<Row>)
 
+pub fn Flaw.vanished_row(self) -> Row? {
+  if self is :vanishes(row) { row } else { none }
+}
+
 // No flaw is a false alarm.
 spec fn Flaw.is_true_of(self, rows: [Row]) -> Bool {
   match self {

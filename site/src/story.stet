@@ -1,0 +1,111 @@
+// What a chart is about, and the words that go with it: its key, its note and its warnings.
+import ./amounts { Notation, Signs }
+import ./flaws { Flaw }
+import ./scale { Scale }
+import ./tally { Figures, Row }
+
+pub data Story {
+  figures: Figures,
+  signs: Signs = Signs {},
+  headline: Text = "",
+  noun: Text = "",
+  source: Text = "",
+}
+
+pub fn Story.total(self) -> Int { @figures.sum(figure => Int(figure.value)) }
+
+pub fn Story.write(self, amount: Int) -> Text {
+  Notation.suiting(@figures.map(figure => figure.value), @signs).write(amount)
+}
+
+// Says what one symbol stands for, as in "500 homes" or "1% of £412m".
+pub fn Story.worth(self, scale: Scale) -> Text {
+  match scale {
+    :units(unit, _) => @quantity(unit)
+    :hundredths(_) if @has_odd_percentages() => "1% of the total shown"
+    :hundredths(_) if @signs.after == "%" => @quantity(amounts.one)
+    :hundredths(total) => "1% of {@quantity(total)}"
+  }
+}
+
+fn Story.quantity(self, amount: Int) -> Text {
+  number = @write(amount)
+  if @noun.is_empty() { return number }
+  if @signs != (Signs {}) { return "{number} of {@noun}" }
+
+  // The noun is a plural, and there's no safe way to guess its singular.
+  if amount == amounts.one { "one of the {@noun}" } else { "{number} {@noun}" }
+}
+
+// Whether the values are percentages that don't add up to 100, so that 45% won't be 45 squares.
+pub fn Story.has_odd_percentages(self) -> Bool {
+  @signs.after == "%" and @total() != 100 * amounts.one
+}
+
+pub fn Story.key(self, scale: Scale) -> Text { "Each {symbol_word(scale)} = {@worth(scale)}" }
+
+pub table symbol_word(scale: Scale) -> Str {
+  :units(_, _)   => "symbol"
+  :hundredths(_) => "square"
+}
+
+// The note that's printed under the chart. It's empty if the reader needs none.
+pub fn Story.note(self, scale: Scale, rows: [Row], flaws: [Flaw]) -> Text {
+  var sentences = List<Text>()
+  if scale is :hundredths(total) and @has_odd_percentages() {
+    sentences.push("The figures add up to {@write(total)}.")
+  }
+
+  if not rows.all(row => scale.is_exact(row)) { sentences.push(rounding_note(scale)) }
+  vanished = flaws.filter_map(flaw => flaw.vanished_row())
+  if not vanished.is_empty() {
+    verb = if vanished.size == 1 { "is" } else { "are" }
+    sentences.push("{names(vanished)} {verb} too small to show.")
+  }
+
+  (sentences + flaws.filter_map(flaw => likeness_note(flaw))).join(" ")
+}
+
+table rounding_note(scale: Scale) -> Str {
+  :units(_, true)  => "Rounded to the nearest half symbol."
+  :units(_, false) => "Rounded to the nearest symbol."
+  :hundredths(_)   => "Shares are rounded to fill 100 squares."
+}
+
+// Rows that look equal because they're empty have already been called too small to show.
+fn likeness_note(flaw: Flaw) -> Text? {
+  match flaw {
+    :look_equal(group) if group[0].halves > 0 => "{names(group)} look equal but are not."
+    :look_unequal(group) => "{names(group)} are equal, but the squares do not divide evenly."
+    :look_equal(_) | :vanishes(_) => none
+  }
+}
+
+// Tells the designer about a flaw, with the numbers that the printed note has no room for.
+pub fn Story.warning(self, scale: Scale, flaw: Flaw) -> Text {
+  match flaw {
+    :vanishes(row) => "{row.label} vanishes: {@write(row.value)} gets {count(scale, 0)}."
+    :look_equal(group) => {
+      values = join_with_and(group.map(row => @write(row.value)))
+      "{names(group)} look equal: {values} each get {count(scale, group[0].halves)}."
+    }
+    :look_unequal(group) => {
+      counts = join_with_and(group.map(row => tally.write_halves(row.halves)))
+      "{names(group)} are equal at {@write(group[0].value)}, but get {counts} {symbol_word(scale)}s."
+    }
+  }
+}
+
+// Writes a number of halves as "no symbols", "½ symbol" or "3½ symbols".
+pub fn count(scale: Scale, halves: Int) -> Text {
+  number = if halves == 0 { "no" } else { tally.write_halves(halves) }
+  "{number} {symbol_word(scale)}{if halves is 1 | 2 { "" } else { "s" }}"
+}
+
+fn names(rows: [Row]) -> Text { join_with_and(rows.map(row => row.label)) }
+
+fn join_with_and(parts: [Text]) -> Text {
+  if parts.size <= 1 { return parts.join("") }
+  last = parts.size - 1
+  "{parts[..last].join(", ")} and {parts[last]}"
+}
