@@ -1,0 +1,47 @@
+// A block is some words that have been set, with the sample symbols of any key among them.
+import ./typeset { Style }
+
+// `y` is the top of the line.
+pub data Line { text: Text, style: Style, x: Int = 0, y: Int = 0 }
+
+pub fn Line.baseline(self) -> Int { @y + @style.size * 19 / 20 }
+
+// One symbol on the page. `row` is the position of the figure that gives it its color.
+pub data Mark { row: Size = 0, is_half: Bool = false, size: Int, x: Int = 0, y: Int = 0 }
+
+pub data Block { lines: List<Line> = [], samples: List<Mark> = [], width: Int = 0, depth: Int = 0 }
+
+pub fn Block.line(text: Str, style: Style) -> Block {
+  Block { lines: [Line { text, style }], width: style.width(text), depth: style.line_depth() }
+}
+
+pub fn Block.paragraph(text: Str, style: Style, room: Int) -> Block {
+  Block.stack(style.wrap(text, room).map(line => Block.line(line, style)), 0)
+}
+
+// An empty part gets no gap.
+pub fn Block.stack(parts: [Block], gap: Int) -> Block {
+  var whole = Block {}
+  for part in parts {
+    if part.depth > 0 {
+      whole.add(part, 0, if whole.depth == 0 { 0 } else { whole.depth + gap })
+    }
+  }
+
+  whole
+}
+
+// Puts the part's top left corner at (x, y), and grows to hold it.
+pub fn Block.add(edit self, part: Block, x: Int, y: Int) {
+  for line in part.lines { @lines.push(Line { ..line, x: x + line.x, y: y + line.y }) }
+  for mark in part.samples { @samples.push(Mark { ..mark, x: x + mark.x, y: y + mark.y }) }
+  @width = max(@width, x + part.width)
+  @depth = max(@depth, y + part.depth)
+}
+
+test "a stack is as wide as its widest part, and has gaps only between parts that show" {
+  (short, long) = (Block.line("a", :label), Block.line("aaa", :label))
+  stack = Block.stack([Block {}, long, Block.paragraph("", :note, 9000), short], 1000)
+  expect stack.width == long.width and stack.depth == 3175 + 1000 + 3175
+  expect stack.lines.map(line => line.y) == [0, 4175]
+}

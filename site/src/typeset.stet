@@ -1,0 +1,85 @@
+// Measures and wraps a chart's words, since they take their share of its space.
+import unicode
+
+// Sizes are in thousandths of a millimetre, and come to 11, 7.5 and 6.5 points.
+pub table Style | size: Int | is_bold: Bool | color: Literal {
+  headline      | 3880      | true          | "#161412"
+  label         | 2646      | false         | "#161412"
+  value         | 2646      | true          | "#161412"
+  note          | 2293      | false         | "#55504a"
+}
+
+// These fonts all have the same widths.
+pub const fonts: Literal = "Helvetica, Arial, Liberation Sans, sans-serif"
+
+// The widths of the characters from " " to "~", in thousandths of the type's size.
+const regular_widths: List<Int> = [
+  278, 278, 355, 556, 556, 889, 667, 191, 333, 333, 389, 584, 278, 333, 278, 278, 556, 556, 556,
+  556, 556, 556, 556, 556, 556, 556, 278, 278, 584, 584, 584, 556, 1015, 667, 667, 722, 722, 667,
+  611, 778, 722, 278, 500, 667, 556, 833, 722, 778, 667, 778, 722, 667, 611, 722, 667, 944, 667,
+  667, 611, 278, 278, 278, 469, 556, 333, 556, 556, 500, 556, 556, 278, 556, 556, 222, 222, 500,
+  222, 833, 556, 556, 556, 556, 333, 500, 278, 556, 500, 722, 500, 500, 500, 334, 260, 334, 584,
+]
+
+const bold_widths: List<Int> = [
+  278, 333, 474, 556, 556, 889, 722, 238, 333, 333, 389, 584, 278, 333, 278, 278, 556, 556, 556,
+  556, 556, 556, 556, 556, 556, 556, 333, 333, 584, 584, 584, 611, 975, 722, 722, 722, 722, 667,
+  611, 778, 722, 278, 556, 722, 611, 833, 722, 778, 667, 778, 722, 667, 611, 722, 667, 944, 667,
+  667, 611, 333, 278, 333, 584, 556, 333, 556, 611, 556, 611, 556, 333, 611, 611, 278, 278, 556,
+  278, 889, 611, 611, 611, 611, 389, 556, 333, 611, 556, 778, 556, 556, 500, 389, 280, 389, 584,
+]
+
+pub fn Style.line_depth(self) -> Int { @size * 6 / 5 }
+
+// An accented letter is split from its accent, which has no width.
+pub fn Style.width(self, text: Str) -> Int {
+  unicode.nfd(text).char_list().sum(c => @char_width(c)) * @size / 1000
+}
+
+// Outside ASCII this is a guess, which errs on the wide side.
+fn Style.char_width(self, c: Char) -> Int {
+  match c {
+    ' '..='~' => if @is_bold { bold_widths[Int(c) - 32] } else { regular_widths[Int(c) - 32] }
+    '£' | '€' | '¥' | '–' => 556
+    '‘' | '’' => 278
+    else => min(unicode.char_width(c) * 1000, 1300)
+  }
+}
+
+// Breaks text into lines that fit the room. An ordinary word or a number is never split, so one
+// that's too wide gives a line that's too wide.
+pub fn Style.wrap(self, text: Str, room: Int) -> List<Text> {
+  var lines = List<Text>()
+  for word in unicode.words(text) {
+    for i, part in @unbreakable_parts(word, room) {
+      joint = if i == 0 { " " } else { "" }
+      if edit lines.last() is some(line) and @width("{line}{joint}{part}") <= room {
+        line.add("{joint}{part}")
+      } else {
+        lines.push(part)
+      }
+    }
+  }
+
+  lines
+}
+
+// Anything longer is taken to be a web address, or a phrase in a language that has no spaces.
+const max_word_bytes = 30
+
+fn Style.unbreakable_parts(self, word: Str, room: Int) -> List<Str> {
+  if word.size <= max_word_bytes or @width(word) <= room { return [word] }
+  unicode.graphemes(word).list()
+}
+
+test "widths are Helvetica's" {
+  expect Style.label.width("Ill") == 1910 and Style.value.width("Ill") == 2206
+  expect Style.label.width("Café") == Style.label.width("Cafe")
+}
+
+test "lines break between words, and inside a web address" {
+  expect Style.label.wrap(" one  two three ", 10_000) == ["one two", "three"]
+  expect Style.label.wrap("= 1,000,000", 5000) == ["=", "1,000,000"]
+  expect Style.label.wrap("x".repeat(35), 26_460) == ["x".repeat(20), "x".repeat(15)]
+  expect Style.label.wrap(" ", 5000) == []
+}
