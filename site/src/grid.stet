@@ -1,0 +1,93 @@
+// The shape of a chart's symbols and labels, and the largest symbols at which it fits.
+import ./block { Block }
+import ./lengths { Length, mm }
+
+// Larger symbols look like a poster, so they're only used if the designer asks for them.
+const largest_symbol = 12 * mm
+
+const size_step = mm / 10
+const gutter = 5 * mm / 2
+
+pub type PerLine = Int where it >= 1
+
+// How symbols are spaced, in hundredths of their height. Every fifth has a wider gap after it, to
+// help with counting.
+pub data Pattern { per_line: PerLine, symbol_width: Int, gap: Int, extra_gap: Int }
+
+pub fn Pattern.x(self, place: Int, size: Int) -> Int {
+  column = place % @per_line
+  (column * (@symbol_width + @gap) + column / 5 * @extra_gap) * size / 100
+}
+
+pub fn Pattern.y(self, place: Int, size: Int) -> Int {
+  place / @per_line * (100 + @gap) * size / 100
+}
+
+fn Pattern.width(self, size: Int) -> Int { @x(@per_line - 1, size) + @symbol_width * size / 100 }
+
+fn Pattern.depth(self, places: Int, size: Int) -> Int {
+  if places == 0 { 0 } else { @y(places - 1, size) + size }
+}
+
+// A label and the symbols that go with it. A chart in rows has a band for each figure, and a
+// hundred-square chart has just one, whose label is its legend.
+pub data Band { label: Block, places: Int }
+
+pub type LabelSide = beside | above
+
+pub data Grid { bands: List<Band>, pattern: Pattern, labels: LabelSide }
+
+// How far the symbols are from the left edge.
+pub fn Grid.indent(self) -> Int {
+  if @labels == :beside { @label_width() + gutter } else { 0 }
+}
+
+fn Grid.label_width(self) -> Int { @bands.map(band => band.label.width).max() else 0 }
+
+pub fn Grid.width(self, size: Int) -> Int { max(@label_width(), @indent() + @pattern.width(size)) }
+
+pub fn Grid.depth(self, size: Int) -> Int { @top_of(@bands.size, size) - band_gap(size) }
+
+pub fn Grid.top_of(self, position: Size, size: Int) -> Int {
+  @bands[..position].sum(band => @band_depth(band, size) + band_gap(size))
+}
+
+fn band_gap(size: Int) -> Int { mm + size / 4 }
+
+fn Grid.band_depth(self, band: Band, size: Int) -> Int {
+  (label_top, symbols_top) = @tops_within(band, size)
+  max(label_top + band.label.depth, symbols_top + @pattern.depth(band.places, size))
+}
+
+// Returns how far down a band its label and its symbols begin. A label that's beside the symbols is
+// centered on their first line.
+pub fn Grid.tops_within(self, band: Band, size: Int) -> (Int, Int) {
+  match @labels {
+    :above => (0, band.label.depth + mm / 2)
+    :beside => (max(size - band.label.depth, 0) / 2, 0)
+  }
+}
+
+// The room on the page, and the height of the smallest symbol that's legible.
+pub data Space { width: Length, depth: Length, smallest: Length }
+
+// `words_depth` is how much of the space the headline, the key and the notes take.
+pub fn Grid.fits(self, size: Int, space: Space, words_depth: Int) -> Bool {
+  size >= space.smallest
+    and @width(size) <= space.width
+    and words_depth + @depth(size) <= space.depth
+}
+
+pub fn Grid.largest_size(self, space: Space, words_depth: Int) -> Int? {
+  claim if result is some(size) { @fits(size, space, words_depth) }
+  claim (result is none) == not @fits(space.smallest, space, words_depth)
+
+  var best = Int(space.smallest)
+  if not @fits(best, space, words_depth) { return none }
+  for steps in space.smallest / size_step + 1..=largest_symbol / size_step {
+    if not @fits(steps * size_step, space, words_depth) { break }
+    best = steps * size_step
+  }
+
+  best
+}
