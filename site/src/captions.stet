@@ -1,0 +1,71 @@
+// Sets the words around a chart's symbols: the headline, the key, the labels and the notes.
+import ./block { Block, Mark }
+import ./lengths { mm }
+import ./scale { Scale }
+import ./story { Story }
+import ./symbols { Symbol }
+import ./tally { Figure }
+
+const sample_size = 3 * mm
+const word_gap = 6 * mm / 5
+const column_gap = 4 * mm
+
+// The headline and the key. Its depth includes the gap before the symbols.
+pub fn header(story: Story, scale: Scale, symbol: Symbol, room: Int) -> Block {
+  worth = Block.paragraph("= {story.worth(scale)}", :label, room - sample_room(symbol))
+  headline = Block.paragraph(story.headline, :headline, room)
+  words = Block.stack([headline, after_sample(symbol, 0, worth)], mm)
+  Block { ..words, depth: words.depth + 3 * mm }
+}
+
+// The note and the source. Its depth includes the gap after the symbols.
+pub fn footer(story: Story, note: Str, room: Int) -> Block {
+  source = if story.source.is_empty() { "" } else { "Source: {story.source}" }
+  words = Block.stack([Block.paragraph(note, :note, room), Block.paragraph(source, :note, room)], 0)
+  var spaced = Block {}
+  if words.depth > 0 { spaced.add(words, 0, 3 * mm) }
+  spaced
+}
+
+// A label for each figure, with its value just after its name.
+pub fn labels(story: Story, room: Int) -> List<Block> {
+  story.figures.map(figure => label(story, figure, room, 0))
+}
+
+// A label for each figure, with the values lined up on the right.
+pub fn aligned_labels(story: Story, room: Int) -> List<Block> {
+  width = widest(labels(story, room))
+  story.figures.map(figure => label(story, figure, room, width))
+}
+
+fn label(story: Story, figure: Figure, room: Int, least_width: Int) -> Block {
+  value = Block.line(story.write(figure.value), :value)
+  var words = Block.paragraph(figure.label, :label, room - value.width - word_gap)
+  words.add(value, max(words.width + word_gap, least_width - value.width), 0)
+  words
+}
+
+// Names the colors of a hundred-square chart, in as many columns as there's room for.
+pub fn legend(story: Story, room: Int, max_columns: Int) -> Block {
+  names = aligned_labels(story, room - sample_room(:square))
+  entries = List.filled_by(names.size, i => after_sample(:square, i, names[i]))
+  pitch = widest(entries) + column_gap
+  columns = ((room + column_gap) / pitch).clamp(1, max_columns)
+  var whole = Block {}, x = 0
+  for column in entries.chunks(entries.size.ceil_div(columns)) {
+    whole.add(Block.stack(column, mm), x, 0)
+    x += pitch
+  }
+
+  Block { ..whole, depth: whole.depth + 2 * mm }
+}
+
+fn after_sample(symbol: Symbol, row: Size, words: Block) -> Block {
+  var whole = Block { samples: [Mark { row, size: sample_size }], depth: sample_size }
+  whole.add(words, sample_room(symbol), 0)
+  whole
+}
+
+fn sample_room(symbol: Symbol) -> Int { sample_size * symbol.width / 100 + word_gap }
+
+fn widest(blocks: [Block]) -> Int { blocks.map(part => part.width).max() else 0 }
