@@ -32,6 +32,11 @@ pub spec fn Tally.is_of(self, figures: [Figure]) -> Bool {
   }
 }
 
+// There are exactly a hundred squares, and none is cut in half.
+pub spec fn Tally.is_a_hundred(self) -> Bool {
+  @rows.sum(row => row.places()) == 100 and every row in @rows { row.halves % 2 == 0 }
+}
+
 // Rounds each figure to the nearest symbol, or the nearest half of one.
 pub fn Tally.in_units(figures: [Figure], unit: Unit, allows_halves: Bool) -> Tally {
   claim result.is_of(figures)
@@ -55,8 +60,7 @@ fn round(value: Amount, unit: Unit, allows_halves: Bool) -> Int {
 // Shares a hundred whole squares among the figures.
 pub fn Tally.in_hundredths(figures: Figures) -> Tally {
   claim result.is_of(figures)
-  claim result.rows.sum(row => row.places()) == 100
-  claim every row in result.rows { row.halves % 2 == 0 }
+  claim result.is_a_hundred()
 
   counts = apportion(figures.map(figure => figure.value))
   var rows = List<Row>()

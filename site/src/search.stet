@@ -1,0 +1,101 @@
+// Tries round units and grid shapes, and ranks the charts that fit.
+import ./amounts
+import ./block { Block }
+import ./captions
+import ./grid { Band, Grid, LabelSide, Pattern, PerLine }
+import ./story { Story }
+import ./tally { Tally, Unit }
+import ./trial { Brief, Trial }
+
+// Nobody counts more symbols than this, so finer units aren't tried.
+pub const max_symbols = 1000
+
+pub fn try_all(brief: Brief) -> List<Trial> {
+  match brief.kind {
+    :rows => try_units(brief)
+    :hundred => try_hundreds(brief)
+  }
+}
+
+// Returns the trials that fit, with the most faithful first. A tie goes to the one that was tried
+// first, which has fewer symbols or is easier to count.
+pub fn rank(trials: [Trial]) -> List<Trial> {
+  claim is_permutation(result, trials.filter(tried => tried.fits()))
+  claim every later in 0..result.size {
+    every earlier in 0..later { distortion(result[earlier]) <= distortion(result[later]) }
+  }
+
+  // The chart that's recommended never loses a category if another that fits keeps them all.
+  claim every other in result { result[0].vanished_count() <= other.vanished_count() }
+
+  trials.filter(tried => tried.fits()).sorted_by(tried => distortion(tried))
+}
+
+// Values that look equal only break a tie, since it's better to draw 1,499 and 1,501 alike than as
+// one symbol and two. Changes are compared to the tenth of a percent that the page shows.
+fn distortion(tried: Trial) -> (Int, Int, Int) {
+  change = (tried.worst_change * 1000.0).round().to_int_clamped(0, Int.max_value())
+  (tried.vanished_count(), change, tried.flaws.size)
+}
+
+fn try_units(brief: Brief) -> List<Trial> {
+  beside = captions.aligned_labels(brief.story, brief.space.width * 2 / 5)
+  above = captions.labels(brief.story, brief.space.width)
+  round_units(brief.story)
+    .map(unit => Trial(unit, brief, :units(unit, brief.allows_halves), counted => {
+      row_grids(brief, counted, beside, :beside) + row_grids(brief, counted, above, :above)
+    }))
+}
+
+// Returns 1, 2, 2.5 and 5 times the powers of ten, from the largest value down. No unit has more
+// decimals than the figures do, so a symbol never stands for 2.5 people.
+fn round_units(story: Story) -> List<Unit> {
+  values = story.figures.map(figure => Int(figure.value))
+  precision =
+    [amounts.one, 100, 10].first_where(step => values.all(value => value % step == 0)) else 1
+  var units = List<Unit>()
+  for zeros in reverse 0..=17 {
+    for tenths in [50, 25, 20, 10] {
+      tenfold = tenths * 10.pow(zeros)
+      unit = Unit(tenfold / 10)
+      is_in_range =
+        values.any(value => value >= unit) and story.total().ceil_div(unit) <= max_symbols
+      if is_in_range and tenfold % (10 * precision) == 0 { units.push(unit) }
+    }
+  }
+
+  units
+}
+
+// A row either runs on one line, or wraps at a number that's easy to count in.
+fn row_grids(brief: Brief, counted: Tally, labels: [Block], side: LabelSide) -> List<Grid> {
+  bands =
+    List.filled_by(labels.size, i => Band { label: labels[i], places: counted.rows[i].places() })
+  longest = bands.map(band => band.places).max() else panic("a story has a figure")
+  line_lengths = [longest] + [50, 40, 30, 25, 20, 15, 10, 5].filter(count => count < longest)
+  line_lengths.map(count => {
+    pattern = Pattern {
+      per_line: PerLine(count),
+      symbol_width: brief.symbol.width,
+      gap: 12,
+      extra_gap: 22,
+    }
+
+    Grid { bands, pattern, labels: side }
+  })
+}
+
+// These are the rectangles that hold just a hundred squares, with the easiest to read first.
+const squares_per_line: List<PerLine> = [10, 20, 5, 25, 4, 50]
+
+fn try_hundreds(brief: Brief) -> List<Trial> {
+  beside = Band { label: captions.legend(brief.story, brief.space.width / 2, 1), places: 100 }
+  above = Band { label: captions.legend(brief.story, brief.space.width, 6), places: 100 }
+  squares_per_line.map(per_line => {
+    pattern = Pattern { per_line, symbol_width: 100, gap: 10, extra_gap: 0 }
+    Trial(per_line, brief, :hundredths(brief.story.total()), _ => [
+      Grid { bands: [beside], pattern, labels: :beside },
+      Grid { bands: [above], pattern, labels: :above },
+    ])
+  })
+}

@@ -1,0 +1,111 @@
+// One way of charting the figures: what it does to them, and which of its grids fit the space.
+import ./block { Block }
+import ./captions
+import ./flaws { Flaw }
+import ./grid { Grid, Space }
+import ./scale { Scale }
+import ./story { Story }
+import ./symbols { Symbol }
+import ./tally { Tally }
+
+pub table Kind | label: Str {
+  rows         | "Rows of symbols"
+  hundred      | "Hundred squares"
+}
+
+// All that the designer has asked for.
+pub data Brief {
+  story: Story,
+  space: Space,
+  kind: Kind = :rows,
+  allows_halves: Bool = false,
+  symbol: Symbol = :square,
+}
+
+// A grid, and the height of its symbols.
+pub data Layout { grid: Grid, size: Int }
+
+pub type Trial {
+  // This is the unit of a chart in rows, or how many squares are in a line of a hundred.
+  pub readonly id: Int,
+  pub readonly brief: Brief,
+  pub readonly scale: Scale,
+  pub readonly tally: Tally,
+  pub readonly flaws: List<Flaw>,
+  pub readonly worst_change: F64,
+  pub readonly note: Text,
+  pub readonly header: Block,
+  pub readonly footer: Block,
+  // The grids that fit, with the largest symbols first.
+  pub readonly layouts: List<Layout>,
+  // The least depth at which a grid would fit, or none if they're all too wide.
+  pub readonly depth_needed: Int?,
+}
+  claim @tally.is_of(@brief.story.figures)
+  claim flaws.leaves_none_out(@flaws, @tally.rows)
+  claim if @scale is :hundredths(_) { @tally.is_a_hundred() }
+  // Every layout that's offered is legible, and fits the space along with its words.
+  claim every layout in @layouts {
+    layout.size >= @brief.space.smallest
+      and max(layout.grid.width(layout.size), max(@header.width, @footer.width))
+        <= @brief.space.width
+      and @header.depth + layout.grid.depth(layout.size) + @footer.depth <= @brief.space.depth
+  }
+
+// `grids_for` proposes the grids to try, once it's known how many symbols there are.
+pub fn Trial.new(id: Int, brief: Brief, scale: Scale, grids_for: fn(Tally) -> List<Grid>) -> Trial {
+  (story, space) = (brief.story, brief.space)
+  counted = match scale {
+    :units(unit, allows_halves) => Tally.in_units(story.figures, unit, allows_halves)
+    :hundredths(_) => Tally.in_hundredths(story.figures)
+  }
+
+  found = flaws.find(counted.rows)
+  note = story.note(scale, counted.rows, found)
+  header = captions.header(story, scale, brief.symbol, space.width)
+  footer = captions.footer(story, note, space.width)
+  words_depth = header.depth + footer.depth
+  grids: List<Grid> = if max(header.width, footer.width) <= space.width {
+    grids_for(counted)
+  } else {
+    []
+  }
+
+  Trial {
+    id,
+    brief,
+    scale,
+    worst_change: scale.worst_change(counted.rows),
+    tally: counted,
+    flaws: found,
+    note,
+    header,
+    footer,
+    layouts: layouts_that_fit(grids, space, words_depth),
+    depth_needed: least_depth(grids, space).map(depth => depth + words_depth),
+  }
+}
+
+fn layouts_that_fit(grids: [Grid], space: Space, words_depth: Int) -> List<Layout> {
+  claim every layout in result { layout.grid.fits(layout.size, space, words_depth) }
+  claim result.size == grids.count(shape => shape.fits(space.smallest, space, words_depth))
+
+  var layouts = List<Layout>()
+  for shape in grids {
+    if shape.largest_size(space, words_depth) is some(size) {
+      layouts.push(Layout { grid: shape, size })
+    }
+  }
+
+  layouts.sort_by(layout => -layout.size)
+  layouts
+}
+
+fn least_depth(grids: [Grid], space: Space) -> Int? {
+  narrow_enough = grids.filter(shape => shape.width(space.smallest) <= space.width)
+  narrow_enough.map(shape => shape.depth(space.smallest)).min()
+}
+
+pub fn Trial.fits(self) -> Bool { not @layouts.is_empty() }
+
+pub fn Trial.vanished_count(self) -> Int { @flaws.count(flaw => flaw is :vanishes(_)) }
