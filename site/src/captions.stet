@@ -12,10 +12,16 @@ const column_gap = 4 * mm
 
 // The headline and the key. Its depth includes the gap before the symbols.
 pub fn header(story: Story, scale: Scale, symbol: Symbol, room: Int) -> Block {
-  worth = Block.paragraph("= {story.worth(scale)}", :label, room - sample_room(symbol))
   headline = Block.paragraph(story.headline, :headline, room)
-  words = Block.stack([headline, after_sample(symbol, 0, worth)], mm)
+  words = Block.stack([headline, key(story, scale, symbol, room)], mm)
   Block { ..words, depth: words.depth + 3 * mm }
+}
+
+// A hundred-square chart's key has no sample, which would look like one more entry in its legend.
+fn key(story: Story, scale: Scale, symbol: Symbol, room: Int) -> Block {
+  if scale is :hundredths(_) { return Block.paragraph(story.key(scale), :label, room) }
+  worth = Block.paragraph("= {story.worth(scale)}", :label, room - sample_room(symbol))
+  after_sample(symbol, 0, worth)
 }
 
 // The note and the source. Its depth includes the gap after the symbols.

@@ -1,0 +1,95 @@
+// Puts every symbol and word of a chart in its place. The page and the downloaded file are both
+// drawn from this.
+import ./block { Block, Mark }
+import ./inks { Ink }
+import ./symbols { Symbol }
+import ./tally { Row }
+import ./trial { Layout, Trial }
+
+pub data Drawing {
+  width: Int,
+  depth: Int,
+  words: Block,
+  marks: List<Mark>,
+  symbol: Symbol,
+  // Each figure's color.
+  inks: List<Ink>,
+}
+
+spec fn halves_drawn(marks: [Mark], row: Int) -> Int {
+  marks.sum(mark => if mark.row != row { 0 } else if mark.is_half { 1 } else { 2 })
+}
+
+pub fn Drawing.new(tried: Trial, layout: Layout, ink: Ink) -> Drawing {
+  claim every i, row in tried.tally.rows { halves_drawn(result.marks, i) == row.halves }
+  claim if tried.scale is :hundredths(_) { result.marks.size == 100 }
+  claim every i, larger in tried.brief.story.figures {
+    every j, smaller in tried.brief.story.figures {
+      if larger.value > smaller.value {
+        halves_drawn(result.marks, i) >= halves_drawn(result.marks, j)
+      }
+    }
+  }
+
+  rows = tried.tally.rows
+  is_hundred = tried.scale is :hundredths(_)
+  words = place_words(tried, layout)
+  Drawing {
+    width: tried.brief.space.width,
+    depth: words.depth,
+    words,
+    marks: place_marks(rows, layout, tried.header.depth, is_hundred),
+    symbol: tried.brief.symbol,
+    inks: List.filled_by(rows.size, i => if is_hundred { ink.plus(i) } else { ink }),
+  }
+}
+
+fn place_words(tried: Trial, layout: Layout) -> Block {
+  (grid, size, top) = (layout.grid, layout.size, tried.header.depth)
+  var words = tried.header
+  for i, band in grid.bands {
+    (label_top, _) = grid.tops_within(band, size)
+    words.add(band.label, 0, top + grid.top_of(i, size) + label_top)
+  }
+
+  words.add(tried.footer, 0, top + grid.depth(size))
+  words
+}
+
+// If the rows share a band, each goes on from where the one before it stopped.
+fn place_marks(rows: [Row], layout: Layout, top: Int, share_a_band: Bool) -> List<Mark> {
+  proved require every row in rows { row.halves >= 0 }
+  claim every i, row in rows { halves_drawn(result, i) == row.halves }
+  claim result.size == rows.sum(row => row.places())
+
+  var marks = List<Mark>()
+  for at, row in rows {
+    invariant marks.size == rows[..at].sum(done => done.places())
+    invariant every i, other in rows {
+      halves_drawn(marks, i) == if i < at { other.halves } else { 0 }
+    }
+
+    for place in 0..row.places() {
+      invariant marks.size == rows[..at].sum(done => done.places()) + place
+      invariant every i, other in rows {
+        halves_drawn(marks, i)
+          == if i < at { other.halves } else if i == at { min(2 * place, row.halves) } else { 0 }
+      }
+
+      (x, y) = if share_a_band { corner(layout, 0, marks.size) } else { corner(layout, at, place) }
+      is_half = 2 * place + 1 == row.halves
+      marks.push(Mark { row: at, is_half, size: layout.size, x, y: top + y })
+    }
+  }
+
+  marks
+}
+
+fn corner(layout: Layout, band: Size, place: Int) -> (Int, Int) {
+  (grid, size) = (layout.grid, layout.size)
+  (_, symbols_top) = grid.tops_within(grid.bands[band], size)
+  top = grid.top_of(band, size) + symbols_top
+  (grid.indent() + grid.pattern.x(place, size), top + grid.pattern.y(place, size))
+}
+
+pub fn Drawing.color(self, mark: Mark) -> Literal { @inks[mark.row].color }

@@ -1,0 +1,103 @@
+import ./amounts { Amount }
+import ./grid { Space }
+import ./lengths { Length, mm }
+import ./samples { lettered }
+import ./search
+import ./story { Story }
+import ./tally { Figure }
+import ./trial { Brief, Kind }
+
+data Area { left: Int, top: Int, right: Int, bottom: Int }
+
+fn areas(drawn: Drawing) -> List<Area> {
+  of_marks = (drawn.marks + drawn.words.samples).map(mark => {
+    right = mark.x + mark.size * drawn.symbol.width / 100
+    Area { left: mark.x, top: mark.y, right, bottom: mark.y + mark.size }
+  })
+
+  of_marks + drawn.words.lines.map(line => {
+    right = line.x + line.style.width(line.text)
+    Area { left: line.x, top: line.y, right, bottom: line.y + line.style.line_depth() }
+  })
+}
+
+fn overlap(a: Area, b: Area) -> Bool {
+  a.left < b.right and b.left < a.right and a.top < b.bottom and b.top < a.bottom
+}
+
+// Checks each layout of the best chart, and returns how many there were.
+fn expect_tidy(story: Story, space: Space, kind: Kind, symbol: Symbol) -> Int {
+  brief = Brief {
+    story,
+    space,
+    kind,
+    allows_halves: true,
+    symbol: if kind == :hundred { :square } else { symbol },
+  }
+
+  [best, ..] = search.rank(search.try_all(brief)) else return 0
+  for layout in best.layouts {
+    found = areas(Drawing(best, layout, :red))
+    for i, area in found {
+      expect area.left >= 0 and area.top >= 0
+      expect area.right <= space.width and area.bottom <= space.depth
+      expect not found[..i].any(other => overlap(area, other))
+    }
+  }
+
+  best.layouts.size
+}
+
+test "nothing overlaps or leaves the space" (
+  values: List<(u16, u8)>,
+  width: u8,
+  depth: u8,
+  smallest: u8,
+  kind: Kind,
+  symbol: Symbol,
+) {
+  set_time_limit(120s)
+  named = values.map(((value, words)) => Figure {
+    label: "Long name ".repeat(1 + words % 4),
+    value: Amount(value),
+  })
+
+  figures = [Figure { label: "First", value: 40 }] + named[..min(named.size, 11)]
+  story = Story {
+    figures,
+    headline: "A headline that may need two lines",
+    noun: "homes",
+    source: "Us",
+  }
+
+  space = Space {
+    width: Length((25 + Int(width)) * mm),
+    depth: Length((285 - Int(depth)) * mm),
+    smallest: Length(2 * mm + Int(smallest) * 37),
+  }
+
+  _ = expect_tidy(story, space, kind, symbol)
+}
+
+test "extreme values are drawn too" {
+  huge = 500_000_000_000_000
+  values: List<Int> = each([1], [huge, 1, 0], List.filled(12, huge))
+  space = Space { width: 100 * mm, depth: 200 * mm, smallest: 3 * mm }
+  expect expect_tidy(
+    Story { figures: lettered(values) },
+    space,
+    each(Kind.rows, Kind.hundred),
+    :person,
+  ) > 0
+}
+
+test "a hundred squares fill their rectangle in the figures' order" {
+  space = Space { width: 300 * mm, depth: 300 * mm, smallest: 3 * mm }
+  brief = Brief { story: Story { figures: lettered([13, 87]) }, space, kind: :hundred }
+  for tried in search.try_all(brief) {
+    marks = Drawing(tried, tried.layouts[0], :red).marks
+    expect Set.of(marks.map(mark => mark.x)).size == tried.id
+    expect Set.of(marks.map(mark => mark.y)).size == 100 / tried.id
+    expect marks.sorted_by(mark => (mark.y, mark.x)).find_where(mark => mark.row == 1) == 13
+  }
+}
