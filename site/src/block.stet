@@ -1,4 +1,5 @@
 // A block is some words that have been set, with the sample symbols of any key among them.
+import ./lengths
 import ./typeset { Style }
 
 // `y` is the top of the line.
@@ -8,6 +9,9 @@ pub fn Line.baseline(self) -> Int { @y + @style.size * 19 / 20 }
 
 // One symbol on the page. `row` is the position of the figure that gives it its color.
 pub data Mark { row: Size = 0, is_half: Bool = false, size: Int, x: Int = 0, y: Int = 0 }
+
+// What to multiply a symbol's outline by, to draw it in points.
+pub fn Mark.scale(self) -> F64 { (lengths.points(@size) * 100.0).round() / 10_000.0 }
 
 pub data Block { lines: List<Line> = [], samples: List<Mark> = [], width: Int = 0, depth: Int = 0 }
 

@@ -44,6 +44,9 @@ fn extra_points(text: Str) -> F64? {
   points * point
 }
 
+// Drawings are in points, as layout programs expect.
+pub fn points(length: Int) -> F64 { (F64(length) / point * 100.0).round() / 100.0 }
+
 // Writes a length to the nearest tenth of a millimetre.
 pub fn write(length: Int) -> Text {
   tenths = (length + 50) / 100

@@ -29,6 +29,10 @@ const bold_widths: List<Int> = [
   278, 889, 611, 611, 611, 611, 389, 556, 333, 611, 556, 778, 556, 556, 500, 389, 280, 389, 584,
 ]
 
+pub fn Style.weight(self) -> Int {
+  if @is_bold { 700 } else { 400 }
+}
+
 pub fn Style.line_depth(self) -> Int { @size * 6 / 5 }
 
 // An accented letter is split from its accent, which has no width.

@@ -1,0 +1,36 @@
+// The changes that the designer can make to her draft.
+import ./draft { Draft, Entry }
+
+// Each figure of a hundred-square chart needs an ink that a reader can tell from the others.
+pub const max_entries = 12
+
+pub type Field = label(id: Int) | value(id: Int) | headline | noun | source
+
+pub type Edit = typed(Field, Text) | add_entry | remove_entry(id: Int)
+
+pub fn apply(edit draft: Draft, change: Edit) {
+  match change {
+    :typed(field, text) => set(edit draft, field, text)
+    :add_entry => if has_room(draft) { add_entry(edit draft) }
+    :remove_entry(id) => draft.entries.retain(entry => entry.id != id)
+  }
+}
+
+fn set(edit draft: Draft, field: Field, text: Str) {
+  match field {
+    :label(id) => if position_of(draft, id) is some(at) { draft.entries[at].label = text }
+    :value(id) => if position_of(draft, id) is some(at) { draft.entries[at].value = text }
+    :headline => draft.headline = text
+    :noun => draft.noun = text
+    :source => draft.source = text
+  }
+}
+
+fn position_of(draft: Draft, id: Int) -> Size? { draft.entries.find_where(entry => entry.id == id) }
+
+pub fn has_room(draft: Draft) -> Bool { draft.entries.size < max_entries }
+
+fn add_entry(edit draft: Draft) {
+  last_id = draft.entries.map(entry => entry.id).max() else 0
+  draft.entries.push(Entry { id: last_id + 1 })
+}

@@ -1,0 +1,76 @@
+// The part of the form where the figures, and the words that go with them, are typed.
+import icons { Icon }
+import ./desk
+import ./draft { Entry }
+import ./edits
+
+pub view FiguresForm() {
+  fn add() {
+    desk.apply(:add_entry)
+    if desk.draft.entries.last() is some(added) { Window.focus("label-{added.id}") }
+  }
+
+  <section class="stack" tabindex="-1">
+    <h2>"The figures"</h2>
+    for i, entry in desk.draft.entries { <EntryRow entry={entry} number={i + 1}/> }
+    <div class="row">
+      <button class="small" disabled={not edits.has_room(desk.draft)} on.click={add()}>
+        <Icon name={icons.plus}/>"Add a figure"
+      </button>
+    </div>
+    <label class="inline">
+      "What they count"
+      <input
+        placeholder="people, homes…"
+        value={desk.draft.noun}
+        on.input={desk.apply(:typed(:noun, value))}
+      />
+    </label>
+  </section>
+}
+
+view EntryRow(entry: Entry, number: Int) {
+  live advice = desk.left_out.first_where(other => other.id == entry.id)?.advice
+
+  <div class="entry">
+    <input
+      id="label-{entry.id}"
+      aria-label="Name {number}"
+      placeholder="Name"
+      value={entry.label}
+      on.input={desk.apply(:typed(:label(entry.id), value))}
+    />
+    <input
+      class="number"
+      aria-label="Value {number}"
+      aria-invalid={@advice is not none}
+      aria-describedby="advice-{entry.id}"
+      placeholder="Value"
+      value={entry.value}
+      on.input={desk.apply(:typed(:value(entry.id), value))}
+    />
+    <button
+      class="icon ghost small"
+      aria-label="Remove figure {number}"
+      on.click={desk.apply(:remove_entry(entry.id))}
+    >
+      <Icon name={icons.x}/>
+    </button>
+    if @advice is some(advice) {
+      <small id="advice-{entry.id}" class="advice">{advice}</small>
+    }
+  </div>
+}
+
+pub view WordsForm() {
+  <section class="stack">
+    <h2>"The words"</h2>
+    <label>
+      "Headline"
+      <input value={desk.draft.headline} on.input={desk.apply(:typed(:headline, value))}/>
+    </label>
+    <label>
+      "Source" <input value={desk.draft.source} on.input={desk.apply(:typed(:source, value))}/>
+    </label>
+  </section>
+}

@@ -1,0 +1,16 @@
+// Helpers that read a chart back from the page, as a reader of the newspaper would.
+import test_tabs { BrowserTab, css }
+
+pub fn chart_words(tab: BrowserTab) -> List<Text> { tab.texts(css(".preview text")) }
+
+pub fn symbol_count(tab: BrowserTab) -> Int { tab.count(css(".preview .marks path")) }
+
+// Replaces the figures with ones that are called A, B, C and so on.
+pub fn enter(tab: BrowserTab, values: [Str]) {
+  while tab.count(css(".entry")) > 0 { tab.click("Remove figure 1") }
+  for i, value in values {
+    tab.click("Add a figure")
+    tab.type("Name {i + 1}", "{Char(u8(65 + i))}")
+    tab.type("Value {i + 1}", value)
+  }
+}
