@@ -46,10 +46,17 @@ main { padding: 0.75rem 1.25rem 3rem; }
 .form section + section { border-top: 1px solid var(--border); }
 
 .entry { flex: 1; display: grid; grid-template-columns: minmax(0, 1fr) 6.5rem auto; align-items: center; gap: 0.15rem 0.35rem; }
-.entry .number { text-align: end; }
+.length { display: grid; grid-template-columns: 6.75rem minmax(0, 1fr) 5.5rem; align-items: center; gap: 0.15rem 0.6rem; }
+.length input { min-width: 0; }
+input.number { text-align: end; }
 .advice { grid-column: 1 / -1; color: var(--primary-text); }
 label.inline { display: flex; align-items: center; gap: 0.75rem; white-space: nowrap; }
 label.inline > * { flex: 1; min-width: 0; }
+
+.swatches { display: flex; gap: 0.35rem; margin-top: 0.2rem; }
+.swatches button { flex: 1; display: grid; place-items: center; min-width: 0; min-height: 1.75rem; border-radius: var(--radius); box-shadow: inset 0 0 0 1px var(--border); }
+.swatches button[aria-pressed="true"] { box-shadow: 0 0 0 1px var(--newsprint), 0 0 0 3px var(--foreground); }
+.swatches svg { height: 1.5rem; width: 1.5rem; margin-block: 0.4rem; fill: currentColor; }
 
 /* The preview. A chart is always on white, since that's how it's printed. */
 
@@ -67,3 +74,9 @@ label.inline > * { flex: 1; min-width: 0; }
 .ruler { display: flex; align-items: center; gap: 0.5rem; margin-inline: 0.75rem; color: var(--guide); font-size: 0.78rem; white-space: nowrap; }
 .ruler::before, .ruler::after { content: ""; flex: 1; border-block-start: 1px solid; }
 .ruler.down { grid-area: 2 / 2; writing-mode: vertical-rl; }
+
+/* The results */
+
+.results { display: grid; grid-template-columns: minmax(0, 1fr); gap: 1rem; padding-top: 1rem; container-type: inline-size; }
+.results p { margin: 0; }
+.no-chart { display: grid; justify-items: center; gap: 0.75rem; padding: 5rem 1.5rem; border-radius: var(--radius); background: var(--pasteboard); text-align: center; }

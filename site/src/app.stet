@@ -1,9 +1,8 @@
 // One Icon Stands For chooses what each symbol of a pictogram should stand for.
 import site
-import ./desk
-import ./drawing { Drawing }
 import ./figures_form { FiguresForm, WordsForm }
-import ./preview { Preview }
+import ./results { Results }
+import ./space_form { LookForm, SpaceForm }
 
 const config = site.Config { base: "./" }
 
@@ -15,12 +14,10 @@ view Page() {
     </header>
     <aside class="form" aria-label="Your chart's settings">
       <FiguresForm/>
+      <SpaceForm/>
+      <LookForm/>
       <WordsForm/>
     </aside>
-    <main>
-      if desk.ranked.first() is some(best) {
-        <Preview chart={best} drawn={Drawing(best, best.layouts[0], desk.draft.ink)}/>
-      }
-    </main>
+    <Results/>
   </div>
 }

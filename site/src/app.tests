@@ -1,5 +1,7 @@
 import test_tabs { css, open_tab }
-import ./reading { chart_words, enter, symbol_count }
+import ./inks { Ink }
+import ./reading { chart_words, count_with, enter, symbol_count }
+import ./symbols
 
 with test_tabs
 
@@ -26,4 +28,55 @@ test "a new figure gets the focus, and twelve is the most" {
   tab = open_tab("/")
   for _ in 0..6 { tab.click("Add a figure") }
   expect tab.is_focused("Name 12") and tab.is_disabled("Add a figure")
+}
+
+test "halves are drawn only while they're allowed" {
+  tab = open_tab("/")
+  enter(tab, ["1500", "1000"])
+  tab.click("Tree")
+  tab.click("Teal")
+  half_a_tree = symbols.outline(:tree, true)
+  expect count_with(tab, "d", half_a_tree) == 1 and count_with(tab, "fill", Ink.teal.color) == 3
+  tab.click("Allow half symbols")
+  expect chart_words(tab)[1] == "= 500 homes"
+  expect count_with(tab, "d", half_a_tree) == 0 and symbol_count(tab) == 5
+}
+
+test "a hundred squares are shared out by color" {
+  tab = open_tab("/")
+  tab.click("Hundred squares")
+  expect count_with(tab, "d", symbols.outline(:square, false)) == 100 and symbol_count(tab) == 100
+
+  // The exact shares are 35.52, 23.21, 15.03, 14.44, 8.92 and 2.87.
+  expect Ink.all[..6].map(ink => count_with(tab, "fill", ink.color)) == [36, 23, 15, 14, 9, 3]
+  expect chart_words(tab)[1] == "Each square = 1% of 13,570 homes"
+}
+
+test "the space can be typed in any unit, or set by its slider" {
+  tab = open_tab("/")
+  tab.type("Width", "20p6")
+  tab.type("Depth in millimetres", "120")
+  expect tab.texts(css(".ruler")) == ["86.8 mm", "120 mm"] and tab.value("Depth") == "120 mm"
+}
+
+test "when nothing fits, the page offers the least depth that works" {
+  tab = open_tab("/")
+  tab.type("Depth", "20")
+  tab.click(css(".no-chart button"))
+  expect symbol_count(tab) > 0
+  offered = tab.value("Depth").trim_suffix(" mm").to_int() else panic("a whole number")
+  tab.type("Depth", "{offered - 1}")
+  expect tab.is_visible("Nothing fits that space")
+}
+
+test "the page says what's missing when there's no chart" {
+  tab = open_tab("/")
+  tab.type("Width", "8")
+  expect tab.is_visible("That column is too narrow")
+  tab.type("Width", "")
+  expect tab.is_visible("How much room is there?")
+  expect tab.is_visible("Give a length from 1 mm to 1,000 mm.")
+  tab.type("Width", "100")
+  enter(tab, ["0"])
+  expect tab.is_visible("Start with the figures")
 }

@@ -1,18 +1,40 @@
 // The changes that the designer can make to her draft.
 import ./draft { Draft, Entry }
+import ./inks { Ink }
+import ./symbols { Symbol }
+import ./trial { Kind }
 
 // Each figure of a hundred-square chart needs an ink that a reader can tell from the others.
 pub const max_entries = 12
 
-pub type Field = label(id: Int) | value(id: Int) | headline | noun | source
+pub type Field =
+  | label(id: Int)
+  | value(id: Int)
+  | headline
+  | noun
+  | source
+  | width
+  | depth
+  | smallest
 
-pub type Edit = typed(Field, Text) | add_entry | remove_entry(id: Int)
+pub type Edit =
+  | typed(Field, Text)
+  | add_entry
+  | remove_entry(id: Int)
+  | allow_halves(Bool)
+  | kind(Kind)
+  | symbol(Symbol)
+  | ink(Ink)
 
 pub fn apply(edit draft: Draft, change: Edit) {
   match change {
     :typed(field, text) => set(edit draft, field, text)
     :add_entry => if has_room(draft) { add_entry(edit draft) }
     :remove_entry(id) => draft.entries.retain(entry => entry.id != id)
+    :allow_halves(is_allowed) => draft.allows_halves = is_allowed
+    :kind(kind) => draft.kind = kind
+    :symbol(symbol) => draft.symbol = symbol
+    :ink(ink) => draft.ink = ink
   }
 }
 
@@ -23,6 +45,9 @@ fn set(edit draft: Draft, field: Field, text: Str) {
     :headline => draft.headline = text
     :noun => draft.noun = text
     :source => draft.source = text
+    :width => draft.width = text
+    :depth => draft.depth = text
+    :smallest => draft.smallest = text
   }
 }
 

@@ -14,3 +14,8 @@ pub fn enter(tab: BrowserTab, values: [Str]) {
     tab.type("Value {i + 1}", value)
   }
 }
+
+// Counts the symbols whose attribute has this value, such as a color or an outline.
+pub fn count_with(tab: BrowserTab, attribute: Str, value: Str) -> Int {
+  tab.count(css(".preview .marks path[{attribute}='{value}']"))
+}

@@ -3,6 +3,7 @@ import ./block { Block }
 import ./captions
 import ./flaws { Flaw }
 import ./grid { Grid, Space }
+import ./lengths { Length, mm }
 import ./scale { Scale }
 import ./story { Story }
 import ./symbols { Symbol }
@@ -107,5 +108,8 @@ fn least_depth(grids: [Grid], space: Space) -> Int? {
 }
 
 pub fn Trial.fits(self) -> Bool { not @layouts.is_empty() }
+
+// The depth that's needed, in whole millimetres. It's none if no page is that deep.
+pub fn Trial.depth_to_ask_for(self) -> Length? { Length.of((try @depth_needed).ceil_div(mm) * mm) }
 
 pub fn Trial.vanished_count(self) -> Int { @flaws.count(flaw => flaw is :vanishes(_)) }

@@ -1,0 +1,49 @@
+// What the search found, or what to change if it found nothing.
+import widgets/tabs
+import ./desk
+import ./drawing { Drawing }
+import ./lengths
+import ./preview { Preview }
+import ./trial { Kind }
+
+pub view Results() {
+  <main>
+    <tabs.Tabs
+      id="kinds"
+      aria-label="Kind of chart"
+      items={Kind.all}
+      selected={desk.draft.kind}
+      on.select={desk.apply(:kind(value))}
+    >
+      view label(kind) { {kind.label} }
+    </tabs.Tabs>
+    <tabs.Panel id="kinds" class="results">
+      if desk.ranked.first() is some(best) {
+        <Preview chart={best} drawn={Drawing(best, best.layouts[0], desk.draft.ink)}/>
+      } else {
+        <NoChart/>
+      }
+    </tabs.Panel>
+  </main>
+}
+
+view NoChart() {
+  <div class="no-chart" role="status">
+    if desk.draft.space() is none {
+      <h2>"How much room is there?"</h2>
+      <p>"The chart needs a width, a depth and a smallest symbol."</p>
+    } else if desk.trials.is_empty() {
+      <h2>"Start with the figures"</h2>
+      <p>"Type a value that's above zero, and the charts will appear here."</p>
+    } else if desk.trials.filter_map(tried => tried.depth_to_ask_for()).min() is some(depth) {
+      <h2>"Nothing fits that space"</h2>
+      <p>"Try more room, a smaller symbol or fewer words."</p>
+      <button class="primary" on.click={desk.apply(:typed(:depth, lengths.write(depth)))}>
+        "Make it {lengths.write(depth)} deep"
+      </button>
+    } else {
+      <h2>"That column is too narrow"</h2>
+      <p>"Try more width, a smaller symbol or shorter words."</p>
+    }
+  </div>
+}
