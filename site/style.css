@@ -71,6 +71,9 @@ label.inline > * { flex: 1; min-width: 0; }
 
 .paper { grid-area: 2 / 1; width: 100%; padding: 0.75rem; background: white; box-shadow: 0 2px 10px #0002; overflow: visible; }
 
+.preview figcaption { display: flex; flex-wrap: wrap; justify-content: center; align-items: center; gap: 0.5rem 1.5rem; padding: 1rem 1rem 0 0; }
+.preview figcaption label { min-width: 0; }
+
 .ruler { display: flex; align-items: center; gap: 0.5rem; margin-inline: 0.75rem; color: var(--guide); font-size: 0.78rem; white-space: nowrap; }
 .ruler::before, .ruler::after { content: ""; flex: 1; border-block-start: 1px solid; }
 .ruler.down { grid-area: 2 / 2; writing-mode: vertical-rl; }
@@ -80,3 +83,13 @@ label.inline > * { flex: 1; min-width: 0; }
 .results { display: grid; grid-template-columns: minmax(0, 1fr); gap: 1rem; padding-top: 1rem; container-type: inline-size; }
 .results p { margin: 0; }
 .no-chart { display: grid; justify-items: center; gap: 0.75rem; padding: 5rem 1.5rem; border-radius: var(--radius); background: var(--pasteboard); text-align: center; }
+
+.shortlist { display: grid; grid-template-columns: repeat(3, minmax(0, 1fr)); gap: 0.75rem; }
+.candidate { display: flex; flex-wrap: wrap; align-items: start; align-content: start; gap: 0.5rem 0.75rem; padding: 0.6rem; border-radius: var(--radius); background: var(--card); box-shadow: inset 0 0 0 1px var(--border); text-align: start; }
+.candidate:hover { box-shadow: inset 0 0 0 1px var(--foreground); }
+.candidate[aria-pressed="true"] { background: var(--newsprint); box-shadow: inset 0 0 0 2px var(--foreground); }
+.candidate svg { flex: 1 1 8rem; min-width: 0; height: 7.25rem; padding: 0.3rem; background: white; }
+.facts { flex: 0 1 8.75rem; min-width: 0; display: grid; gap: 0.1rem; font-size: 0.8rem; }
+.facts strong { font: 700 1.4rem/1.15 var(--font-heading); overflow-wrap: anywhere; }
+.kicker { color: var(--primary-text); font-size: 0.7rem; font-weight: 700; letter-spacing: 0.09em; text-transform: uppercase; }
+.badges { display: inline-flex; flex-wrap: wrap; gap: 0.2rem; }

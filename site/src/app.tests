@@ -1,6 +1,6 @@
 import test_tabs { css, open_tab }
 import ./inks { Ink }
-import ./reading { chart_words, count_with, enter, symbol_count }
+import ./reading { chart_words, count_with, enter, pick, symbol_count }
 import ./symbols
 
 with test_tabs
@@ -79,4 +79,42 @@ test "the page says what's missing when there's no chart" {
   tab.type("Width", "100")
   enter(tab, ["0"])
   expect tab.is_visible("Start with the figures")
+}
+
+test "the best three are drawn, and any of them can be chosen" {
+  tab = open_tab("/")
+  expect tab.texts(css(".candidate strong")) == ["1 = 200", "1 = 250", "1 = 500"]
+
+  // At 200, Old Town is drawn as 5 times The Marshes, for a true 5.23. At 250, Hillcrest is 3.33
+  // times The Marshes for 3.10. At 500, The Marshes' 390 is drawn as 500.
+  expect tab.texts(css(".score"))
+    == ["Worst change 4.4%", "Worst change 7.4%", "Worst change 28.2%"]
+  expect tab.texts(css(".candidate .badge")) == ["2 look equal"; 3]
+  expect symbol_count(tab) == 24 + 16 + 10 + 10 + 6 + 2
+  expect tab.count(css(".candidate:nth-child(3) .marks path")) == 29
+  pick(tab, 3)
+  expect chart_words(tab)[1] == "= 500 homes" and symbol_count(tab) == 10 + 7 + 4 + 4 + 3 + 1
+}
+
+test "a chosen unit outlasts a correction, and gives way while it doesn't fit" {
+  tab = open_tab("/")
+  pick(tab, 2)
+  tab.type("Value 1", "4,810")
+  expect chart_words(tab)[1] == "= 250 homes"
+  tab.type("Depth", "56")
+  expect tab.texts(css(".candidate[aria-pressed=true] .kicker")) == ["Best"]
+  expect chart_words(tab)[1] == "= 500 homes"
+}
+
+test "another grid can be chosen, and is forgotten with its chart" {
+  tab = open_tab("/")
+  tab.click("Hundred squares")
+  tab.type("Depth", "120")
+  first_square = css(".preview .marks path:first-child")
+  best = tab.attribute(first_square, "transform")
+  tab.type("Grid", "1")
+  expect tab.attribute(first_square, "transform") != best
+  pick(tab, 2)
+  pick(tab, 1)
+  expect tab.attribute(first_square, "transform") == best
 }

@@ -2,7 +2,7 @@
 import json { Json }
 import unicode
 import ./amounts { Signs }
-import ./grid { Space }
+import ./grid { Shape, Space }
 import ./inks { Ink }
 import ./lengths
 import ./story { Story }
@@ -24,6 +24,9 @@ pub data Draft {
   kind: Kind = :rows,
   symbol: Symbol = :person,
   ink: Ink = :red,
+  // The trial and the grid that the designer has chosen in place of the best ones.
+  picked_id: Int? = none,
+  picked_shape: Shape? = none,
 }
 
 pub Draft is Json

@@ -1,5 +1,6 @@
 // The changes that the designer can make to her draft.
 import ./draft { Draft, Entry }
+import ./grid { Shape }
 import ./inks { Ink }
 import ./symbols { Symbol }
 import ./trial { Kind }
@@ -25,6 +26,8 @@ pub type Edit =
   | kind(Kind)
   | symbol(Symbol)
   | ink(Ink)
+  | pick(trial_id: Int)
+  | shape(Shape)
 
 pub fn apply(edit draft: Draft, change: Edit) {
   match change {
@@ -32,9 +35,13 @@ pub fn apply(edit draft: Draft, change: Edit) {
     :add_entry => if has_room(draft) { add_entry(edit draft) }
     :remove_entry(id) => draft.entries.retain(entry => entry.id != id)
     :allow_halves(is_allowed) => draft.allows_halves = is_allowed
-    :kind(kind) => draft.kind = kind
+    :kind(kind) => if kind != draft.kind {
+      draft = Draft { ..draft, kind, picked_id: none, picked_shape: none }
+    }
     :symbol(symbol) => draft.symbol = symbol
     :ink(ink) => draft.ink = ink
+    :pick(id) => draft = Draft { ..draft, picked_id: id, picked_shape: none }
+    :shape(shape) => draft.picked_shape = shape
   }
 }
 

@@ -37,6 +37,11 @@ pub type LabelSide = beside | above
 
 pub data Grid { bands: List<Band>, pattern: Pattern, labels: LabelSide }
 
+// What tells one of a chart's grids from the others.
+pub data Shape { per_line: Int, labels: LabelSide }
+
+pub fn Grid.shape(self) -> Shape { Shape { per_line: @pattern.per_line, labels: @labels } }
+
 // How far the symbols are from the left edge.
 pub fn Grid.indent(self) -> Int {
   if @labels == :beside { @label_width() + gutter } else { 0 }

@@ -1,6 +1,8 @@
 // The chosen chart, shown large inside the space that it has to fit.
+import ./desk
 import ./drawing { Drawing }
 import ./lengths
+import ./phrases
 import ./picture { Picture }
 import ./story
 import ./trial { Trial }
@@ -20,7 +22,22 @@ pub view Preview(chart: Trial, drawn: Drawing) {
       />
       <div class="ruler down"><span>{lengths.write(space.depth)}</span></div>
     </div>
+    <figcaption><GridSelect chart={chart}/></figcaption>
   </figure>
+}
+
+view GridSelect(chart: Trial) {
+  <label class="inline">
+    "Grid"
+    <select
+      value={chart.find_layout(desk.draft.picked_shape)}
+      on.change={desk.apply(:shape(chart.layouts[value].grid.shape()))}
+    >
+      for i, layout in chart.layouts key i {
+        <option value={i}>{phrases.layout_name(layout)}</option>
+      }
+    </select>
+  </label>
 }
 
 fn describe(chart: Trial) -> Text {

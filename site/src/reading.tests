@@ -19,3 +19,5 @@ pub fn enter(tab: BrowserTab, values: [Str]) {
 pub fn count_with(tab: BrowserTab, attribute: Str, value: Str) -> Int {
   tab.count(css(".preview .marks path[{attribute}='{value}']"))
 }
+
+pub fn pick(tab: BrowserTab, place: Int) { tab.click(css(".candidate:nth-child({place})")) }

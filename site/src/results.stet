@@ -4,7 +4,8 @@ import ./desk
 import ./drawing { Drawing }
 import ./lengths
 import ./preview { Preview }
-import ./trial { Kind }
+import ./shortlist { Shortlist }
+import ./trial { Kind, Trial }
 
 pub view Results() {
   <main>
@@ -18,13 +19,21 @@ pub view Results() {
       view label(kind) { {kind.label} }
     </tabs.Tabs>
     <tabs.Panel id="kinds" class="results">
-      if desk.ranked.first() is some(best) {
-        <Preview chart={best} drawn={Drawing(best, best.layouts[0], desk.draft.ink)}/>
+      if desk.chosen is some(chart) {
+        <Shortlist/>
+        <Chosen chart={chart}/>
       } else {
         <NoChart/>
       }
     </tabs.Panel>
   </main>
+}
+
+view Chosen(chart: Trial) {
+  live drawn =
+    Drawing(chart, chart.layouts[chart.find_layout(desk.draft.picked_shape)], desk.draft.ink)
+
+  <Preview chart={chart} drawn={@drawn}/>
 }
 
 view NoChart() {

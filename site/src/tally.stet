@@ -25,6 +25,8 @@ pub type Tally { pub readonly rows: List<Row> }
   }
   claim every row in @rows { row.halves >= 0 }
 
+pub fn Tally.total_halves(self) -> Int { @rows.sum(row => row.halves) }
+
 // No figure is dropped, renamed or changed.
 pub spec fn Tally.is_of(self, figures: [Figure]) -> Bool {
   @rows.size == figures.size and every i, figure in figures {

@@ -2,7 +2,7 @@
 import ./block { Block }
 import ./captions
 import ./flaws { Flaw }
-import ./grid { Grid, Space }
+import ./grid { Grid, Shape, Space }
 import ./lengths { Length, mm }
 import ./scale { Scale }
 import ./story { Story }
@@ -111,5 +111,10 @@ pub fn Trial.fits(self) -> Bool { not @layouts.is_empty() }
 
 // The depth that's needed, in whole millimetres. It's none if no page is that deep.
 pub fn Trial.depth_to_ask_for(self) -> Length? { Length.of((try @depth_needed).ceil_div(mm) * mm) }
+
+// Returns the position of the layout that has this shape, or else of the best one.
+pub fn Trial.find_layout(self, shape: Shape?) -> Size {
+  @layouts.find_where(layout => layout.grid.shape() == shape) else 0
+}
 
 pub fn Trial.vanished_count(self) -> Int { @flaws.count(flaw => flaw is :vanishes(_)) }

@@ -1,0 +1,36 @@
+// How the page names trials and layouts, and writes the changes that rounding makes.
+import ./lengths
+import ./trial { Layout, Trial }
+
+pub fn title(tried: Trial) -> Text {
+  match tried.scale {
+    :units(unit, _) => "1 = {tried.brief.story.write(unit)}"
+    :hundredths(_) => "{tried.id} × {100 / tried.id}"
+  }
+}
+
+pub fn layout_name(layout: Layout) -> Text {
+  shape = layout.grid.shape()
+  "{shape.per_line} across, labels {shape.labels.name}, {lengths.write(layout.size)} tall"
+}
+
+// Returns a short phrase for each kind of flaw that the trial has.
+pub fn flaw_summary(tried: Trial) -> List<Text> {
+  vanished = tried.vanished_count()
+  alike = tried.flaws.sum(flaw => if flaw is :look_equal(group) { group.size } else { 0 })
+  uneven = tried.flaws.sum(flaw => if flaw is :look_unequal(group) { group.size } else { 0 })
+  var parts = List<Text>()
+  if vanished > 0 { parts.push(vanished.with_noun("vanishes", "vanish")) }
+  if alike > 0 { parts.push("{alike} look equal") }
+  if uneven > 0 { parts.push("{uneven} look unequal") }
+  parts
+}
+
+// A change that's tiny is never written as no change at all.
+pub fn percent(fraction: F64) -> Text {
+  if fraction == 0.0 { return "0%" }
+  digits = (fraction.abs() * 100.0).to_fixed(1)
+  if digits == "0.0" { "<0.1%" } else { "{digits}%" }
+}
+
+expect percent(0.0) == "0%" and percent(0.0004) == "<0.1%" and percent(-0.1234) == "12.3%"
