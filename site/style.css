@@ -93,3 +93,19 @@ label.inline > * { flex: 1; min-width: 0; }
 .facts strong { font: 700 1.4rem/1.15 var(--font-heading); overflow-wrap: anywhere; }
 .kicker { color: var(--primary-text); font-size: 0.7rem; font-weight: 700; letter-spacing: 0.09em; text-transform: uppercase; }
 .badges { display: inline-flex; flex-wrap: wrap; gap: 0.2rem; }
+
+.chosen { display: grid; grid-template-columns: minmax(0, 1fr); gap: 1.25rem; align-items: start; }
+
+@container (min-width: 48rem) {
+  .chosen { grid-template-columns: minmax(0, 2.07fr) minmax(0, 1fr); }
+}
+
+.copy-panel, .warnings { display: grid; grid-template-columns: minmax(0, 1fr); gap: 0.9rem; overflow-wrap: anywhere; }
+.warnings { gap: 0.4rem; }
+.wording { display: grid; grid-template-columns: 1fr auto; align-items: center; padding-top: 0.25rem; border-top: 1px solid var(--foreground); }
+.wording h2 { font-family: inherit; }
+.wording p { grid-column: 1 / -1; font: 1.05rem/1.35 var(--font-heading); }
+.wording:first-child p { font-size: 1.6rem; font-weight: 700; line-height: 1.15; }
+.caution, .all-clear { display: flex; gap: 0.6rem; padding: 0.6rem 0.75rem; border-radius: var(--radius); background: var(--caution); }
+.all-clear { background: light-dark(#e3f0e2, #1c3020); }
+.caution svg, .all-clear svg { flex: none; width: 1.1rem; height: 1.3rem; }

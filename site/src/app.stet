@@ -1,5 +1,6 @@
 // One Icon Stands For chooses what each symbol of a pictogram should stand for.
 import site
+import widgets/toasts
 import ./figures_form { FiguresForm, WordsForm }
 import ./results { Results }
 import ./space_form { LookForm, SpaceForm }
@@ -19,5 +20,6 @@ view Page() {
       <WordsForm/>
     </aside>
     <Results/>
+    <toasts.ToastList/>
   </div>
 }

@@ -1,5 +1,6 @@
 // What the search found, or what to change if it found nothing.
 import widgets/tabs
+import ./copy_panel { CopyPanel, Warning }
 import ./desk
 import ./drawing { Drawing }
 import ./lengths
@@ -19,6 +20,9 @@ pub view Results() {
       view label(kind) { {kind.label} }
     </tabs.Tabs>
     <tabs.Panel id="kinds" class="results">
+      for entry in desk.left_out {
+        <Warning text="{entry.name} is left out of the chart. {entry.advice}"/>
+      }
       if desk.chosen is some(chart) {
         <Shortlist/>
         <Chosen chart={chart}/>
@@ -33,7 +37,10 @@ view Chosen(chart: Trial) {
   live drawn =
     Drawing(chart, chart.layouts[chart.find_layout(desk.draft.picked_shape)], desk.draft.ink)
 
-  <Preview chart={chart} drawn={@drawn}/>
+  <div class="chosen">
+    <Preview chart={chart} drawn={@drawn}/>
+    <CopyPanel chart={chart}/>
+  </div>
 }
 
 view NoChart() {

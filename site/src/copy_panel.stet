@@ -1,0 +1,64 @@
+// What the designer has to know about the chosen chart, and the words to print with it.
+import icons { Icon }
+import widgets/toasts
+import ./desk
+import ./trial { Trial }
+
+pub view CopyPanel(chart: Trial) {
+  <div class="copy-panel">
+    <Wording title="Key" text={chart.brief.story.key(chart.scale)}/>
+    if chart.note.is_empty() {
+      <p class="muted">"Nothing is rounded, so the chart needs no note."</p>
+    } else {
+      <Wording title="Note" text={chart.note}/>
+    }
+    <Warnings chart={chart}/>
+  </div>
+}
+
+view Wording(title: Str, text: Str) {
+  <div class="wording">
+    <h2 class="kicker">{title}</h2>
+    <button
+      class="ghost small"
+      aria-label="Copy the {title.lower_ascii()}"
+      on.click={copy_text(text)}
+    >
+      <Icon name={icons.copy_icon}/>"Copy"
+    </button>
+    <p>{text}</p>
+  </div>
+}
+
+action copy_text(text: Text) {
+  queue if running
+
+  if await Clipboard.write(text) {
+    toasts.show("Copied.", kind: :success)
+  } else {
+    toasts.show(
+      "This browser wouldn't copy it. Select the words, and copy them yourself.",
+      kind: :error,
+    )
+  }
+}
+
+view Warnings(chart: Trial) {
+  story = chart.brief.story
+
+  <div class="warnings" role="status">
+    for i, flaw in chart.flaws key i { <Warning text={story.warning(chart.scale, flaw)}/> }
+    if chart.scale is :hundredths(total) and story.has_odd_percentages() {
+      <Warning text="These percentages add up to {story.write(total)}, so they've been scaled to fill 100 squares."/>
+    }
+    if chart.flaws.is_empty() and desk.left_out.is_empty() {
+      <p class="all-clear">
+        <Icon name={icons.check}/>"Nothing vanishes, and no two different values look equal."
+      </p>
+    }
+  </div>
+}
+
+pub view Warning(text: Str) {
+  <p class="caution"><Icon name={icons.triangle_alert}/>{text}</p>
+}

@@ -1,0 +1,46 @@
+import test_tabs { css, open_tab }
+import ./reading { chart_words, enter }
+
+with test_tabs
+
+const all_clear = "Nothing vanishes, and no two different values look equal."
+
+test "values that look equal are named, and the key and note can be copied" {
+  tab = open_tab("/")
+  expect tab.texts(css(".caution"))
+    == ["Old Town and Harbour look equal: 2,040 and 1,960 each get 10 symbols."]
+  expect not tab.is_visible(all_clear)
+  tab.click("Copy the key")
+  expect tab.copied() == "Each symbol = 200 homes"
+  tab.click("Copy the note")
+  expect tab.copied()
+    == "Rounded to the nearest half symbol. Old Town and Harbour look equal but are not."
+}
+
+test "a category that vanishes is named on the page and on the chart, in both kinds" {
+  tab = open_tab("/")
+  enter(tab, ["10,000", "3"])
+  expect tab.texts(css(".caution")) == ["B vanishes: 3 gets no symbols."]
+  expect chart_words(tab).has("Rounded to the nearest half symbol. B is too small to show.")
+  tab.click("Hundred squares")
+  expect tab.texts(css(".caution")) == ["B vanishes: 3 gets no squares."]
+  expect chart_words(tab).has("Shares are rounded to fill 100 squares. B is too small to show.")
+}
+
+test "an exact chart is all clear, until a figure is left out of it" {
+  tab = open_tab("/")
+  enter(tab, ["300", "200", "100"])
+  expect tab.is_visible(all_clear)
+    and tab.is_visible("Nothing is rounded, so the chart needs no note.")
+  tab.type("Value 3", "")
+  expect tab.texts(css(".caution")) == ["C is left out of the chart. Give it a value."]
+  expect not tab.is_visible(all_clear)
+}
+
+test "percentages that miss a hundred are pointed out" {
+  tab = open_tab("/")
+  enter(tab, ["45%", "30%"])
+  tab.click("Hundred squares")
+  expect tab.texts(css(".caution"))
+    == ["These percentages add up to 75%, so they've been scaled to fill 100 squares."]
+}
