@@ -109,3 +109,11 @@ label.inline > * { flex: 1; min-width: 0; }
 .caution, .all-clear { display: flex; gap: 0.6rem; padding: 0.6rem 0.75rem; border-radius: var(--radius); background: var(--caution); }
 .all-clear { background: light-dark(#e3f0e2, #1c3020); }
 .caution svg, .all-clear svg { flex: none; width: 1.1rem; height: 1.3rem; }
+
+/* The tables */
+
+.results section { display: grid; grid-template-columns: minmax(0, 1fr); gap: 0.5rem; margin-top: 1rem; padding-top: 0.75rem; border-top: 2px solid var(--foreground); }
+.change { display: inline-grid; grid-template-columns: 20cqw 3.75rem; align-items: center; text-align: end; }
+.track { position: relative; height: 1.2rem; background: linear-gradient(var(--muted-foreground) 0 0) center / 1px 100% no-repeat; }
+.bar { position: absolute; inset: 0.25rem auto 0.25rem 50%; background: var(--primary-text); }
+.bar.under { inset-inline: auto 50%; background: var(--guide); }

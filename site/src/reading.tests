@@ -21,3 +21,9 @@ pub fn count_with(tab: BrowserTab, attribute: Str, value: Str) -> Int {
 }
 
 pub fn pick(tab: BrowserTab, place: Int) { tab.click(css(".candidate:nth-child({place})")) }
+
+// Returns each row of the table in this section, with bars between its cells.
+pub fn table_rows(tab: BrowserTab, section: Str) -> List<Text> {
+  cells = tab.texts(css("#{section} tbody tr > *"))
+  cells.chunks(tab.count(css("#{section} thead th"))).list().map(row => row.join(" | "))
+}

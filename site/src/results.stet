@@ -1,5 +1,6 @@
 // What the search found, or what to change if it found nothing.
 import widgets/tabs
+import ./change_tables { ChangeTables }
 import ./copy_panel { CopyPanel, Warning }
 import ./desk
 import ./drawing { Drawing }
@@ -26,6 +27,7 @@ pub view Results() {
       if desk.chosen is some(chart) {
         <Shortlist/>
         <Chosen chart={chart}/>
+        <ChangeTables chart={chart}/>
       } else {
         <NoChart/>
       }

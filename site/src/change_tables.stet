@@ -1,0 +1,88 @@
+// Shows what rounding does to each figure and each comparison.
+import extra/data_table { Column, column }
+import ./change_lines { ChangeLine }
+import ./phrases
+import ./trial { Trial }
+
+// The bars are never scaled to less than this, so that small changes look small.
+const least_full_bar = 0.1
+
+pub view ChangeTables(chart: Trial) {
+  live figure_columns = [
+    column("subject", "Figure"),
+    number_column("truth", "Really"),
+    number_column("symbols", if chart.scale is :hundredths(_) { "Squares" } else { "Symbols" }),
+    number_column("drawn", "Looks like"),
+    column("severity", "Change"),
+  ]
+  live pair_columns = [
+    column("subject", "Comparison"),
+    number_column("truth", "Really"),
+    number_column("drawn", "Looks like"),
+    column("severity", "Change"),
+  ]
+
+  <section id="figures">
+    <h2>"What rounding does to each figure"</h2>
+    <ChangeTable
+      label="Figures"
+      lines={change_lines.of_figures(chart)}
+      columns={@figure_columns}
+      sort=""
+    />
+  </section>
+  <section id="comparisons">
+    <h2>"What it does to each comparison"</h2>
+    <p class="muted">
+      "A reader sees how many times one figure goes into another. A plus means that the chart overstates that."
+    </p>
+    <ChangeTable
+      label="Comparisons"
+      lines={change_lines.of_comparisons(chart)}
+      columns={@pair_columns}
+      sort="-severity"
+    />
+  </section>
+}
+
+fn number_column(field: Str, label: Str) -> Column {
+  column(field, label, sortable: false, numeric: true)
+}
+
+view ChangeTable(label: Str, lines: List<ChangeLine>, columns: [Column], sort: Str) {
+  live table =
+    data_table.table(lines, line => "{line.id}", columns, default_sort: sort, is_paged: false)
+  live full_bar = max(lines.filter_map(line => line.change?.abs()).max() else 0.0, least_full_bar)
+
+  <data_table.Table
+    table={@table}
+    label={label}
+    cards={false}
+    empty="It takes two figures above zero to make a comparison."
+  >
+    view cell(line, field) {
+      if field != "severity" {
+        {@table.cell_text(line, field)}
+      } else if line.change is some(change) {
+        <ChangeBar change={change} full={@full_bar}/>
+      } else {
+        <span class="badge warning">"lost"</span>
+      }
+    }
+  </data_table.Table>
+}
+
+view ChangeBar(change: F64, full: F64) {
+  sign = if change > 0.0 { "+" } else if change < 0.0 { "−" } else { "" }
+
+  <span class="change">
+    <span class="track">
+      <span
+        class="bar"
+        class.under={change < 0.0}
+        style.width="{50.0 * change.abs() / full}%"
+      ></span>
+    </span>
+    "{sign}{phrases.percent(change)}"
+  </span>
+}
