@@ -107,6 +107,7 @@ label.inline > * { flex: 1; min-width: 0; }
 .wording p { grid-column: 1 / -1; font: 1.05rem/1.35 var(--font-heading); }
 .wording:first-child p { font-size: 1.6rem; font-weight: 700; line-height: 1.15; }
 .caution, .all-clear { display: flex; gap: 0.6rem; padding: 0.6rem 0.75rem; border-radius: var(--radius); background: var(--caution); }
+.tip { padding-inline-start: 0.75rem; border-inline-start: 2px solid var(--guide); }
 .all-clear { background: light-dark(#e3f0e2, #1c3020); }
 .caution svg, .all-clear svg { flex: none; width: 1.1rem; height: 1.3rem; }
 

@@ -1,5 +1,5 @@
 // Shows what rounding does to each figure and each comparison.
-import extra/data_table { Column, column }
+import extra/data_table { Column, Query, column }
 import ./change_lines { ChangeLine }
 import ./phrases
 import ./trial { Trial }
@@ -50,8 +50,16 @@ fn number_column(field: Str, label: Str) -> Column {
 }
 
 view ChangeTable(label: Str, lines: List<ChangeLine>, columns: [Column], sort: Str) {
-  live table =
-    data_table.table(lines, line => "{line.id}", columns, default_sort: sort, is_paged: false)
+  // One page holds all 66 pairs of twelve figures.
+  var query = Query { page_size: 100 }
+  live table = data_table.table(
+    lines,
+    line => "{line.id}",
+    columns,
+    @query,
+    default_sort: sort,
+    on.query: @query = value,
+  )
   live full_bar = max(lines.filter_map(line => line.change?.abs()).max() else 0.0, least_full_bar)
 
   <data_table.Table

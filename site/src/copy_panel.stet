@@ -2,7 +2,10 @@
 import icons { Icon }
 import widgets/toasts
 import ./desk
+import ./phrases
+import ./search
 import ./trial { Trial }
+import ./tried_table { UseButton }
 
 pub view CopyPanel(chart: Trial) {
   <div class="copy-panel">
@@ -13,6 +16,7 @@ pub view CopyPanel(chart: Trial) {
       <Wording title="Note" text={chart.note}/>
     }
     <Warnings chart={chart}/>
+    <Tip/>
   </div>
 }
 
@@ -57,6 +61,16 @@ view Warnings(chart: Trial) {
       </p>
     }
   </div>
+}
+
+view Tip() {
+  best = desk.ranked.first() else return
+  better = search.next_better(desk.trials, best) else return
+
+  <p class="tip">
+    "With more room, {phrases.title(better)} would {phrases.gain(better, best)}. "
+    <UseButton tried={better}/>
+  </p>
 }
 
 pub view Warning(text: Str) {

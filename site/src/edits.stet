@@ -2,6 +2,7 @@
 import ./draft { Draft, Entry }
 import ./grid { Shape }
 import ./inks { Ink }
+import ./lengths { Length }
 import ./symbols { Symbol }
 import ./trial { Kind }
 
@@ -27,6 +28,7 @@ pub type Edit =
   | symbol(Symbol)
   | ink(Ink)
   | pick(trial_id: Int)
+  | make_room(trial_id: Int, depth: Length)
   | shape(Shape)
 
 pub fn apply(edit draft: Draft, change: Edit) {
@@ -41,6 +43,12 @@ pub fn apply(edit draft: Draft, change: Edit) {
     :symbol(symbol) => draft.symbol = symbol
     :ink(ink) => draft.ink = ink
     :pick(id) => draft = Draft { ..draft, picked_id: id, picked_shape: none }
+    :make_room(id, depth) => draft = Draft {
+      ..draft,
+      depth: lengths.write(depth),
+      picked_id: id,
+      picked_shape: none,
+    }
     :shape(shape) => draft.picked_shape = shape
   }
 }

@@ -26,6 +26,18 @@ pub fn flaw_summary(tried: Trial) -> List<Text> {
   parts
 }
 
+// Says what the first trial would do better than the second.
+pub fn gain(better: Trial, best: Trial) -> Text {
+  saved = best.vanished_count() - better.vanished_count()
+  if saved > 0 { return "bring back {saved.with_noun("lost figure")}" }
+  change = percent(better.worst_change)
+  if change == percent(best.worst_change) {
+    "tell more values apart"
+  } else {
+    "cut the worst change to {change}"
+  }
+}
+
 // A change that's tiny is never written as no change at all.
 pub fn percent(fraction: F64) -> Text {
   if fraction == 0.0 { return "0%" }

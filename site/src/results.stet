@@ -8,6 +8,7 @@ import ./lengths
 import ./preview { Preview }
 import ./shortlist { Shortlist }
 import ./trial { Kind, Trial }
+import ./tried_table { TriedTable }
 
 pub view Results() {
   <main>
@@ -28,6 +29,7 @@ pub view Results() {
         <Shortlist/>
         <Chosen chart={chart}/>
         <ChangeTables chart={chart}/>
+        <TriedTable/>
       } else {
         <NoChart/>
       }

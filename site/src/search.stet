@@ -31,6 +31,14 @@ pub fn rank(trials: [Trial]) -> List<Trial> {
   trials.filter(tried => tried.fits()).sorted_by(tried => distortion(tried))
 }
 
+// Of the trials that would beat `best` if they fitted, returns the one that needs the least depth.
+pub fn next_better(trials: [Trial], best: Trial) -> Trial? {
+  better = trials.filter(
+    tried => distortion(tried) < distortion(best) and tried.depth_to_ask_for() is not none
+  )
+  better.min_by(tried => tried.depth_needed else panic("it has a depth to ask for"))
+}
+
 // Values that look equal only break a tie, since it's better to draw 1,499 and 1,501 alike than as
 // one symbol and two. Changes are compared to the tenth of a percent that the page shows.
 fn distortion(tried: Trial) -> (Int, Int, Int) {

@@ -1,0 +1,32 @@
+import test_tabs { css, open_tab }
+import ./reading { chart_words, table_rows }
+
+with test_tabs
+
+test "every unit is listed, and one that's off the shortlist can be used" {
+  tab = open_tab("/")
+  expect table_rows(tab, "tried")[..3] == [
+    "1 = 2,500 | 6 | 27.6% | 1 vanishes 2 look equal | Use",
+    "1 = 2,000 | 6½ | 25.5% | 1 vanishes 2 look equal | Use",
+    "1 = 1,000 | 13½ | 35.5% | 2 look equal | Use",
+  ]
+  tab.click("Use 1 = 2,000")
+  expect chart_words(tab)[1] == "= 2,000 homes" and table_rows(tab, "tried")[1].ends_with("In use")
+  expect tab.is_visible("The Marshes vanishes: 390 gets no symbols.")
+}
+
+test "the page offers the next better chart that more depth would allow" {
+  tab = open_tab("/")
+
+  // Hillcrest is then drawn as 12 to The Marshes' 4, or 3 times for a true 3.103.
+  expect tab.has_text(css(".tip"), "With more room, 1 = 100 would cut the worst change to 3.3%.")
+  tab.click(css(".tip button"))
+  expect chart_words(tab)[1] == "= 100 homes" and tab.value("Depth") != "70 mm"
+}
+
+test "a shape that's too wide isn't offered" {
+  tab = open_tab("/")
+  tab.click("Hundred squares")
+  expect table_rows(tab, "tried").last() == "50 × 2 | 100 | 7.1% |  | Needs more width"
+  expect tab.count(css(".tip")) == 0
+}
