@@ -2,12 +2,14 @@
 import icons { Icon }
 import widgets/toasts
 import ./desk
+import ./drawing { Drawing }
 import ./phrases
 import ./search
+import ./svg_file
 import ./trial { Trial }
 import ./tried_table { UseButton }
 
-pub view CopyPanel(chart: Trial) {
+pub view CopyPanel(chart: Trial, drawn: Drawing) {
   <div class="copy-panel">
     <Wording title="Key" text={chart.brief.story.key(chart.scale)}/>
     if chart.note.is_empty() {
@@ -17,7 +19,14 @@ pub view CopyPanel(chart: Trial) {
     }
     <Warnings chart={chart}/>
     <Tip/>
+    <button class="primary" disabled={not desk.left_out.is_empty()} on.click={download(drawn)}>
+      <Icon name={icons.download}/>"Download SVG"
+    </button>
   </div>
+}
+
+fn download(drawn: Drawing) {
+  Files.download(Files.from_bytes("pictogram.svg", "image/svg+xml", svg_file.write(drawn)))
 }
 
 view Wording(title: Str, text: Str) {

@@ -1,5 +1,5 @@
 import test_tabs { css, open_tab }
-import ./reading { chart_words, enter }
+import ./reading { chart_words, enter, pick }
 
 with test_tabs
 
@@ -43,4 +43,33 @@ test "percentages that miss a hundred are pointed out" {
   tab.click("Hundred squares")
   expect tab.texts(css(".caution"))
     == ["These percentages add up to 75%, so they've been scaled to fill 100 squares."]
+}
+
+test "the download is the chart that's shown, at its printed size" {
+  tab = open_tab("/")
+  tab.type("Width", "4in")
+  tab.type("Headline", "Bricks & <mortar>")
+  pick(tab, 3)
+  tab.click("Download SVG")
+  [file] = tab.downloads() else panic("one download")
+  svg = file.text()
+  expect file.name == "pictogram.svg"
+    and svg.contains(`width="288pt"`)
+    and svg.contains(`viewBox="0 0 288 `)
+  expect svg.contains(">Bricks &amp; &lt;mortar&gt;</text>") and svg.contains(">= 500 homes</text>")
+  expect svg.count("<text") == chart_words(tab).size and svg.count("<path") == 1 + 29
+  for number in 1..=29 {
+    shown = css(".preview .marks path:nth-child({number})")
+    pairs =
+      ["d", "fill", "transform"].map(name => "{name}=\"{tab.attribute(shown, name) else "?"}\"")
+    expect svg.contains(pairs.join(" "))
+  }
+}
+
+test "a chart that's missing a figure can't be downloaded" {
+  tab = open_tab("/")
+  tab.type("Value 2", "lots")
+  expect tab.is_disabled("Download SVG")
+  tab.click("Remove figure 2")
+  expect tab.is_enabled("Download SVG")
 }

@@ -43,7 +43,7 @@ view Chosen(chart: Trial) {
 
   <div class="chosen">
     <Preview chart={chart} drawn={@drawn}/>
-    <CopyPanel chart={chart}/>
+    <CopyPanel chart={chart} drawn={@drawn}/>
   </div>
 }
 
