@@ -1,7 +1,9 @@
 // One Icon Stands For chooses what each symbol of a pictogram should stand for.
 import site
 import widgets/toasts
+import widgets/tooltips
 import ./figures_form { FiguresForm, WordsForm }
+import ./masthead { Masthead }
 import ./results { Results }
 import ./space_form { LookForm, SpaceForm }
 
@@ -9,10 +11,7 @@ const config = site.Config { base: "./" }
 
 view Page() {
   <div class="desk">
-    <header class="masthead">
-      <h1>"One Icon Stands For"</h1>
-      <p>"The pictogram that fits your column and bends your figures least."</p>
-    </header>
+    <Masthead/>
     <aside class="form" aria-label="Your chart's settings">
       <FiguresForm/>
       <SpaceForm/>
@@ -21,5 +20,6 @@ view Page() {
     </aside>
     <Results/>
     <toasts.ToastList/>
+    <tooltips.Tooltips/>
   </div>
 }

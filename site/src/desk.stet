@@ -1,10 +1,21 @@
 // The page's state: the draft, and the charts that follow from it.
-import ./edits { Edit }
+import storage
+import extra/undo
+import ./draft { Draft }
+import ./edits { Edit, Field }
 import ./examples { Example }
 import ./search
 
-pub var draft = Example.homes.draft()
+live saved = storage.slot("draft", Example.homes.draft(), on.outside_change: forget_history())
+var history = undo.History<Draft>.new()
 
+// The field that the last change was typed in, so that a run of typing is one step to undo.
+var typing_in: Field? = none
+
+pub live can_undo = @history.can_undo()
+pub live can_redo = @history.can_redo()
+
+pub live draft = @saved.value
 pub live left_out = @draft.readings().left_out
 pub live trials = if @draft.brief() is some(brief) { search.try_all(brief) } else { [] }
 pub live ranked = search.rank(@trials)
@@ -12,4 +23,33 @@ pub live ranked = search.rank(@trials)
 // While the designer's pick doesn't fit, the best chart stands in for it.
 pub live chosen = @ranked.first_where(tried => tried.id == @draft.picked_id) else @ranked.first()
 
-pub fn apply(change: Edit) { edits.apply(edit @draft, change) }
+pub fn apply(change: Edit) {
+  before = copy @draft
+  @saved.change(it => edits.apply(edit it, change))
+  if @draft == before { return }
+
+  field: Field? = if change is :typed(typed_in, _) { typed_in } else { none }
+  if field is none or field != @typing_in { @history.record(before) }
+  @typing_in = field
+}
+
+pub fn step_back() {
+  var restored = copy @draft
+  if @history.undo(edit restored) { restore(restored) }
+}
+
+pub fn step_forward() {
+  var restored = copy @draft
+  if @history.redo(edit restored) { restore(restored) }
+}
+
+fn restore(restored: Draft) {
+  @saved.set(restored)
+  @typing_in = none
+}
+
+// Undo would otherwise erase what another tab has done.
+fn forget_history() {
+  @history.clear()
+  @typing_in = none
+}

@@ -14,7 +14,7 @@ test "blank entries are skipped, and unfinished ones are reported" {
 }
 
 test "there's no brief without a figure above zero and a space" {
-  expect examples.blank().brief() is none
+  expect examples.blank(Example.homes.draft()).brief() is none
   expect Draft { entries: numbered([("A", "0")]) }.brief() is none
   ready = Draft { entries: numbered([("A", "1")]) }
   expect ready.brief()?.space == Space { width: 100_000, depth: 80_000, smallest: 4000 }

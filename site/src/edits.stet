@@ -30,6 +30,7 @@ pub type Edit =
   | pick(trial_id: Int)
   | make_room(trial_id: Int, depth: Length)
   | shape(Shape)
+  | start_from(Draft)
 
 pub fn apply(edit draft: Draft, change: Edit) {
   match change {
@@ -50,6 +51,7 @@ pub fn apply(edit draft: Draft, change: Edit) {
       picked_shape: none,
     }
     :shape(shape) => draft.picked_shape = shape
+    :start_from(other) => draft = other
   }
 }
 

@@ -8,7 +8,11 @@ pub table Example | label: Str {
   poll            | "A poll that adds up to 99%"
 }
 
-pub fn blank() -> Draft { Draft { entries: numbered([("", ""); 6]) } }
+// The space and the look carry over, since the next chart is for the same newspaper.
+pub fn blank(last: Draft) -> Draft {
+  entries = numbered([("", ""); 6])
+  Draft { ..last, entries, headline: "", noun: "", source: "", picked_id: none, picked_shape: none }
+}
 
 pub fn Example.draft(self) -> Draft {
   chosen = match self {

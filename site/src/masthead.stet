@@ -1,0 +1,46 @@
+// The page's title, and the commands that act on the whole draft.
+import icons { Icon }
+import widgets/menus
+import ./desk
+import ./examples { Example }
+
+pub view Masthead() {
+  <header class="masthead">
+    <h1>"One Icon Stands For"</h1>
+    <p>"The pictogram that fits your column and bends your figures least."</p>
+    <div class="row">
+      <button
+        class="ghost icon"
+        aria-label="Undo"
+        data-tip="Undo"
+        disabled={not desk.can_undo}
+        on.click={desk.step_back()}
+      >
+        <Icon name={icons.undo_2}/>
+      </button>
+      <button
+        class="ghost icon"
+        aria-label="Redo"
+        data-tip="Redo"
+        disabled={not desk.can_redo}
+        on.click={desk.step_forward()}
+      >
+        <Icon name={icons.redo_2}/>
+      </button>
+      <menus.Menu>
+        view label() { "Examples" <Icon name={icons.chevron_down}/> }
+        for example in Example.all {
+          <menus.MenuItem on.click={desk.apply(:start_from(example.draft()))}>
+            {example.label}
+          </menus.MenuItem>
+        }
+      </menus.Menu>
+      <button on.click={start_afresh()}>"New chart"</button>
+    </div>
+  </header>
+}
+
+fn start_afresh() {
+  desk.apply(:start_from(examples.blank(desk.draft)))
+  Window.focus("label-0")
+}
