@@ -43,6 +43,7 @@ main { padding: 0.75rem 1.25rem 3rem; }
 
 .form { padding: 0 1.25rem; background: var(--newsprint); }
 .form section { --gap: 0.55rem; padding: 1rem 0 1.15rem; outline: none; }
+.form hgroup { display: flex; flex-flow: row wrap; justify-content: space-between; align-items: baseline; }
 .form section + section { border-top: 1px solid var(--border); }
 
 .entry { flex: 1; display: grid; grid-template-columns: minmax(0, 1fr) 6.5rem auto; align-items: center; gap: 0.15rem 0.35rem; }

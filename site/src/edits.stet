@@ -23,6 +23,7 @@ pub type Edit =
   | typed(Field, Text)
   | add_entry
   | remove_entry(id: Int)
+  | entries(List<Entry>)
   | allow_halves(Bool)
   | kind(Kind)
   | symbol(Symbol)
@@ -35,8 +36,9 @@ pub type Edit =
 pub fn apply(edit draft: Draft, change: Edit) {
   match change {
     :typed(field, text) => set(edit draft, field, text)
-    :add_entry => if has_room(draft) { add_entry(edit draft) }
+    :add_entry => if has_room(draft) { add_entry(edit draft.entries) }
     :remove_entry(id) => draft.entries.retain(entry => entry.id != id)
+    :entries(entries) => draft.entries = entries
     :allow_halves(is_allowed) => draft.allows_halves = is_allowed
     :kind(kind) => if kind != draft.kind {
       draft = Draft { ..draft, kind, picked_id: none, picked_shape: none }
@@ -72,7 +74,7 @@ fn position_of(draft: Draft, id: Int) -> Size? { draft.entries.find_where(entry 
 
 pub fn has_room(draft: Draft) -> Bool { draft.entries.size < max_entries }
 
-fn add_entry(edit draft: Draft) {
-  last_id = draft.entries.map(entry => entry.id).max() else 0
-  draft.entries.push(Entry { id: last_id + 1 })
+pub fn add_entry(edit entries: List<Entry>) {
+  last_id = entries.map(entry => entry.id).max() else 0
+  entries.push(Entry { id: last_id + 1 })
 }

@@ -1,8 +1,11 @@
 // The part of the form where the figures, and the words that go with them, are typed.
 import icons { Icon }
+import extra/data_table/clipboard_text
+import widgets/toasts
 import ./desk
 import ./draft { Entry }
 import ./edits
+import ./pasting
 
 pub view FiguresForm() {
   fn add() {
@@ -11,7 +14,10 @@ pub view FiguresForm() {
   }
 
   <section class="stack" tabindex="-1">
-    <h2>"The figures"</h2>
+    <hgroup>
+      <h2>"The figures"</h2>
+      <small class="muted">"Type, or paste from a spreadsheet."</small>
+    </hgroup>
     for i, entry in desk.draft.entries { <EntryRow entry={entry} number={i + 1}/> }
     <div class="row">
       <button class="small" disabled={not edits.has_room(desk.draft)} on.click={add()}>
@@ -32,6 +38,18 @@ pub view FiguresForm() {
 view EntryRow(entry: Entry, number: Int) {
   live advice = desk.left_out.first_where(other => other.id == entry.id)?.advice
 
+  fn paste(pasted: TextEvent, column: pasting.Column) {
+    lines = clipboard_text.read(pasted.text)
+    if lines.sum(cells => cells.size) <= 1 { return }
+    pasted.prevent_default()
+    entries = pasting.paste(desk.draft.entries, number - 1, column, lines) catch refusal {
+      toasts.show(refusal.advice, kind: :warning)
+      return
+    }
+
+    desk.apply(:entries(entries))
+  }
+
   <div class="entry">
     <input
       id="label-{entry.id}"
@@ -39,6 +57,7 @@ view EntryRow(entry: Entry, number: Int) {
       placeholder="Name"
       value={entry.label}
       on.input={desk.apply(:typed(:label(entry.id), value))}
+      on.paste={paste(event, :names)}
     />
     <input
       class="number"
@@ -48,6 +67,7 @@ view EntryRow(entry: Entry, number: Int) {
       placeholder="Value"
       value={entry.value}
       on.input={desk.apply(:typed(:value(entry.id), value))}
+      on.paste={paste(event, :values)}
     />
     <button
       class="icon ghost small"

@@ -1,0 +1,38 @@
+// Fills the form from cells that were copied in a spreadsheet.
+import ./draft { Entry }
+import ./edits { add_entry, max_entries }
+
+pub type Column = names | values
+
+pub table Refusal | advice: Str {
+  too_wide        | "Paste one column, or two with the names and then the values."
+  too_long        | "That would make more than twelve figures, so nothing was pasted."
+}
+
+// Pastes from the entry `at` down. One column changes only that column. Two take the place of all
+// the later entries, so that no figure from an earlier chart is left at the bottom.
+pub fn paste(
+  take entries: List<Entry>,
+  at: Size,
+  column: Column,
+  lines: [List<Text>],
+) -> List<Entry> {
+  if lines.any(cells => cells.size > 2) { fail Refusal.too_wide }
+  if at + lines.size > max_entries { fail Refusal.too_long }
+  has_both = lines.any(cells => cells.size == 2)
+  if has_both { entries.truncate(at + lines.size) }
+  while entries.size < at + lines.size { add_entry(edit entries) }
+  for i, cells in lines {
+    edit entry = entries[at + i]
+    (first, second) = (cells.get(0) else "", cells.get(1) else "")
+    if has_both {
+      (entry.label, entry.value) = (first, second)
+    } else if column == :names {
+      entry.label = first
+    } else {
+      entry.value = first
+    }
+  }
+
+  entries
+}
