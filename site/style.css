@@ -46,6 +46,8 @@ main { padding: 0.75rem 1.25rem 3rem; }
 .form hgroup { display: flex; flex-flow: row wrap; justify-content: space-between; align-items: baseline; }
 .form section + section { border-top: 1px solid var(--border); }
 
+.entries { gap: 0.35rem; margin-inline: -0.4rem; }
+.entries li { gap: 0.15rem; padding: 0; border: 0; background: var(--newsprint); box-shadow: none; }
 .entry { flex: 1; display: grid; grid-template-columns: minmax(0, 1fr) 6.5rem auto; align-items: center; gap: 0.15rem 0.35rem; }
 .length { display: grid; grid-template-columns: 6.75rem minmax(0, 1fr) 5.5rem; align-items: center; gap: 0.15rem 0.6rem; }
 .length input { min-width: 0; }

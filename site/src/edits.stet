@@ -1,4 +1,6 @@
 // The changes that the designer can make to her draft.
+import extra/sortable/moves { Move }
+import ./amounts
 import ./draft { Draft, Entry }
 import ./grid { Shape }
 import ./inks { Ink }
@@ -23,6 +25,8 @@ pub type Edit =
   | typed(Field, Text)
   | add_entry
   | remove_entry(id: Int)
+  | move_entry(Move<Int>)
+  | sort_entries
   | entries(List<Entry>)
   | allow_halves(Bool)
   | kind(Kind)
@@ -38,6 +42,8 @@ pub fn apply(edit draft: Draft, change: Edit) {
     :typed(field, text) => set(edit draft, field, text)
     :add_entry => if has_room(draft) { add_entry(edit draft.entries) }
     :remove_entry(id) => draft.entries.retain(entry => entry.id != id)
+    :move_entry(move) => move.apply(edit draft.entries, entry => entry.id)
+    :sort_entries => draft.entries.sort_by(entry => largest_first(entry))
     :entries(entries) => draft.entries = entries
     :allow_halves(is_allowed) => draft.allows_halves = is_allowed
     :kind(kind) => if kind != draft.kind {
@@ -70,7 +76,15 @@ fn set(edit draft: Draft, field: Field, text: Str) {
   }
 }
 
-fn position_of(draft: Draft, id: Int) -> Size? { draft.entries.find_where(entry => entry.id == id) }
+// A value that can't be read goes last.
+fn largest_first(entry: Entry) -> Int {
+  reading = amounts.parse(entry.value) catch _ { return Int.max_value() }
+  -reading.amount
+}
+
+pub fn position_of(draft: Draft, id: Int) -> Size? {
+  draft.entries.find_where(entry => entry.id == id)
+}
 
 pub fn has_room(draft: Draft) -> Bool { draft.entries.size < max_entries }
 

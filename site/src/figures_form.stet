@@ -1,6 +1,7 @@
 // The part of the form where the figures, and the words that go with them, are typed.
 import icons { Icon }
 import extra/data_table/clipboard_text
+import extra/sortable { Sortable }
 import widgets/toasts
 import ./desk
 import ./draft { Entry }
@@ -18,10 +19,27 @@ pub view FiguresForm() {
       <h2>"The figures"</h2>
       <small class="muted">"Type, or paste from a spreadsheet."</small>
     </hgroup>
-    for i, entry in desk.draft.entries { <EntryRow entry={entry} number={i + 1}/> }
+    <Sortable
+      class="entries"
+      items={desk.draft.entries}
+      id={entry => entry.id}
+      name={entry => entry.label}
+      label="The figures"
+      by_handle_only
+      on.move={desk.apply(:move_entry(value))}
+    >
+      view row(entry) {
+        if edits.position_of(desk.draft, entry.id) is some(at) {
+          <EntryRow entry={entry} number={at + 1}/>
+        }
+      }
+    </Sortable>
     <div class="row">
       <button class="small" disabled={not edits.has_room(desk.draft)} on.click={add()}>
         <Icon name={icons.plus}/>"Add a figure"
+      </button>
+      <button class="small ghost" on.click={desk.apply(:sort_entries)}>
+        <Icon name={icons.arrow_down_wide_narrow}/>"Largest first"
       </button>
     </div>
     <label class="inline">

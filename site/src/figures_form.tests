@@ -39,3 +39,20 @@ test "a paste that's too long or too wide changes nothing, and says why" {
   tab.paste("Name 1", "A\t1\n".repeat(12))
   expect tab.count(css(".entry")) == 12
 }
+
+test "the figures can be put largest first, by value and not by spelling" {
+  tab = open_tab("/")
+  tab.paste("Name 1", "A\t900\nB\tsoon\nC\t1.2k\nD\t0")
+  tab.click("Largest first")
+  expect [1, 2, 3, 4].map(number => tab.value("Name {number}")) == ["C", "A", "D", "B"]
+}
+
+test "a figure can be moved with the keys, and Escape calls that off" {
+  tab = open_tab("/")
+  for (last_key, first_name) in [("escape", "Riverside"), ("space", "Northgate")] {
+    tab.press_in(css(".entries li:first-child button:not(.ghost)"), "space")
+    tab.press("down")
+    tab.press(last_key)
+    expect tab.value("Name 1") == first_name and chart_words(tab)[2] == first_name
+  }
+}
