@@ -67,7 +67,7 @@ label.inline > * { flex: 1; min-width: 0; }
 
 .measured {
   display: grid;
-  grid-template-columns: minmax(0, calc(27rem * var(--shape))) 1.75rem;
+  grid-template-columns: minmax(0, max(16rem, 27rem * var(--shape))) 1.75rem;
   grid-template-rows: 1.75rem auto;
   justify-content: center;
 }
@@ -88,7 +88,7 @@ label.inline > * { flex: 1; min-width: 0; }
 .no-chart { display: grid; justify-items: center; gap: 0.75rem; padding: 5rem 1.5rem; border-radius: var(--radius); background: var(--pasteboard); text-align: center; }
 
 .shortlist { display: grid; grid-template-columns: repeat(3, minmax(0, 1fr)); gap: 0.75rem; }
-.candidate { display: flex; flex-wrap: wrap; align-items: start; align-content: start; gap: 0.5rem 0.75rem; padding: 0.6rem; border-radius: var(--radius); background: var(--card); box-shadow: inset 0 0 0 1px var(--border); text-align: start; }
+.candidate { display: flex; flex-wrap: wrap; justify-content: start; align-items: start; align-content: start; gap: 0.5rem 0.75rem; padding: 0.6rem; border-radius: var(--radius); background: var(--card); box-shadow: inset 0 0 0 1px var(--border); text-align: start; }
 .candidate:hover { box-shadow: inset 0 0 0 1px var(--foreground); }
 .candidate[aria-pressed="true"] { background: var(--newsprint); box-shadow: inset 0 0 0 2px var(--foreground); }
 .candidate svg { flex: 1 1 8rem; min-width: 0; height: 7.25rem; padding: 0.3rem; background: white; }
@@ -117,7 +117,15 @@ label.inline > * { flex: 1; min-width: 0; }
 /* The tables */
 
 .results section { display: grid; grid-template-columns: minmax(0, 1fr); gap: 0.5rem; margin-top: 1rem; padding-top: 0.75rem; border-top: 2px solid var(--foreground); }
-.change { display: inline-grid; grid-template-columns: 20cqw 3.75rem; align-items: center; text-align: end; }
+.change { display: inline-grid; grid-template-columns: 28cqw 3.75rem; align-items: center; vertical-align: middle; text-align: end; }
 .track { position: relative; height: 1.2rem; background: linear-gradient(var(--muted-foreground) 0 0) center / 1px 100% no-repeat; }
 .bar { position: absolute; inset: 0.25rem auto 0.25rem 50%; background: var(--primary-text); }
 .bar.under { inset-inline: auto 50%; background: var(--guide); }
+
+@container (max-width: 36rem) {
+  .change { display: inline; }
+  .track { display: none; }
+  .candidate svg { height: 5rem; }
+  .results :is(th, td) { padding-inline: 0.25rem; }
+  .results .wrap { min-width: 0; }
+}

@@ -53,7 +53,9 @@ fn label(story: Story, figure: Figure, room: Int, least_width: Int) -> Block {
 
 // Names the colors of a hundred-square chart, in as many columns as there's room for.
 pub fn legend(story: Story, room: Int, max_columns: Int) -> Block {
-  names = aligned_labels(story, room - sample_room(:square))
+  // Beside another column, a value that's lined up on the right would seem to belong to that one.
+  name_room = room - sample_room(:square)
+  names = if max_columns == 1 { aligned_labels(story, name_room) } else { labels(story, name_room) }
   entries = List.filled_by(names.size, i => after_sample(:square, i, names[i]))
   pitch = widest(entries) + column_gap
   columns = ((room + column_gap) / pitch).clamp(1, max_columns)

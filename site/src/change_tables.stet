@@ -9,14 +9,14 @@ const least_full_bar = 0.1
 
 pub view ChangeTables(chart: Trial) {
   live figure_columns = [
-    column("subject", "Figure"),
+    column("subject", "Figure", cell_class: "wrap"),
     number_column("truth", "Really"),
     number_column("symbols", if chart.scale is :hundredths(_) { "Squares" } else { "Symbols" }),
     number_column("drawn", "Looks like"),
     column("severity", "Change"),
   ]
   live pair_columns = [
-    column("subject", "Comparison"),
+    column("subject", "Comparison", cell_class: "wrap"),
     number_column("truth", "Really"),
     number_column("drawn", "Looks like"),
     column("severity", "Change"),

@@ -37,6 +37,7 @@ pub view Masthead() {
       </menus.Menu>
       <button on.click={start_afresh()}>"New chart"</button>
     </div>
+    <a class="narrow-only" href="#charts">"Skip to the charts"</a>
   </header>
 }
 

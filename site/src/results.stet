@@ -11,7 +11,7 @@ import ./trial { Kind, Trial }
 import ./tried_table { TriedTable }
 
 pub view Results() {
-  <main>
+  <main id="charts">
     <tabs.Tabs
       id="kinds"
       aria-label="Kind of chart"
@@ -41,7 +41,7 @@ view Chosen(chart: Trial) {
   live drawn =
     Drawing(chart, chart.layouts[chart.find_layout(desk.draft.picked_shape)], desk.draft.ink)
 
-  <div class="chosen">
+  <div id="chosen" class="chosen">
     <Preview chart={chart} drawn={@drawn}/>
     <CopyPanel chart={chart} drawn={@drawn}/>
   </div>

@@ -2,6 +2,7 @@
 import fields
 import extra/data_table { Query, column }
 import ./desk
+import ./edits { Edit }
 import ./lengths
 import ./phrases
 import ./shortlist { FlawBadges }
@@ -53,21 +54,25 @@ pub view TriedTable() {
   </section>
 }
 
+// The chart is far above this table, so the page goes back up to it.
+fn use(change: Edit) {
+  desk.apply(change)
+  Window.scroll_into_view("chosen")
+}
+
 pub view UseButton(tried: Trial) {
   title = phrases.title(tried)
 
   if desk.chosen?.id == tried.id {
     <strong>"In use"</strong>
   } else if tried.fits() {
-    <button class="link" aria-label="Use {title}" on.click={desk.apply(:pick(tried.id))}>
-      "Use"
-    </button>
+    <button class="link" aria-label="Use {title}" on.click={use(:pick(tried.id))}>"Use"</button>
   } else if tried.depth_to_ask_for() is some(depth) {
     offer = "Make it {lengths.write(depth)} deep"
     <button
       class="link"
       aria-label="{offer}, for {title}"
-      on.click={desk.apply(:make_room(tried.id, depth))}
+      on.click={use(:make_room(tried.id, depth))}
     >
       {offer}
     </button>
