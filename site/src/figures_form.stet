@@ -65,7 +65,7 @@ view EntryRow(entry: Entry, number: Int) {
       return
     }
 
-    desk.apply(:entries(entries))
+    desk.apply(:pasted(entries))
   }
 
   <div class="entry">

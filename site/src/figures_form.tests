@@ -56,3 +56,10 @@ test "a figure can be moved with the keys, and Escape calls that off" {
     expect tab.value("Name 1") == first_name and chart_words(tab)[2] == first_name
   }
 }
+
+test "pasted figures get their own best chart, and not the unit that was picked before" {
+  tab = open_tab("/")
+  tab.click("Use 1 = 1,000")
+  tab.paste("Name 1", "A\t1,250\nB\t250")
+  expect chart_words(tab)[1] == "= 500 homes"
+}
