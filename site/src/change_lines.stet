@@ -1,6 +1,7 @@
 // The lines of the tables that show what rounding does to each figure and each comparison.
 import fields
 import ./scale { Comparison }
+import ./story { Story }
 import ./tally { Row }
 import ./trial { Trial }
 
@@ -24,7 +25,7 @@ pub fn of_figures(chart: Trial) -> List<ChangeLine> {
 fn figure_line(id: Int, chart: Trial, row: Row) -> ChangeLine {
   story = chart.brief.story
   (truth, drawn) = match chart.scale {
-    :units(unit, _) => (story.write(row.value), story.write(row.halves * unit / 2))
+    :units(unit, _) => (story.write(row.value), write_half_of(story, row.halves * unit))
     :hundredths(total) =>
       ("{(F64(row.value) * 100.0 / F64(total)).to_fixed(2)}%", "{row.places()}%")
   }
@@ -32,6 +33,12 @@ fn figure_line(id: Int, chart: Trial, row: Row) -> ChangeLine {
   change: F64? = if row.value > 0 and row.halves == 0 { none } else { chart.scale.change(row) }
   symbols = tally.write_halves(row.halves)
   ChangeLine { id, subject: row.label, truth, symbols, drawn, change, severity: severity(change) }
+}
+
+// Half of a unit such as 0.025 has one more decimal place than an amount can hold.
+fn write_half_of(story: Story, amount: Int) -> Text {
+  half = story.write(amount.ceil_div(2))
+  if amount % 2 == 0 { half } else { "about {half}" }
 }
 
 pub fn of_comparisons(chart: Trial) -> List<ChangeLine> {

@@ -40,3 +40,10 @@ test "one figure has nothing to be compared with" {
   enter(tab, ["12"])
   expect tab.is_visible("It takes two figures above zero to make a comparison.")
 }
+
+test "a reading that needs four decimal places is marked as rounded" {
+  tab = open_tab("/")
+  enter(tab, ["0.036"])
+  tab.click("Use 1 = 0.025")
+  expect table_rows(tab, "figures") == ["A | 0.036 | 1½ | about 0.038 | +4.2%"]
+}
