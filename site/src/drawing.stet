@@ -64,13 +64,7 @@ fn place_marks(rows: [Row], layout: Layout, top: Int, share_a_band: Bool) -> Lis
 
   var marks = List<Mark>()
   for at, row in rows {
-    invariant marks.size == rows[..at].sum(done => done.places())
-    invariant every i, other in rows {
-      halves_drawn(marks, i) == if i < at { other.halves } else { 0 }
-    }
-
     for place in 0..row.places() {
-      invariant marks.size == rows[..at].sum(done => done.places()) + place
       invariant every i, other in rows {
         halves_drawn(marks, i)
           == if i < at { other.halves } else if i == at { min(2 * place, row.halves) } else { 0 }

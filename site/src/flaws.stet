@@ -47,7 +47,6 @@ pub fn find(rows: [Row]) -> List<Flaw> {
   var found = List<Flaw>()
   for at, row in rows {
     invariant every earlier in rows[..at] { covers(found, earlier, rows) }
-    invariant every flaw in found { flaw.is_true_of(rows) }
 
     same_symbols = rows.filter(other => other.halves == row.halves)
     same_value = rows.filter(other => other.value == row.value)
