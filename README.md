@@ -26,7 +26,7 @@ experimental, and it has only been tried in Chromium.
 - **A hundred squares** are whole ones, shared by largest remainders. A tie goes to the smaller
   value, and then the earlier one. So equal values can differ by a square, and the page says so.
 - **The space** holds the headline, key, labels, note and source too, in Helvetica or Arial at 11,
-  7.5 and 6.5 points. Widths outside the Latin alphabet are guessed. Symbols grow to 12 mm tall at
+  7.5 and 6.5 points. Widths of unusual characters are guessed. Symbols grow to 12 mm tall at
   most, unless the smallest legible one is larger.
 - **A chart has up to twelve figures,** from 0 to 500 trillion, with up to three decimals. A true
   zero gets no symbols, and isn't said to vanish. A value that can't be read is left out with a
@@ -38,12 +38,13 @@ These are proved, for every call that returns. The files are in site/src.
 
 | Proved | Where | Only tested |
 |-|-|-|
-| A hundred-square chart has exactly 100 squares, and each figure is less than one from its exact share. | apportion, drawing | That spare squares go to the largest remainders |
+| A hundred-square chart has exactly 100 squares. | tally, drawing | That they fill their rectangle |
+| Apportioning leaves each value less than one square from its exact share. | apportion | That it's given the figures' values, and that spare squares go to the largest remainders |
 | A larger value never gets fewer symbols than a smaller one. | tally, drawing | That the screen and the file show the symbols that were placed |
-| In rows, each figure gets the nearest symbol, or the nearest half if halves are allowed. | tally | That the switch sets this |
+| Rounding to a unit gives each figure the nearest symbol, or the nearest half if halves are allowed. | tally | That it's given the key's unit and the form's choice of halves |
 | Every figure that vanishes, and every group of different values that look equal, is found, with no false alarms. | flaws, trial | Wording and showing the warnings, and finding all equal values that look unequal |
 | By its measurements, every chart that's offered fits the space and has legible symbols. | grid, trial | That those measurements match what's drawn, and that nothing overlaps |
-| Every chart that was tried and fits is ranked by its distortion, and none loses fewer figures than the best. | search | Which units and grids are tried, and how a change is measured |
+| Every chart that was tried and fits is ranked by its distortion, and none loses fewer figures than the best. | search | Which units and grids are tried, and how changes and lost figures are counted |
 | As many entries are charted or reported as have anything typed in them. | draft | Reading numbers and lengths |
 
 The key, the note, the tables, pasting, undo, saving and the rest of the page are only tested.
