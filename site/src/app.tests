@@ -89,6 +89,8 @@ test "the best three are drawn, and any of them can be chosen" {
   // times The Marshes for 3.10. At 500, The Marshes' 390 is drawn as 500.
   expect tab.texts(css(".score"))
     == ["Worst change 4.4%", "Worst change 7.4%", "Worst change 28.2%"]
+  counts = tab.texts(css(".candidate .muted")).map(text => "{text.cut(',').0}")
+  expect counts == ["68 symbols", "54½ symbols", "27½ symbols"]
   expect tab.texts(css(".candidate .badge")) == ["2 look equal"; 3]
   expect symbol_count(tab) == 24 + 16 + 10 + 10 + 6 + 2
   expect tab.count(css(".candidate:nth-child(3) .marks path")) == 29

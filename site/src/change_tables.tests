@@ -1,4 +1,4 @@
-import test_tabs { css, open_tab }
+import test_tabs { css, in_row, open_tab }
 import ./reading { enter, pick, table_rows }
 
 with test_tabs
@@ -15,6 +15,9 @@ test "each figure's rounding is shown for the chosen chart" {
     "The Marshes | 390 | 1 | 500 | +28.2%",
   ]
   expect tab.count(css("#figures .bar.under")) == 2
+
+  // The largest change reaches from the middle of its track to the end.
+  expect (tab.attribute(in_row("+28.2%", css(".bar")), "style") else "").contains("width: 50%")
   pairs = table_rows(tab, "comparisons")
   expect pairs.size == 15 and pairs[0] == "Old Town to The Marshes | 5.23× | 4.00× | −23.5%"
 }

@@ -1,4 +1,4 @@
-import test_tabs { css, open_tab }
+import test_tabs { BrowserTab, css, open_tab }
 import ./reading { chart_words, enter, pick }
 
 with test_tabs
@@ -45,6 +45,12 @@ test "percentages that miss a hundred are pointed out" {
     == ["These percentages add up to 75%, so they've been scaled to fill 100 squares."]
 }
 
+// Writes these attributes of an element in the preview as they'd be in a file.
+fn attributes(tab: BrowserTab, selector: Str, names: [Str]) -> Text {
+  shown = css(".preview {selector}")
+  names.map(name => "{name}=\"{tab.attribute(shown, name) else "?"}\"").join(" ")
+}
+
 test "the download is the chart that's shown, at its printed size" {
   tab = open_tab("/")
   tab.type("Width", "4in")
@@ -58,11 +64,16 @@ test "the download is the chart that's shown, at its printed size" {
     and svg.contains(`viewBox="0 0 288 `)
   expect svg.contains(">Bricks &amp; &lt;mortar&gt;</text>") and svg.contains(">= 500 homes</text>")
   expect svg.count("<text") == chart_words(tab).size and svg.count("<path") == 1 + 29
+  for number in 1..=chart_words(tab).size {
+    expect svg.contains(attributes(tab, "text:nth-child({number})", [
+      "x", "y", "font-size", "font-weight", "fill",
+    ]))
+  }
+
   for number in 1..=29 {
-    shown = css(".preview .marks path:nth-child({number})")
-    pairs =
-      ["d", "fill", "transform"].map(name => "{name}=\"{tab.attribute(shown, name) else "?"}\"")
-    expect svg.contains(pairs.join(" "))
+    expect svg.contains(attributes(tab, ".marks path:nth-child({number})", [
+      "d", "fill", "transform",
+    ]))
   }
 }
 
