@@ -27,3 +27,20 @@ pub fn table_rows(tab: BrowserTab, section: Str) -> List<Text> {
   cells = tab.texts(css("#{section} tbody tr > *"))
   cells.chunks(tab.count(css("#{section} thead th"))).list().map(row => row.join(" | "))
 }
+
+// Begins a chart that has these names and values, no other words, and a space of 100 mm by 80 mm.
+pub fn begin_chart(tab: BrowserTab, figures: [(Str, Str)]) {
+  tab.click("New chart")
+  tab.type("Depth", "80 mm")
+  for i, figure in figures {
+    tab.type("Name {i + 1}", figure.0)
+    tab.type("Value {i + 1}", figure.1)
+  }
+}
+
+// Downloads the chart, and returns the file's text.
+pub fn download(tab: BrowserTab) -> Text {
+  tab.click("Download SVG")
+  files = tab.downloads()
+  (files.last() else panic("nothing was downloaded")).text()
+}
