@@ -1,5 +1,12 @@
 // How sums of money are written, on the page and in the file.
 import test_tabs { BrowserTab, css, open_tab }
+import ./amounts
+import ./change_lines
+import ./draft { Draft, Entry }
+import ./drawing { Drawing }
+import ./phrases
+import ./search
+import ./trial { Kind }
 import ./reading { begin_chart, chart_words, download, table_rows }
 
 fn open_prices() -> BrowserTab {
@@ -75,4 +82,68 @@ test "a hundred squares' total and legend keep their cents" with test_tabs {
   expect printed_values(tab) == ["€12.50", "€37.00"]
   expect table_rows(tab, "figures")
     == ["A | 25.25% | 25 | 25% | −1.0%", "B | 74.75% | 75 | 75% | +0.3%"]
+}
+
+// Expects the text to show just these sums. One that's written in full has the decimals that it
+// needs, but two in place of one, and `if_whole` in place of none.
+fn expect_sums(text: Str, sign: Str, sums: [Int], if_whole: Int) {
+  words = text.words().list().filter(word => word.starts_with(sign))
+  shown = words.map(word => "{word.utf8_lossy().trim_end_chars(ascii_set(",."))}")
+  expect shown.map(sum => Int(amounts.parse(sum).amount)) == sums
+  for i, sum in shown {
+    is_short = sum.ends_with("m") or sum.ends_with("n")
+    decimals = if sums[i] % 1000 == 0 { if_whole } else if sums[i] % 10 == 0 { 2 } else { 3 }
+    expect is_short or (sum.cut('.').1 else "").size == decimals
+  }
+}
+
+// A price is some number of these, so that one chart mixes sizes and precisions.
+table Step             | thousandths: Int {
+  mills                | 1
+  cents                | 10
+  dimes                | 100
+  whole                | 1000
+  hundred_thousands    | 100_000_000
+  too_exact_to_shorten | 1_234_567_500
+}
+
+type Prices = List<(u8, Step)> where 1 <= it.size <= 4
+
+test "every sum that's shown is the true one, with a price's decimals" (
+  prices: Prices,
+  kind: Kind,
+) {
+  set_time_limit(120s)
+  sign = each("$", "£", "€", "¥", "₹")
+  values = prices.map(((count, step)) => Int(count) * step.thousandths)
+  entries = List.filled_by(values.size, id => Entry {
+    id,
+    value: "{sign}{values[id] / 1000}.{(values[id] % 1000).zero_pad(3)}",
+  })
+
+  brief = Draft { entries, kind, width: "1000", depth: "1000" }.brief() else return
+  if_whole_figure = if values.all(value => value % 1000 == 0) { 0 } else { 2 }
+  for tried in search.try_all(brief) {
+    worth = if kind == :rows { tried.id } else { values.sum() }
+    expect_sums(brief.story.key(tried.scale), sign, [worth], 0)
+    printed = Drawing(tried, tried.layouts[0], :red).words.lines.map(line => line.text)
+    expect_sums(printed[0], sign, [worth], 0)
+    expect_sums(printed[1..].join(" "), sign, values, if_whole_figure)
+    for flaw in tried.flaws {
+      named: List<Int> = match flaw {
+        :vanishes(row) => [row.value]
+        :look_equal(group) => group.map(row => Int(row.value))
+        :look_unequal(group) => [group[0].value]
+      }
+
+      expect_sums(brief.story.warning(tried.scale, flaw), sign, named, if_whole_figure)
+    }
+
+    if kind == :hundred { continue }
+    expect_sums(phrases.title(tried), sign, [worth], 0)
+    for i, line in change_lines.of_figures(tried) {
+      expect_sums(line.truth, sign, [values[i]], if_whole_figure)
+      expect_sums(line.drawn, sign, [(tried.tally.rows[i].halves * worth).ceil_div(2)], 0)
+    }
+  }
 }
