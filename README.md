@@ -31,6 +31,10 @@ experimental, and it has only been tried in Chromium.
 - **A chart has up to twelve figures,** from 0 to 500 trillion, with up to three decimals. A true
   zero gets no symbols, and isn't said to vanish. A value that can't be read is left out with a
   warning, and the chart can't be downloaded until it's mended or removed.
+- **Money** in $, £, €, ¥ or ₹ has two decimals if it isn't whole, or three if it needs them, as in
+  £6.50 and £1.459. If any figure isn't whole, the whole figures get two as well, as in £5.00. Any
+  other whole sum has none, such as a unit, a total or what a row looks like. Short forms such as
+  £1.2m, percentages and plain numbers have no zeros added.
 
 ## The rules that it keeps
 
@@ -47,7 +51,8 @@ These are proved, for every call that returns. The files are in site/src.
 | Every chart that was tried and fits is ranked by its distortion, and none loses fewer figures than the best. | search | Which units and grids are tried, and how changes and lost figures are counted |
 | As many entries are charted or reported as have anything typed in them. | draft | Reading numbers and lengths |
 
-The key, the note, the tables, pasting, undo, saving and the rest of the page are only tested.
+How numbers and money are written, the key's words, the note, the tables, pasting, undo, saving and
+the rest of the page are only tested.
 
 ## Stet's parts
 

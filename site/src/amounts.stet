@@ -73,21 +73,34 @@ fn are_thousands(groups: [Str]) -> Bool {
 }
 
 // How one chart writes its numbers. A short notation has "£1.2m" for "£1,200,000".
-pub data Notation { signs: Signs = Signs {}, is_short: Bool = false }
+pub data Notation { signs: Signs = Signs {}, is_short: Bool = false, are_all_whole: Bool = true }
 
 // A chart only abbreviates if all its large values can be, so that they're easy to compare.
 pub fn Notation.suiting(values: [Amount], signs: Signs) -> Notation {
   Notation {
     signs,
     is_short: values.all(value => value < million or abbreviate(value) is not none),
+    are_all_whole: values.all(value => is_whole(value)),
   }
 }
 
-// Writes the amount exactly, and never rounds it.
-pub fn Notation.write(self, amount: Int) -> Text {
-  short = if @is_short { abbreviate(amount) } else { none }
-  "{@signs.before}{short else in_full(amount)}{@signs.after}"
+// Writes an amount that isn't one of the chart's figures, such as a unit or a total.
+pub fn Notation.write(self, amount: Int) -> Text { @write_exactly(amount, not is_whole(amount)) }
+
+// A whole figure has pence if another one does, so that "£5.00" lines up with "£4.80".
+pub fn Notation.write_figure(self, value: Amount) -> Text {
+  @write_exactly(value, not (is_whole(value) and @are_all_whole))
 }
+
+// Never rounds the amount. Only money that's written in full can have pence.
+fn Notation.write_exactly(self, amount: Int, wants_pence: Bool) -> Text {
+  short = if @is_short { abbreviate(amount) } else { none }
+  is_money = not @signs.before.is_empty()
+  full = if is_money and wants_pence { with_pence(amount) } else { in_full(amount) }
+  "{@signs.before}{short else full}{@signs.after}"
+}
+
+fn is_whole(amount: Int) -> Bool { amount % one == 0 }
 
 fn abbreviate(amount: Int) -> Text? {
   for (scale, letters) in [(trillion, "tn"), (billion, "bn"), (million, "m")] {
@@ -98,6 +111,11 @@ fn abbreviate(amount: Int) -> Text? {
   none
 }
 
-fn in_full(amount: Int) -> Text {
-  "{amount / one}.{(amount % one).zero_pad(3)}".without_trailing_zeros().with_commas()
+fn in_full(amount: Int) -> Text { with_three_decimals(amount).without_trailing_zeros() }
+
+// Has two decimals, or three if the last isn't a zero.
+fn with_pence(amount: Int) -> Text { with_three_decimals(amount).trim_suffix("0") }
+
+fn with_three_decimals(amount: Int) -> Text {
+  "{(amount / one).with_commas()}.{(amount % one).zero_pad(3)}"
 }

@@ -45,7 +45,7 @@ pub fn aligned_labels(story: Story, room: Int) -> List<Block> {
 }
 
 fn label(story: Story, figure: Figure, room: Int, least_width: Int) -> Block {
-  value = Block.line(story.write(figure.value), :value)
+  value = Block.line(story.write_figure(figure.value), :value)
   var words = Block.paragraph(figure.label, :label, room - value.width - word_gap)
   words.add(value, max(words.width + word_gap, least_width - value.width), 0)
   words

@@ -25,7 +25,7 @@ pub fn of_figures(chart: Trial) -> List<ChangeLine> {
 fn figure_line(id: Int, chart: Trial, row: Row) -> ChangeLine {
   story = chart.brief.story
   (truth, drawn) = match chart.scale {
-    :units(unit, _) => (story.write(row.value), write_half_of(story, row.halves * unit))
+    :units(unit, _) => (story.write_figure(row.value), write_half_of(story, row.halves * unit))
     :hundredths(total) =>
       ("{(F64(row.value) * 100.0 / F64(total)).to_fixed(2)}%", "{row.places()}%")
   }

@@ -1,5 +1,5 @@
 // What a chart is about, and the words that go with it: its key, its note and its warnings.
-import ./amounts { Notation, Signs }
+import ./amounts { Amount, Notation, Signs }
 import ./flaws { Flaw }
 import ./scale { Scale }
 import ./tally { Figures, Row }
@@ -14,8 +14,13 @@ pub data Story {
 
 pub fn Story.total(self) -> Int { @figures.sum(figure => Int(figure.value)) }
 
-pub fn Story.write(self, amount: Int) -> Text {
-  Notation.suiting(@figures.map(figure => figure.value), @signs).write(amount)
+// Writes a unit, a total or any other amount that isn't one of the figures.
+pub fn Story.write(self, amount: Int) -> Text { @notation().write(amount) }
+
+pub fn Story.write_figure(self, value: Amount) -> Text { @notation().write_figure(value) }
+
+fn Story.notation(self) -> Notation {
+  Notation.suiting(@figures.map(figure => figure.value), @signs)
 }
 
 // Says what one symbol stands for, as in "500 homes" or "1% of £412m".
@@ -84,14 +89,15 @@ fn likeness_note(flaw: Flaw) -> Text? {
 // Tells the designer about a flaw, with the numbers that the printed note has no room for.
 pub fn Story.warning(self, scale: Scale, flaw: Flaw) -> Text {
   match flaw {
-    :vanishes(row) => "{row.label} vanishes: {@write(row.value)} gets {count(scale, 0)}."
+    :vanishes(row) => "{row.label} vanishes: {@write_figure(row.value)} gets {count(scale, 0)}."
     :look_equal(group) => {
-      values = join_with_and(group.map(row => @write(row.value)))
+      values = join_with_and(group.map(row => @write_figure(row.value)))
       "{names(group)} look equal: {values} each get {count(scale, group[0].halves)}."
     }
     :look_unequal(group) => {
       counts = join_with_and(group.map(row => tally.write_halves(row.halves)))
-      "{names(group)} are equal at {@write(group[0].value)}, but get {counts} {symbol_word(scale)}s."
+      value = @write_figure(group[0].value)
+      "{names(group)} are equal at {value}, but get {counts} {symbol_word(scale)}s."
     }
   }
 }
