@@ -15,6 +15,10 @@ pub fn Mark.scale(self) -> F64 { (lengths.points(@size) * 100.0).round() / 10_00
 
 pub data Block { lines: List<Line> = [], samples: List<Mark> = [], width: Int = 0, depth: Int = 0 }
 
+pub spec fn are_legible(marks: [Mark], smallest: Int) -> Bool {
+  every mark in marks { mark.size >= smallest }
+}
+
 pub fn Block.line(text: Str, style: Style) -> Block {
   Block { lines: [Line { text, style }], width: style.width(text), depth: style.line_depth() }
 }

@@ -1,6 +1,6 @@
 // Puts every symbol and word of a chart in its place. The page and the downloaded file are both
 // drawn from this.
-import ./block { Block, Mark }
+import ./block { Block, Mark, are_legible }
 import ./inks { Ink }
 import ./symbols { Symbol }
 import ./tally { Row }
@@ -29,6 +29,12 @@ pub fn Drawing.new(tried: Trial, layout: Layout, ink: Ink) -> Drawing {
         halves_drawn(result.marks, i) >= halves_drawn(result.marks, j)
       }
     }
+  }
+
+  // No symbol in a chart of rows is too small to read, whether it's in a row or in the key.
+  claim if tried.scale is :units(_, _) and tried.layouts.has(layout) {
+    are_legible(result.marks, tried.brief.space.smallest)
+      and are_legible(result.words.samples, tried.brief.space.smallest)
   }
 
   rows = tried.tally.rows

@@ -25,6 +25,15 @@ fn overlap(a: Area, b: Area) -> Bool {
   a.left < b.right and b.left < a.right and a.top < b.bottom and b.top < a.bottom
 }
 
+fn expect_tidy_drawing(drawn: Drawing, space: Space) {
+  found = areas(drawn)
+  for i, area in found {
+    expect area.left >= 0 and area.top >= 0
+    expect area.right <= space.width and area.bottom <= space.depth
+    expect not found[..i].any(other => overlap(area, other))
+  }
+}
+
 // Checks each layout of the best chart, and returns how many there were.
 fn expect_tidy(story: Story, space: Space, kind: Kind, symbol: Symbol) -> Int {
   brief = Brief {
@@ -36,15 +45,7 @@ fn expect_tidy(story: Story, space: Space, kind: Kind, symbol: Symbol) -> Int {
   }
 
   [best, ..] = search.rank(search.try_all(brief)) else return 0
-  for layout in best.layouts {
-    found = areas(Drawing(best, layout, :red))
-    for i, area in found {
-      expect area.left >= 0 and area.top >= 0
-      expect area.right <= space.width and area.bottom <= space.depth
-      expect not found[..i].any(other => overlap(area, other))
-    }
-  }
-
+  for layout in best.layouts { expect_tidy_drawing(Drawing(best, layout, :red), space) }
   best.layouts.size
 }
 
@@ -99,5 +100,36 @@ test "a hundred squares fill their rectangle in the figures' order" {
     expect Set.of(marks.map(mark => mark.x)).size == tried.id
     expect Set.of(marks.map(mark => mark.y)).size == 100 / tried.id
     expect marks.sorted_by(mark => (mark.y, mark.x)).find_where(mark => mark.row == 1) == 13
+  }
+}
+
+test "each offer of depth holds a key that's the right size, with its words centered on it" (
+  width: u8,
+  smallest: u8,
+  noun_words: u8,
+  symbol: Symbol,
+) {
+  set_time_limit(120s)
+  story = Story { figures: lettered([50, 30]), noun: "new ".repeat(noun_words % 12) + "homes" }
+  space = Space {
+    width: Length((25 + Int(width)) * mm),
+    depth: mm,
+    smallest: Length(mm + Int(smallest) * 73),
+  }
+
+  brief = Brief { story, space, symbol }
+  for i, too_deep in search.try_all(brief) {
+    offered = Space { ..space, depth: too_deep.depth_to_ask_for() else continue }
+    tried = search.try_all(Brief { ..brief, space: offered })[i]
+    drawn = Drawing(tried, tried.layouts[0], :red)
+    expect_tidy_drawing(drawn, offered)
+    [key] = drawn.words.samples else panic("the key has one symbol")
+    expect key.size == max(Int(space.smallest), 3 * mm)
+
+    // There's no headline, so the key's words come first.
+    (first, last) = (drawn.words.lines[0], drawn.words.lines[tried.header.lines.size - 1])
+    above = first.y - key.y
+    below = key.y + key.size - (last.y + last.style.line_depth())
+    expect (above - below).abs() <= 1
   }
 }

@@ -1,5 +1,5 @@
 // One way of charting the figures: what it does to them, and which of its grids fit the space.
-import ./block { Block }
+import ./block { Block, are_legible }
 import ./captions
 import ./flaws { Flaw }
 import ./grid { Grid, Shape, Space }
@@ -51,6 +51,14 @@ pub type Trial {
       and max(layout.grid.width(layout.size), max(@header.width, @footer.width))
         <= @brief.space.width
       and @header.depth + layout.grid.depth(layout.size) + @footer.depth <= @brief.space.depth
+  }
+  // In a chart of rows, so is any symbol that's set among the words, as the key's is.
+  claim if @scale is :units(_, _) {
+    are_legible(@header.samples, @brief.space.smallest)
+      and are_legible(@footer.samples, @brief.space.smallest)
+      and every layout in @layouts {
+        every band in layout.grid.bands { are_legible(band.label.samples, @brief.space.smallest) }
+      }
   }
 
 // `grids_for` proposes the grids to try, once it's known how many symbols there are.
