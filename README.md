@@ -28,6 +28,9 @@ experimental, and it has only been tried in Chromium.
 - **The space** holds the headline, key, labels, note and source too, in Helvetica or Arial at 11,
   7.5 and 6.5 points. Widths of unusual characters are guessed. Symbols grow to 12 mm tall at
   most, unless the smallest legible one is larger.
+- **The key's symbol,** in a chart of rows, is as tall as the smallest legible one, or 3 mm if that's
+  more, and its words are centered on it. The color patches in a hundred-square chart's legend are
+  always 3 mm, even if the smallest legible symbol is larger.
 - **A chart has up to twelve figures,** from 0 to 500 trillion, with up to three decimals. A true
   zero gets no symbols, and isn't said to vanish. A value that can't be read is left out with a
   warning, and the chart can't be downloaded until it's mended or removed.
@@ -47,7 +50,8 @@ These are proved, for every call that returns. The files are in site/src.
 | A larger value never gets fewer symbols than a smaller one. | tally, drawing | That the screen and the file show the symbols that were placed |
 | Rounding to a unit gives each figure the nearest symbol, or the nearest half if halves are allowed. | tally | That it's given the key's unit and the form's choice of halves |
 | Every figure that vanishes, and every group of different values that look equal, is found, with no false alarms. | flaws, trial | Wording and showing the warnings, and finding all equal values that look unequal |
-| By its measurements, every chart that's offered fits the space and has legible symbols. | grid, trial | That those measurements match what's drawn, and that nothing overlaps |
+| By its measurements, every chart that's offered fits the space with its words and its key, and its grid's symbols or squares are legible. | grid, trial | That those measurements match what's drawn, that nothing overlaps, and that an offer of more depth is enough |
+| No symbol that's placed in a chart of rows, the key's included, is smaller than the smallest legible one. | trial, drawing | That the key has a symbol, its exact size and centering, and that the screen and the file keep those sizes, to a hundredth of a point |
 | Every chart that was tried and fits is ranked by its distortion, and none loses fewer figures than the best. | search | Which units and grids are tried, and how changes and lost figures are counted |
 | As many entries are charted or reported as have anything typed in them. | draft | Reading numbers and lengths |
 

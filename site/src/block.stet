@@ -19,16 +19,23 @@ pub spec fn are_legible(marks: [Mark], smallest: Int) -> Bool {
   every mark in marks { mark.size >= smallest }
 }
 
+spec fn Block.sample_sizes(self) -> [Int] { @samples.map(mark => mark.size) }
+
 pub fn Block.line(text: Str, style: Style) -> Block {
   Block { lines: [Line { text, style }], width: style.width(text), depth: style.line_depth() }
 }
 
 pub fn Block.paragraph(text: Str, style: Style, room: Int) -> Block {
+  claim result.samples.is_empty()
+
   Block.stack(style.wrap(text, room).map(line => Block.line(line, style)), 0)
 }
 
 // An empty part gets no gap.
 pub fn Block.stack(parts: [Block], gap: Int) -> Block {
+  claim result.sample_sizes()
+    == parts.filter(part => part.depth > 0).flat_map(part => part.sample_sizes())
+
   var whole = Block {}
   for part in parts {
     if part.depth > 0 {

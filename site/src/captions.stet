@@ -1,31 +1,47 @@
 // Sets the words around a chart's symbols: the headline, the key, the labels and the notes.
-import ./block { Block, Mark }
+import ./block { Block, Mark, are_legible }
+import ./grid { Space }
 import ./lengths { mm }
 import ./scale { Scale }
 import ./story { Story }
 import ./symbols { Symbol }
 import ./tally { Figure }
 
-const sample_size = 3 * mm
+const least_key_size = 3 * mm
+const patch_size = 3 * mm
 const word_gap = 6 * mm / 5
 const column_gap = 4 * mm
 
 // The headline and the key. Its depth includes the gap before the symbols.
-pub fn header(story: Story, scale: Scale, symbol: Symbol, room: Int) -> Block {
-  headline = Block.paragraph(story.headline, :headline, room)
-  words = Block.stack([headline, key(story, scale, symbol, room)], mm)
+pub fn header(story: Story, scale: Scale, symbol: Symbol, space: Space) -> Block {
+  claim are_legible(result.samples, space.smallest)
+
+  headline = Block.paragraph(story.headline, :headline, space.width)
+  words = Block.stack([headline, key(story, scale, symbol, space)], mm)
   Block { ..words, depth: words.depth + 3 * mm }
 }
 
 // A hundred-square chart's key has no sample, which would look like one more entry in its legend.
-fn key(story: Story, scale: Scale, symbol: Symbol, room: Int) -> Block {
-  if scale is :hundredths(_) { return Block.paragraph(story.key(scale), :label, room) }
-  worth = Block.paragraph("= {story.worth(scale)}", :label, room - sample_room(symbol))
-  after_sample(symbol, 0, worth)
+fn key(story: Story, scale: Scale, symbol: Symbol, space: Space) -> Block {
+  if scale is :hundredths(_) {
+    return Block.paragraph(story.key(scale), :label, space.width)
+  }
+
+  size = max(Int(space.smallest), least_key_size)
+  indent = sample_room(symbol, size)
+  worth = Block.paragraph("= {story.worth(scale)}", :label, space.width - indent)
+
+  // The symbol and its words are centered on each other, whichever is deeper.
+  depth = max(size, worth.depth)
+  var whole = Block { samples: [Mark { size, y: (depth - size) / 2 }], depth }
+  whole.add(worth, indent, (depth - worth.depth) / 2)
+  whole
 }
 
 // The note and the source. Its depth includes the gap after the symbols.
 pub fn footer(story: Story, note: Str, room: Int) -> Block {
+  claim result.samples.is_empty()
+
   source = if story.source.is_empty() { "" } else { "Source: {story.source}" }
   words = Block.stack([Block.paragraph(note, :note, room), Block.paragraph(source, :note, room)], 0)
   var spaced = Block {}
@@ -35,11 +51,15 @@ pub fn footer(story: Story, note: Str, room: Int) -> Block {
 
 // A label for each figure, with its value just after its name.
 pub fn labels(story: Story, room: Int) -> List<Block> {
+  claim every words in result { words.samples.is_empty() }
+
   story.figures.map(figure => label(story, figure, room, 0))
 }
 
 // A label for each figure, with the values lined up on the right.
 pub fn aligned_labels(story: Story, room: Int) -> List<Block> {
+  claim every words in result { words.samples.is_empty() }
+
   width = widest(labels(story, room))
   story.figures.map(figure => label(story, figure, room, width))
 }
@@ -54,9 +74,9 @@ fn label(story: Story, figure: Figure, room: Int, least_width: Int) -> Block {
 // Names the colors of a hundred-square chart, in as many columns as there's room for.
 pub fn legend(story: Story, room: Int, max_columns: Int) -> Block {
   // Beside another column, a value that's lined up on the right would seem to belong to that one.
-  name_room = room - sample_room(:square)
+  name_room = room - sample_room(:square, patch_size)
   names = if max_columns == 1 { aligned_labels(story, name_room) } else { labels(story, name_room) }
-  entries = List.filled_by(names.size, i => after_sample(:square, i, names[i]))
+  entries = List.filled_by(names.size, i => after_patch(i, names[i]))
   pitch = widest(entries) + column_gap
   columns = ((room + column_gap) / pitch).clamp(1, max_columns)
   var whole = Block {}, x = 0
@@ -68,12 +88,12 @@ pub fn legend(story: Story, room: Int, max_columns: Int) -> Block {
   Block { ..whole, depth: whole.depth + 2 * mm }
 }
 
-fn after_sample(symbol: Symbol, row: Size, words: Block) -> Block {
-  var whole = Block { samples: [Mark { row, size: sample_size }], depth: sample_size }
-  whole.add(words, sample_room(symbol), 0)
+fn after_patch(row: Size, words: Block) -> Block {
+  var whole = Block { samples: [Mark { row, size: patch_size }], depth: patch_size }
+  whole.add(words, sample_room(:square, patch_size), 0)
   whole
 }
 
-fn sample_room(symbol: Symbol) -> Int { sample_size * symbol.width / 100 + word_gap }
+fn sample_room(symbol: Symbol, size: Int) -> Int { size * symbol.width / 100 + word_gap }
 
 fn widest(blocks: [Block]) -> Int { blocks.map(part => part.width).max() else 0 }

@@ -71,7 +71,7 @@ pub fn Trial.new(id: Int, brief: Brief, scale: Scale, grids_for: fn(Tally) -> Li
 
   found = flaws.find(counted.rows)
   note = story.note(scale, counted.rows, found)
-  header = captions.header(story, scale, brief.symbol, space.width)
+  header = captions.header(story, scale, brief.symbol, space)
   footer = captions.footer(story, note, space.width)
   words_depth = header.depth + footer.depth
   grids: List<Grid> = if max(header.width, footer.width) <= space.width {
@@ -97,6 +97,7 @@ pub fn Trial.new(id: Int, brief: Brief, scale: Scale, grids_for: fn(Tally) -> Li
 
 fn layouts_that_fit(grids: [Grid], space: Space, words_depth: Int) -> List<Layout> {
   claim every layout in result { layout.grid.fits(layout.size, space, words_depth) }
+  claim every layout in result { grids.has(layout.grid) }
   claim result.size == grids.count(shape => shape.fits(space.smallest, space, words_depth))
 
   var layouts = List<Layout>()
