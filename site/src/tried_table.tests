@@ -24,6 +24,15 @@ test "the page offers the next better chart that more depth would allow" {
   expect chart_words(tab)[1] == "= 100 homes" and tab.value("Depth") != "70 mm"
 }
 
+test "on a phone, an entry says what its numbers are" {
+  set_time_limit(120s)
+  tab = open_tab("/")
+  tab.resize(390, 800)
+  expect tab.texts(css("#tried tbody tr:nth-child(4) > *"))[..3]
+    == ["1 = 500", "Symbols: 27½", "Worst change: 28.2%"]
+  expect not tab.overflows_horizontally(css("html"))
+}
+
 test "a shape that's too wide isn't offered" {
   tab = open_tab("/")
   tab.click("Hundred squares")
