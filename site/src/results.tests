@@ -11,6 +11,33 @@ test "the page and its tables fit a phone" {
   expect tab.bounding_boxes(css("table")).all(box => box.x + box.width <= 390.0)
 }
 
+// A table may turn into cards, which have no headings, so this tries widths on both sides of that.
+test "at any width, each number in a table is named once, by its heading or in its cell" {
+  set_time_limit(120s)
+  tab = open_tab("/")
+  tab.click(each("Rows of symbols", "Hundred squares"))
+  sections = ["figures", "comparisons", "tried"]
+  expect tab.count(css("table")) == sections.size
+  wide =
+    sections.map(id => (tab.texts(css("#{id} thead th")), tab.texts(css("#{id} tbody tr > *"))))
+  for width in [320, 390, 575, 576, 577, 639, 640, 641, 767, 768, 769, 960] {
+    tab.resize(width, 800)
+    expect not tab.overflows_horizontally(css("html"))
+    for i, id in sections {
+      (headings, cells) = wide[i]
+      has_headings = tab.texts(css("#{id} thead th")) == headings
+      shown = tab.texts(css("#{id} tbody tr > *"))
+      expect shown.size == cells.size
+      for at, cell in cells {
+        is_bare_number =
+          not cell.is_empty() and not cell.contains(" ") and cell.bytes.any(c => c.is_digit())
+        needs_name = is_bare_number and not has_headings
+        expect shown[at] == if needs_name { "{headings[at % headings.size]}: {cell}" } else { cell }
+      }
+    }
+  }
+}
+
 test "in a real browser, every example's words and symbols stay inside the rulers" {
   set_time_limit(120s)
   tab = open_tab("/")
