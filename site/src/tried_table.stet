@@ -43,6 +43,10 @@ pub view TriedTable() {
     <data_table.Table table={@table} label="Charts tried">
       view cell(line, field) {
         tried = desk.trials.first_where(other => other.id == line.id) else return
+        // On a phone each row is a card, which has no headings to name its numbers.
+        if field is "symbols" | "worst_change" and @table.column_for(field) is some(heading) {
+          <span class="narrow-only muted">"{heading.label}: "</span>
+        }
         match field {
           "worst_change" => "{phrases.percent(line.worst_change)}"
           "flaws" => <FlawBadges tried={tried}/>
