@@ -21,6 +21,8 @@ pub spec fn are_legible(marks: [Mark], smallest: Int) -> Bool {
 
 spec fn Block.sample_sizes(self) -> [Int] { @samples.map(mark => mark.size) }
 
+pub spec fn Block.texts(self) -> [Text] { @lines.map(line => line.text) }
+
 pub fn Block.line(text: Str, style: Style) -> Block {
   Block { lines: [Line { text, style }], width: style.width(text), depth: style.line_depth() }
 }
@@ -48,6 +50,8 @@ pub fn Block.stack(parts: [Block], gap: Int) -> Block {
 
 // Puts the part's top left corner at (x, y), and grows to hold it.
 pub fn Block.add(edit self, part: Block, x: Int, y: Int) {
+  claim @texts() == (old self).texts() + part.texts()
+
   for line in part.lines { @lines.push(Line { ..line, x: x + line.x, y: y + line.y }) }
   for mark in part.samples { @samples.push(Mark { ..mark, x: x + mark.x, y: y + mark.y }) }
   @width = max(@width, x + part.width)

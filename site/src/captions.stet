@@ -65,6 +65,8 @@ pub fn aligned_labels(story: Story, room: Int) -> List<Block> {
 }
 
 fn label(story: Story, figure: Figure, room: Int, least_width: Int) -> Block {
+  claim result.samples.is_empty()
+
   value = Block.line(story.write_figure(figure.value), :value)
   var words = Block.paragraph(figure.label, :label, room - value.width - word_gap)
   words.add(value, max(words.width + word_gap, least_width - value.width), 0)

@@ -85,6 +85,13 @@ pub fn Draft.space(self) -> Space? {
 
 // Returns none until the space can be read, and some figure is above zero.
 pub fn Draft.brief(self) -> Brief? {
+  claim if result is some(brief) {
+    brief.story.figures == @readings().figures
+      and brief.space == @space()
+      and brief.kind == @kind
+      and brief.allows_halves == @allows_halves
+  }
+
   readings = @readings()
   story = Story {
     figures: try Figures.of(readings.figures),

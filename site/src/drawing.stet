@@ -20,6 +20,12 @@ spec fn halves_drawn(marks: [Mark], row: Int) -> Int {
   marks.sum(mark => if mark.row != row { 0 } else if mark.is_half { 1 } else { 2 })
 }
 
+// The words are the trial's headline and key, the layout's labels, and the trial's note and source.
+spec fn has_all_its_words(words: Block, tried: Trial, layout: Layout) -> Bool {
+  labels = layout.grid.bands.flat_map(band => band.label.texts())
+  words.texts() == tried.header.texts() + labels + tried.footer.texts()
+}
+
 pub fn Drawing.new(tried: Trial, layout: Layout, ink: Ink) -> Drawing {
   claim every i, row in tried.tally.rows { halves_drawn(result.marks, i) == row.halves }
   claim if tried.scale is :hundredths(_) { result.marks.size == 100 }
@@ -29,6 +35,19 @@ pub fn Drawing.new(tried: Trial, layout: Layout, ink: Ink) -> Drawing {
         halves_drawn(result.marks, i) >= halves_drawn(result.marks, j)
       }
     }
+  }
+
+  claim has_all_its_words(result.words, tried, layout)
+
+  // A reader who counts a figure's symbols and goes by the key is out by half a symbol at most.
+  claim if tried.scale is :units(unit, _) {
+    every i, figure in tried.brief.story.figures {
+      (halves_drawn(result.marks, i) * unit - 2 * figure.value).abs() <= unit
+    }
+  }
+
+  claim if not tried.brief.allows_halves or tried.brief.kind == :hundred {
+    every mark in result.marks { not mark.is_half }
   }
 
   // No symbol in a chart of rows is too small to read, whether it's in a row or in the key.
@@ -51,6 +70,8 @@ pub fn Drawing.new(tried: Trial, layout: Layout, ink: Ink) -> Drawing {
 }
 
 fn place_words(tried: Trial, layout: Layout) -> Block {
+  claim has_all_its_words(result, tried, layout)
+
   (grid, size, top) = (layout.grid, layout.size, tried.header.depth)
   var words = tried.header
   for i, band in grid.bands {
@@ -67,6 +88,10 @@ fn place_marks(rows: [Row], layout: Layout, top: Int, share_a_band: Bool) -> Lis
   proved require every row in rows { row.halves >= 0 }
   claim every i, row in rows { halves_drawn(result, i) == row.halves }
   claim result.size == rows.sum(row => row.places())
+  claim every mark in result { mark.size == layout.size }
+  claim if rows.all(row => row.halves % 2 == 0) {
+    every mark in result { not mark.is_half }
+  }
 
   var marks = List<Mark>()
   for at, row in rows {

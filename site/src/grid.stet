@@ -37,6 +37,11 @@ pub type LabelSide = beside | above
 
 pub data Grid { bands: List<Band>, pattern: Pattern, labels: LabelSide }
 
+// None of its labels has a symbol in it, as a legend does.
+pub spec fn Grid.has_only_words(self) -> Bool {
+  every band in @bands { band.label.samples.is_empty() }
+}
+
 // What tells one of a chart's grids from the others.
 pub data Shape { per_line: Int, labels: LabelSide }
 

@@ -1,7 +1,15 @@
 // What one symbol is worth, and how far that moves the figures and the comparisons between them.
-import ./tally { Row, Unit }
+import ./tally { Row, Tally, Unit }
 
 pub type Scale = units(unit: Unit, allows_halves: Bool) | hundredths(total: Int)
+
+// The symbols were counted at this scale.
+pub spec fn Scale.gives(self, counted: Tally) -> Bool {
+  match self {
+    :units(unit, allows_halves) => counted.is_rounded_to(unit, allows_halves)
+    :hundredths(_) => counted.is_a_hundred()
+  }
+}
 
 // The value that a reader would get by counting the row's symbols.
 fn Scale.reading(self, row: Row) -> F64 {

@@ -11,6 +11,13 @@ import ./trial { Brief, Trial }
 pub const max_symbols = 1000
 
 pub fn try_all(brief: Brief) -> List<Trial> {
+  claim every tried in result { tried.brief == brief }
+
+  // The page names a chart of rows by its id.
+  claim every tried in result {
+    if tried.scale is :units(unit, _) { tried.id == unit }
+  }
+
   match brief.kind {
     :rows => try_units(brief)
     :hundred => try_hundreds(brief)
@@ -47,12 +54,18 @@ fn distortion(tried: Trial) -> (Int, Int, Int) {
 }
 
 fn try_units(brief: Brief) -> List<Trial> {
+  proved require brief.kind == :rows
+
   beside = captions.aligned_labels(brief.story, brief.space.width * 2 / 5)
   above = captions.labels(brief.story, brief.space.width)
-  round_units(brief.story)
-    .map(unit => Trial(unit, brief, :units(unit, brief.allows_halves), counted => {
-      row_grids(brief, counted, beside, :beside) + row_grids(brief, counted, above, :above)
-    }))
+  var trials = List<Trial>()
+  for unit in round_units(brief.story) {
+    counted = Tally.in_units(brief.story.figures, unit, brief.allows_halves)
+    grids = row_grids(brief, counted, beside, :beside) + row_grids(brief, counted, above, :above)
+    trials.push(Trial(unit, brief, :units(unit, brief.allows_halves), counted, grids))
+  }
+
+  trials
 }
 
 // Returns 1, 2, 2.5 and 5 times the powers of ten, from the largest value down. No unit has more
@@ -97,13 +110,21 @@ fn row_grids(brief: Brief, counted: Tally, labels: [Block], side: LabelSide) -> 
 const squares_per_line: List<PerLine> = [10, 20, 5, 25, 4, 50]
 
 fn try_hundreds(brief: Brief) -> List<Trial> {
-  beside = Band { label: captions.legend(brief.story, brief.space.width / 2, 1), places: 100 }
-  above = Band { label: captions.legend(brief.story, brief.space.width, 6), places: 100 }
-  squares_per_line.map(per_line => {
-    pattern = Pattern { per_line, symbol_width: 100, gap: 10, extra_gap: 0 }
-    Trial(per_line, brief, :hundredths(brief.story.total()), _ => [
-      Grid { bands: [beside], pattern, labels: :beside },
-      Grid { bands: [above], pattern, labels: :above },
-    ])
-  })
+  proved require brief.kind == :hundred
+
+  beside = captions.legend(brief.story, brief.space.width / 2, 1)
+  above = captions.legend(brief.story, brief.space.width, 6)
+  counted = Tally.in_hundredths(brief.story.figures)
+  var trials = List<Trial>()
+  for per_line in squares_per_line {
+    grids = [square_grid(per_line, beside, :beside), square_grid(per_line, above, :above)]
+    trials.push(Trial(per_line, brief, :hundredths(brief.story.total()), counted, grids))
+  }
+
+  trials
+}
+
+fn square_grid(per_line: PerLine, legend: Block, side: LabelSide) -> Grid {
+  pattern = Pattern { per_line, symbol_width: 100, gap: 10, extra_gap: 0 }
+  Grid { bands: [Band { label: legend, places: 100 }], pattern, labels: side }
 }

@@ -25,6 +25,11 @@ fn Story.notation(self) -> Notation {
 
 // Says what one symbol stands for, as in "500 homes" or "1% of £412m".
 pub fn Story.worth(self, scale: Scale) -> Text {
+  // In a chart of rows it begins with the unit, though a unit of one may be spelled out.
+  claim if scale is :units(unit, _) {
+    result.starts_with(@write(unit)) or (unit == amounts.one and result.starts_with("one "))
+  }
+
   match scale {
     :units(unit, _) => @quantity(unit)
     :hundredths(_) if @has_odd_percentages() => "1% of the total shown"

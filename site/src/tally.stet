@@ -39,16 +39,20 @@ pub spec fn Tally.is_a_hundred(self) -> Bool {
   @rows.sum(row => row.places()) == 100 and every row in @rows { row.halves % 2 == 0 }
 }
 
-// Rounds each figure to the nearest symbol, or the nearest half of one.
-pub fn Tally.in_units(figures: [Figure], unit: Unit, allows_halves: Bool) -> Tally {
-  claim result.is_of(figures)
-  claim every row in result.rows {
+// Each figure has the nearest symbol, or the nearest half of one. From midway it goes up.
+pub spec fn Tally.is_rounded_to(self, unit: Unit, allows_halves: Bool) -> Bool {
+  every row in @rows {
     if allows_halves {
       -unit < 2 * row.halves * unit - 4 * row.value <= unit
     } else {
       row.halves % 2 == 0 and -unit < row.halves * unit - 2 * row.value <= unit
     }
   }
+}
+
+pub fn Tally.in_units(figures: [Figure], unit: Unit, allows_halves: Bool) -> Tally {
+  claim result.is_of(figures)
+  claim result.is_rounded_to(unit, allows_halves)
 
   Tally {
     rows: figures.map(figure => figure.with_halves(round(figure.value, unit, allows_halves))),

@@ -23,6 +23,14 @@ pub data Brief {
   symbol: Symbol = :square,
 }
 
+// The scale is for the kind of chart that was asked for, and has halves just as the form says.
+spec fn Brief.calls_for(self, scale: Scale) -> Bool {
+  match scale {
+    :units(_, allows_halves) => @kind == :rows and allows_halves == @allows_halves
+    :hundredths(total) => @kind == :hundred and total == @story.figures.sum(figure => figure.value)
+  }
+}
+
 // A grid, and the height of its symbols.
 pub data Layout { grid: Grid, size: Int }
 
@@ -43,6 +51,10 @@ pub type Trial {
   pub readonly depth_needed: Int?,
 }
   claim @tally.is_of(@brief.story.figures)
+  claim @brief.calls_for(@scale)
+  // The symbols are counted at the scale that the key was set for.
+  claim @scale.gives(@tally)
+  claim @header == captions.header(@brief.story, @scale, @brief.symbol, @brief.space)
   claim flaws.leaves_none_out(@flaws, @tally.rows)
   claim if @scale is :hundredths(_) { @tally.is_a_hundred() }
   // Every layout that's offered is legible, and fits the space along with its words.
@@ -61,24 +73,23 @@ pub type Trial {
       }
   }
 
-// `grids_for` proposes the grids to try, once it's known how many symbols there are.
-pub fn Trial.new(id: Int, brief: Brief, scale: Scale, grids_for: fn(Tally) -> List<Grid>) -> Trial {
-  (story, space) = (brief.story, brief.space)
-  counted = match scale {
-    :units(unit, allows_halves) => Tally.in_units(story.figures, unit, allows_halves)
-    :hundredths(_) => Tally.in_hundredths(story.figures)
+// `proposed` are the grids to try.
+pub fn Trial.new(id: Int, brief: Brief, scale: Scale, counted: Tally, proposed: [Grid]) -> Trial {
+  proved require brief.calls_for(scale)
+  proved require counted.is_of(brief.story.figures) and scale.gives(counted)
+  proved require if scale is :units(_, _) {
+    every shape in proposed { shape.has_only_words() }
   }
 
+  claim result.id == id and result.brief == brief and result.scale == scale
+
+  (story, space) = (brief.story, brief.space)
   found = flaws.find(counted.rows)
   note = story.note(scale, counted.rows, found)
   header = captions.header(story, scale, brief.symbol, space)
   footer = captions.footer(story, note, space.width)
   words_depth = header.depth + footer.depth
-  grids: List<Grid> = if max(header.width, footer.width) <= space.width {
-    grids_for(counted)
-  } else {
-    []
-  }
+  grids: [Grid] = if max(header.width, footer.width) <= space.width { proposed } else { [] }
 
   Trial {
     id,
