@@ -20,6 +20,13 @@ pub fn apportion(values: [Amount]) -> List<Int> {
     -values.sum() < 100 * value - result[i] * values.sum() < values.sum()
   }
 
+  // The spare squares go to the largest remainders, so no value is owed a square more than another.
+  claim every i, taker in values {
+    every j, giver in values {
+      100 * taker - result[i] * values.sum() <= 100 * giver - (result[j] - 1) * values.sum()
+    }
+  }
+
   total = values.sum(value => Int(value))
   var counts = List.filled(values.size, 0)
 

@@ -46,6 +46,13 @@ pub fn Drawing.new(tried: Trial, layout: Layout, ink: Ink) -> Drawing {
     }
   }
 
+  // One who counts squares is out by less than one of them.
+  claim if tried.scale is :hundredths(total) {
+    every i, figure in tried.brief.story.figures {
+      (halves_drawn(result.marks, i) * total - 200 * figure.value).abs() < 2 * total
+    }
+  }
+
   claim if not tried.brief.allows_halves or tried.brief.kind == :hundred {
     every mark in result.marks { not mark.is_half }
   }

@@ -14,7 +14,7 @@ pub fn Flaw.vanished_row(self) -> Row? {
 }
 
 // No flaw is a false alarm.
-spec fn Flaw.is_true_of(self, rows: [Row]) -> Bool {
+pub spec fn Flaw.is_true_of(self, rows: [Row]) -> Bool {
   match self {
     :vanishes(row) => rows.has(row) and row.value > 0 and row.halves == 0
     :look_equal(group) => any row in rows {
@@ -28,7 +28,8 @@ spec fn Flaw.is_true_of(self, rows: [Row]) -> Bool {
   }
 }
 
-// The flaws name every category that vanishes, and every two different values that look equal.
+// The flaws name every category that vanishes, every two different values that look equal, and
+// every two equal ones that don't.
 pub spec fn leaves_none_out(flaws: [Flaw], rows: [Row]) -> Bool {
   every row in rows { covers(flaws, row, rows) }
 }
@@ -36,8 +37,11 @@ pub spec fn leaves_none_out(flaws: [Flaw], rows: [Row]) -> Bool {
 spec fn covers(flaws: [Flaw], row: Row, rows: [Row]) -> Bool {
   has_vanished = row.value > 0 and row.halves == 0
   has_double = any other in rows { other.value != row.value and other.halves == row.halves }
+  has_odd_twin = any other in rows { other.value == row.value and other.halves != row.halves }
   (not has_vanished or flaws.has(:vanishes(row)))
     and (not has_double or flaws.has(:look_equal(rows.filter(other => other.halves == row.halves))))
+    and (not has_odd_twin
+      or flaws.has(:look_unequal(rows.filter(other => other.value == row.value))))
 }
 
 pub fn find(rows: [Row]) -> List<Flaw> {

@@ -7,7 +7,9 @@ pub type Scale = units(unit: Unit, allows_halves: Bool) | hundredths(total: Int)
 pub spec fn Scale.gives(self, counted: Tally) -> Bool {
   match self {
     :units(unit, allows_halves) => counted.is_rounded_to(unit, allows_halves)
-    :hundredths(_) => counted.is_a_hundred()
+    :hundredths(total) => counted.is_a_hundred()
+      and counted.has_fair_shares_of(total)
+      and counted.favors_largest_remainders(total)
   }
 }
 

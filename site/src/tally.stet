@@ -50,6 +50,21 @@ pub spec fn Tally.is_rounded_to(self, unit: Unit, allows_halves: Bool) -> Bool {
   }
 }
 
+// Each figure is less than one square from its exact share of the total.
+pub spec fn Tally.has_fair_shares_of(self, total: Int) -> Bool {
+  every row in @rows { (200 * row.value - row.halves * total).abs() < 2 * total }
+}
+
+// No figure could give a square to another and leave the two of them nearer their exact shares.
+pub spec fn Tally.favors_largest_remainders(self, total: Int) -> Bool {
+  every giver in @rows {
+    every taker in @rows {
+      200 * taker.value - taker.halves * total <= 200 * giver.value - (giver.halves - 2) * total
+    }
+  }
+}
+
+// Rounds each figure to the nearest symbol, or the nearest half of one.
 pub fn Tally.in_units(figures: [Figure], unit: Unit, allows_halves: Bool) -> Tally {
   claim result.is_of(figures)
   claim result.is_rounded_to(unit, allows_halves)
@@ -67,6 +82,8 @@ fn round(value: Amount, unit: Unit, allows_halves: Bool) -> Int {
 pub fn Tally.in_hundredths(figures: Figures) -> Tally {
   claim result.is_of(figures)
   claim result.is_a_hundred()
+  claim result.has_fair_shares_of(figures.sum(figure => figure.value))
+  claim result.favors_largest_remainders(figures.sum(figure => figure.value))
 
   counts = apportion(figures.map(figure => figure.value))
   var rows = List<Row>()

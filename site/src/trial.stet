@@ -56,6 +56,7 @@ pub type Trial {
   claim @scale.gives(@tally)
   claim @header == captions.header(@brief.story, @scale, @brief.symbol, @brief.space)
   claim flaws.leaves_none_out(@flaws, @tally.rows)
+  claim every flaw in @flaws { flaw.is_true_of(@tally.rows) }
   claim if @scale is :hundredths(_) { @tally.is_a_hundred() }
   // Every layout that's offered is legible, and fits the space along with its words.
   claim every layout in @layouts {
