@@ -1,5 +1,6 @@
 // The lines of the tables that show what rounding does to each figure and each comparison.
 import fields
+import ./change { Change }
 import ./scale { Comparison }
 import ./story { Story }
 import ./tally { Row }
@@ -12,7 +13,7 @@ pub data ChangeLine {
   truth: Text,
   symbols: Text = "",
   drawn: Text,
-  change: F64?,
+  change: Change?,
   severity: F64,
 }
 
@@ -30,7 +31,7 @@ fn figure_line(id: Int, chart: Trial, row: Row) -> ChangeLine {
       ("{(F64(row.value) * 100.0 / F64(total)).to_fixed(2)}%", "{row.places()}%")
   }
 
-  change: F64? = if row.value > 0 and row.halves == 0 { none } else { chart.scale.change(row) }
+  change: Change? = if row.value > 0 and row.halves == 0 { none } else { chart.scale.change(row) }
   symbols = tally.write_halves(row.halves)
   ChangeLine { id, subject: row.label, truth, symbols, drawn, change, severity: severity(change) }
 }
@@ -59,4 +60,4 @@ fn comparison_line(id: Int, pair: Comparison) -> ChangeLine {
 
 fn times(ratio: F64) -> Text { "{ratio.to_fixed(2).with_commas()}×" }
 
-fn severity(change: F64?) -> F64 { change?.abs() else F64.max_value() }
+fn severity(change: Change?) -> F64 { change?.fraction().abs() else F64.max_value() }

@@ -1,5 +1,6 @@
 // Shows what rounding does to each figure and each comparison.
 import extra/data_table { Column, Query, column }
+import ./change { Change }
 import ./change_lines { ChangeLine }
 import ./phrases
 import ./trial { Trial }
@@ -60,7 +61,8 @@ view ChangeTable(label: Str, lines: List<ChangeLine>, columns: [Column], sort: S
     default_sort: sort,
     on.query: @query = value,
   )
-  live full_bar = max(lines.filter_map(line => line.change?.abs()).max() else 0.0, least_full_bar)
+  live full_bar =
+    max(lines.filter_map(line => line.change?.fraction().abs()).max() else 0.0, least_full_bar)
 
   <data_table.Table
     table={@table}
@@ -80,15 +82,16 @@ view ChangeTable(label: Str, lines: List<ChangeLine>, columns: [Column], sort: S
   </data_table.Table>
 }
 
-view ChangeBar(change: F64, full: F64) {
-  sign = if change > 0.0 { "+" } else if change < 0.0 { "−" } else { "" }
+view ChangeBar(change: Change, full: F64) {
+  fraction = change.fraction()
+  sign = if fraction > 0.0 { "+" } else if fraction < 0.0 { "−" } else { "" }
 
   <span class="change">
     <span class="track">
       <span
         class="bar"
-        class.under={change < 0.0}
-        style.width="{50.0 * change.abs() / full}%"
+        class.under={fraction < 0.0}
+        style.width="{50.0 * fraction.abs() / full}%"
       ></span>
     </span>
     "{sign}{phrases.percent(change)}"

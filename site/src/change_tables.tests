@@ -50,3 +50,14 @@ test "a reading that needs four decimal places is marked as rounded" {
   tab.click("Use 1 = 0.025")
   expect table_rows(tab, "figures") == ["A | 0.036 | 1½ | about 0.038 | +4.2%"]
 }
+
+test "a change that's midway between two tenths is shown as it's ranked, rounded up" {
+  tab = open_tab("/")
+  enter(tab, ["160", "103"])
+  tab.click("Allow half symbols")
+  tab.click("Use 1 = 100")
+
+  // Two symbols to one overstates 160 to 103 by just 28.75%.
+  expect table_rows(tab, "comparisons") == ["A to B | 1.55× | 2.00× | +28.8%"]
+  expect table_rows(tab, "tried")[0] == "1 = 100 | 3 | 28.8% |  | In use"
+}

@@ -1,4 +1,5 @@
 // How the page names trials and layouts, and writes the changes that rounding makes.
+import ./change { Change }
 import ./lengths
 import ./trial { Layout, Trial }
 
@@ -30,19 +31,24 @@ pub fn flaw_summary(tried: Trial) -> List<Text> {
 pub fn gain(better: Trial, best: Trial) -> Text {
   saved = best.vanished_count() - better.vanished_count()
   if saved > 0 { return "bring back {saved.with_noun("lost figure")}" }
-  change = percent(better.worst_change)
-  if change == percent(best.worst_change) {
+  worst = percent(better.worst_change)
+  if worst == percent(best.worst_change) {
     "tell more values apart"
   } else {
-    "cut the worst change to {change}"
+    "cut the worst change to {worst}"
   }
 }
 
 // A change that's tiny is never written as no change at all.
-pub fn percent(fraction: F64) -> Text {
-  if fraction == 0.0 { return "0%" }
-  digits = (fraction.abs() * 100.0).to_fixed(1)
-  if digits == "0.0" { "<0.1%" } else { "{digits}%" }
+pub fn percent(change: Change) -> Text {
+  if change.is_zero() { return "0%" }
+  tenths = change.tenths()
+  if tenths == 0 { "<0.1%" } else { "{tenths / 10}.{tenths % 10}%" }
 }
 
-expect percent(0.0) == "0%" and percent(0.0004) == "<0.1%" and percent(-0.1234) == "12.3%"
+test percent {
+  Change { drawn: 10_000, exact: 10_000 } => "0%"
+  Change { drawn: 10_004, exact: 10_000 } => "<0.1%"
+  Change { drawn: 10_005, exact: 10_000 } => "0.1%"
+  Change { drawn: 8766, exact: 10_000 }   => "12.3%"
+}

@@ -1,4 +1,5 @@
 // What one symbol is worth, and how far that moves the figures and the comparisons between them.
+import ./change { Change, no_change }
 import ./tally { Row, Tally, Unit }
 
 pub type Scale = units(unit: Unit, allows_halves: Bool) | hundredths(total: Int)
@@ -13,25 +14,16 @@ pub spec fn Scale.gives(self, counted: Tally) -> Bool {
   }
 }
 
-// The value that a reader would get by counting the row's symbols.
-fn Scale.reading(self, row: Row) -> F64 {
+// Sets the value that a reader would get by counting the row's symbols against its true one.
+pub fn Scale.change(self, row: Row) -> Change {
+  if row.value == 0 { return no_change }
   match self {
-    :units(unit, _) => F64(row.halves) * F64(unit) / 2.0
-    :hundredths(total) => F64(row.halves) * F64(total) / 200.0
+    :units(unit, _) => Change { drawn: i128(row.halves) * unit, exact: i128(row.value) * 2 }
+    :hundredths(total) => Change { drawn: i128(row.halves) * total, exact: i128(row.value) * 200 }
   }
 }
 
-pub fn Scale.is_exact(self, row: Row) -> Bool {
-  match self {
-    :units(unit, _) => i128(row.halves) * unit == i128(row.value) * 2
-    :hundredths(total) => i128(row.halves) * total == i128(row.value) * 200
-  }
-}
-
-// How much too large the row looks, as a fraction of its value.
-pub fn Scale.change(self, row: Row) -> F64 {
-  if @is_exact(row) { 0.0 } else { @reading(row) / F64(row.value) - 1.0 }
-}
+pub fn Scale.is_exact(self, row: Row) -> Bool { @change(row).is_zero() }
 
 pub data Comparison { larger: Row, smaller: Row }
 
@@ -54,20 +46,19 @@ pub fn Comparison.drawn_ratio(self) -> F64? {
   F64(@larger.halves) / F64(@smaller.halves)
 }
 
-// How much too large the ratio looks, as a fraction of the true one. The difference is taken in
-// whole numbers, so that this is zero just when the ratio is exact.
-pub fn Comparison.change(self) -> F64? {
+// Sets the ratio that's drawn against the true one.
+pub fn Comparison.change(self) -> Change? {
   if @smaller.halves == 0 { return none }
-  drawn = i128(@larger.halves) * @smaller.value
-  exact = i128(@smaller.halves) * @larger.value
-  F64(drawn - exact) / F64(exact)
+  Change {
+    drawn: i128(@larger.halves) * @smaller.value,
+    exact: i128(@smaller.halves) * @larger.value,
+  }
 }
 
-// The largest change to any figure or ratio that's drawn.
-pub fn Scale.worst_change(self, rows: [Row]) -> F64 {
+// The largest change to any figure or ratio that's drawn. A tiny one still counts for more than
+// none.
+pub fn Scale.worst_change(self, rows: [Row]) -> Change {
   to_figures = rows.filter(row => row.halves > 0).map(row => @change(row))
   to_ratios = comparisons(rows).filter_map(pair => pair.change())
-  var worst = 0.0
-  for change in to_figures + to_ratios { worst = max(worst, change.abs()) }
-  worst
+  (to_figures + to_ratios).max_by(it => (it.tenths(), not it.is_zero())) else no_change
 }

@@ -49,8 +49,7 @@ pub fn next_better(trials: [Trial], best: Trial) -> Trial? {
 // Values that look equal only break a tie, since it's better to draw 1,499 and 1,501 alike than as
 // one symbol and two. Changes are compared to the tenth of a percent that the page shows.
 fn distortion(tried: Trial) -> (Int, Int, Int) {
-  change = (tried.worst_change * 1000.0).round().to_int_clamped(0, Int.max_value())
-  (tried.vanished_count(), change, tried.flaws.size)
+  (tried.vanished_count(), tried.worst_change.tenths(), tried.flaws.size)
 }
 
 fn try_units(brief: Brief) -> List<Trial> {

@@ -1,6 +1,7 @@
 // One way of charting the figures: what it does to them, and which of its grids fit the space.
 import ./block { Block, are_legible }
 import ./captions
+import ./change { Change }
 import ./flaws { Flaw }
 import ./grid { Grid, Shape, Space }
 import ./lengths { Length, mm }
@@ -41,7 +42,7 @@ pub type Trial {
   pub readonly scale: Scale,
   pub readonly tally: Tally,
   pub readonly flaws: List<Flaw>,
-  pub readonly worst_change: F64,
+  pub readonly worst_change: Change,
   pub readonly note: Text,
   pub readonly header: Block,
   pub readonly footer: Block,

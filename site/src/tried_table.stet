@@ -15,7 +15,8 @@ TriedLine is fields.Fields
 
 fn line_for(tried: Trial) -> TriedLine {
   symbols = tally.write_halves(tried.tally.total_halves())
-  TriedLine { id: tried.id, title: phrases.title(tried), symbols, worst_change: tried.worst_change }
+  worst_change = tried.worst_change.fraction().abs()
+  TriedLine { id: tried.id, title: phrases.title(tried), symbols, worst_change }
 }
 
 pub view TriedTable() {
@@ -48,7 +49,7 @@ pub view TriedTable() {
           <span class="narrow-only muted">"{heading.label}: "</span>
         }
         match field {
-          "worst_change" => "{phrases.percent(line.worst_change)}"
+          "worst_change" => "{phrases.percent(tried.worst_change)}"
           "flaws" => <FlawBadges tried={tried}/>
           "fit" => <UseButton tried={tried}/>
           else => "{@table.cell_text(line, field)}"
