@@ -1,5 +1,6 @@
 // How far rounding moves a figure or a ratio. It's kept in whole numbers, so that the ranking and
 // the page always round it alike.
+import ./distortion { is_within }
 
 // What a reader sees and what's true, in any one measure.
 pub data Change { drawn: i128, exact: i128 } where exact > 0
@@ -13,5 +14,8 @@ pub fn Change.fraction(self) -> F64 { F64(@drawn - @exact) / F64(@exact) }
 
 // Its size, to the nearest tenth of a percent. From midway it goes up.
 pub fn Change.tenths(self) -> Int {
+  claim result >= 0
+  claim every limit: Int { is_within(limit, @drawn, @exact) == (result <= limit) }
+
   Int((2000 * (@drawn - @exact).abs() + @exact) / (2 * @exact))
 }

@@ -1,4 +1,5 @@
 // The ways in which rounding can mislead a reader, which the page has to own up to.
+import ./distortion
 import ./tally { Row }
 
 pub type Flaw =
@@ -44,13 +45,34 @@ spec fn covers(flaws: [Flaw], row: Row, rows: [Row]) -> Bool {
       or flaws.has(:look_unequal(rows.filter(other => other.value == row.value))))
 }
 
+// For the proof that no group is listed twice: it was found at one of these rows.
+spec fn Flaw.begins_among(self, rows: [Row]) -> Bool {
+  match self {
+    :vanishes(_) => true
+    :look_equal(group) => any row in rows {
+      every other in group { other.halves == row.halves }
+    }
+    :look_unequal(group) => any row in rows {
+      every other in group { other.value == row.value }
+    }
+  }
+}
+
 pub fn find(rows: [Row]) -> List<Flaw> {
   claim leaves_none_out(result, rows)
   claim every flaw in result { flaw.is_true_of(rows) }
 
+  // None is listed twice, since the ranking counts them.
+  claim result.count(flaw => flaw is :vanishes(_)) == distortion.lost_figures(rows)
+  claim result.size == distortion.lost_figures(rows) + distortion.misleading_groups(rows)
+
   var found = List<Flaw>()
   for at, row in rows {
     invariant every earlier in rows[..at] { covers(found, earlier, rows) }
+    invariant every flaw in found { flaw.is_true_of(rows) and flaw.begins_among(rows[..at]) }
+    invariant found.size
+      == distortion.lost_figures(rows[..at])
+        + range_list(0, at).sum(i => distortion.groups_begun_at(i, rows))
 
     same_symbols = rows.filter(other => other.halves == row.halves)
     same_value = rows.filter(other => other.value == row.value)

@@ -1,5 +1,6 @@
 // What one symbol is worth, and how far that moves the figures and the comparisons between them.
 import ./change { Change, no_change }
+import ./distortion
 import ./tally { Row, Tally, Unit }
 
 pub type Scale = units(unit: Unit, allows_halves: Bool) | hundredths(total: Int)
@@ -29,10 +30,31 @@ pub data Comparison { larger: Row, smaller: Row }
 
 // Returns every pair of rows. A zero is left out, since nothing is a multiple of it.
 pub fn comparisons(rows: [Row]) -> List<Comparison> {
+  claim every pair in result {
+    rows.has(pair.larger)
+      and rows.has(pair.smaller)
+      and pair.smaller.value > 0
+      and (pair.larger.value, pair.larger.halves) >= (pair.smaller.value, pair.smaller.halves)
+  }
+
+  claim every larger in rows {
+    every smaller in rows {
+      if smaller.value > 0 and (larger.value, larger.halves) > (smaller.value, smaller.halves) {
+        result.has(Comparison { larger, smaller })
+      }
+    }
+  }
+
   ranked = rows.filter(row => row.value > 0).sorted_by(row => (-row.value, -row.halves))
   var pairs = List<Comparison>()
   for i, larger in ranked {
-    for smaller in ranked[i + 1..] { pairs.push(Comparison { larger, smaller }) }
+    invariant every a in 0..i {
+      every b in a + 1..ranked.size {
+        pairs.has(Comparison { larger: ranked[a], smaller: ranked[b] })
+      }
+    }
+
+    pairs.append(ranked[i + 1..].map(smaller => Comparison { larger, smaller }))
   }
 
   pairs
@@ -58,7 +80,31 @@ pub fn Comparison.change(self) -> Change? {
 // The largest change to any figure or ratio that's drawn. A tiny one still counts for more than
 // none.
 pub fn Scale.worst_change(self, rows: [Row]) -> Change {
+  claim distortion.is_worst_change(result.tenths(), self, rows)
+
+  changes = @changes(rows)
+  var worst = no_change
+  for at, change in changes {
+    invariant worst == no_change or changes.has(worst)
+    invariant every earlier in changes[..at] { earlier.tenths() <= worst.tenths() }
+
+    if (change.tenths(), not change.is_zero()) > (worst.tenths(), not worst.is_zero()) {
+      worst = change
+    }
+  }
+
+  worst
+}
+
+// The change to each figure and each ratio that's drawn.
+fn Scale.changes(self, rows: [Row]) -> List<Change> {
+  claim every limit: Int {
+    if limit >= 0 {
+      distortion.changes_at_most(limit, self, rows)
+        == every change in result { distortion.is_within(limit, change.drawn, change.exact) }
+    }
+  }
+
   to_figures = rows.filter(row => row.halves > 0).map(row => @change(row))
-  to_ratios = comparisons(rows).filter_map(pair => pair.change())
-  (to_figures + to_ratios).max_by(it => (it.tenths(), not it.is_zero())) else no_change
+  to_figures + comparisons(rows).filter_map(pair => pair.change())
 }

@@ -2,6 +2,7 @@
 import ./amounts
 import ./block { Block }
 import ./captions
+import ./distortion { changes_at_most, is_worst_change, lost_figures, misleading_groups }
 import ./grid { Band, Grid, LabelSide, Pattern, PerLine }
 import ./story { Story }
 import ./tally { Tally, Unit }
@@ -29,26 +30,44 @@ pub fn try_all(brief: Brief) -> List<Trial> {
 pub fn rank(trials: [Trial]) -> List<Trial> {
   claim is_permutation(result, trials.filter(tried => tried.fits()))
   claim every later in 0..result.size {
-    every earlier in 0..later { distortion(result[earlier]) <= distortion(result[later]) }
+    every earlier in 0..later { score(result[earlier]) <= score(result[later]) }
   }
 
-  // The chart that's recommended never loses a category if another that fits keeps them all.
-  claim every other in result { result[0].vanished_count() <= other.vanished_count() }
+  claim keeps_ties(result, trials.filter(tried => tried.fits()), (a, b) => score(a) < score(b))
 
-  trials.filter(tried => tried.fits()).sorted_by(tried => distortion(tried))
+  // The chart that's recommended never loses a category if another that fits keeps them all.
+  claim every other in result {
+    lost_figures(result[0].tally.rows) <= lost_figures(other.tally.rows)
+  }
+
+  // Nor is it further from the truth than another that keeps as many.
+  claim every other in result {
+    every tenths: Size {
+      if lost_figures(other.tally.rows) == lost_figures(result[0].tally.rows)
+          and changes_at_most(tenths, other.scale, other.tally.rows) {
+        changes_at_most(tenths, result[0].scale, result[0].tally.rows)
+      }
+    }
+  }
+
+  trials.filter(tried => tried.fits()).sorted_by(tried => score(tried))
 }
 
 // Of the trials that would beat `best` if they fitted, returns the one that needs the least depth.
 pub fn next_better(trials: [Trial], best: Trial) -> Trial? {
-  better = trials.filter(
-    tried => distortion(tried) < distortion(best) and tried.depth_to_ask_for() is not none
-  )
+  better =
+    trials.filter(tried => score(tried) < score(best) and tried.depth_to_ask_for() is not none)
   better.min_by(tried => tried.depth_needed else panic("it has a depth to ask for"))
 }
 
 // Values that look equal only break a tie, since it's better to draw 1,499 and 1,501 alike than as
 // one symbol and two. Changes are compared to the tenth of a percent that the page shows.
-fn distortion(tried: Trial) -> (Int, Int, Int) {
+fn score(tried: Trial) -> (Int, Int, Int) {
+  spec rows = tried.tally.rows
+  claim result.0 == lost_figures(rows)
+  claim is_worst_change(result.1, tried.scale, rows)
+  claim result.2 == lost_figures(rows) + misleading_groups(rows)
+
   (tried.vanished_count(), tried.worst_change.tenths(), tried.flaws.size)
 }
 

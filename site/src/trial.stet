@@ -2,6 +2,7 @@
 import ./block { Block, are_legible }
 import ./captions
 import ./change { Change }
+import ./distortion
 import ./flaws { Flaw }
 import ./grid { Grid, Shape, Space }
 import ./lengths { Length, mm }
@@ -58,6 +59,9 @@ pub type Trial {
   claim @header == captions.header(@brief.story, @scale, @brief.symbol, @brief.space)
   claim flaws.leaves_none_out(@flaws, @tally.rows)
   claim every flaw in @flaws { flaw.is_true_of(@tally.rows) }
+  claim @vanished_count() == distortion.lost_figures(@tally.rows)
+  claim @flaws.size - @vanished_count() == distortion.misleading_groups(@tally.rows)
+  claim distortion.is_worst_change(@worst_change.tenths(), @scale, @tally.rows)
   claim if @scale is :hundredths(_) { @tally.is_a_hundred() }
   // Every layout that's offered is legible, and fits the space along with its words.
   claim every layout in @layouts {
