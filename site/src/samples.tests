@@ -1,6 +1,10 @@
 // Helpers that the tests of the rules share.
 import ./amounts { Amount }
+import ./draft { Draft, Entry }
+import ./inks { Ink }
+import ./symbols { Symbol }
 import ./tally { Figure, Figures }
+import ./trial { Kind }
 
 // Returns figures called A, B, C and so on, which have these whole values.
 pub fn lettered(values: [Int]) -> Figures {
@@ -8,4 +12,85 @@ pub fn lettered(values: [Int]) -> Figures {
     label: "{Char(u8(65 + i % 26))}",
     value: Amount(values[i] * amounts.one),
   })
+}
+
+// A value is some number of these, so that one chart mixes sizes and precisions.
+table Magnitude | thousandths: Int {
+  ones          | 1000
+  tens          | 10_000
+  hundreds      | 100_000
+  tenths        | 100
+  mills         | 1
+  trillions     | 1_000_000_000_000_000
+}
+
+// Values that follow the one before make the ties and near ties that chance seldom would.
+type Value = of(u8, Magnitude) | just_over_the_last | same_as_the_last
+
+type Values = List<Value> where it.size <= 11
+
+const names: List<Text> = [
+  "Ayr",
+  "Bath & <Wells>",
+  "Cork",
+  "Dún Laoghaire",
+  "Ely",
+  "Fife and the Kingdom's long coast",
+  "Goole",
+  "Hull",
+  "Ilkley",
+  "Jarrow",
+  "Kew",
+  "Llanfairpwllgwyngyllgogerychwyrndrobwll",
+]
+
+// Whatever a designer might put in the form, with at least one value above zero.
+pub data Job {
+  first: u8,
+  others: Values,
+  kind: Kind,
+  allows_halves: Bool,
+  symbol: Symbol,
+  ink: Ink,
+  width: u8,
+  depth: u8,
+  smallest: u8,
+  has_words: Bool,
+}
+
+// Returns the figures that are typed in, in thousandths.
+pub fn Job.figures(self) -> List<Figure> {
+  var values: List<Int> = [(Int(@first) + 1) * 10_000]
+  for value in @others {
+    last = values[values.size - 1]
+    values.push(match value {
+      :of(count, magnitude) => Int(count) * magnitude.thousandths
+      :just_over_the_last => last + 1000
+      :same_as_the_last => last
+    })
+  }
+
+  List.filled_by(values.size, i => Figure { label: names[i], value: Amount(values[i]) })
+}
+
+// Generated numbers lean toward zero, which here is a space that most charts fit.
+pub fn Job.draft(self) -> Draft {
+  figures = @figures()
+  Draft {
+    entries: List.filled_by(figures.size, id => Entry {
+      id,
+      label: figures[id].label,
+      value: "{figures[id].value / 1000}.{(figures[id].value % 1000).zero_pad(3)}",
+    }),
+    headline: if @has_words { "A headline that may need two lines" } else { "" },
+    noun: if @has_words { "homes" } else { "" },
+    source: if @has_words { "Us" } else { "" },
+    width: "{25 + (Int(@width) + 75) % 256} mm",
+    depth: "{285 - Int(@depth)} mm",
+    smallest: "{1 + Int(@smallest) / 20}.{(Int(@smallest) % 20 * 5).zero_pad(2)} mm",
+    allows_halves: @allows_halves,
+    kind: @kind,
+    symbol: @symbol,
+    ink: @ink,
+  }
 }

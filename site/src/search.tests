@@ -1,6 +1,6 @@
 import ./grid { Space }
 import ./lengths { Length, mm }
-import ./samples { lettered }
+import ./samples { Job, lettered }
 import ./tally { Figure }
 
 fn brief(values: [Int], width: Int, depth: Int) -> Brief {
@@ -57,4 +57,78 @@ test "the depth that a trial asks for is just enough" {
 
 test "no depth helps a column that's narrower than its words" {
   expect try_all(brief([1_234_567], 9, 1000)).all(tried => tried.depth_needed is none)
+}
+
+// The rest of this file is a slow, plain model of README.md's rules, which shares no code with
+// them.
+fn model_units(values: [Int]) -> List<Int> {
+  decimals = values.map(value => model_decimals(value)).max() else 0
+  var units = List<Int>()
+  for power in 0..=17 {
+    for tenths in [10, 20, 25, 50] {
+      if power > 0 or tenths != 25 { units.push(10.pow(power) * tenths / 10) }
+    }
+  }
+
+  units.reversed().filter(
+    unit => values.any(value => value >= unit)
+      and model_decimals(unit) <= decimals
+      and i128(values.sum()) <= i128(unit) * 1000
+  )
+}
+
+fn model_decimals(thousandths: Int) -> Int {
+  [10, 100, 1000].count(step => thousandths % step != 0)
+}
+
+fn model_halves(value: Int, unit: Int, allows_halves: Bool) -> Int {
+  step = if allows_halves { 1 } else { 2 }
+  var halves = value / unit * 2
+  while ((halves + step) * unit - 2 * value).abs() <= (halves * unit - 2 * value).abs() {
+    halves += step
+  }
+
+  halves
+}
+
+fn model_tenths(drawn: i128, truth: i128) -> i128 {
+  ((drawn - truth).abs() * 10_000 / truth + 5) / 10
+}
+
+fn model_distortion(values: [Int], unit: Int, allows_halves: Bool) -> (Int, i128, Int) {
+  rows = values.map(value => (value, model_halves(value, unit, allows_halves)))
+  drawn = rows.filter(row => row.1 > 0)
+  var worst: i128 = 0
+  for (value, halves) in drawn {
+    worst = max(worst, model_tenths(i128(halves) * unit, i128(value) * 2))
+    for (less, its_halves) in drawn.filter(row => row.0 < value) {
+      worst = max(worst, model_tenths(i128(halves) * less, i128(its_halves) * value))
+    }
+  }
+
+  alike = rows.filter(row => rows.any(other => other.1 == row.1 and other.0 != row.0))
+  (rows.count(row => row.0 > 0 and row.1 == 0), worst, Set.of(alike.map(row => row.1)).size)
+}
+
+test "the units that are tried, their order and the next better one match a plain model" (
+  job: Job,
+) {
+  set_time_limit(120s)
+  values = job.figures().map(figure => Int(figure.value))
+  trials = try_all(Job { ..job, kind: :rows }.draft().brief() else panic("the job can be read"))
+  expect trials.map(tried => tried.id) == model_units(values)
+
+  scores =
+    Map.of(trials, tried => (tried.id, model_distortion(values, tried.id, job.allows_halves)))
+  fitting = trials.filter(tried => tried.fits()).map(tried => tried.id)
+  ranked = rank(trials)
+  expect ranked.map(tried => tried.id) == fitting.sorted_by(unit => (scores[unit], -unit))
+
+  best = ranked.first() else return
+  offers = trials.filter(
+    tried => scores[tried.id] < scores[best.id] and tried.depth_to_ask_for() is not none
+  )
+  offered = next_better(trials, best)
+  expect offered?.depth_needed == offers.filter_map(tried => tried.depth_needed).min()
+  expect offered is none or offers.any(tried => tried.id == offered?.id)
 }
