@@ -1,11 +1,11 @@
 import ./amounts { Amount }
 import ./grid { Space }
 import ./lengths { Length, mm }
-import ./samples { lettered }
+import ./samples { Job, lettered }
 import ./search
 import ./story { Story }
 import ./tally { Figure }
-import ./trial { Brief, Kind }
+import ./trial { Brief, Kind, Trial }
 
 data Area { left: Int, top: Int, right: Int, bottom: Int }
 
@@ -25,28 +25,39 @@ fn overlap(a: Area, b: Area) -> Bool {
   a.left < b.right and b.left < a.right and a.top < b.bottom and b.top < a.bottom
 }
 
+// The file is only as large as the drawing, so that has to hold everything, and fit the space.
 fn expect_tidy_drawing(drawn: Drawing, space: Space) {
-  found = areas(drawn)
+  expect drawn.width <= space.width and drawn.depth <= space.depth
+  found = areas(drawn).sorted_by(area => area.top)
   for i, area in found {
     expect area.left >= 0 and area.top >= 0
-    expect area.right <= space.width and area.bottom <= space.depth
-    expect not found[..i].any(other => overlap(area, other))
+    expect area.right <= drawn.width and area.bottom <= drawn.depth
+    for later in found[i + 1..] {
+      if later.top >= area.bottom { break }
+      expect not overlap(area, later)
+    }
   }
 }
 
-// Checks each layout of the best chart, and returns how many there were.
+fn expect_tidy_layouts(tried: Trial) {
+  for layout in tried.layouts {
+    expect_tidy_drawing(Drawing(tried, layout, :red), tried.brief.space)
+  }
+}
+
+// Checks each layout of each chart, with halves and without, and returns how many there were.
 fn expect_tidy(story: Story, space: Space, kind: Kind, symbol: Symbol) -> Int {
-  brief = Brief {
+  drawn_as = if kind == :hundred { Symbol.square } else { symbol }
+  trials = [true, false].flat_map(allows_halves => search.try_all(Brief {
     story,
     space,
     kind,
-    allows_halves: true,
-    symbol: if kind == :hundred { :square } else { symbol },
-  }
+    allows_halves,
+    symbol: drawn_as,
+  }))
 
-  [best, ..] = search.rank(search.try_all(brief)) else return 0
-  for layout in best.layouts { expect_tidy_drawing(Drawing(best, layout, :red), space) }
-  best.layouts.size
+  for tried in trials { expect_tidy_layouts(tried) }
+  trials.sum(tried => tried.layouts.size)
 }
 
 test "nothing overlaps or leaves the space" (
@@ -132,4 +143,21 @@ test "each offer of depth holds a key that's the right size, with its words cent
     below = key.y + key.size - (last.y + last.style.line_depth())
     expect (above - below).abs() <= 1
   }
+}
+
+// A chart that only just fits is the one that a slip in measuring would push out of its space.
+test "each offer of depth is the least that's enough, and gives a tidy chart" (job: Job) {
+  set_time_limit(120s)
+  brief = job.draft().brief() else panic("the job can be read")
+  for i, tried in search.try_all(brief) {
+    expect_tidy_layouts(tried)
+    depth = tried.depth_to_ask_for() else continue
+    offered = try_at_depth(brief, depth)[i]
+    expect offered.fits() and not try_at_depth(brief, Length(depth - mm))[i].fits()
+    expect_tidy_layouts(offered)
+  }
+}
+
+fn try_at_depth(brief: Brief, depth: Length) -> List<Trial> {
+  search.try_all(Brief { ..brief, space: Space { ..brief.space, depth } })
 }
