@@ -1,0 +1,176 @@
+// Checks a printed chart against the form, as a proofreader would: by counting its symbols and
+// reading its words. It never calls the code that counts, finds flaws or writes the note.
+import ./printed { Printed, Shape, Words }
+import ./samples { Job }
+import ./symbols { Symbol }
+
+// A figure, how its value is printed, and how many halves of a symbol were counted for it.
+pub data Count { name: Text, value: Int, written: Text, halves: Int }
+
+// `key` is as it's printed, but with no spaces.
+pub data Proof { key: Text, counts: List<Count>, note: Text }
+
+pub fn proofread(chart: Printed, job: Job) -> Proof {
+  (form, figures) = (job.draft(), job.figures())
+  expect chart.words.all(line => [11.0, 7.5, 6.5].has(line.size))
+  expect run_on(chart.words.filter(line => line.size == 11.0)) == squeezed(form.headline)
+
+  // After the key, each figure has its name and then its value in bold.
+  body = chart.words.filter(line => line.size == 7.5)
+  values = body.filter(line => line.is_bold)
+  expect values.map(line => thousandths(line.text)) == figures.map(figure => Int(figure.value))
+  labels = List.filled_by(figures.size, i => squeezed(figures[i].label + values[i].text)).join("")
+  key = run_on(body).strip_suffix(labels) else panic("the labels are wrong in {run_on(body)}")
+
+  halves = if job.kind == :rows {
+    count_rows(chart, values, job)
+  } else {
+    count_squares(chart, values, job)
+  }
+
+  counts = List.filled_by(figures.size, i => Count {
+    name: figures[i].label,
+    value: figures[i].value,
+    written: values[i].text,
+    halves: halves[i],
+  })
+
+  for a in counts {
+    expect counts.all(b => a.value <= b.value or a.halves >= b.halves)
+  }
+
+  is_exact = expect_true_key(key.trim_suffix(form.noun), counts, job)
+  note = note_for(counts, is_exact, job)
+  source = if form.source.is_empty() { "" } else { "Source: {form.source}" }
+  expect run_on(chart.words.filter(line => line.size == 6.5)) == squeezed(note + source)
+  Proof { key, counts, note }
+}
+
+// Lines may break anywhere, so words are compared without their spaces.
+pub fn squeezed(text: Str) -> Text { text.replace(" ", "") }
+
+fn run_on(lines: [Words]) -> Text { squeezed(lines.map(line => line.text).join("")) }
+
+fn thousandths(written: Str) -> Int {
+  if written == "oneofthe" { return 1000 }
+  number = written.trim_end_chars(ascii_set("mbtn"))
+  zeros = match written.trim_prefix(number) {
+    "m" => 9
+    "bn" => 12
+    "tn" => 15
+    else => 3
+  }
+
+  (whole, decimals) = number.cut('.')
+  digits = whole.replace(",", "") + (decimals else "").pad_end(zeros, '0')
+  digits.to_int() else panic("{written} isn't a number")
+}
+
+// A symbol belongs to the last label that begins above its foot.
+fn count_rows(chart: Printed, values: [Words], job: Job) -> List<Int> {
+  (whole, half) = (symbols.outline(job.symbol, false), symbols.outline(job.symbol, true))
+  expect chart.samples.map(sample => sample.outline) == [whole]
+  expect (chart.samples + chart.symbols).all(symbol => symbol.color == job.ink.color)
+  var halves = List.filled(values.size, 0)
+  for symbol in chart.symbols {
+    at = values.count(line => line.y - line.size < symbol.y + symbol.height) - 1
+    expect halves[at] % 2 == 0  // Only a row's last symbol can be a half.
+    expect symbol.outline == whole or (symbol.outline == half and job.allows_halves)
+    halves[at] += if symbol.outline == whole { 2 } else { 1 }
+  }
+
+  halves
+}
+
+// A square belongs to the label that has a patch of its color.
+fn count_squares(chart: Printed, values: [Words], job: Job) -> List<Int> {
+  patches = chart.samples
+  expect patches.size == values.size and patches[0].color == job.ink.color
+  expect Set.of(patches.map(patch => patch.color)).size == patches.size
+  for i, patch in patches {
+    expect patch.x < values[i].x and 0.0 < values[i].y - patch.y < patch.height
+  }
+
+  expect (patches + chart.symbols).all(square => square.outline == symbols.outline(:square, false))
+  squares = patches.map(patch => chart.symbols.count(square => square.color == patch.color))
+  expect chart.symbols.size == 100 and squares.sum() == 100
+  squares.map(count => 2 * count)
+}
+
+// Expects the key to give each figure's value as nearly as symbols can, and returns whether it
+// gives them all exactly.
+fn expect_true_key(key: Str, counts: [Count], job: Job) -> Bool {
+  if job.kind == :hundred {
+    total = thousandths(key.trim_prefix("Eachsquare=1%of"))
+    expect total == counts.sum(count => count.value)
+    errors = counts.map(count => (i128(count.halves / 2) * total - i128(count.value) * 100).abs())
+    expect errors.all(error => error < total)
+    return errors.all(error => error == 0)
+  }
+
+  unit = thousandths(key.trim_prefix("="))
+  errors = counts.map(count => (count.halves * unit - 2 * count.value).abs())
+  expect errors.all(error => (if job.allows_halves { 2 * error } else { error }) <= unit)
+  errors.all(error => error == 0)
+}
+
+pub fn vanished(counts: [Count]) -> List<Count> {
+  counts.filter(count => count.value > 0 and count.halves == 0)
+}
+
+// Groups the figures that are alike in one way, and keeps the groups that differ in another.
+fn mixed_groups(
+  counts: [Count],
+  alike: fn(Count) -> Int,
+  differs: fn(Count) -> Int,
+) -> List<List<Count>> {
+  var groups = Map<Int, List<Count>>()
+  for count in counts { groups.get_or_insert(alike(count), []).push(count) }
+  groups.values().filter(group => group.any(count => differs(count) != differs(group[0])))
+}
+
+pub fn looking_equal(counts: [Count]) -> List<List<Count>> {
+  mixed_groups(counts, count => count.halves, count => count.value)
+}
+
+pub fn looking_unequal(counts: [Count]) -> List<List<Count>> {
+  mixed_groups(counts, count => count.value, count => count.halves)
+}
+
+// Writes "A", "A and B" or "A, B and C".
+pub fn listed(group: [Count], word: fn(Count) -> Text) -> Text {
+  var text = ""
+  for i, count in group {
+    text += if i == 0 { "" } else if i == group.size - 1 { " and " } else { ", " }
+    text += word(count)
+  }
+
+  text
+}
+
+fn note_for(counts: [Count], is_exact: Bool, job: Job) -> Text {
+  if is_exact { return "" }
+  var note: Text = match (job.kind, job.allows_halves) {
+    (:rows, true) => "Rounded to the nearest half symbol."
+    (:rows, false) => "Rounded to the nearest symbol."
+    (:hundred, _) => "Shares are rounded to fill 100 squares."
+  }
+
+  lost = vanished(counts)
+  if lost.size == 1 { note += " {lost[0].name} is too small to show." }
+  if lost.size > 1 {
+    note += " {listed(lost, it => it.name)} are too small to show."
+  }
+
+  for count in counts {
+    for group in looking_equal(counts).filter(group => group[0] == count and count.halves > 0) {
+      note += " {listed(group, it => it.name)} look equal but are not."
+    }
+
+    for group in looking_unequal(counts).filter(group => group[0] == count) {
+      note += " {listed(group, it => it.name)} are equal, but the squares do not divide evenly."
+    }
+  }
+
+  note
+}

@@ -1,0 +1,42 @@
+import ./printed { Printed, is_near }
+import ./proofreading { proofread }
+import ./samples { Job }
+import ./search
+
+fn in_points(length: Int) -> F64 { F64(length) * 72.0 / 25_400.0 }
+
+// Expects the file to have everything where the drawing put it, and at that size.
+fn expect_faithful(file: Printed, drawn: Drawing) {
+  expect is_near(file.width, in_points(drawn.width)) and is_near(file.depth, in_points(drawn.depth))
+  expect file.fonts.starts_with("Helvetica, Arial")
+  expect file.words.map(line => line.text) == drawn.words.lines.map(line => line.text)
+  for i, line in drawn.words.lines {
+    words = file.words[i]
+    expect is_near(words.x, in_points(line.x)) and is_near(words.size, in_points(line.style.size))
+    expect words.is_bold == line.style.is_bold and words.color == line.style.color
+
+    // Helvetica's capitals rise 0.72 of its size above the baseline, and its tails fall 0.21.
+    expect words.y - 0.72 * words.size >= in_points(line.y)
+    expect words.y + 0.21 * words.size <= in_points(line.y + line.style.line_depth())
+  }
+
+  shapes = file.samples + file.symbols
+  expect file.samples.size == drawn.words.samples.size and file.symbols.size == drawn.marks.size
+  for i, mark in drawn.words.samples + drawn.marks {
+    expect is_near(shapes[i].x, in_points(mark.x)) and is_near(shapes[i].y, in_points(mark.y))
+    expect is_near(shapes[i].height, in_points(mark.size))
+  }
+}
+
+test "any chart's file has the right symbols for its key, and a note that owns up to every flaw" (
+  job: Job,
+  grid: u8,
+) {
+  set_time_limit(120s)
+  for tried in search.rank(search.try_all(job.draft().brief() else panic("the job can be read"))) {
+    drawn = Drawing(tried, tried.layouts[Int(grid) % tried.layouts.size], job.ink)
+    file = printed.read(write(drawn))
+    expect_faithful(file, drawn)
+    _ = proofread(file, job)
+  }
+}
