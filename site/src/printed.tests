@@ -4,7 +4,7 @@ import html { Tag }
 // `y` is the baseline.
 pub data Words { text: Text, x: F64, y: F64, size: F64, is_bold: Bool, color: Text }
 
-pub data Shape { outline: Text, color: Text, x: F64, y: F64, height: F64 }
+pub data Shape { outline: Text, color: Text, transform: Text, x: F64, y: F64, height: F64 }
 
 pub data Printed {
   width: F64 = 0.0,
@@ -68,11 +68,13 @@ fn words(tag: Tag) -> Words {
 
 // An outline is 100 tall.
 fn shape(tag: Tag) -> Shape {
-  moves = attribute(tag, "transform").replace("(", " ").replace(")", "")
+  transform = attribute(tag, "transform")
+  moves = transform.replace("(", " ").replace(")", "")
   ["translate", x, y, "scale", scale] = moves.split_text(" ") else panic("a bad transform")
   Shape {
     outline: attribute(tag, "d"),
     color: attribute(tag, "fill"),
+    transform,
     x: number(x),
     y: number(y),
     height: number(scale) * 100.0,

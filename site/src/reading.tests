@@ -1,5 +1,6 @@
 // Helpers that read a chart back from the page, as a reader of the newspaper would.
 import test_tabs { BrowserTab, css }
+import ./printed { Printed, Shape }
 
 pub fn chart_words(tab: BrowserTab) -> List<Text> { tab.texts(css(".preview text")) }
 
@@ -43,4 +44,32 @@ pub fn download(tab: BrowserTab) -> Text {
   tab.click("Download SVG")
   files = tab.downloads()
   (files.last() else panic("nothing was downloaded")).text()
+}
+
+// Expects a picture on the screen to have just the file's words and symbols, in the same places.
+pub fn expect_picture(tab: BrowserTab, picture: Str, file: Printed) {
+  expect tab.attribute(css(picture), "font-family") == file.fonts
+  expect tab.texts(css("{picture} text")) == file.words.map(line => line.text)
+  expect_children(tab, picture, "text", file.words.map(line => {
+    style = "[font-size='{line.size}'][font-weight='{if line.is_bold { 700 } else { 400 }}']"
+    "[x='{line.x}'][y='{line.y}'][fill='{line.color}']{style}"
+  }))
+
+  for (group, shapes) in [("samples", file.samples), ("marks", file.symbols)] {
+    expect_children(
+      tab,
+      "{picture} .{group}",
+      "path",
+      shapes.map(
+        shape => "[transform='{shape.transform}'][fill='{shape.color}'][d='{shape.outline}']"
+      ),
+    )
+  }
+}
+
+// Each child matches its own selector. A question for each of a thousand symbols would be slow.
+fn expect_children(tab: BrowserTab, parent: Str, tag: Str, selectors: [Text]) {
+  expect tab.count(css("{parent} > {tag}")) == selectors.size
+  placed = List.filled_by(selectors.size, i => "{selectors[i]}:nth-child({i + 1})")
+  expect tab.count(css("{parent} > {tag}:is({placed.join(", ")})")) == selectors.size
 }

@@ -15,19 +15,19 @@ pub fn lettered(values: [Int]) -> Figures {
 }
 
 // A value is some number of these, so that one chart mixes sizes and precisions.
-table Magnitude | thousandths: Int {
-  ones          | 1000
-  tens          | 10_000
-  hundreds      | 100_000
-  tenths        | 100
-  mills         | 1
-  trillions     | 1_000_000_000_000_000
+pub table Magnitude | thousandths: Int {
+  ones              | 1000
+  tens              | 10_000
+  hundreds          | 100_000
+  tenths            | 100
+  mills             | 1
+  trillions         | 1_000_000_000_000_000
 }
 
 // Values that follow the one before make the ties and near ties that chance seldom would.
-type Value = of(u8, Magnitude) | just_over_the_last | same_as_the_last
+pub type Value = of(u8, Magnitude) | just_over_the_last | same_as_the_last
 
-type Values = List<Value> where it.size <= 11
+pub type Values = List<Value> where it.size <= 11
 
 const names: List<Text> = [
   "Ayr",
@@ -52,9 +52,9 @@ pub data Job {
   allows_halves: Bool,
   symbol: Symbol,
   ink: Ink,
-  width: u8,
-  depth: u8,
-  smallest: u8,
+  width: u8 = 0,
+  depth: u8 = 0,
+  smallest: u8 = 0,
   has_words: Bool,
 }
 

@@ -1,0 +1,129 @@
+// Whatever is wrong with a chart has to be said on the screen, in its note and in its file. These
+// tests download the chart, proofread it, and expect the page to agree with what was counted.
+import json
+import test_tabs { BrowserTab, css, open_blank_tab }
+import ./printed { Printed, Shape }
+import ./proofreading {
+  Count, Proof, listed, looking_equal, looking_unequal, proofread, squeezed, vanished,
+}
+import ./reading { download, expect_picture }
+import ./samples { Job }
+import ./trial { Kind }
+
+with test_tabs
+
+const all_clear = "Nothing vanishes, and no two different values look equal."
+
+fn number_of(halves: Int) -> Text {
+  if halves == 1 { "½" } else { "{(halves / 2).with_commas()}{"½".repeat(halves % 2)}" }
+}
+
+fn symbols_in(halves: Int, word: Str) -> Text {
+  if halves == 0 {
+    "no {word}s"
+  } else if halves <= 2 {
+    "{number_of(halves)} {word}"
+  } else {
+    "{number_of(halves)} {word}s"
+  }
+}
+
+fn warnings_for(counts: [Count], word: Str) -> List<Text> {
+  var warnings = vanished(counts).map(it => "{it.name} vanishes: {it.written} gets no {word}s.")
+  for group in looking_equal(counts) {
+    (names, values) = (listed(group, it => it.name), listed(group, it => it.written))
+    warnings.push("{names} look equal: {values} each get {symbols_in(group[0].halves, word)}.")
+  }
+
+  for group in looking_unequal(counts) {
+    (names, numbers) = (listed(group, it => it.name), listed(group, it => number_of(it.halves)))
+    warnings.push("{names} are equal at {group[0].written}, but get {numbers} {word}s.")
+  }
+
+  warnings
+}
+
+fn badges_for(counts: [Count]) -> List<Text> {
+  lost = vanished(counts).size
+  badges = [
+    "{lost} {if lost == 1 { "vanishes" } else { "vanish" }}",
+    "{looking_equal(counts).sum(group => group.size)} look equal",
+    "{looking_unequal(counts).sum(group => group.size)} look unequal",
+  ]
+  badges.filter(badge => not badge.starts_with("0"))
+}
+
+fn expect_page_agrees(tab: BrowserTab, job: Job) {
+  file = printed.read(download(tab))
+  Proof { key, counts, note } = proofread(file, job)
+  expect_picture(tab, ".paper", file)
+
+  word = if job.kind == :rows { "symbol" } else { "square" }
+  warnings = warnings_for(counts, word)
+  expect tab.texts(css(".caution")).sorted() == warnings.sorted()
+  expect tab.is_visible(all_clear) == warnings.is_empty()
+  expect tab.texts(css("#tried tr:has(strong) .badge")) == badges_for(counts)
+  if tab.count(css(".candidate[aria-pressed=true]")) > 0 {
+    expect tab.texts(css(".candidate[aria-pressed=true] .badge")) == badges_for(counts)
+  }
+
+  wordings = tab.texts(css(".wording p"))
+  expect squeezed(wordings[0]) == if job.kind == :rows { "Eachsymbol{key}" } else { key }
+  expect wordings[1..].join("") == note
+  expect tab.is_visible("Nothing is rounded, so the chart needs no note.") == note.is_empty()
+
+  spoken = counts.map(count => " {count.name}: {symbols_in(count.halves, word)}.").join("")
+  expect tab.name_of(css(".paper")) == "{wordings[0]}.{spoken}"
+  expect tab.texts(css("#figures tbody tr > :nth-child(3)"))
+    == counts.map(it => number_of(it.halves))
+  above_zero = counts.count(count => count.value > 0)
+  expect tab.count(css("#comparisons .change, #comparisons .badge"))
+    == above_zero * (above_zero - 1) / 2
+}
+
+fn open_job(job: Job) -> BrowserTab {
+  tab = open_blank_tab()
+  tab.store(:local, "draft", json.encode(job.draft()))
+  tab.visit("/")
+  tab
+}
+
+// Returns the button of each chart that fits, apart from the one that's in use.
+fn other_charts(tab: BrowserTab) -> List<Text> {
+  tab.texts(css("#tried tr:has([aria-label^='Use ']) > :first-child")).map(title => "Use {title}")
+}
+
+test "the page owns up to every flaw of any chart" (job: Job, chart: u8, grid: u8) {
+  set_time_limit(120s)
+  tab = open_job(job)
+  if tab.count(css(".no-chart")) > 0 { return }
+  others = other_charts(tab)
+  if others.get(Int(chart) % (others.size + 1)) is some(button) { tab.click(button) }
+  tab.type("Grid", "{Int(grid) % tab.count(css(".preview option"))}")
+  expect_page_agrees(tab, job)
+}
+
+test "twelve figures with every kind of flaw are owned up to, in each chart that fits" {
+  set_time_limit(120s)
+  (kind, allows_halves) = each((Kind.rows, true), (Kind.rows, false), (Kind.hundred, true))
+  job = Job {
+    first: 199,
+    others: [
+      :same_as_the_last, :same_as_the_last, :of(55, :tens), :just_over_the_last, :of(24, :tens),
+      :just_over_the_last, :of(4, :ones), :of(3, :ones), :of(2, :tenths), :of(1, :mills),
+      :of(0, :ones),
+    ],
+    kind,
+    allows_halves,
+    symbol: :tree,
+    ink: :violet,
+    has_words: true,
+  }
+
+  tab = open_job(job)
+  expect_page_agrees(tab, job)
+  for button in other_charts(tab) {
+    tab.click(button)
+    expect_page_agrees(tab, job)
+  }
+}
