@@ -1,4 +1,5 @@
 import test_tabs { BrowserTab, css, open_tab }
+import ./printed
 import ./reading { chart_words, enter, pick }
 
 with test_tabs
@@ -35,6 +36,15 @@ test "an exact chart is all clear, until a figure is left out of it" {
   tab.type("Value 3", "")
   expect tab.texts(css(".caution")) == ["C is left out of the chart. Give it a value."]
   expect not tab.is_visible(all_clear)
+}
+
+test "every entry that's left out is reported, even when there's no chart" {
+  tab = open_tab("/")
+  enter(tab, ["lots", each("0", "7"), "-2"])
+  expect tab.texts(css(".caution")) == [
+    "A is left out of the chart. Write a number, such as 4,820 or 1.2m.",
+    "C is left out of the chart. Symbols can't show a value below zero.",
+  ]
 }
 
 test "percentages that miss a hundred are pointed out" {
@@ -83,4 +93,11 @@ test "a chart that's missing a figure can't be downloaded" {
   expect tab.is_disabled("Download SVG")
   tab.click("Remove figure 2")
   expect tab.is_enabled("Download SVG")
+}
+
+test "a control character that's pasted into a name doesn't spoil the file" {
+  tab = open_tab("/")
+  tab.paste("Name 1", "\u{1}")
+  words = printed.read(reading.download(tab)).words
+  expect words.any(line => line.text == "Riverside\u{fffd}")
 }

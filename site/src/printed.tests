@@ -6,6 +6,11 @@ pub data Words { text: Text, x: F64, y: F64, size: F64, is_bold: Bool, color: Te
 
 pub data Shape { outline: Text, color: Text, transform: Text, x: F64, y: F64, height: F64 }
 
+// Writes its height to a tenth of a millimetre.
+pub fn Shape.millimetres(self) -> Text {
+  (@height * 25.4 / 72.0).to_fixed(1).without_trailing_zeros()
+}
+
 pub data Printed {
   width: F64 = 0.0,
   depth: F64 = 0.0,

@@ -1,5 +1,5 @@
 import test_tabs { css, open_tab }
-import ./reading { chart_words, table_rows }
+import ./reading { chart_words, enter, table_rows }
 
 with test_tabs
 
@@ -22,6 +22,25 @@ test "the page offers the next better chart that more depth would allow" {
   expect tab.has_text(css(".tip"), "With more room, 1 = 100 would cut the worst change to 3.3%.")
   tab.click(css(".tip button"))
   expect chart_words(tab)[1] == "= 100 homes" and tab.value("Depth") != "70 mm"
+}
+
+test "the tip says when more depth would bring back a figure, and it does" {
+  tab = open_tab("/")
+  enter(tab, ["1000", "4"])
+  tab.type("Depth", "40")
+  expect tab.is_visible("B vanishes: 4 gets no symbols.")
+  expect tab.has_text(css(".tip"), "With more room, 1 = 10 would bring back 1 lost figure.")
+  tab.click(css(".tip button"))
+  expect chart_words(tab)[1] == "= 10 homes" and tab.count(css(".caution")) == 0
+}
+
+test "an offer of more depth gives its own chart, though a better one fits too" {
+  tab = open_tab("/")
+  enter(tab, ["1000", "500"])
+  tab.type("Depth", "40")
+  tab.click(css("#tried [aria-label$='deep, for 1 = 10']"))
+  expect tab.texts(css(".candidate strong"))[0] == "1 = 1,000"
+    and chart_words(tab)[1] == "= 10 homes"
 }
 
 test "on a phone, an entry says what its numbers are" {
