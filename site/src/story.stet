@@ -59,8 +59,24 @@ pub table symbol_word(scale: Scale) -> Str {
   :hundredths(_) => "square"
 }
 
+// The note names the figures, and says what's wrong. Those with no symbols needn't look equal too.
+pub spec fn owns_up_to(note: Str, flaw: Flaw) -> Bool {
+  match flaw {
+    :vanishes(row) => note.contains(row.label) and note.contains("too small to show")
+    :look_equal(group) =>
+      group[0].halves <= 0 or (names_all(note, group) and note.contains("look equal"))
+    :look_unequal(group) => names_all(note, group) and note.contains("are equal")
+  }
+}
+
+spec fn names_all(text: Str, rows: [Row]) -> Bool {
+  every row in rows { text.contains(row.label) }
+}
+
 // The note that's printed under the chart. It's empty if the reader needs none.
 pub fn Story.note(self, scale: Scale, rows: [Row], flaws: [Flaw]) -> Text {
+  claim every flaw in flaws { owns_up_to(result, flaw) }
+
   var sentences = List<Text>()
   if scale is :hundredths(total) and @has_odd_percentages() {
     sentences.push("The figures add up to {@write(total)}.")
@@ -84,6 +100,8 @@ table rounding_note(scale: Scale) -> Str {
 
 // Rows that look equal because they're empty have already been called too small to show.
 fn likeness_note(flaw: Flaw) -> Text? {
+  claim flaw is :vanishes(_) or owns_up_to(result else "", flaw)
+
   match flaw {
     :look_equal(group) if group[0].halves > 0 => "{names(group)} look equal but are not."
     :look_unequal(group) => "{names(group)} are equal, but the squares do not divide evenly."
@@ -93,6 +111,12 @@ fn likeness_note(flaw: Flaw) -> Text? {
 
 // Tells the designer about a flaw, with the numbers that the printed note has no room for.
 pub fn Story.warning(self, scale: Scale, flaw: Flaw) -> Text {
+  claim match flaw {
+    :vanishes(row) => result.contains(row.label) and result.contains("vanishes")
+    :look_equal(group) => names_all(result, group) and result.contains("look equal")
+    :look_unequal(group) => names_all(result, group) and result.contains("are equal")
+  }
+
   match flaw {
     :vanishes(row) => "{row.label} vanishes: {@write_figure(row.value)} gets {count(scale, 0)}."
     :look_equal(group) => {
@@ -113,9 +137,15 @@ pub fn count(scale: Scale, halves: Int) -> Text {
   "{number} {symbol_word(scale)}{if halves is 1 | 2 { "" } else { "s" }}"
 }
 
-fn names(rows: [Row]) -> Text { join_with_and(rows.map(row => row.label)) }
+fn names(rows: [Row]) -> Text {
+  claim names_all(result, rows)
+
+  join_with_and(rows.map(row => row.label))
+}
 
 fn join_with_and(parts: [Text]) -> Text {
+  claim every part in parts { result.contains(part) }
+
   if parts.size <= 1 { return parts.join("") }
   last = parts.size - 1
   "{parts[..last].join(", ")} and {parts[last]}"

@@ -59,6 +59,9 @@ pub type Trial {
   claim @header == captions.header(@brief.story, @scale, @brief.symbol, @brief.space)
   claim flaws.leaves_none_out(@flaws, @tally.rows)
   claim every flaw in @flaws { flaw.is_true_of(@tally.rows) }
+  // The note owns up to each flaw, and it's what the footer was set from.
+  claim every flaw in @flaws { story.owns_up_to(@note, flaw) }
+  claim @footer == captions.footer(@brief.story, @note, @brief.space.width)
   claim @vanished_count() == distortion.lost_figures(@tally.rows)
   claim @flaws.size - @vanished_count() == distortion.misleading_groups(@tally.rows)
   claim distortion.is_worst_change(@worst_change.tenths(), @scale, @tally.rows)
