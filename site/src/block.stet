@@ -1,5 +1,5 @@
 // A block is some words that have been set, with the sample symbols of any key among them.
-import ./lengths
+import ./lengths { Extent }
 import ./typeset { Style }
 
 // `y` is the top of the line.
@@ -13,7 +13,12 @@ pub data Mark { row: Size = 0, is_half: Bool = false, size: Int, x: Int = 0, y: 
 // What to multiply a symbol's outline by, to draw it in points.
 pub fn Mark.scale(self) -> F64 { (lengths.points(@size) * 100.0).round() / 10_000.0 }
 
-pub data Block { lines: List<Line> = [], samples: List<Mark> = [], width: Int = 0, depth: Int = 0 }
+pub data Block {
+  lines: List<Line> = [],
+  samples: List<Mark> = [],
+  width: Int = 0,
+  depth: Extent = 0,
+}
 
 pub spec fn are_legible(marks: [Mark], smallest: Int) -> Bool {
   every mark in marks { mark.size >= smallest }
@@ -51,6 +56,11 @@ pub fn Block.stack(parts: [Block], gap: Int) -> Block {
 // Puts the part's top left corner at (x, y), and grows to hold it.
 pub fn Block.add(edit self, part: Block, x: Int, y: Int) {
   claim @texts() == (old self).texts() + part.texts()
+  claim every smallest: Int {
+    if are_legible(old @samples, smallest) and are_legible(part.samples, smallest) {
+      are_legible(@samples, smallest)
+    }
+  }
 
   for line in part.lines { @lines.push(Line { ..line, x: x + line.x, y: y + line.y }) }
   for mark in part.samples { @samples.push(Mark { ..mark, x: x + mark.x, y: y + mark.y }) }

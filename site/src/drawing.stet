@@ -20,6 +20,13 @@ spec fn halves_drawn(marks: [Mark], row: Int) -> Int {
   marks.sum(mark => if mark.row != row { 0 } else if mark.is_half { 1 } else { 2 })
 }
 
+// `shape` is how wide a symbol is, in hundredths of its height.
+spec fn are_inside(marks: [Mark], shape: Int, right: Int, bottom: Int) -> Bool {
+  every mark in marks {
+    mark.x + shape * mark.size / 100 <= right and mark.y + mark.size <= bottom
+  }
+}
+
 // The words are the trial's headline and key, the layout's labels, and the trial's note and source.
 spec fn has_all_its_words(words: Block, tried: Trial, layout: Layout) -> Bool {
   labels = layout.grid.bands.flat_map(band => band.label.texts())
@@ -63,6 +70,15 @@ pub fn Drawing.new(tried: Trial, layout: Layout, ink: Ink) -> Drawing {
       and are_legible(result.words.samples, tried.brief.space.smallest)
   }
 
+  // No symbol runs out of the column, or below the room that's left above the note.
+  claim if tried.layouts.has(layout) {
+    right = layout.grid.width(layout.size)
+    bottom = tried.header.depth + layout.grid.depth(layout.size)
+    are_inside(result.marks, result.symbol.width, right, bottom)
+      and right <= tried.brief.space.width
+      and bottom + tried.footer.depth <= tried.brief.space.depth
+  }
+
   rows = tried.tally.rows
   is_hundred = tried.scale is :hundredths(_)
   words = place_words(tried, layout)
@@ -78,16 +94,32 @@ pub fn Drawing.new(tried: Trial, layout: Layout, ink: Ink) -> Drawing {
 
 fn place_words(tried: Trial, layout: Layout) -> Block {
   claim has_all_its_words(result, tried, layout)
+  claim if tried.scale is :units(_, _) and tried.layouts.has(layout) {
+    are_legible(result.samples, tried.brief.space.smallest)
+  }
 
   (grid, size, top) = (layout.grid, layout.size, tried.header.depth)
   var words = tried.header
   for i, band in grid.bands {
+    invariant if tried.scale is :units(_, _) and tried.layouts.has(layout) {
+      are_legible(words.samples, tried.brief.space.smallest)
+    }
+
     (label_top, _) = grid.tops_within(band, size)
     words.add(band.label, 0, top + grid.top_of(i, size) + label_top)
   }
 
   words.add(tried.footer, 0, top + grid.depth(size))
   words
+}
+
+spec fn has_places(layout: Layout, rows: [Row], share_a_band: Bool) -> Bool {
+  layout.size >= 0
+    and if share_a_band {
+      layout.grid.holds_a_run_of(rows.sum(row => row.places()), 0)
+    } else {
+      layout.grid.holds_rows(rows, 0)
+    }
 }
 
 // If the rows share a band, each goes on from where the one before it stopped.
@@ -100,6 +132,15 @@ fn place_marks(rows: [Row], layout: Layout, top: Int, share_a_band: Bool) -> Lis
     every mark in result { not mark.is_half }
   }
 
+  claim if has_places(layout, rows, share_a_band) {
+    are_inside(
+      result,
+      layout.grid.pattern.symbol_width,
+      layout.grid.width(layout.size),
+      top + layout.grid.depth(layout.size),
+    )
+  }
+
   var marks = List<Mark>()
   for at, row in rows {
     for place in 0..row.places() {
@@ -108,20 +149,14 @@ fn place_marks(rows: [Row], layout: Layout, top: Int, share_a_band: Bool) -> Lis
           == if i < at { other.halves } else if i == at { min(2 * place, row.halves) } else { 0 }
       }
 
-      (x, y) = if share_a_band { corner(layout, 0, marks.size) } else { corner(layout, at, place) }
+      (band, its_place) = if share_a_band { (0, marks.size) } else { (at, place) }
+      (x, y) = layout.grid.corner(band, its_place, layout.size)
       is_half = 2 * place + 1 == row.halves
       marks.push(Mark { row: at, is_half, size: layout.size, x, y: top + y })
     }
   }
 
   marks
-}
-
-fn corner(layout: Layout, band: Size, place: Int) -> (Int, Int) {
-  (grid, size) = (layout.grid, layout.size)
-  (_, symbols_top) = grid.tops_within(grid.bands[band], size)
-  top = grid.top_of(band, size) + symbols_top
-  (grid.indent() + grid.pattern.x(place, size), top + grid.pattern.y(place, size))
 }
 
 pub fn Drawing.color(self, mark: Mark) -> Literal { @inks[mark.row].color }

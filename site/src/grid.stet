@@ -1,6 +1,7 @@
 // The shape of a chart's symbols and labels, and the largest symbols at which it fits.
 import ./block { Block }
-import ./lengths { Length, mm }
+import ./lengths { Extent, Length, mm }
+import ./tally { Row }
 
 // Larger symbols look like a poster, so they're only used if the designer asks for them.
 const largest_symbol = 12 * mm
@@ -12,7 +13,7 @@ pub type PerLine = Int where it >= 1
 
 // How symbols are spaced, in hundredths of their height. Every fifth has a wider gap after it, to
 // help with counting.
-pub data Pattern { per_line: PerLine, symbol_width: Int, gap: Int, extra_gap: Int }
+pub data Pattern { per_line: PerLine, symbol_width: Extent, gap: Extent, extra_gap: Extent }
 
 pub fn Pattern.x(self, place: Int, size: Int) -> Int {
   column = place % @per_line
@@ -29,13 +30,30 @@ fn Pattern.depth(self, places: Int, size: Int) -> Int {
   if places == 0 { 0 } else { @y(places - 1, size) + size }
 }
 
+proof fn within_pattern(pattern: Pattern, place: Int, places: Int, size: Int) {
+  require 0 <= place < places, size >= 0
+  claim pattern.x(place, size) <= pattern.x(pattern.per_line - 1, size)
+  claim pattern.y(place, size) + size <= pattern.depth(places, size)
+}
+
 // A label and the symbols that go with it. A chart in rows has a band for each figure, and a
 // hundred-square chart has just one, whose label is its legend.
-pub data Band { label: Block, places: Int }
+pub data Band { label: Block, places: Extent }
 
 pub type LabelSide = beside | above
 
 pub data Grid { bands: List<Band>, pattern: Pattern, labels: LabelSide }
+
+// Each row has its own band, with a place for each of its symbols.
+pub spec fn Grid.holds_rows(self, rows: [Row], symbol_width: Int) -> Bool {
+  @pattern.symbol_width >= symbol_width
+    and @bands.size == rows.size
+    and every i, row in rows { 2 * @bands[i].places >= row.halves }
+}
+
+pub spec fn Grid.holds_a_run_of(self, places: Int, symbol_width: Int) -> Bool {
+  @pattern.symbol_width >= symbol_width and @bands.size == 1 and @bands[0].places >= places
+}
 
 // None of its labels has a symbol in it, as a legend does.
 pub spec fn Grid.has_only_words(self) -> Bool {
@@ -76,6 +94,24 @@ pub fn Grid.tops_within(self, band: Band, size: Int) -> (Int, Int) {
     :above => (0, band.label.depth + mm / 2)
     :beside => (max(size - band.label.depth, 0) / 2, 0)
   }
+}
+
+// Returns the top left corner of a symbol.
+pub fn Grid.corner(self, band: Size, place: Int, size: Int) -> (Int, Int) {
+  // The grid's measurements take in every symbol.
+  claim if band < @bands.size and 0 <= place < @bands[band].places and size >= 0 {
+    result.0 + @pattern.symbol_width * size / 100 <= @width(size)
+      and result.1 + size <= @depth(size)
+  }
+
+  if band < @bands.size and 0 <= place < @bands[band].places and size >= 0 {
+    proof within_pattern(@pattern, place, @bands[band].places, size)
+    prove @top_of(band, size) + @band_depth(@bands[band], size) <= @depth(size)
+  }
+
+  (_, symbols_top) = @tops_within(@bands[band], size)
+  top = @top_of(band, size) + symbols_top
+  (@indent() + @pattern.x(place, size), top + @pattern.y(place, size))
 }
 
 // The room on the page, and the height of the smallest symbol that's legible.

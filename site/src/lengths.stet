@@ -5,6 +5,9 @@ pub const mm = 1000
 // No newspaper has a page that's a metre long.
 pub type Length = Int where mm <= it <= 1000 * mm
 
+// A measurement of part of a chart, which may be nothing at all.
+pub type Extent = Int where it >= 0
+
 const inch = 25_400.0
 const pica = inch / 6.0
 const point = inch / 72.0

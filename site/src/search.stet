@@ -11,13 +11,13 @@ import ./trial { Brief, Trial }
 // Nobody counts more symbols than this, so finer units aren't tried.
 pub const max_symbols = 1000
 
-pub fn try_all(brief: Brief) -> List<Trial> {
-  claim every tried in result { tried.brief == brief }
+// The trial is of this brief, and if it's in rows, the id that the page knows it by is its unit.
+spec fn answers(tried: Trial, brief: Brief) -> Bool {
+  tried.brief == brief and if tried.scale is :units(unit, _) { tried.id == unit } else { true }
+}
 
-  // The page names a chart of rows by its id.
-  claim every tried in result {
-    if tried.scale is :units(unit, _) { tried.id == unit }
-  }
+pub fn try_all(brief: Brief) -> List<Trial> {
+  claim every tried in result { answers(tried, brief) }
 
   match brief.kind {
     :rows => try_units(brief)
@@ -73,6 +73,7 @@ fn score(tried: Trial) -> (Int, Int, Int) {
 
 fn try_units(brief: Brief) -> List<Trial> {
   proved require brief.kind == :rows
+  claim every tried in result { answers(tried, brief) }
 
   beside = captions.aligned_labels(brief.story, brief.space.width * 2 / 5)
   above = captions.labels(brief.story, brief.space.width)
@@ -108,6 +109,9 @@ fn round_units(story: Story) -> List<Unit> {
 
 // A row either runs on one line, or wraps at a number that's easy to count in.
 fn row_grids(brief: Brief, counted: Tally, labels: [Block], side: LabelSide) -> List<Grid> {
+  proved require labels.size == counted.rows.size
+  claim every shape in result { shape.holds_rows(counted.rows, brief.symbol.width) }
+
   bands =
     List.filled_by(labels.size, i => Band { label: labels[i], places: counted.rows[i].places() })
   longest = bands.map(band => band.places).max() else panic("a story has a figure")
@@ -129,6 +133,7 @@ const squares_per_line: List<PerLine> = [10, 20, 5, 25, 4, 50]
 
 fn try_hundreds(brief: Brief) -> List<Trial> {
   proved require brief.kind == :hundred
+  claim every tried in result { answers(tried, brief) }
 
   beside = captions.legend(brief.story, brief.space.width / 2, 1)
   above = captions.legend(brief.story, brief.space.width, 6)

@@ -33,6 +33,14 @@ spec fn Brief.calls_for(self, scale: Scale) -> Bool {
   }
 }
 
+// The grid has a place for each symbol that was counted, and none is too narrow.
+spec fn holds(shape: Grid, scale: Scale, counted: Tally, symbol: Symbol) -> Bool {
+  match scale {
+    :units(_, _) => shape.holds_rows(counted.rows, symbol.width)
+    :hundredths(_) => shape.holds_a_run_of(100, symbol.width)
+  }
+}
+
 // A grid, and the height of its symbols.
 pub data Layout { grid: Grid, size: Int }
 
@@ -66,6 +74,7 @@ pub type Trial {
   claim @flaws.size - @vanished_count() == distortion.misleading_groups(@tally.rows)
   claim distortion.is_worst_change(@worst_change.tenths(), @scale, @tally.rows)
   claim if @scale is :hundredths(_) { @tally.is_a_hundred() }
+  claim every layout in @layouts { holds(layout.grid, @scale, @tally, @brief.symbol) }
   // Every layout that's offered is legible, and fits the space along with its words.
   claim every layout in @layouts {
     layout.size >= @brief.space.smallest
@@ -86,6 +95,7 @@ pub type Trial {
 pub fn Trial.new(id: Int, brief: Brief, scale: Scale, counted: Tally, proposed: [Grid]) -> Trial {
   proved require brief.calls_for(scale)
   proved require counted.is_of(brief.story.figures) and scale.gives(counted)
+  proved require every shape in proposed { holds(shape, scale, counted, brief.symbol) }
   proved require if scale is :units(_, _) {
     every shape in proposed { shape.has_only_words() }
   }
