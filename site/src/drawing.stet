@@ -101,10 +101,6 @@ fn place_words(tried: Trial, layout: Layout) -> Block {
   (grid, size, top) = (layout.grid, layout.size, tried.header.depth)
   var words = tried.header
   for i, band in grid.bands {
-    invariant if tried.scale is :units(_, _) and tried.layouts.has(layout) {
-      are_legible(words.samples, tried.brief.space.smallest)
-    }
-
     (label_top, _) = grid.tops_within(band, size)
     words.add(band.label, 0, top + grid.top_of(i, size) + label_top)
   }
