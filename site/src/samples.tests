@@ -94,3 +94,21 @@ pub fn Job.draft(self) -> Draft {
     ink: @ink,
   }
 }
+
+// Generated jobs seldom have all twelve figures. These do, with every kind of flaw among them.
+pub fn each_crowded_job() -> Job {
+  (kind, allows_halves) = each((Kind.rows, true), (Kind.rows, false), (Kind.hundred, true))
+  Job {
+    first: 199,
+    others: [
+      :same_as_the_last, :same_as_the_last, :of(55, :tens), :just_over_the_last, :of(24, :tens),
+      :just_over_the_last, :of(4, :ones), :of(3, :ones), :of(2, :tenths), :of(1, :mills),
+      :of(0, :ones),
+    ],
+    kind,
+    allows_halves,
+    symbol: :tree,
+    ink: :violet,
+    has_words: true,
+  }
+}

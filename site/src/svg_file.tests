@@ -28,15 +28,24 @@ fn expect_faithful(file: Printed, drawn: Drawing) {
   }
 }
 
+// Reads back the file of each chart that fits, in one of its grids.
+fn expect_true_files(job: Job, grid: Int) {
+  for tried in search.rank(search.try_all(job.draft().brief() else panic("the job can be read"))) {
+    drawn = Drawing(tried, tried.layouts[grid % tried.layouts.size], job.ink)
+    file = printed.read(write(drawn))
+    expect_faithful(file, drawn)
+    _ = proofread(file, job)
+  }
+}
+
 test "any chart's file has the right symbols for its key, and a note that owns up to every flaw" (
   job: Job,
   grid: u8,
 ) {
   set_time_limit(120s)
-  for tried in search.rank(search.try_all(job.draft().brief() else panic("the job can be read"))) {
-    drawn = Drawing(tried, tried.layouts[Int(grid) % tried.layouts.size], job.ink)
-    file = printed.read(write(drawn))
-    expect_faithful(file, drawn)
-    _ = proofread(file, job)
-  }
+  expect_true_files(job, grid)
+}
+
+test "so does the file of a chart of twelve figures" {
+  expect_true_files(samples.each_crowded_job(), each(0, 1))
 }

@@ -8,7 +8,6 @@ import ./proofreading {
 }
 import ./reading { download, expect_picture }
 import ./samples { Job }
-import ./trial { Kind }
 
 with test_tabs
 
@@ -105,21 +104,7 @@ test "the page owns up to every flaw of any chart" (job: Job, chart: u8, grid: u
 
 test "twelve figures with every kind of flaw are owned up to, in each chart that fits" {
   set_time_limit(120s)
-  (kind, allows_halves) = each((Kind.rows, true), (Kind.rows, false), (Kind.hundred, true))
-  job = Job {
-    first: 199,
-    others: [
-      :same_as_the_last, :same_as_the_last, :of(55, :tens), :just_over_the_last, :of(24, :tens),
-      :just_over_the_last, :of(4, :ones), :of(3, :ones), :of(2, :tenths), :of(1, :mills),
-      :of(0, :ones),
-    ],
-    kind,
-    allows_halves,
-    symbol: :tree,
-    ink: :violet,
-    has_words: true,
-  }
-
+  job = samples.each_crowded_job()
   tab = open_job(job)
   expect_page_agrees(tab, job)
   for button in other_charts(tab) {
