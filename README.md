@@ -22,7 +22,9 @@ experimental, and it has only been tried in Chromium.
 - **Round units** are 1, 2, 2.5 and 5 times a power of ten. None is above the largest value, has
   more decimals than the figures, or goes into their total more than 1,000 times.
 - **The least distortion** means the fewest vanished figures, then the smallest worst change to any
-  figure or ratio that's drawn, then the fewest other flaws, and then the largest unit.
+  figure or ratio that's drawn, then the fewest groups that wrongly look equal or unequal, and then
+  the largest unit. Changes are compared as they're shown, to the nearest tenth of a percent and up
+  from midway, so one of "<0.1%" ties with none at all.
 - **A hundred squares** are whole ones, shared by largest remainders. A tie goes to the smaller
   value, and then the earlier one. So equal values can differ by a square, and the page says so.
 - **The space** holds the headline, key, labels, note and source too, in Helvetica or Arial at 11,
@@ -41,22 +43,39 @@ experimental, and it has only been tried in Chromium.
 
 ## The rules that it keeps
 
-These are proved, for every call that returns. The files are in site/src.
+These are proved, for every call that returns. The files are in site/src. The proofs run from the
+figures that were read from the form to the drawing, which says where each symbol and word goes.
+**That the screen and the downloaded file show that drawing, and the warnings, is only tested.**
 
 | Proved | Where | Only tested |
 |-|-|-|
-| A hundred-square chart has exactly 100 squares. | tally, drawing | That they fill their rectangle |
-| Apportioning leaves each value less than one square from its exact share. | apportion | That it's given the figures' values, and that spare squares go to the largest remainders |
-| A larger value never gets fewer symbols than a smaller one. | tally, drawing | That the screen and the file show the symbols that were placed |
-| Rounding to a unit gives each figure the nearest symbol, or the nearest half if halves are allowed. | tally | That it's given the key's unit and the form's choice of halves |
-| Every figure that vanishes, and every group of different values that look equal, is found, with no false alarms. | flaws, trial | Wording and showing the warnings, and finding all equal values that look unequal |
-| By its measurements, every chart that's offered fits the space with its words and its key, and its grid's symbols or squares are legible. | grid, trial | That those measurements match what's drawn, that nothing overlaps, and that an offer of more depth is enough |
+| A hundred-square chart has exactly 100 squares, and all are whole. | tally, drawing | That they fill their rectangle, and that each figure has its own color |
+| Each figure's squares are less than one from its exact share of the total, and spare squares go to the largest remainders. | apportion, tally, drawing | Who wins a tie, and how the key words the total |
+| A larger value never gets fewer symbols than a smaller one. | tally, drawing | That each row of symbols is next to its own label |
+| In rows, each figure gets the nearest symbol, or the nearest half if the form allows halves, at the unit that its key is set for. | draft, search, trial, story, drawing | How the unit is written, and that setting the key in lines keeps its words |
+| Every figure that vanishes, and every group of different values that look equal or of equal ones that don't, is found, with no false alarms. | flaws, trial | The badges that count them |
+| Each such flaw's warning names its figures and says what's wrong. So does the note, which calls a figure with no symbols too small to show, and doesn't also call it equal to another. | story, trial | The rest of their wording, that they name no other figure, and that setting the note in lines keeps its words |
+| By its measurements, every chart that's offered fits the space with its words and its key, and its grid's symbols or squares are legible. None of those runs past the right edge, or into the room that's kept for the note. | grid, trial, drawing | That the words and the key are where they were measured, the top and left edges, that nothing overlaps, and that an offer of more depth is just enough |
 | No symbol that's placed in a chart of rows, the key's included, is smaller than the smallest legible one. | trial, drawing | That the key has a symbol, its exact size and centering, and that the screen and the file keep those sizes, to a hundredth of a point |
-| Every chart that was tried and fits is ranked by its distortion, and none loses fewer figures than the best. | search | Which units and grids are tried, and how changes and lost figures are counted |
+| Every chart that was tried and fits is ranked by its distortion, which distortion.stet defines apart from the code. A tie goes to the one that was tried first. None loses fewer figures than the best, or as few with a smaller worst change. | distortion, scale, flaws, search | Which units and grids are tried, and in what order, that each one that could fit is offered, and the tip about more room |
 | As many entries are charted or reported as have anything typed in them. | draft | Reading numbers and lengths |
 
-How numbers and money are written, the key's words, the note, the tables, pasting, undo, saving and
-the rest of the page are only tested.
+How numbers and money are written, the tables, pasting, undo, saving and the rest of the page are
+only tested. The limits on a type, such as that no depth is below zero, are checked at run time
+wherever they aren't proved.
+
+### How the rest is tested
+
+- **Proofreading.** For generated figures and spaces, svg_file.tests reads each chart's file back,
+  counts its symbols, and works out what its key and note should say. warnings.tests does that with
+  the page's own download, and expects the picture, warnings and badges on the screen to agree.
+- **A plain model** in search.tests gives the units, their ranking and the next better chart.
+- **Overlaps.** drawing.tests tries every grid of every chart, in both kinds, with halves and
+  without, and at each depth that's offered. It goes by the page's own widths for letters, which
+  only a few fixed charts compare with Chromium's.
+- **Planted mistakes.** `slow/plant_mistakes.py` puts each mistake of slow/mistakes.txt into a copy
+  of the project, and expects a test to fail. It takes about ten minutes, so the gate leaves it out.
+  Run it after changing a view, the file or their tests.
 
 ## Stet's parts
 
