@@ -54,7 +54,7 @@ figures that were read from the form to the drawing, which says where each symbo
 | A larger value never gets fewer symbols than a smaller one. | tally, drawing | That each row of symbols is next to its own label |
 | In rows, each figure gets the nearest symbol, or the nearest half if the form allows halves, at the unit that its key is set for. | draft, search, trial, story, drawing | How the unit is written, and that setting the key in lines keeps its words |
 | Every figure that vanishes, and every group of different values that look equal or of equal ones that don't, is found, with no false alarms. | flaws, trial | The badges that count them |
-| Each such flaw's warning names its figures and says what's wrong. So does the note, which calls a figure with no symbols too small to show, and doesn't also call it equal to another. | story, trial | The rest of their wording, that they name no other figure, and that setting the note in lines keeps its words |
+| Each such flaw's warning names its figures and says what's wrong. So does the note, though it needn't add that figures with no symbols look equal. | story, trial | The rest of their wording, that they name no other figure, and that setting the note in lines keeps its words |
 | By its measurements, every chart that's offered fits the space with its words and its key, and its grid's symbols or squares are legible. None of those runs past the right edge, or into the room that's kept for the note. | grid, trial, drawing | That the words and the key are where they were measured, the top and left edges, that nothing overlaps, and that an offer of more depth is just enough |
 | No symbol that's placed in a chart of rows, the key's included, is smaller than the smallest legible one. | trial, drawing | That the key has a symbol, its exact size and centering, and that the screen and the file keep those sizes, to a hundredth of a point |
 | Every chart that was tried and fits is ranked by its distortion, which distortion.stet defines apart from the code. A tie goes to the one that was tried first. None loses fewer figures than the best, or as few with a smaller worst change. | distortion, scale, flaws, search | Which units and grids are tried, and in what order, that each one that could fit is offered, and the tip about more room |
