@@ -41,3 +41,7 @@ test "what's written reads back the same" (amount: Amount, is_short: Bool) {
 test "no text makes the reader panic" (text: Text) {
   _ = parse(text) catch _ { return }
 }
+
+test "a decimal comma after spaced thousands isn't taken for one more thousand" {
+  expect parse(each("1 234,567", "€12\u{202f}500,000")) fails :stray_comma
+}
