@@ -45,3 +45,32 @@ test "no text makes the reader panic" (text: Text) {
 test "a decimal comma after spaced thousands isn't taken for one more thousand" {
   expect parse(each("1 234,567", "€12\u{202f}500,000")) fails :stray_comma
 }
+
+// The marks between thousands, and before decimals.
+fn each_convention() -> (Text, Text) {
+  each(("", "."), (",", "."), (" ", "."), ("'", "."), ("", ","), (" ", ","), (".", ","), ("'", ","))
+}
+
+test "a number in any country's marks is read as it was meant, or refused" (
+  digits: u32,
+  thousandths: u16,
+) {
+  (separator, point) = each_convention()
+  whole = Int(digits) + each(0, 1000, 1_000_000)
+  decimals = (thousandths % 1000).zero_pad(3).first_bytes(each(0..=3))
+  typed = whole.with_commas().replace(",", separator)
+    + if decimals.is_empty() { "" } else { point + decimals }
+
+  // Nothing tells a German's "1.234" or "1,234" from a Briton's.
+  marks = typed.bytes.count(c => not c.is_digit())
+  if point == "," and marks == 1 and 5 <= typed.size <= 7 and typed[typed.size - 4] is '.' | ',' {
+    return
+  }
+
+  reading = parse(typed) catch _ {
+    expect point == "," or separator == "'"
+    return
+  }
+
+  expect reading.amount == whole * one + (decimals.pad_end(3, '0').to_int() else panic("digits"))
+}
