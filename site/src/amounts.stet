@@ -59,7 +59,8 @@ fn parse_number(text: Str, places: Size) -> Amount fails Misread {
     fail Misread.not_a_number
   }
 
-  if not are_thousands(groups) { fail Misread.stray_comma }
+  // Where spaces mark the thousands, as in "1 234,567", a comma marks the decimals.
+  if (whole.has(' ') and whole.has(',')) or not are_thousands(groups) { fail Misread.stray_comma }
   fraction = (decimals else "").trim_end_chars(ascii_set("0"))
   if fraction.size > places { fail Misread.too_precise }
   shifted = (groups.join("") + fraction.pad_end(places, '0')).to_int() else fail Misread.too_large
