@@ -58,3 +58,19 @@ test "a shape that's too wide isn't offered" {
   expect table_rows(tab, "tried").last() == "50 × 2 | 100 | 7.1% |  | Needs more width"
   expect tab.count(css(".tip")) == 0
 }
+
+test "a chart that draws four figures alike doesn't beat one that draws two and two" {
+  tab = open_tab("/")
+  enter(tab, ["306", "453", "926", "840", "929", "815"])
+  tab.type("Smallest symbol", "12")
+  tab.type("Width", "56")
+  tab.type("Depth", "130")
+  expect table_rows(tab, "tried")[..2] == [
+    "1 = 500 | 8½ | 35.1% | 4 look equal | In use",
+    "1 = 250 | 17 | 35.1% | 4 look equal | Make it 146 mm deep",
+  ]
+  expect tab.texts(css(".tip")) == []
+
+  tab.type("Depth", "200")
+  expect tab.texts(css(".candidate strong")) == ["1 = 500", "1 = 250"]
+}
