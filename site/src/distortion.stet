@@ -7,6 +7,17 @@ pub spec fn lost_figures(rows: [Row]) -> Int {
   rows.count(row => row.value > 0 and row.halves == 0)
 }
 
+// Counts the pairs of different values that look equal, and of equal ones that look unequal.
+pub spec fn misleading_pairs(rows: [Row]) -> Int {
+  rows.sum(row => rows.count(other => misleads(row, other)))
+}
+
+// It's true of a pair in one order at most, so that none is counted twice.
+spec fn misleads(row: Row, other: Row) -> Bool {
+  (row.value > other.value and row.halves == other.halves)
+    or (row.value == other.value and row.halves > other.halves)
+}
+
 // Counts the groups of different values that look equal, and of equal ones that look unequal.
 pub spec fn misleading_groups(rows: [Row]) -> Int {
   range_list(0, rows.size).sum(at => groups_begun_at(at, rows))

@@ -2,7 +2,9 @@
 import ./amounts
 import ./block { Block }
 import ./captions
-import ./distortion { changes_at_most, is_worst_change, lost_figures, misleading_groups }
+import ./distortion {
+  changes_at_most, is_worst_change, lost_figures, misleading_groups, misleading_pairs,
+}
 import ./grid { Band, Grid, LabelSide, Pattern, PerLine }
 import ./story { Story }
 import ./tally { Tally, Unit }
@@ -47,6 +49,14 @@ pub fn rank(trials: [Trial]) -> List<Trial> {
           and changes_at_most(tenths, other.scale, other.tally.rows) {
         changes_at_most(tenths, result[0].scale, result[0].tally.rows)
       }
+    }
+  }
+
+  // Nor does it tell fewer values apart than another that's just as near.
+  claim every other in result {
+    if lost_figures(other.tally.rows) == lost_figures(result[0].tally.rows)
+        and other.worst_change.tenths() == result[0].worst_change.tenths() {
+      misleading_pairs(result[0].tally.rows) <= misleading_pairs(other.tally.rows)
     }
   }
 
