@@ -22,7 +22,7 @@ experimental, and it has only been tried in Chromium.
 - **Round units** are 1, 2, 2.5 and 5 times a power of ten. None is above the largest value, has
   more decimals than the figures, or goes into their total more than 1,000 times.
 - **The least distortion** means the fewest vanished figures, then the smallest worst change to any
-  figure or ratio that's drawn, then the fewest groups that wrongly look equal or unequal, and then
+  figure or ratio that's drawn, then the fewest pairs that wrongly look equal or unequal, and then
   the largest unit. Changes are compared as they're shown, to the nearest tenth of a percent and up
   from midway, so one of "<0.1%" ties with none at all.
 - **A hundred squares** are whole ones, shared by largest remainders. A tie goes to the smaller

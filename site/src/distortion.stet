@@ -18,21 +18,6 @@ spec fn misleads(row: Row, other: Row) -> Bool {
     or (row.value == other.value and row.halves > other.halves)
 }
 
-// Counts the groups of different values that look equal, and of equal ones that look unequal.
-pub spec fn misleading_groups(rows: [Row]) -> Int {
-  range_list(0, rows.size).sum(at => groups_begun_at(at, rows))
-}
-
-// A group is counted at its first row.
-pub spec fn groups_begun_at(at: Int, rows: [Row]) -> Int {
-  row = rows[at]
-  looks_equal = (every earlier in rows[..at] { earlier.halves != row.halves })
-    and any other in rows { other.halves == row.halves and other.value != row.value }
-  looks_unequal = (every earlier in rows[..at] { earlier.value != row.value })
-    and any other in rows { other.value == row.value and other.halves != row.halves }
-  (if looks_equal { 1 } else { 0 }) + (if looks_unequal { 1 } else { 0 })
-}
-
 // The worst change to any figure or ratio that's drawn is this many tenths of a percent.
 pub spec fn is_worst_change(tenths: Int, scale: Scale, rows: [Row]) -> Bool {
   tenths >= 0 and every limit: Int {

@@ -45,6 +45,21 @@ spec fn covers(flaws: [Flaw], row: Row, rows: [Row]) -> Bool {
       or flaws.has(:look_unequal(rows.filter(other => other.value == row.value))))
 }
 
+// Counts the groups of different values that look equal, and of equal ones that look unequal.
+pub spec fn misleading_groups(rows: [Row]) -> Int {
+  range_list(0, rows.size).sum(at => groups_begun_at(at, rows))
+}
+
+// A group is counted at its first row.
+spec fn groups_begun_at(at: Int, rows: [Row]) -> Int {
+  row = rows[at]
+  looks_equal = (every earlier in rows[..at] { earlier.halves != row.halves })
+    and any other in rows { other.halves == row.halves and other.value != row.value }
+  looks_unequal = (every earlier in rows[..at] { earlier.value != row.value })
+    and any other in rows { other.value == row.value and other.halves != row.halves }
+  (if looks_equal { 1 } else { 0 }) + (if looks_unequal { 1 } else { 0 })
+}
+
 // For the proof that no group is listed twice: it was found at one of these rows.
 spec fn Flaw.begins_among(self, rows: [Row]) -> Bool {
   match self {
@@ -62,9 +77,9 @@ pub fn find(rows: [Row]) -> List<Flaw> {
   claim leaves_none_out(result, rows)
   claim every flaw in result { flaw.is_true_of(rows) }
 
-  // None is listed twice, since the ranking counts them.
+  // None is listed twice.
   claim result.count(flaw => flaw is :vanishes(_)) == distortion.lost_figures(rows)
-  claim result.size == distortion.lost_figures(rows) + distortion.misleading_groups(rows)
+  claim result.size == distortion.lost_figures(rows) + misleading_groups(rows)
 
   var found = List<Flaw>()
   for at, row in rows {
@@ -72,7 +87,7 @@ pub fn find(rows: [Row]) -> List<Flaw> {
     invariant every flaw in found { flaw.is_true_of(rows) and flaw.begins_among(rows[..at]) }
     invariant found.size
       == distortion.lost_figures(rows[..at])
-        + range_list(0, at).sum(i => distortion.groups_begun_at(i, rows))
+        + range_list(0, at).sum(i => groups_begun_at(i, rows))
 
     same_symbols = rows.filter(other => other.halves == row.halves)
     same_value = rows.filter(other => other.value == row.value)
@@ -87,6 +102,16 @@ pub fn find(rows: [Row]) -> List<Flaw> {
   }
 
   found
+}
+
+// How many comparisons are drawn as a tie when they aren't one, or the other way round.
+pub fn count_pairs(rows: [Row]) -> Int {
+  claim result == distortion.misleading_pairs(rows)
+
+  rows.sum(row => rows.count(other => {
+    (row.value, row.halves) > (other.value, other.halves)
+      and (row.value == other.value or row.halves == other.halves)
+  }))
 }
 
 fn add_once(edit flaws: List<Flaw>, take flaw: Flaw) {

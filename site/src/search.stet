@@ -2,9 +2,8 @@
 import ./amounts
 import ./block { Block }
 import ./captions
-import ./distortion {
-  changes_at_most, is_worst_change, lost_figures, misleading_groups, misleading_pairs,
-}
+import ./distortion { changes_at_most, is_worst_change, lost_figures, misleading_pairs }
+import ./flaws
 import ./grid { Band, Grid, LabelSide, Pattern, PerLine }
 import ./story { Story }
 import ./tally { Tally, Unit }
@@ -76,9 +75,9 @@ fn score(tried: Trial) -> (Int, Int, Int) {
   spec rows = tried.tally.rows
   claim result.0 == lost_figures(rows)
   claim is_worst_change(result.1, tried.scale, rows)
-  claim result.2 == lost_figures(rows) + misleading_groups(rows)
+  claim result.2 == misleading_pairs(rows)
 
-  (tried.vanished_count(), tried.worst_change.tenths(), tried.flaws.size)
+  (tried.vanished_count(), tried.worst_change.tenths(), flaws.count_pairs(tried.tally.rows))
 }
 
 fn try_units(brief: Brief) -> List<Trial> {

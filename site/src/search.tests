@@ -106,8 +106,8 @@ fn model_distortion(values: [Int], unit: Int, allows_halves: Bool) -> (Int, i128
     }
   }
 
-  alike = rows.filter(row => rows.any(other => other.1 == row.1 and other.0 != row.0))
-  (rows.count(row => row.0 > 0 and row.1 == 0), worst, Set.of(alike.map(row => row.1)).size)
+  pairs_alike = rows.sum(row => rows.count(other => other.1 == row.1 and other.0 != row.0)) / 2
+  (rows.count(row => row.0 > 0 and row.1 == 0), worst, pairs_alike)
 }
 
 test "the units that are tried, their order and the next better one match a plain model" (

@@ -71,7 +71,7 @@ pub type Trial {
   claim every flaw in @flaws { story.owns_up_to(@note, flaw) }
   claim @footer == captions.footer(@brief.story, @note, @brief.space.width)
   claim @vanished_count() == distortion.lost_figures(@tally.rows)
-  claim @flaws.size - @vanished_count() == distortion.misleading_groups(@tally.rows)
+  claim @flaws.size - @vanished_count() == flaws.misleading_groups(@tally.rows)
   claim distortion.is_worst_change(@worst_change.tenths(), @scale, @tally.rows)
   claim if @scale is :hundredths(_) { @tally.is_a_hundred() }
   claim every layout in @layouts { holds(layout.grid, @scale, @tally, @brief.symbol) }
