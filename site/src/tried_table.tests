@@ -74,3 +74,13 @@ test "a chart that draws four figures alike doesn't beat one that draws two and 
   tab.type("Depth", "200")
   expect tab.texts(css(".candidate strong")) == ["1 = 500", "1 = 250"]
 }
+
+test "the tip says what would be gained over the chart that's in use" {
+  tab = open_tab("/")
+  enter(tab, ["1000", "500", "63"])
+  expect tab.has_text(css(".tip"), "With more room, 1 = 2 would cut the worst change to 0%.")
+
+  // This chart's worst change is 0% already, since it has lost C.
+  tab.click("Use 1 = 500")
+  expect tab.has_text(css(".tip"), "With more room, 1 = 2 would bring back 1 lost figure.")
+}
