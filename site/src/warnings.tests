@@ -112,3 +112,46 @@ test "twelve figures with every kind of flaw are owned up to, in each chart that
     expect_page_agrees(tab, job)
   }
 }
+
+// What the tip can promise to improve, as it's counted in the file and shown in the table.
+data Faults { lost: Int, worst_change: Text, pairs_alike: Int }
+
+fn faults_in_use(tab: BrowserTab, job: Job) -> Faults {
+  counts = proofread(printed.read(download(tab)), job).counts
+  Faults {
+    lost: vanished(counts).size,
+    worst_change: tab.texts(css("#tried tr:has(strong) > :nth-child(3)"))[0],
+    pairs_alike: counts.sum(a => counts.count(b => a.halves == b.halves and a.value > b.value)),
+  }
+}
+
+fn in_percent(written: Str) -> F64 {
+  if written == "<0.1%" { return 0.01 }
+  written.trim_suffix("%").to_float() else panic("{written} isn't a percentage")
+}
+
+test "taking the tip does what it says, whichever chart was in use" (drawn_job: Job, chart: u8) {
+  set_time_limit(120s)
+
+  // A shallow space leaves room for a tip.
+  job = Job { ..drawn_job, kind: :rows, depth: 255 - drawn_job.depth }
+  tab = open_job(job)
+  if tab.count(css(".no-chart button")) > 0 { tab.click(css(".no-chart button")) }
+  if tab.count(css(".tip")) == 0 { return }
+  others = other_charts(tab)
+  if others.get(Int(chart) % (others.size + 1)) is some(button) { tab.click(button) }
+  tip = tab.texts(css(".tip"))[0]
+  before = faults_in_use(tab, job)
+  tab.click(css(".tip button"))
+  after = faults_in_use(tab, job)
+
+  expect after.lost <= before.lost
+  if after.lost < before.lost {
+    expect tip.contains("would bring back {before.lost - after.lost} lost figure")
+  } else if after.worst_change != before.worst_change {
+    expect tip.contains("would cut the worst change to {after.worst_change}.")
+    expect in_percent(after.worst_change) < in_percent(before.worst_change)
+  } else {
+    expect tip.contains("would tell more values apart.") and after.pairs_alike < before.pairs_alike
+  }
+}
