@@ -18,7 +18,7 @@ pub view CopyPanel(chart: Trial, drawn: Drawing) {
       <Wording title="Note" text={chart.note}/>
     }
     <Warnings chart={chart}/>
-    <Tip/>
+    <Tip chart={chart}/>
     <button class="primary" disabled={not desk.left_out.is_empty()} on.click={download(drawn)}>
       <Icon name={icons.download}/>"Download SVG"
     </button>
@@ -72,12 +72,13 @@ view Warnings(chart: Trial) {
   </div>
 }
 
-view Tip() {
+// The offer beats every chart that fits, and is described by what it gains over the one in use.
+view Tip(chart: Trial) {
   best = desk.ranked.first() else return
   better = search.next_better(desk.trials, best) else return
 
   <p class="tip">
-    "With more room, {phrases.title(better)} would {phrases.gain(better, best)}. "
+    "With more room, {phrases.title(better)} would {phrases.gain(better, chart)}. "
     <UseButton tried={better}/>
   </p>
 }

@@ -28,11 +28,11 @@ pub fn flaw_summary(tried: Trial) -> List<Text> {
 }
 
 // Says what the first trial would do better than the second.
-pub fn gain(better: Trial, best: Trial) -> Text {
-  saved = best.vanished_count() - better.vanished_count()
+pub fn gain(better: Trial, in_use: Trial) -> Text {
+  saved = in_use.vanished_count() - better.vanished_count()
   if saved > 0 { return "bring back {saved.with_noun("lost figure")}" }
   worst = percent(better.worst_change)
-  if worst == percent(best.worst_change) {
+  if worst == percent(in_use.worst_change) {
     "tell more values apart"
   } else {
     "cut the worst change to {worst}"
