@@ -101,3 +101,11 @@ test "a control character that's pasted into a name doesn't spoil the file" {
   words = printed.read(reading.download(tab)).words
   expect words.any(line => line.text == "Riverside\u{fffd}")
 }
+
+test "a key of one keeps the million in what the figures count" {
+  tab = open_tab("/")
+  enter(tab, ["3", "5", "2"])
+  tab.type("What they count", "million people")
+  tab.click("Use 1 = 1")
+  expect chart_words(tab)[1] == "= 1 million people"
+}
