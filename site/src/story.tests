@@ -60,3 +60,13 @@ test "the note explains percentages that miss 100, and equal ones that look uneq
     "A, B and C are equal at 33%, but get 34, 33 and 33 squares.",
   ]
 }
+
+test "a word such as million stays with its number, at any unit and in both kinds" (count: u8) {
+  amount = Int(count) + 1
+  sign = each("", "£")
+  noun = each("hundred", "thousand", "Million", "millions", "billion", "bn", "trillion", "crore")
+    + each("", " tonnes", " in aid")
+  story = Story { figures: lettered([amount]), signs: Signs { before: sign }, noun }
+  expect story.worth(:units(tally.Unit(amount * 1000), false)) == "{sign}{amount} {noun}"
+  expect story.worth(squares(story)) == "1% of {sign}{amount} {noun}"
+}
