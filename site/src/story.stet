@@ -41,10 +41,21 @@ pub fn Story.worth(self, scale: Scale) -> Text {
 fn Story.quantity(self, amount: Int) -> Text {
   number = @write(amount)
   if @noun.is_empty() { return number }
+  if @signs.after.is_empty() and begins_with_multiplier(@noun) { return "{number} {@noun}" }
   if @signs != (Signs {}) { return "{number} of {@noun}" }
 
   // The noun is a plural, and there's no safe way to guess its singular.
   if amount == amounts.one { "one of the {@noun}" } else { "{number} {@noun}" }
+}
+
+const multipliers: List<Text> = [
+  "dozen", "hundred", "thousand", "lakh", "million", "mn", "crore", "billion", "bn", "trillion",
+  "tn",
+]
+
+// The "million" of "million people" is part of the number, so nothing can come between them.
+fn begins_with_multiplier(noun: Str) -> Bool {
+  multipliers.has(noun.cut(' ').0.lower_ascii().trim_suffix("s"))
 }
 
 // Whether the values are percentages that don't add up to 100, so that 45% won't be 45 squares.

@@ -24,6 +24,8 @@ test "the key reads well for things, money and percentages" {
   expect story.key(hundreds) == "Each symbol = 100 homes"
   expect story.key(:units(1000, false)) == "Each symbol = one of the homes"
   expect story.key(squares(story)) == "Each square = 1% of 100 homes"
+  expect Story { ..story, noun: "millionaires" }.worth(:units(1000, false))
+    == "one of the millionaires"
   expect Story { ..story, noun: "" }.key(hundreds) == "Each symbol = 100"
   money = Story { ..story, noun: "rent", signs: Signs { before: "£" } }
   expect money.key(hundreds) == "Each symbol = £100 of rent"
