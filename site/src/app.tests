@@ -120,3 +120,16 @@ test "another grid can be chosen, and is forgotten with its chart" {
   pick(tab, 1)
   expect tab.attribute(first_square, "transform") == best
 }
+
+test "a name isn't cut in two for being in another alphabet" {
+  tab = open_tab("/")
+  tab.type("Name 1", "Сельскохозяйственные")
+  expect chart_words(tab).has("Сельскохозяйственные")
+}
+
+test "a short headline in Japanese wraps in a narrow column, as a long one does" {
+  tab = open_tab("/")
+  tab.type("Width", "48")
+  tab.type("Headline", "新しい住宅はどこへ行")
+  expect chart_words(tab).join("").starts_with("新しい住宅はどこへ行")
+}
