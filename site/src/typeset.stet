@@ -87,3 +87,14 @@ test "lines break between words, and inside a web address" {
   expect Style.label.wrap("x".repeat(35), 26_460) == ["x".repeat(20), "x".repeat(15)]
   expect Style.label.wrap(" ", 5000) == []
 }
+
+test "a word of up to thirty letters is never split, in any alphabet" {
+  word = each("x", "é", "e\u{301}", "ж", "λ", "ש", "कि", "한").repeat(each(1..=30))
+  expect Style.label.wrap(word, 3000) == [word]
+}
+
+test "a phrase in a language that has no spaces wraps, however short it is" {
+  phrase = each("家", "の", "カ", "ก", "ກ", "ក", "က", "ཀ").repeat(each(1..=30))
+  lines = Style.label.wrap(phrase, 4000)
+  expect lines.join("") == phrase and lines.all(line => Style.label.width(line) <= 4000)
+}
