@@ -68,11 +68,20 @@ pub fn Style.wrap(self, text: Str, room: Int) -> List<Text> {
   lines
 }
 
-// Anything longer is taken to be a web address, or a phrase in a language that has no spaces.
-const max_word_bytes = 30
+// Anything longer is taken to be a web address.
+const max_word_letters = 30
+
+fn is_ordinary(word: Str) -> Bool {
+  unicode.grapheme_count(word) <= max_word_letters
+    and not word.char_list().any(c => is_written_without_spaces(c))
+}
+
+fn is_written_without_spaces(c: Char) -> Bool {
+  unicode.script(c) is :han | :hiragana | :katakana | :thai | :lao | :khmer | :myanmar | :tibetan
+}
 
 fn Style.unbreakable_parts(self, word: Str, room: Int) -> List<Str> {
-  if word.size <= max_word_bytes or @width(word) <= room { return [word] }
+  if is_ordinary(word) or @width(word) <= room { return [word] }
   unicode.graphemes(word).list()
 }
 
