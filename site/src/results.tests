@@ -1,4 +1,5 @@
-import test_tabs { css, open_tab }
+import test_tabs { BrowserTab, css, open_tab }
+import unicode
 import ./examples { Example }
 
 with test_tabs
@@ -58,4 +59,30 @@ test "in a real browser, every example's words and symbols stay inside the ruler
 test "random clicking and typing doesn't break the page" {
   set_time_limit(120s)
   open_tab("/").run_random_steps(120)
+}
+
+// Returns the first letter of each line that runs past the column by more than a pixel.
+fn overlong_lines(tab: BrowserTab) -> List<Text> {
+  across = tab.bounding_box(css(".ruler.across"))
+  lines = tab.texts(css(".paper text"))
+  expect lines.size > 6
+  var found = List<Text>()
+  for i, box in tab.bounding_boxes(css(".paper text")) {
+    if box.x + box.width > across.x + across.width + 1.0 {
+      found.push(unicode.first_graphemes(lines[i], 1))
+    }
+  }
+
+  found
+}
+
+test "in a real browser, a line of accented letters stays inside the rulers" {
+  set_time_limit(120s)
+  tab = open_tab("/")
+  tab.type("Width", "83.6")
+  tab.type(
+    "Source",
+    "Ministerstvo životního prostředí, Státní fond rozvoje bydlení, vlastní měření",
+  )
+  expect overlong_lines(tab) == []
 }
