@@ -1,6 +1,7 @@
 import test_tabs { BrowserTab, css, open_tab }
 import unicode
 import ./examples { Example }
+import ./typeset { Style }
 
 with test_tabs
 
@@ -85,4 +86,31 @@ test "in a real browser, a line of accented letters stays inside the rulers" {
     "Ministerstvo životního prostředí, Státní fond rozvoje bydlení, vlastní měření",
   )
   expect overlong_lines(tab) == []
+}
+
+// A word that fills a line by the page's own measure shows up an error in any one letter.
+test "in a real browser, no Latin, Greek or Cyrillic letter is wider than it was measured" {
+  set_time_limit(120s)
+  letters = each(
+    "abcdefghijklmnopqrstuvwxyzABCDEFGHIJKLMNOPQRSTUVWXYZ0123456789ƠơƯư".char_list(),
+    chars_from(0xc0, 0xff),
+    chars_from(0x100, 0x13f),
+    chars_from(0x140, 0x17f),
+    chars_from(0x3a3, 0x3ce) + chars_from(0x391, 0x3a1),
+    chars_from(0x400, 0x45f),
+  )
+
+  tab = open_tab("/")
+  tab.type("Depth", "1000")
+  for (field, style) in [("Headline", Style.headline), ("Source", Style.note)] {
+    words = letters.map(letter => "{letter}".repeat(98_000 / style.width("{letter}")))
+    tab.type(field, "")
+    tab.paste(field, words.join(" "))
+  }
+
+  expect overlong_lines(tab) == []
+}
+
+fn chars_from(first: Int, last: Int) -> List<Char> {
+  List.filled_by(last - first + 1, i => Char(first + i))
 }
