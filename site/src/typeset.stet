@@ -35,17 +35,30 @@ pub fn Style.weight(self) -> Int {
 
 pub fn Style.line_depth(self) -> Int { @size * 6 / 5 }
 
-// An accented letter is split from its accent, which has no width.
 pub fn Style.width(self, text: Str) -> Int {
-  unicode.nfd(text).char_list().sum(c => @char_width(c)) * @size / 1000
+  unicode.nfc(text).char_list().sum(c => @letter_width(c)) * @size / 1000
 }
 
-// Outside ASCII this is a guess, which errs on the wide side.
+// Most accents take no room, so any other accented letter is split from its accent.
+fn Style.letter_width(self, letter: Char) -> Int {
+  match letter {
+    ' '..='~' => @char_width(letter)
+    'ì' | 'í' | 'î' | 'ï' | 'ĩ' | 'ī' | 'ĭ' => 278
+    'ď' => 743
+    'ľ' => 400
+    'ť' => 479
+    else => unicode.nfd("{letter}").char_list().sum(c => @char_width(c))
+  }
+}
+
+// Outside ASCII this is a guess, which errs on the wide side for Europe's alphabets.
 fn Style.char_width(self, c: Char) -> Int {
   match c {
     ' '..='~' => if @is_bold { bold_widths[Int(c) - 32] } else { regular_widths[Int(c) - 32] }
     '£' | '€' | '¥' | '–' => 556
     '‘' | '’' => 278
+    'Љ' | 'Њ' | 'Ш' | 'Щ' | 'Ю' => 1100
+    '\u{31b}' => 140  // This is the horn of "ơ" and "ư".
     else => min(unicode.char_width(c) * 1000, 1300)
   }
 }
