@@ -63,3 +63,9 @@ test "pasted figures get their own best chart, and not the unit that was picked 
   tab.paste("Name 1", "A\t1,250\nB\t250")
   expect chart_words(tab)[1] == "= 500 homes"
 }
+
+test "the empty rows below a spreadsheet's figures don't count toward twelve" {
+  tab = open_tab("/")
+  tab.paste("Name 1", "Leeds\t1,500\nYork\t500\n" + "\t\n".repeat(20))
+  expect chart_words(tab)[2..] == ["Leeds", "1,500", "York", "500", "Source: made-up figures"]
+}
