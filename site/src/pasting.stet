@@ -15,8 +15,11 @@ pub fn paste(
   take entries: List<Entry>,
   at: Size,
   column: Column,
-  lines: [List<Text>],
+  copied: [List<Text>],
 ) -> List<Entry> {
+  // Empty rows at the end clear the entries that they cover, but don't add any.
+  last_filled = copied.find_last_where(cells => cells.any(cell => not cell.is_blank())) else 0
+  lines = copied[..min(copied.size, max(last_filled + 1, entries.size - at))]
   if lines.any(cells => cells.size > 2) { fail Refusal.too_wide }
   if at + lines.size > max_entries { fail Refusal.too_long }
   has_both = lines.any(cells => cells.size == 2)
