@@ -133,3 +133,12 @@ test "a short headline in Japanese wraps in a narrow column, as a long one does"
   tab.type("Headline", "新しい住宅はどこへ行")
   expect chart_words(tab).join("").starts_with("新しい住宅はどこへ行")
 }
+
+test "the lengths that the advice gives can be typed as they're written" {
+  tab = open_tab("/")
+  tab.type("Depth", "deep")
+  limits = tab.texts(css(".advice"))[0].trim_prefix("Give a length from ").trim_suffix(".")
+  [least, most] = limits.split_text(" to ") else panic("the advice gives two lengths")
+  tab.type("Depth", each(least, most))
+  expect tab.texts(css(".advice")) == []
+}
