@@ -75,7 +75,7 @@ test "the page says what's missing when there's no chart" {
   expect tab.is_visible("That column is too narrow")
   tab.type("Width", "")
   expect tab.is_visible("How much room is there?")
-  expect tab.is_visible("Give a length from 1 mm to 1,000 mm.")
+  expect tab.is_visible("Give a length from 1 mm to 1000 mm.")
   tab.type("Width", "100")
   enter(tab, ["0"])
   expect tab.is_visible("Start with the figures")

@@ -70,7 +70,7 @@ view LengthField(label: Str, field: Field, text: Text, least: Int, most: Int, st
       on.input={desk.apply(:typed(field, value))}
     />
     if @length is none {
-      <small class="advice" role="alert">"Give a length from 1 mm to 1,000 mm."</small>
+      <small class="advice" role="alert">"Give a length from 1 mm to 1000 mm."</small>
     }
   </div>
 }
