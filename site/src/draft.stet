@@ -85,6 +85,7 @@ pub fn Draft.space(self) -> Space? {
 
 // Returns none until the space can be read, and some figure is above zero.
 pub fn Draft.brief(self) -> Brief? {
+  claim (result is none) == (@space() is none or @readings().figures.all(it => it.value == 0))
   claim if result is some(brief) {
     brief.story.figures == @readings().figures
       and brief.space == @space()
