@@ -86,8 +86,7 @@ pub fn find(rows: [Row]) -> List<Flaw> {
     invariant every earlier in rows[..at] { covers(found, earlier, rows) }
     invariant every flaw in found { flaw.is_true_of(rows) and flaw.begins_among(rows[..at]) }
     invariant found.size
-      == distortion.lost_figures(rows[..at])
-        + range_list(0, at).sum(i => groups_begun_at(i, rows))
+      == distortion.lost_figures(rows[..at]) + range_list(0, at).sum(i => groups_begun_at(i, rows))
 
     same_symbols = rows.filter(other => other.halves == row.halves)
     same_value = rows.filter(other => other.value == row.value)
