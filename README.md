@@ -17,6 +17,27 @@ experimental, and it has only been tried in Chromium.
     stet prove          # proves the claims
     stet release        # writes the site to site/dist
 
+## Questions for the owner
+
+1. **Should it keep more than one chart?** There's one draft, which all tabs share, and Undo is
+   forgotten at a reload or when another tab makes a change. So "New chart" or an example, followed
+   by a reload, loses the last chart for good, and so does starting one in a second tab. It could
+   keep earlier charts, or ask first.
+2. **Should pasting two columns remove the figures below them?** It does, so that none is left from
+   an earlier chart. But pasting one corrected row into the middle removes the rest too, with no
+   message. Undo brings them back.
+3. **Should it query a value that may be misread?** A German's "4.820" is read as 4.82, and "0.41"
+   next to "35%" as 0.41%. The labels show what was read, but there's no warning.
+4. **Who should win a tie for the last square?** The smaller value does, so 50.5% and 49.5% get 50
+   squares each, with a warning. They could get 51 and 49. And 41%, 41% and 17% get 42, 41 and 17,
+   where 41, 41 and 18 would keep the tie, at the cost of leaving largest remainders.
+5. **Should percentages that fall short leave squares empty?** They're scaled up, with a warning,
+   so "41%" alone fills all 100 squares.
+6. **Should an exact chart beat one whose worst change is "<0.1%"?** They tie, so 18,760 is drawn
+   as 750½ symbols with a note, and not as 938 with none.
+7. **Should a very long name be kept whole?** One of over thirty letters with no space, such as
+   "Transport/Communications/Storage", is broken at any letter if it's too wide, with no hyphen.
+
 ## Where the brief was silent
 
 - **Round units** are 1, 2, 2.5 and 5 times a power of ten. None is above the largest value, has
@@ -28,14 +49,21 @@ experimental, and it has only been tried in Chromium.
 - **A hundred squares** are whole ones, shared by largest remainders. A tie goes to the smaller
   value, and then the earlier one. So equal values can differ by a square, and the page says so.
 - **The space** holds the headline, key, labels, note and source too, in Helvetica or Arial at 11,
-  7.5 and 6.5 points. Widths of unusual characters are guessed. Symbols grow to 12 mm tall at
-  most, unless the smallest legible one is larger.
+  7.5 and 6.5 points. Symbols grow to 12 mm tall at most, unless the smallest legible one is larger.
+- **Widths of unusual characters** are guessed. Greek and Cyrillic get more room than they need, and
+  a script that those fonts lack may get too little. A word of up to thirty letters is never split,
+  except in a language that has no spaces.
+- **A word such as "million"** at the start of what the figures count is part of the key's number,
+  as in "1 million people".
 - **The key's symbol,** in a chart of rows, is as tall as the smallest legible one, or 3 mm if that's
   more, and its words are centered on it. The color patches in a hundred-square chart's legend are
   always 3 mm, even if the smallest legible symbol is larger.
 - **A chart has up to twelve figures,** from 0 to 500 trillion, with up to three decimals. A true
   zero gets no symbols, and isn't said to vanish. A value that can't be read is left out with a
-  warning, and the chart can't be downloaded until it's mended or removed.
+  warning, and the chart can't be downloaded until it's mended or removed. Thousands are marked by
+  commas or by spaces, but not both, and decimals by a point.
+- **The tip about more room** offers the shallowest chart that beats all that fit, and says what it
+  gains over the one in use.
 - **Money** in $, £, €, ¥ or ₹ has two decimals if it isn't whole, or three if it needs them, as in
   £6.50 and £1.459. If any figure isn't whole, the whole figures get two as well, as in £5.00. Any
   other whole sum has none, such as a unit, a total or what a row looks like. Short forms such as
@@ -52,12 +80,12 @@ figures that were read from the form to the drawing, which says where each symbo
 | A hundred-square chart has exactly 100 squares, and all are whole. | tally, drawing | That they fill their rectangle, and that each figure has its own color |
 | Each figure's squares are less than one from its exact share of the total, and spare squares go to the largest remainders. | apportion, tally, drawing | Who wins a tie, and how the key words the total |
 | A larger value never gets fewer symbols than a smaller one. | tally, drawing | That each row of symbols is next to its own label |
-| In rows, each figure gets the nearest symbol, or the nearest half if the form allows halves, at the unit that its key is set for. | draft, search, trial, story, drawing | How the unit is written, and that setting the key in lines keeps its words |
+| In rows, each figure gets the nearest symbol, or the nearest half if the form allows halves, at the unit that its key is set for. | draft, search, trial, story, drawing | How the unit is written, and that the key's words are all in the drawing |
 | Every figure that vanishes, and every group of different values that look equal or of equal ones that don't, is found, with no false alarms. | flaws, trial | The badges that count them |
-| Each such flaw's warning names its figures and says what's wrong. So does the note, though it needn't add that figures with no symbols look equal. | story, trial | The rest of their wording, that they name no other figure, and that setting the note in lines keeps its words |
+| Each such flaw's warning names its figures and says what's wrong. So does the note, though it needn't add that figures with no symbols look equal. | story, trial | The rest of their wording, that they name no other figure, and that the note's words are all in the drawing |
 | By its measurements, every chart that's offered fits the space with its words and its key, and its grid's symbols or squares are legible. None of those runs past the right edge, or into the room that's kept for the note. | grid, trial, drawing | That the words and the key are where they were measured, the top and left edges, that nothing overlaps, and that an offer of more depth is just enough |
 | No symbol that's placed in a chart of rows, the key's included, is smaller than the smallest legible one. | trial, drawing | That the key has a symbol, its exact size and centering, and that the screen and the file keep those sizes, to a hundredth of a point |
-| Every chart that was tried and fits is ranked by its distortion, which distortion.stet defines apart from the code. A tie goes to the one that was tried first. None loses fewer figures than the best, or as few with a smaller worst change. | distortion, scale, flaws, search | Which units and grids are tried, and in what order, that each one that could fit is offered, and the tip about more room |
+| Every chart that was tried and fits is ranked by its distortion, which distortion.stet defines apart from the code. A tie goes to the one that was tried first. None loses fewer figures than the best, or as few with a smaller worst change, or with the same and fewer pairs that mislead. | distortion, scale, flaws, search | Which units and grids are tried, and in what order, that each one that could fit is offered, and the tip about more room |
 | As many entries are charted or reported as have anything typed in them. | draft | Reading numbers and lengths |
 
 How numbers and money are written, the tables, pasting, undo, saving and the rest of the page are
@@ -69,10 +97,11 @@ wherever they aren't proved.
 - **Proofreading.** For generated figures and spaces, svg_file.tests reads each chart's file back,
   counts its symbols, and works out what its key and note should say. warnings.tests does that with
   the page's own download, and expects the picture, warnings and badges on the screen to agree.
+  It also takes the tip about more room, and counts what that gained.
 - **A plain model** in search.tests gives the units, their ranking and the next better chart.
 - **Overlaps.** drawing.tests tries every grid of every chart, in both kinds, with halves and
-  without, and at each depth that's offered. It goes by the page's own widths for letters, which
-  only a few fixed charts compare with Chromium's.
+  without, and at each depth that's offered. It goes by the page's own widths for letters.
+  results.tests compares those with Chromium's, for the common Latin, Greek and Cyrillic ones.
 - **Planted mistakes.** `slow/plant_mistakes.py` puts each mistake of slow/mistakes.txt into a copy
   of the project, and expects a test to fail. It takes about ten minutes, so the gate leaves it out.
   Run it after changing a view, the file or their tests.
@@ -80,6 +109,6 @@ wherever they aren't proved.
 ## Stet's parts
 
 The page uses the starter's look, data_table, sortable, undo, icons, tabs, menus, toasts and
-tooltips. It leaves out dialog, since every change can be undone, and panes, since the form has one
-useful width and goes above the results on a phone. The charts' symbols aren't from icons, whose
-line drawings can't be cut in half or written to a file.
+tooltips. It leaves out dialog, since a change can be undone (but see question 1), and panes, since
+the form has one useful width and goes above the results on a phone. The charts' symbols aren't from
+icons, whose line drawings can't be cut in half or written to a file.
