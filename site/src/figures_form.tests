@@ -1,15 +1,70 @@
 import test_tabs { css, open_tab }
-import ./reading { chart_words }
+import ./reading { chart_words, form_rows, messages }
 
 with test_tabs
 
-test "two pasted columns replace the figures from there on, as one step" {
+const homes: List<Text> = [
+  "Riverside 4,820", "Northgate 3,150", "Old Town 2,040",
+  "Harbour 1,960", "Hillcrest 1,210", "The Marshes 390",
+]
+
+const two_cities = "Leeds\t1,500\r\nYork\t500\r\n"
+const cities: List<Text> = ["Leeds 1,500", "York 500"]
+
+test "one pasted row corrects just that figure, even if it's the first" {
   tab = open_tab("/")
-  tab.paste("Value 2", "Leeds\t1,500\r\nYork\t500\r\n")
-  expect tab.count(css(".entry")) == 3
+  tab.paste("Name 3", "Old Town\t2,400")
+  expect form_rows(tab) == homes[..2] + ["Old Town 2,400"] + homes[3..] and messages(tab) == []
+  tab.click("Undo")
+  expect form_rows(tab) == homes
+  tab.paste("Name 1", "Riverside\t5,000")
+  expect form_rows(tab) == ["Riverside 5,000"] + homes[1..] and messages(tab) == []
+}
+
+test "two pasted columns change the rows that they cover and add any more, as one step" {
+  tab = open_tab("/")
+  tab.paste(each("Name 2", "Value 2"), two_cities)
+  expect form_rows(tab) == homes[..1] + cities + homes[3..] and messages(tab) == []
   expect chart_words(tab)[2..8] == ["Riverside", "4,820", "Leeds", "1,500", "York", "500"]
   tab.click("Undo")
-  expect tab.count(css(".entry")) == 6 and tab.value("Name 2") == "Northgate"
+  expect form_rows(tab) == homes
+  tab.paste("Name 6", two_cities)
+  expect form_rows(tab) == homes[..5] + cities and messages(tab) == []
+}
+
+test "two rows pasted at the first figure replace the list, and the page says how many went" {
+  tab = open_tab("/")
+  tab.paste("Name 1", two_cities)
+  expect form_rows(tab) == cities
+  expect messages(tab) == ["4 figures were removed. Undo brings them back."]
+  tab.click("Undo")
+  expect form_rows(tab) == homes
+}
+
+test "a paste that removes only empty rows has no message" {
+  tab = open_tab("/")
+  tab.click("New chart")
+  tab.paste("Name 1", two_cities)
+  expect form_rows(tab) == cities and messages(tab) == []
+}
+
+test "a pasted empty row clears the figure that it covers, and the page says so" {
+  tab = open_tab("/")
+  tab.paste("Name 3", "Old Town\t2,400\n" + each("\t\n", "\n"))
+  expect form_rows(tab) == homes[..2] + ["Old Town 2,400", ""] + homes[4..]
+  expect messages(tab) == ["1 figure was removed. Undo brings it back."]
+}
+
+test "a blank cell that's pasted over all that a row has is owned up to as well" {
+  tab = open_tab("/")
+  tab.type("Value 3", "")
+  tab.type("Name 3", "Ely")
+  tab.press_in("Name 3", "ctrl+a")
+  tab.paste("Name 3", " ")
+  expect form_rows(tab)[2] == ""
+  expect messages(tab) == ["1 figure was removed. Undo brings it back."]
+  tab.click("Undo")
+  expect form_rows(tab)[2] == "Ely"
 }
 
 test "one pasted column leaves the other alone" {

@@ -6,6 +6,15 @@ pub fn chart_words(tab: BrowserTab) -> List<Text> { tab.texts(css(".preview text
 
 pub fn symbol_count(tab: BrowserTab) -> Int { tab.count(css(".preview .marks path")) }
 
+// Returns each row of the form, as its name and then its value.
+pub fn form_rows(tab: BrowserTab) -> List<Text> {
+  List.filled_by(tab.count(css(".entry")), i => {
+    "{tab.value("Name {i + 1}")} {tab.value("Value {i + 1}")}".trim()
+  })
+}
+
+pub fn messages(tab: BrowserTab) -> List<Text> { tab.texts(css("[data-kind]")) }
+
 // Replaces the figures with ones that are called A, B, C and so on.
 pub fn enter(tab: BrowserTab, values: [Str]) {
   while tab.count(css(".entry")) > 0 { tab.click("Remove figure 1") }
