@@ -1,5 +1,6 @@
 import test_tabs { css, open_tab }
-import ./reading { chart_words, form_rows, messages }
+import ./draft { Draft, Entry }
+import ./reading { chart_words, form_rows, messages, open_draft }
 
 with test_tabs
 
@@ -123,4 +124,74 @@ test "the empty rows below a spreadsheet's figures don't count toward twelve" {
   tab = open_tab("/")
   tab.paste("Name 1", "Leeds\t1,500\nYork\t500\n" + "\t\n".repeat(20))
   expect chart_words(tab)[2..] == ["Leeds", "1,500", "York", "500", "Source: made-up figures"]
+}
+
+// Which of a row's two cells have anything in them.
+type Filled = both | name | value | neither
+type Rows = List<Filled> where 1 <= it.size <= 6
+type Columns = two | names | values
+
+fn cells(filled: Filled, word: Str) -> (Text, Text) {
+  (
+    if filled is :both | :name { "{word}-name" } else { "" },
+    if filled is :both | :value { "{word}-value" } else { "" },
+  )
+}
+
+// Says what a paste should leave, in the ticket's words.
+fn rows_after(
+  before: [(Text, Text)],
+  at: Size,
+  columns: Columns,
+  pasted: [(Text, Text)],
+) -> List<(Text, Text)> {
+  var rows = List<(Text, Text)>()
+  rows.extend(before)
+  if at == 0 and columns == :two and pasted.count(row => row != ("", "")) >= 2 {
+    rows.truncate(pasted.size)
+  }
+
+  for i, row in pasted {
+    under: (Text, Text) = rows.get(at + i) else ("", "")
+    covered = match columns {
+      :two => row
+      :names => (row.0, under.1)
+      :values => (under.0, row.0)
+    }
+
+    if at + i < rows.size { rows[at + i] = covered } else { rows.push(covered) }
+  }
+
+  while rows.size > before.size and rows.last() == ("", "") { _ = rows.pop() }
+  rows
+}
+
+fn written(rows: [(Text, Text)]) -> List<Text> { rows.map(row => Text("{row.0} {row.1}".trim())) }
+
+test "any paste changes just what it should, and owns up to each figure that went" (
+  form: Rows,
+  copied: Rows,
+  start: u8,
+  columns: Columns,
+) {
+  set_time_limit(120s)
+  before = List.filled_by(form.size, i => cells(form[i], "old{i}"))
+  pasted = List.filled_by(copied.size, i => cells(copied[i], "new{i}"))
+  at = Int(start) % form.size
+  entries = List.filled_by(form.size, id => Entry { id, label: before[id].0, value: before[id].1 })
+  tab = open_draft(Draft { entries })
+  field = if columns == :values { "Value {at + 1}" } else { "Name {at + 1}" }
+  lines = pasted.map(row => if columns == :two { "{row.0}\t{row.1}" } else { row.0 })
+
+  // The browser pastes a single cell over what's selected, and may ignore a bare line break.
+  tab.press_in(field, "ctrl+a")
+  tab.paste(field, if lines == [""] { " " } else { lines.join("\n") + "\n" })
+
+  (was, now) = (written(before), form_rows(tab))
+  expect now == written(rows_after(before, at, columns, pasted))
+  gone = List.filled_by(was.size, i => was[i] != "" and (now.get(i) else "") == "").count(it => it)
+  expect messages(tab).map(message => message.cut(' ').0.to_int())
+    == if gone > 0 { [gone] } else { [] }
+  if now != was { tab.click("Undo") }
+  expect form_rows(tab) == was
 }

@@ -9,6 +9,13 @@ pub table Refusal | advice: Str {
   too_long        | "That would make more than twelve figures, so nothing was pasted."
 }
 
+// Two or more filled rows, in two columns, at the first figure.
+spec fn is_a_new_list(at: Size, copied: [List<Text>]) -> Bool {
+  at == 0
+    and copied.any(cells => cells.size == 2)
+    and copied.count(cells => cells.any(cell => not cell.is_blank())) >= 2
+}
+
 // Pastes from the entry `at` down. One column changes only that column. Two take the place of all
 // the later entries, so that no figure from an earlier chart is left at the bottom.
 pub fn paste(
@@ -17,6 +24,22 @@ pub fn paste(
   column: Column,
   copied: [List<Text>],
 ) -> List<Entry> {
+  // Only a new list touches an entry that it doesn't cover.
+  claim if succeeds and not is_a_new_list(at, copied) {
+    every i, entry in old entries { at <= i < at + copied.size or result.get(i) == entry }
+  }
+
+  // Each name and value that are pasted together arrive together, in their place.
+  claim if succeeds {
+    every i, cells in copied {
+      if cells.size == 2 and not (cells[0].is_blank() and cells[1].is_blank()) {
+        at + i < result.size
+          and result[at + i].label == cells[0]
+          and result[at + i].value == cells[1]
+      }
+    }
+  }
+
   // Empty rows at the end clear the entries that they cover, but don't add any.
   last_filled = copied.find_last_where(cells => cells.any(cell => not cell.is_blank())) else 0
   lines = copied[..min(copied.size, max(last_filled + 1, entries.size - at))]

@@ -1,6 +1,16 @@
 // Helpers that read a chart back from the page, as a reader of the newspaper would.
-import test_tabs { BrowserTab, css }
+import json
+import test_tabs { BrowserTab, css, open_blank_tab }
+import ./draft { Draft }
 import ./printed { Printed, Shape }
+
+// Opens the page in a browser that has this draft saved.
+pub fn open_draft(saved: Draft) -> BrowserTab {
+  tab = open_blank_tab()
+  tab.store(:local, "draft", json.encode(saved))
+  tab.visit("/")
+  tab
+}
 
 pub fn chart_words(tab: BrowserTab) -> List<Text> { tab.texts(css(".preview text")) }
 
@@ -13,7 +23,10 @@ pub fn form_rows(tab: BrowserTab) -> List<Text> {
   })
 }
 
-pub fn messages(tab: BrowserTab) -> List<Text> { tab.texts(css("[data-kind]")) }
+// Returns what each toast says, without its button.
+pub fn messages(tab: BrowserTab) -> List<Text> {
+  tab.texts(css("[data-kind]")).map(toast => Text(toast.trim_suffix(" ×")))
+}
 
 // Replaces the figures with ones that are called A, B, C and so on.
 pub fn enter(tab: BrowserTab, values: [Str]) {

@@ -1,12 +1,11 @@
 // Whatever is wrong with a chart has to be said on the screen, in its note and in its file. These
 // tests download the chart, proofread it, and expect the page to agree with what was counted.
-import json
-import test_tabs { BrowserTab, css, open_blank_tab }
+import test_tabs { BrowserTab, css }
 import ./printed { Printed, Shape }
 import ./proofreading {
   Count, Proof, listed, looking_equal, looking_unequal, proofread, squeezed, vanished,
 }
-import ./reading { download, expect_picture }
+import ./reading { download, expect_picture, open_draft }
 import ./samples { Job }
 
 with test_tabs
@@ -80,13 +79,6 @@ fn expect_page_agrees(tab: BrowserTab, job: Job) {
     == above_zero * (above_zero - 1) / 2
 }
 
-fn open_job(job: Job) -> BrowserTab {
-  tab = open_blank_tab()
-  tab.store(:local, "draft", json.encode(job.draft()))
-  tab.visit("/")
-  tab
-}
-
 // Returns the button of each chart that fits, apart from the one that's in use.
 fn other_charts(tab: BrowserTab) -> List<Text> {
   tab.texts(css("#tried tr:has([aria-label^='Use ']) > :first-child")).map(title => "Use {title}")
@@ -94,7 +86,7 @@ fn other_charts(tab: BrowserTab) -> List<Text> {
 
 test "the page owns up to every flaw of any chart" (job: Job, chart: u8, grid: u8) {
   set_time_limit(120s)
-  tab = open_job(job)
+  tab = open_draft(job.draft())
   if tab.count(css(".no-chart")) > 0 { return }
   others = other_charts(tab)
   if others.get(Int(chart) % (others.size + 1)) is some(button) { tab.click(button) }
@@ -105,7 +97,7 @@ test "the page owns up to every flaw of any chart" (job: Job, chart: u8, grid: u
 test "twelve figures with every kind of flaw are owned up to, in each chart that fits" {
   set_time_limit(120s)
   job = samples.each_crowded_job()
-  tab = open_job(job)
+  tab = open_draft(job.draft())
   expect_page_agrees(tab, job)
   for button in other_charts(tab) {
     tab.click(button)
@@ -135,7 +127,7 @@ test "taking the tip does what it says, whichever chart was in use" (drawn_job: 
 
   // A shallow space leaves room for a tip.
   job = Job { ..drawn_job, kind: :rows, depth: 255 - drawn_job.depth }
-  tab = open_job(job)
+  tab = open_draft(job.draft())
   if tab.count(css(".no-chart button")) > 0 { tab.click(css(".no-chart button")) }
   if tab.count(css(".tip")) == 0 { return }
   others = other_charts(tab)
