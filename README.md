@@ -23,20 +23,27 @@ experimental, and it has only been tried in Chromium.
    forgotten at a reload or when another tab makes a change. So "New chart" or an example, followed
    by a reload, loses the last chart for good, and so does starting one in a second tab. It could
    keep earlier charts, or ask first.
-2. **Should pasting two columns remove the figures below them?** It does, so that none is left from
-   an earlier chart. But pasting one corrected row into the middle removes the rest too, with no
-   message. Undo brings them back.
-3. **Should it query a value that may be misread?** A German's "4.820" is read as 4.82, and "0.41"
+2. **Should it query a value that may be misread?** A German's "4.820" is read as 4.82, and "0.41"
    next to "35%" as 0.41%. The labels show what was read, but there's no warning.
-4. **Who should win a tie for the last square?** The smaller value does, so 50.5% and 49.5% get 50
+3. **Who should win a tie for the last square?** The smaller value does, so 50.5% and 49.5% get 50
    squares each, with a warning. They could get 51 and 49. And 41%, 41% and 17% get 42, 41 and 17,
    where 41, 41 and 18 would keep the tie, at the cost of leaving largest remainders.
-5. **Should percentages that fall short leave squares empty?** They're scaled up, with a warning,
+4. **Should percentages that fall short leave squares empty?** They're scaled up, with a warning,
    so "41%" alone fills all 100 squares.
-6. **Should an exact chart beat one whose worst change is "<0.1%"?** They tie, so 18,760 is drawn
+5. **Should an exact chart beat one whose worst change is "<0.1%"?** They tie, so 18,760 is drawn
    as 750½ symbols with a note, and not as 938 with none.
-7. **Should a very long name be kept whole?** One of over thirty letters with no space, such as
+6. **Should a very long name be kept whole?** One of over thirty letters with no space, such as
    "Transport/Communications/Storage", is broken at any letter if it's too wide, with no hyphen.
+
+## Pasting
+
+- A paste of one column or two changes only the rows that it covers, and adds rows if it runs past
+  the end. Empty rows at its end clear the rows that they cover, but don't add any.
+- The exception is two or more filled rows, in two columns, pasted at the first figure. They replace
+  the whole list.
+- If a paste removes rows that had something in them, or leaves them wholly empty, a message says
+  how many, and that Undo brings them back. Rows that get new text don't count.
+- After a paste of several cells, the best chart takes the place of a unit or grid that was chosen.
 
 ## Where the brief was silent
 
@@ -87,10 +94,11 @@ figures that were read from the form to the drawing, which says where each symbo
 | No symbol that's placed in a chart of rows, the key's included, is smaller than the smallest legible one. | trial, drawing | That the key has a symbol, its exact size and centering, and that the screen and the file keep those sizes, to a hundredth of a point |
 | Every chart that was tried and fits is ranked by its distortion, which distortion.stet defines apart from the code. A tie goes to the one that was tried first. None loses fewer figures than the best, or as few with a smaller worst change, or with the same and fewer pairs that mislead. | distortion, scale, flaws, search | Which units and grids are tried, and in what order, that each one that could fit is offered, and the tip about more room |
 | As many entries are charted or reported as have anything typed in them. | draft | Reading numbers and lengths |
+| Unless it replaces the whole list, a paste changes no row that it doesn't cover. Each name and value that are pasted together arrive in their row. The count of lost figures is zero only if no row that had something in it is gone or empty. | pasting | Pastes of one column, what empty rows clear, the exact count, and that the page shows it |
 
-How numbers and money are written, the tables, pasting, undo, saving and the rest of the page are
-only tested. The limits on a type, such as that no depth is below zero, are checked at run time
-wherever they aren't proved.
+How numbers and money are written, the tables, undo, saving and the rest of the page are only
+tested. The limits on a type, such as that no depth is below zero, are checked at run time wherever
+they aren't proved.
 
 ### How the rest is tested
 

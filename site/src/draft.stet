@@ -40,7 +40,7 @@ pub data Readings {
   left_out: List<LeftOut> = [],
 }
 
-fn Entry.is_blank(self) -> Bool { @label.is_blank() and @value.is_blank() }
+pub fn Entry.is_blank(self) -> Bool { @label.is_blank() and @value.is_blank() }
 
 pub fn Draft.readings(self) -> Readings {
   // Every entry that has anything in it is either charted or reported.

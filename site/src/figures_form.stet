@@ -60,12 +60,17 @@ view EntryRow(entry: Entry, number: Int) {
     lines = clipboard_text.read(pasted.text)
     if lines.sum(cells => cells.size) <= 1 { return }
     pasted.prevent_default()
-    entries = pasting.paste(desk.draft.entries, number - 1, column, lines) catch refusal {
-      toasts.show(refusal.advice, kind: :warning)
-      return
-    }
+    paste_cells(number - 1, column, lines)
+  }
 
-    desk.apply(:pasted(entries))
+  // The browser pastes a single cell by itself, but a blank one can empty the row too.
+  fn enter(input: TextEvent, column: pasting.Column, text: Text) {
+    other_cell = if column == :names { entry.value } else { entry.label }
+    if input.input_type == "insertFromPaste" and text.is_blank() and other_cell.is_blank() {
+      paste_cells(number - 1, column, [[text]])
+    } else {
+      desk.apply(:typed(if column == :names { :label(entry.id) } else { :value(entry.id) }, text))
+    }
   }
 
   <div class="entry">
@@ -74,7 +79,7 @@ view EntryRow(entry: Entry, number: Int) {
       aria-label="Name {number}"
       placeholder="Name"
       value={entry.label}
-      on.input={desk.apply(:typed(:label(entry.id), value))}
+      on.input={enter(event, :names, value)}
       on.paste={paste(event, :names)}
     />
     <input
@@ -84,7 +89,7 @@ view EntryRow(entry: Entry, number: Int) {
       aria-describedby="advice-{entry.id}"
       placeholder="Value"
       value={entry.value}
-      on.input={desk.apply(:typed(:value(entry.id), value))}
+      on.input={enter(event, :values, value)}
       on.paste={paste(event, :values)}
     />
     <button
@@ -98,6 +103,17 @@ view EntryRow(entry: Entry, number: Int) {
       <small id="advice-{entry.id}" class="advice">{advice}</small>
     }
   </div>
+}
+
+fn paste_cells(at: Size, column: pasting.Column, lines: [List<Text>]) {
+  entries = pasting.paste(desk.draft.entries, at, column, lines) catch refusal {
+    toasts.show(refusal.advice, kind: :warning)
+    return
+  }
+
+  lost = pasting.count_lost(desk.draft.entries, entries)
+  desk.apply(:pasted(entries))
+  if lost > 0 { toasts.show(pasting.loss_message(lost), kind: :warning) }
 }
 
 pub view WordsForm() {

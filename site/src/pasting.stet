@@ -16,8 +16,8 @@ spec fn is_a_new_list(at: Size, copied: [List<Text>]) -> Bool {
     and copied.count(cells => cells.any(cell => not cell.is_blank())) >= 2
 }
 
-// Pastes from the entry `at` down. One column changes only that column. Two take the place of all
-// the later entries, so that no figure from an earlier chart is left at the bottom.
+// Pastes from the entry `at` down. One column changes only that column. A new list takes the place
+// of all the entries, so that no figure from an earlier chart is left at the bottom.
 pub fn paste(
   take entries: List<Entry>,
   at: Size,
@@ -41,12 +41,15 @@ pub fn paste(
   }
 
   // Empty rows at the end clear the entries that they cover, but don't add any.
-  last_filled = copied.find_last_where(cells => cells.any(cell => not cell.is_blank())) else 0
+  last_filled = copied.find_last_where(cells => is_filled(cells)) else 0
   lines = copied[..min(copied.size, max(last_filled + 1, entries.size - at))]
   if lines.any(cells => cells.size > 2) { fail Refusal.too_wide }
   if at + lines.size > max_entries { fail Refusal.too_long }
   has_both = lines.any(cells => cells.size == 2)
-  if has_both { entries.truncate(at + lines.size) }
+  if at == 0 and has_both and copied.count(cells => is_filled(cells)) >= 2 {
+    entries.truncate(lines.size)
+  }
+
   while entries.size < at + lines.size { add_entry(edit entries) }
   for i, cells in lines {
     edit entry = entries[at + i]
@@ -61,4 +64,27 @@ pub fn paste(
   }
 
   entries
+}
+
+fn is_filled(cells: [Text]) -> Bool { cells.any(cell => not cell.is_blank()) }
+
+// Counts the entries that had something in them, and that a paste has removed or left empty.
+pub fn count_lost(before: [Entry], after: [Entry]) -> Int {
+  // The count is zero only if each of them is still there, with something in it.
+  claim (result == 0) == every i, entry in before {
+    entry.is_blank() or (i < after.size and not after[i].is_blank())
+  }
+
+  var lost = 0
+  for i, entry in before {
+    is_empty = after.get(i)?.is_blank() else true
+    if is_empty and not entry.is_blank() { lost += 1 }
+  }
+
+  lost
+}
+
+pub fn loss_message(lost: Int) -> Text {
+  if lost == 1 { return "1 figure was removed. Undo brings it back." }
+  "{lost} figures were removed. Undo brings them back."
 }
