@@ -1,4 +1,7 @@
+import json
 import test_tabs { BrowserTab, css, open_tab, role }
+import ./draft { Draft }
+import ./examples { Example }
 import ./printed
 import ./reading { begin_chart, download, form_rows }
 
@@ -73,4 +76,95 @@ test "the last ten charts are kept, and one that's opened keeps its place" {
   expect listed(tab) == charts_down(12, 3)
   tab.click("New chart")
   expect listed(tab) == ["Chart 2"] + charts_down(12, 4)
+}
+
+table Field  | label: Str {
+  headline   | "Headline"
+  name       | "Name 1"
+  later_name | "Name 2"
+  value      | "Value 2"
+  noun       | "What they count"
+  width      | "Width"
+}
+
+// With so few words, charts often come out the same.
+table Word | typed: Str {
+  ayr      | "Ayr"
+  ely      | "Ely"
+  space    | " "
+}
+
+type Step =
+  | new_chart
+  | choose(u8)
+  | typed(Field, Word)
+  | example(Example)
+  | navy
+  | undo
+  | redo
+  | reload
+  | switch_tabs
+
+type Steps = List<Step> where it.size <= 12
+
+fn open_chart(tab: BrowserTab) -> Draft {
+  saved = tab.stored(:local, "draft") else return Example.homes.draft()
+  json.try_decode<Draft>(saved) else panic("the draft can be read")
+}
+
+// Returns the headline and then the names, leaving out those that are blank.
+fn titles_for(chart: Draft) -> List<Text> {
+  ([chart.headline] + chart.entries.map(entry => entry.label)).filter(text => not text.is_blank())
+}
+
+// Sets a chart aside, in the ticket's words.
+fn keep(edit kept: List<Draft>, chart: Draft) {
+  if titles_for(chart).is_empty() and chart.entries.all(entry => entry.value.is_blank()) { return }
+  if Example.all.any(example => example.draft() == chart) { return }
+  if kept.find(chart) is some(at) { kept.remove(at) }
+  kept.insert(0, chart)
+  if kept.size == 11 { _ = kept.pop() }
+}
+
+test "whatever is done in two tabs, the menu holds the last ten charts, exactly as they were" (
+  is_nearly_full: Bool,
+  steps: Steps,
+) {
+  set_time_limit(120s)
+  var tab = open_tab("/"), other = open_tab("/"), kept = List<Draft>()
+  tab.click("New chart")
+  for number in 1..=if is_nearly_full { 9 } else { 2 } {
+    tab.type("Headline", "{number}")
+    keep(edit kept, open_chart(tab))
+    tab.click("New chart")
+  }
+
+  for step in steps {
+    before = open_chart(tab)
+    match step {
+      :new_chart => {
+        tab.click("New chart")
+        keep(edit kept, before)
+      }
+      :example(example) => {
+        choose(tab, "Examples", example.label)
+        keep(edit kept, before)
+      }
+      :choose(place) => {
+        at = Int(place) % kept.size
+        tab.click("Earlier charts")
+        tab.click(css("[role=menuitem]:nth-child({at + 1})"))
+        expect open_chart(tab) == kept[at]
+        keep(edit kept, before)
+      }
+      :typed(field, word) => tab.type(field.label, word.typed)
+      :navy => tab.click("Navy")
+      :undo => if not tab.is_disabled("Undo") { tab.click("Undo") }
+      :redo => if not tab.is_disabled("Redo") { tab.click("Redo") }
+      :reload => tab.reload()
+      :switch_tabs => (tab, other) = (other, tab)
+    }
+
+    expect listed(tab) == kept.map(chart => titles_for(chart).first() else "Untitled")
+  }
 }
