@@ -9,8 +9,8 @@ for, so that a chart fits its column and distorts the figures least.
    show what rounding does to each figure and comparison, and what more depth would buy.
 4. Copy the key and the note, or download the chart as an SVG file at its printed size.
 
-It has no server, and keeps your draft in the browser. It's written in Stet, whose pages are
-experimental, and it has only been tried in Chromium.
+It has no server, and keeps your draft and your last ten charts in the browser. It's written in
+Stet, whose pages are experimental, and it has only been tried in Chromium.
 
     stet run --watch    # serves the page, and needs Node 22.15 or later
     stet test           # runs the tests
@@ -19,20 +19,16 @@ experimental, and it has only been tried in Chromium.
 
 ## Questions for the owner
 
-1. **Should it keep more than one chart?** There's one draft, which all tabs share, and Undo is
-   forgotten at a reload or when another tab makes a change. So "New chart" or an example, followed
-   by a reload, loses the last chart for good, and so does starting one in a second tab. It could
-   keep earlier charts, or ask first.
-2. **Should it query a value that may be misread?** A German's "4.820" is read as 4.82, and "0.41"
+1. **Should it query a value that may be misread?** A German's "4.820" is read as 4.82, and "0.41"
    next to "35%" as 0.41%. The labels show what was read, but there's no warning.
-3. **Who should win a tie for the last square?** The smaller value does, so 50.5% and 49.5% get 50
+2. **Who should win a tie for the last square?** The smaller value does, so 50.5% and 49.5% get 50
    squares each, with a warning. They could get 51 and 49. And 41%, 41% and 17% get 42, 41 and 17,
    where 41, 41 and 18 would keep the tie, at the cost of leaving largest remainders.
-4. **Should percentages that fall short leave squares empty?** They're scaled up, with a warning,
+3. **Should percentages that fall short leave squares empty?** They're scaled up, with a warning,
    so "41%" alone fills all 100 squares.
-5. **Should an exact chart beat one whose worst change is "<0.1%"?** They tie, so 18,760 is drawn
+4. **Should an exact chart beat one whose worst change is "<0.1%"?** They tie, so 18,760 is drawn
    as 750½ symbols with a note, and not as 938 with none.
-6. **Should a very long name be kept whole?** One of over thirty letters with no space, such as
+5. **Should a very long name be kept whole?** One of over thirty letters with no space, such as
    "Transport/Communications/Storage", is broken at any letter if it's too wide, with no hyphen.
 
 ## Pasting
@@ -44,6 +40,23 @@ experimental, and it has only been tried in Chromium.
 - If a paste removes rows that had something in them, or leaves them wholly empty, a message says
   how many, and that Undo brings them back. Rows that get new text don't count.
 - After a paste of several cells, the best chart takes the place of a unit or grid that was chosen.
+
+## Earlier charts
+
+- There's one open chart, which all tabs share. Undo is forgotten at a reload, or when another tab
+  changes that chart.
+- "New chart", an example or an earlier chart first sets the open chart aside, without asking. The
+  "Earlier charts" menu holds the last ten, newest first. It outlasts a reload, all tabs share it,
+  and it's disabled when empty.
+- Each is listed by its headline, or else its first filled name, or else as "Untitled".
+- A chart with no name, value or headline isn't set aside, and nor is an unchanged example. One
+  that's identical to a listed chart moves to the top. Any difference counts, even an empty row, the
+  color or a chosen unit.
+- Choosing one opens it exactly as it was, as one step of Undo. It keeps its place, unless setting
+  the open chart aside pushes it out as the oldest, or moves it up because they're identical. Undo
+  and Redo never change the menu.
+- If the browser's storage is full, the page says that it couldn't save, and a chart that's set
+  aside then may last only until a reload.
 
 ## Where the brief was silent
 
@@ -95,6 +108,7 @@ figures that were read from the form to the drawing, which says where each symbo
 | Every chart that was tried and fits is ranked by its distortion, which distortion.stet defines apart from the code. A tie goes to the one that was tried first. None loses fewer figures than the best, or as few with a smaller worst change, or with the same and fewer pairs that mislead. | distortion, scale, flaws, search | Which units and grids are tried, and in what order, that each one that could fit is offered, and the tip about more room |
 | As many entries are charted or reported as have anything typed in them. | draft | Reading numbers and lengths |
 | Unless it replaces the whole list, a paste changes no row that it doesn't cover. Each name and value that are pasted together arrive in their row. The count of lost figures is zero only if no row that had something in it is gone or empty. | pasting | Pastes of one column, what empty rows clear, the exact count, and that the page shows it |
+| A chart that's set aside goes to the top of the list just as it is, and isn't listed twice. The list keeps its order, holds ten at most, and loses no chart but its tenth. | earlier | Which charts are worth keeping or count as identical, their titles, that the page sets one aside each time, and that it's saved and opens as it was |
 
 How numbers and money are written, the tables, undo, saving and the rest of the page are only
 tested. The limits on a type, such as that no depth is below zero, are checked at run time wherever
@@ -107,6 +121,8 @@ they aren't proved.
   the page's own download, and expects the picture, warnings and badges on the screen to agree.
   It also takes the tip about more room, and counts what that gained.
 - **A plain model** in search.tests gives the units, their ranking and the next better chart.
+- **Pastes and earlier charts** have plain models too. figures_form.tests makes generated pastes
+  into generated forms, and masthead.tests takes generated steps in two tabs.
 - **Overlaps.** drawing.tests tries every grid of every chart, in both kinds, with halves and
   without, and at each depth that's offered. It goes by the page's own widths for letters.
   results.tests compares those with Chromium's, for the common Latin, Greek and Cyrillic ones.
@@ -117,6 +133,6 @@ they aren't proved.
 ## Stet's parts
 
 The page uses the starter's look, data_table, sortable, undo, icons, tabs, menus, toasts and
-tooltips. It leaves out dialog, since a change can be undone (but see question 1), and panes, since
-the form has one useful width and goes above the results on a phone. The charts' symbols aren't from
-icons, whose line drawings can't be cut in half or written to a file.
+tooltips. It leaves out dialog, since a change can be undone and a chart is set aside, and panes,
+since the form has one useful width and goes above the results on a phone. The charts' symbols
+aren't from icons, whose line drawings can't be cut in half or written to a file.

@@ -28,6 +28,7 @@
 
 .masthead h1 { margin: 0; font-size: 1.9rem; font-weight: 700; letter-spacing: -0.02em; }
 .masthead p { margin: 0; flex: 1 1 16rem; font: italic 1.05rem var(--font-heading); color: var(--muted-foreground); }
+.earlier [role="menuitem"] { max-width: min(26rem, 85vw); padding-block: 0.35rem; white-space: normal; overflow-wrap: anywhere; text-align: start; }
 
 h2 { margin: 0; font: 700 1.25rem var(--font-heading); }
 main { padding: 0.75rem 1.25rem 3rem; }

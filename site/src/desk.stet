@@ -1,13 +1,18 @@
-// The page's state: the draft, and the charts that follow from it.
+// The page's state: the draft, the charts that follow from it, and those that were set aside.
 import storage
 import extra/undo
 import ./draft { Draft }
+import ./earlier { Earlier }
 import ./edits { Edit, Field }
 import ./examples { Example }
 import ./search
 
 live saved = storage.slot("draft", Example.homes.draft(), on.outside_change: forget_history())
 var history = undo.History<Draft>.new()
+
+// These are kept apart from the draft, so that Undo and Redo leave them alone.
+live saved_earlier = storage.slot("earlier", Earlier())
+pub live earlier_charts = @saved_earlier.value.charts
 
 // The field that the last change was typed in, so that a run of typing is one step to undo.
 var typing_in: Field? = none
@@ -25,6 +30,7 @@ pub live chosen = @ranked.first_where(tried => tried.id == @draft.picked_id) els
 
 pub fn apply(change: Edit) {
   before = copy @draft
+  if change is :start_from(_) { @saved_earlier.change(it => it.set_aside(before)) }
   @saved.change(it => edits.apply(edit it, change))
   if @draft == before { return }
 

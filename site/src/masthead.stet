@@ -2,6 +2,7 @@
 import icons { Icon }
 import widgets/menus
 import ./desk
+import ./earlier
 import ./examples { Example }
 
 pub view Masthead() {
@@ -32,6 +33,14 @@ pub view Masthead() {
         for example in Example.all {
           <menus.MenuItem on.click={desk.apply(:start_from(example.draft()))}>
             {example.label}
+          </menus.MenuItem>
+        }
+      </menus.Menu>
+      <menus.Menu popup_class="earlier" disabled={desk.earlier_charts.is_empty()}>
+        view label() { "Earlier charts" <Icon name={icons.chevron_down}/> }
+        for i, chart in desk.earlier_charts key i {
+          <menus.MenuItem on.click={desk.apply(:start_from(chart))}>
+            {earlier.title(chart)}
           </menus.MenuItem>
         }
       </menus.Menu>

@@ -1,9 +1,10 @@
 import json
 import test_tabs { BrowserTab, css, open_tab, role }
-import ./draft { Draft }
+import ./draft { Draft, numbered }
+import ./earlier { Earlier }
 import ./examples { Example }
 import ./printed
-import ./reading { begin_chart, download, form_rows }
+import ./reading { begin_chart, chart_words, download, form_rows, open_draft }
 
 with test_tabs
 
@@ -43,8 +44,7 @@ test "a finished chart comes back after a reload, whichever tab began the next" 
   tab.type("Width", "100")
   choose(tab, "Earlier charts", title)
   expect download(tab) == file
-  symbols = printed.read(file).symbols
-  expect symbols.size == 8
+  expect printed.read(file).symbols.size == 8
   expect tab.texts(css("#figures tbody tr > :nth-child(3)")) == ["6", "2"]
 }
 
@@ -76,6 +76,57 @@ test "the last ten charts are kept, and one that's opened keeps its place" {
   expect listed(tab) == charts_down(12, 3)
   tab.click("New chart")
   expect listed(tab) == ["Chart 2"] + charts_down(12, 4)
+}
+
+test "opening a chart is one step to undo, and Undo and Redo leave the menu alone" {
+  tab = open_tab("/")
+  tab.type("Headline", "First")
+  choose(tab, "Examples", "A council's budget")
+  tab.type("Headline", "Second")
+  choose(tab, "Earlier charts", "First")
+  for (button, headline) in [("Undo", "Second"), ("Redo", "First")] {
+    tab.click(button)
+    expect tab.value("Headline") == headline and listed(tab) == ["Second", "First"]
+  }
+}
+
+test "a draft that was saved before there was a menu opens, and comes back with its grid" {
+  tab = open_tab("/")
+  tab.store(
+    :local,
+    "draft",
+    `{"entries":[{"id":0,"label":"Leeds","value":"1,500"},{"id":1,"label":"York","value":"500"}],`
+      + `"headline":"Two cities","noun":"","source":"","width":"100 mm","depth":"70 mm",`
+      + `"smallest":"4 mm","allows_halves":true,"kind":"rows","symbol":"house","ink":"red",`
+      + `"picked_id":250000,"picked_shape":{"per_line":5,"labels":"beside"}}`,
+  )
+  tab.reload()
+  expect form_rows(tab) == ["Leeds 1,500", "York 500"] and listed(tab) == []
+  choose(tab, "Examples", "A council's budget")
+  choose(tab, "Earlier charts", "Two cities")
+  expect chart_words(tab)[..2] == ["Two cities", "= 250"] and tab.value("Grid") == "1"
+}
+
+test "if a chart can't be saved, the page says so, and the menu has it until a reload" {
+  tab = open_tab("/")
+  tab.store(:local, "earlier", "not a list")
+  tab.type("Headline", "Still here")
+  tab.set_storage_full(true)
+  tab.click("New chart")
+  expect tab.is_visible("Your changes couldn't be saved on this device.")
+  tab.type("Headline", "The next")
+  choose(tab, "Earlier charts", "Still here")
+  expect tab.value("Headline") == "Still here" and listed(tab) == ["The next", "Still here"]
+}
+
+test "a long title wraps, so that the menu fits a phone" {
+  set_time_limit(120s)
+  tab = open_draft(Draft { entries: [], headline: each("W".repeat(90), "Long words ".repeat(12)) })
+  tab.resize(320, 700)
+  tab.click("New chart")
+  tab.click("Earlier charts")
+  expect not tab.overflows_horizontally(role(:menu))
+  expect not tab.overflows_horizontally(role(:menuitem))
 }
 
 table Field  | label: Str {
@@ -131,14 +182,15 @@ test "whatever is done in two tabs, the menu holds the last ten charts, exactly 
   steps: Steps,
 ) {
   set_time_limit(120s)
-  var tab = open_tab("/"), other = open_tab("/"), kept = List<Draft>()
-  tab.click("New chart")
+  var saved = Earlier(), kept = List<Draft>()
   for number in 1..=if is_nearly_full { 9 } else { 2 } {
-    tab.type("Headline", "{number}")
-    keep(edit kept, open_chart(tab))
-    tab.click("New chart")
+    chart = Draft { entries: numbered([("", ""); 2]), headline: "{number}" }
+    saved.set_aside(chart)
+    keep(edit kept, chart)
   }
 
+  var tab = open_draft(Draft { entries: numbered([("Ayr", ""), ("", "")]) }), other = open_tab("/")
+  tab.store(:local, "earlier", json.encode(saved))
   for step in steps {
     before = open_chart(tab)
     match step {
