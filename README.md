@@ -28,8 +28,6 @@ Stet, whose pages are experimental, and it has only been tried in Chromium.
    so "41%" alone fills all 100 squares.
 4. **Should an exact chart beat one whose worst change is "<0.1%"?** They tie, so 18,760 is drawn
    as 750½ symbols with a note, and not as 938 with none.
-5. **Should a very long name be kept whole?** One of over thirty letters with no space, such as
-   "Transport/Communications/Storage", is broken at any letter if it's too wide, with no hyphen.
 
 ## Pasting
 
@@ -71,8 +69,12 @@ Stet, whose pages are experimental, and it has only been tried in Chromium.
 - **The space** holds the headline, key, labels, note and source too, in Helvetica or Arial at 11,
   7.5 and 6.5 points. Symbols grow to 12 mm tall at most, unless the smallest legible one is larger.
 - **Widths of unusual characters** are guessed. Greek and Cyrillic get more room than they need, and
-  a script that those fonts lack may get too little. A word of up to thirty letters is never split,
-  except in a language that has no spaces.
+  a script that those fonts lack may get too little.
+- **A word of up to thirty letters** is never split, except in a language that has no spaces. A
+  longer one that's too wide for its line breaks after its slashes and hyphens, with as many pieces
+  to a line as fit, and nothing is added or dropped. Each piece then counts as a word, so only one
+  of over thirty letters is broken at any letter, and a shorter one can make a column too narrow.
+  Slashes and hyphens count as letters, and a dash or a non-breaking hyphen isn't a place to break.
 - **A word such as "million"** at the start of what the figures count is part of the key's number,
   as in "1 million people".
 - **The key's symbol,** in a chart of rows, is as tall as the smallest legible one, or 3 mm if that's
@@ -110,9 +112,9 @@ figures that were read from the form to the drawing, which says where each symbo
 | Unless it replaces the whole list, a paste changes no row that it doesn't cover. Each name and value that are pasted together arrive in their row. The count of lost figures is zero only if no row that had something in it is gone or empty. | pasting | Pastes of one column, what empty rows clear, the exact count, and that the page shows it |
 | A chart that's set aside goes to the top of the list just as it is, and isn't listed twice. The list keeps its order, holds ten at most, and loses no chart but its tenth. | earlier | Which charts are worth keeping or count as identical, their titles, that the page sets one aside each time, and that it's saved and opens as it was |
 
-How numbers and money are written, the tables, undo, saving and the rest of the page are only
-tested. The limits on a type, such as that no depth is below zero, are checked at run time wherever
-they aren't proved.
+How numbers and money are written, where lines break, the tables, undo, saving and the rest of the
+page are only tested. The limits on a type, such as that no depth is below zero, are checked at run
+time wherever they aren't proved.
 
 ### How the rest is tested
 
@@ -121,8 +123,9 @@ they aren't proved.
   the page's own download, and expects the picture, warnings and badges on the screen to agree.
   It also takes the tip about more room, and counts what that gained.
 - **A plain model** in search.tests gives the units, their ranking and the next better chart.
-- **Pastes and earlier charts** have plain models too. figures_form.tests makes generated pastes
-  into generated forms, and masthead.tests takes generated steps in two tabs.
+- **Pastes, earlier charts and line breaks** have plain models too. figures_form.tests makes
+  generated pastes into generated forms, masthead.tests takes generated steps in two tabs, and
+  typeset.tests wraps generated words.
 - **Overlaps.** drawing.tests tries every grid of every chart, in both kinds, with halves and
   without, and at each depth that's offered. It goes by the page's own widths for letters.
   results.tests compares those with Chromium's, for the common Latin, Greek and Cyrillic ones.

@@ -178,8 +178,8 @@ captions.stet, svg_file.tests: the note is dropped if there's a source
 + Block.paragraph(if source.is_empty() { note } else { "" }, :note, room),
 
 typeset.stet, svg_file.tests: a very long name loses its end
-- unicode.graphemes(word).list()
-+ unicode.graphemes(word.first_bytes(max_word_letters)).list()
+- unicode.graphemes(piece).list()
++ unicode.graphemes(piece.first_bytes(max_word_letters)).list()
 
 drawing.stet, svg_file.tests: the labels are beside the wrong rows
 - words.add(band.label, 0,

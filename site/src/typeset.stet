@@ -81,21 +81,45 @@ pub fn Style.wrap(self, text: Str, room: Int) -> List<Text> {
   lines
 }
 
-// Anything longer is taken to be a web address.
+// Anything longer is taken to be several words run together, or a web address.
 const max_word_letters = 30
 
+fn is_long(word: Str) -> Bool { unicode.grapheme_count(word) > max_word_letters }
+
 fn is_ordinary(word: Str) -> Bool {
-  unicode.grapheme_count(word) <= max_word_letters
-    and not word.char_list().any(c => is_written_without_spaces(c))
+  not is_long(word) and not word.char_list().any(c => is_written_without_spaces(c))
 }
 
 fn is_written_without_spaces(c: Char) -> Bool {
   unicode.script(c) is :han | :hiragana | :katakana | :thai | :lao | :khmer | :myanmar | :tibetan
 }
 
+fn Style.stays_whole(self, word: Str, room: Int) -> Bool {
+  is_ordinary(word) or @width(word) <= room
+}
+
 fn Style.unbreakable_parts(self, word: Str, room: Int) -> List<Str> {
-  if is_ordinary(word) or @width(word) <= room { return [word] }
-  unicode.graphemes(word).list()
+  if @stays_whole(word, room) { return [word] }
+  pieces: List<Str> = if is_long(word) { split_after_marks(word) } else { [word] }
+  pieces.flat_map(piece => if @stays_whole(piece, room) {
+    [piece]
+  } else {
+    unicode.graphemes(piece).list()
+  })
+}
+
+// Splits a word after each slash and hyphen. U+2010 is the hyphen that typeset copy may have.
+fn split_after_marks(word: Str) -> List<Str> {
+  var pieces = List<Str>(), start = 0, end = 0
+  for letter in unicode.graphemes(word) {
+    end += letter.size
+    if end == word.size or letter.char_list()[0] is '/' | '-' | '\u{2010}' {
+      pieces.push(word[start..end])
+      start = end
+    }
+  }
+
+  pieces
 }
 
 test "widths are Helvetica's" {
@@ -108,6 +132,17 @@ test "lines break between words, and inside a web address" {
   expect Style.label.wrap("= 1,000,000", 5000) == ["=", "1,000,000"]
   expect Style.label.wrap("x".repeat(35), 26_460) == ["x".repeat(20), "x".repeat(15)]
   expect Style.label.wrap(" ", 5000) == []
+}
+
+test "a long word's pieces share their lines with the words around it" {
+  expect Style.note.wrap("Source: https://example.org/homes/new-builds by us", 30_000)
+    == ["Source: https://example.org/", "homes/new-builds by us"]
+}
+
+test "only a word of over thirty letters breaks at a slash, which counts as one of them" {
+  (first, second) = ("x".repeat(14) + "/", "x".repeat(15))
+  expect Style.label.wrap(first + second, 3000) == [first + second]
+  expect Style.label.wrap(first + second + "x", 3000) == [first, second + "x"]
 }
 
 test "a word of up to thirty letters is never split, in any alphabet" {
