@@ -17,18 +17,6 @@ Stet, whose pages are experimental, and it has only been tried in Chromium.
     stet prove          # proves the claims
     stet release        # writes the site to site/dist
 
-## Questions for the owner
-
-1. **Should it query a value that may be misread?** A German's "4.820" is read as 4.82, and "0.41"
-   next to "35%" as 0.41%. The labels show what was read, but there's no warning.
-2. **Who should win a tie for the last square?** The smaller value does, so 50.5% and 49.5% get 50
-   squares each, with a warning. They could get 51 and 49. And 41%, 41% and 17% get 42, 41 and 17,
-   where 41, 41 and 18 would keep the tie, at the cost of leaving largest remainders.
-3. **Should percentages that fall short leave squares empty?** They're scaled up, with a warning,
-   so "41%" alone fills all 100 squares.
-4. **Should an exact chart beat one whose worst change is "<0.1%"?** They tie, so 18,760 is drawn
-   as 750½ symbols with a note, and not as 938 with none.
-
 ## Pasting
 
 - A paste of one column or two changes only the rows that it covers, and adds rows if it runs past
@@ -63,9 +51,12 @@ Stet, whose pages are experimental, and it has only been tried in Chromium.
 - **The least distortion** means the fewest vanished figures, then the smallest worst change to any
   figure or ratio that's drawn, then the fewest pairs that wrongly look equal or unequal, and then
   the largest unit. Changes are compared as they're shown, to the nearest tenth of a percent and up
-  from midway, so one of "<0.1%" ties with none at all.
+  from midway, so one of "<0.1%" ties with none at all, and an exact chart can lose to it.
 - **A hundred squares** are whole ones, shared by largest remainders. A tie goes to the smaller
-  value, and then the earlier one. So equal values can differ by a square, and the page says so.
+  value, and then the earlier one. So 50.5% and 49.5% get 50 squares each, and equal values can
+  differ by a square. The page warns of both.
+- **Percentages that don't add up to 100** are scaled to fill a hundred squares, with a warning. So
+  "41%" alone fills them all.
 - **The space** holds the headline, key, labels, note and source too, in Helvetica or Arial at 11,
   7.5 and 6.5 points. Symbols grow to 12 mm tall at most, unless the smallest legible one is larger.
 - **Widths of unusual characters** are guessed. Greek and Cyrillic get more room than they need, and
@@ -83,7 +74,9 @@ Stet, whose pages are experimental, and it has only been tried in Chromium.
 - **A chart has up to twelve figures,** from 0 to 500 trillion, with up to three decimals. A true
   zero gets no symbols, and isn't said to vanish. A value that can't be read is left out with a
   warning, and the chart can't be downloaded until it's mended or removed. Thousands are marked by
-  commas or by spaces, but not both, and decimals by a point.
+  commas or by spaces, but not both.
+- **A point always marks decimals, and a sign that's typed once goes for every figure.** So "4.820"
+  is 4.82, and "0.41" next to "35%" is 0.41%. The labels show what was read, but there's no query.
 - **The tip about more room** offers the shallowest chart that beats all that fit, and says what it
   gains over the one in use.
 - **Money** in $, £, €, ¥ or ₹ has two decimals if it isn't whole, or three if it needs them, as in
