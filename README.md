@@ -103,7 +103,7 @@ figures that were read from the form to the drawing, which says where each symbo
 | Every chart that was tried and fits is ranked by its distortion, which distortion.stet defines apart from the code. A tie goes to the one that was tried first. None loses fewer figures than the best, or as few with a smaller worst change, or with the same and fewer pairs that mislead. | distortion, scale, flaws, search | Which units and grids are tried, and in what order, that each one that could fit is offered, and the tip about more room |
 | As many entries are charted or reported as have anything typed in them. | draft | Reading numbers and lengths |
 | Unless it replaces the whole list, a paste changes no row that it doesn't cover. Each name and value that are pasted together arrive in their row. The count of lost figures is zero only if no row that had something in it is gone or empty. | pasting | Pastes of one column, what empty rows clear, the exact count, and that the page shows it |
-| A chart that's set aside goes to the top of the list just as it is, and isn't listed twice. The list keeps its order, holds ten at most, and loses no chart but its tenth. | earlier | Which charts are worth keeping or count as identical, their titles, that the page sets one aside each time, and that it's saved and opens as it was |
+| A chart that's set aside goes to the top of the list just as it is. The rest keep their order, up to ten in all. None is lost but the tenth, or one that has all the same figures, words and settings as the new one. | earlier | Which charts are worth keeping, that none is listed twice, their titles, that the page sets one aside each time, and that it's saved and opens as it was |
 
 How numbers and money are written, where lines break, the tables, undo, saving and the rest of the
 page are only tested. The limits on a type, such as that no depth is below zero, are checked at run

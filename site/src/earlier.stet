@@ -42,7 +42,18 @@ fn is_worth_keeping(chart: Draft) -> Bool {
 }
 
 // An entry's id depends on the order that it was added in, which the designer can't see.
-fn are_identical(a: Draft, b: Draft) -> Bool { without_ids(a) == without_ids(b) }
+fn are_identical(a: Draft, b: Draft) -> Bool {
+  // One chart takes another's place only if it has all the same figures, words and settings.
+  claim if result {
+    Draft { ..a, entries: b.entries } == b
+      and a.entries.size == b.entries.size
+      and every i, entry in a.entries {
+        entry.label == b.entries[i].label and entry.value == b.entries[i].value
+      }
+  }
+
+  without_ids(a) == without_ids(b)
+}
 
 fn without_ids(chart: Draft) -> Draft {
   Draft { ..chart, entries: chart.entries.map(entry => Entry { ..entry, id: 0 }) }
