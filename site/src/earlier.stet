@@ -26,6 +26,8 @@ pub fn Earlier.set_aside(edit self, chart: Draft) {
   }
 
   if not is_worth_keeping(chart) { return }
+
+  // The proof follows the newest nine, which can't be pushed further than tenth place.
   spec newest = @charts[..min(@charts.size, 9)]
   spec staying = newest.filter(other => not are_identical(other, chart))
   prove @charts == newest + @charts[newest.size..]
