@@ -123,7 +123,7 @@ time wherever they aren't proved.
   without, and at each depth that's offered. It goes by the page's own widths for letters.
   results.tests compares those with Chromium's, for the common Latin, Greek and Cyrillic ones.
 - **Planted mistakes.** `slow/plant_mistakes.py` puts each mistake of slow/mistakes.txt into a copy
-  of the project, and expects a test to fail. It takes about ten minutes, so the gate leaves it out.
+  of the project, and expects a test to fail. It takes half an hour, so the gate leaves it out.
   Run it after changing a view, the file or their tests.
 
 ## Stet's parts

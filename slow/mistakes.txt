@@ -192,3 +192,31 @@ grid.stet, drawing.tests: a row that wraps is measured a line too short
 grid.stet, drawing.tests: a label above its symbols is taken to have one line
 - (0, band.label.depth + mm / 2)
 + (0, min(band.label.depth, 4 * mm) + mm / 2)
+
+figures_form.stet, figures_form.tests: a paste that empties just one figure says nothing
+- if lost > 0 {
++ if lost > 1 {
+
+figures_form.stet, figures_form.tests: a single blank cell empties a figure with no message
+- == "insertFromPaste"
++ == "insertFromDrop"
+
+pasting.stet, figures_form.tests: empty rows are counted among the figures that a paste removed
+- if is_empty and not entry.is_blank() {
++ if is_empty {
+
+desk.stet, masthead.tests: only "New chart" sets the open chart aside
+- if change is :start_from(_) {
++ if change is :start_from(next) and next.headline.is_empty() {
+
+masthead.stet, masthead.tests: an earlier chart comes back without its chosen grid
+- desk.apply(:start_from(chart))
++ var opened = chart; opened.picked_shape = none; desk.apply(:start_from(opened))
+
+masthead.stet, masthead.tests: the menu always opens its newest chart
+- desk.apply(:start_from(chart))
++ desk.apply(:start_from(desk.earlier_charts[0]))
+
+earlier.stet, earlier.tests: a chart that has only values isn't kept
+- entry => entry.is_blank()
++ entry => entry.label.is_blank()
