@@ -3,7 +3,8 @@
 A pictogram calculator for newspaper designers. It chooses what each little symbol should stand
 for, so that a chart fits its column and distorts the figures least.
 
-1. Type the figures, or paste them from a spreadsheet. `4,820`, `£1.2m` and `41%` all work.
+1. Type the figures, or paste them from a spreadsheet. `4,820`, `£1.2m` and `41%` all work. If
+   they're part of a whole, give it in "Out of", and the rest is drawn in pale gray.
 2. Give the width, the depth and the smallest legible symbol, and say whether halves are allowed.
 3. Choose rows of symbols or a hundred squares, and pick one of the best three charts. The tables
    show what rounding does to each figure and comparison, and what more depth would buy.
@@ -17,6 +18,47 @@ Stet, whose pages are experimental, and it has only been tried in Chromium.
     stet prove          # proves the claims
     stet release        # writes the site to site/dist
 
+## Part of a whole
+
+- "Out of" is optional, and is read like a last value, so a sign that's typed once goes for it and
+  the figures alike. With percentages it must be 100. In a hundred squares it must be at least the
+  figures' total, and in rows at least the largest figure.
+- If it breaks those rules or can't be read, there's no chart, and the page says why, at the field
+  and in the chart's place. If it's too small, the message gives both amounts. A chart still needs a
+  figure above zero.
+- When percentages that add up to less than 100 are scaled, the warning has a button, "Show them out
+  of 100%", which fills it in as one step of Undo.
+- The pale gray shows on white, and is lighter than every ink. The small previews and the file have
+  it too.
+- "Out of" and "Call the rest" are saved, undone and set aside as the headline is. They stay through
+  a paste or a change of kind, and "New chart" empties them. Charts from before there were such
+  fields open with both empty.
+- After the start of a sentence or a comparison, "The rest" and "The whole" are written "the rest"
+  and "the whole". A figure's own name, or another name for the rest, is always as it was typed.
+
+**In a hundred squares**
+
+- The rest is the whole less the figures' total. If it's above zero, it's one more figure, typed
+  last, in the sharing, key, legend, tables, warnings and note. Its squares are pale, and it doesn't
+  count toward the twelve.
+- It's called "The rest", unless "Call the rest" is filled in. That field shows only for a hundred
+  squares, while there's anything in "Out of".
+
+**In rows**
+
+- The whole is rounded as a figure is, and every row is that long: the figure's symbols in ink, and
+  then pale ones. A figure's half symbol is completed in pale, unless the row ends there. A zero is
+  all pale.
+- Pale symbols have to fit and be legible like the others, and count in a chart's number of symbols.
+- The limit of 1,000 applies to the whole times the number of rows. The figures alone still set the
+  largest unit and its decimals. If no unit is left, the page says that the figures are too small to
+  draw out of that whole.
+- In the ranking, tables, warnings and note, the whole is one more figure, last, called "The whole".
+  It has no row in the chart. Like the rest, it has a figure's say in whether the chart's numbers
+  have pence or short forms.
+- Except with percentages, the note begins "Each figure is out of 650 seats.", with the amount
+  worded as the key words a unit.
+
 ## Pasting
 
 - A paste of one column or two changes only the rows that it covers, and adds rows if it runs past
@@ -25,7 +67,7 @@ Stet, whose pages are experimental, and it has only been tried in Chromium.
   the whole list.
 - If a paste removes rows that had something in them, or leaves them wholly empty, a message says
   how many, and that Undo brings them back. Rows that get new text don't count.
-- After a paste of several cells, the best chart takes the place of a unit or grid that was chosen.
+- A paste keeps the chosen unit and grid, as typing does, unless it replaces the whole list.
 
 ## Earlier charts
 
@@ -35,9 +77,9 @@ Stet, whose pages are experimental, and it has only been tried in Chromium.
   "Earlier charts" menu holds the last ten, newest first. It outlasts a reload, all tabs share it,
   and it's disabled when empty.
 - Each is listed by its headline, or else its first filled name, or else as "Untitled".
-- A chart with no name, value or headline isn't set aside, and nor is an unchanged example. One
-  that's identical to a listed chart moves to the top. Any difference counts, even an empty row, the
-  color or a chosen unit.
+- A chart with no name, value or headline, and nothing in "Out of" or "Call the rest", isn't set
+  aside, and nor is an unchanged example. One that's identical to a listed chart moves to the top.
+  Any difference counts, even an empty row, the color or a chosen unit.
 - Choosing one opens it exactly as it was, as one step of Undo. It keeps its place, unless setting
   the open chart aside pushes it out as the oldest, or moves it up because they're identical. Undo
   and Redo never change the menu.
@@ -56,7 +98,7 @@ Stet, whose pages are experimental, and it has only been tried in Chromium.
   value, and then the earlier one. So 50.5% and 49.5% get 50 squares each, and equal values can
   differ by a square. The page warns of both.
 - **Percentages that don't add up to 100** are scaled to fill a hundred squares, with a warning. So
-  "41%" alone fills them all.
+  "41%" alone fills them all, until "Out of" is filled in.
 - **The space** holds the headline, key, labels, note and source too, in Helvetica or Arial at 11,
   7.5 and 6.5 points. Symbols grow to 12 mm tall at most, unless the smallest legible one is larger.
 - **Widths of unusual characters** are guessed. Greek and Cyrillic get more room than they need, and
@@ -72,8 +114,8 @@ Stet, whose pages are experimental, and it has only been tried in Chromium.
   more, and its words are centered on it. The color patches in a hundred-square chart's legend are
   always 3 mm, even if the smallest legible symbol is larger.
 - **A chart has up to twelve figures,** from 0 to 500 trillion, with up to three decimals. A true
-  zero gets no symbols, and isn't said to vanish. A value that can't be read is left out with a
-  warning, and the chart can't be downloaded until it's mended or removed. Thousands are marked by
+  zero gets no symbols in ink, and isn't said to vanish. A value that can't be read is left out with
+  a warning, and the chart can't be downloaded until it's mended or removed. Thousands are marked by
   commas or by spaces, but not both.
 - **A point always marks decimals, and a sign that's typed once goes for every figure.** So "4.820"
   is 4.82, and "0.41" next to "35%" is 0.41%. The labels show what was read, but there's no query.
