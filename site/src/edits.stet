@@ -28,6 +28,7 @@ pub type Edit =
   | move_entry(Move<Int>)
   | sort_entries
   | pasted(List<Entry>)
+  | new_list(List<Entry>)
   | allow_halves(Bool)
   | kind(Kind)
   | symbol(Symbol)
@@ -44,7 +45,8 @@ pub fn apply(edit draft: Draft, change: Edit) {
     :remove_entry(id) => draft.entries.retain(entry => entry.id != id)
     :move_entry(move) => move.apply(edit draft.entries, entry => entry.id)
     :sort_entries => draft.entries.sort_by(entry => largest_first(entry))
-    :pasted(entries) => draft = Draft { ..draft, entries, picked_id: none, picked_shape: none }
+    :pasted(entries) => draft.entries = entries
+    :new_list(entries) => draft = Draft { ..draft, entries, picked_id: none, picked_shape: none }
     :allow_halves(is_allowed) => draft.allows_halves = is_allowed
     :kind(kind) => if kind != draft.kind {
       draft = Draft { ..draft, kind, picked_id: none, picked_shape: none }

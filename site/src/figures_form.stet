@@ -106,13 +106,13 @@ view EntryRow(entry: Entry, number: Int) {
 }
 
 fn paste_cells(at: Size, column: pasting.Column, lines: [List<Text>]) {
-  entries = pasting.paste(desk.draft.entries, at, column, lines) catch refusal {
+  pasted = pasting.paste(desk.draft.entries, at, column, lines) catch refusal {
     toasts.show(refusal.advice, kind: :warning)
     return
   }
 
-  lost = pasting.count_lost(desk.draft.entries, entries)
-  desk.apply(:pasted(entries))
+  lost = pasting.count_lost(desk.draft.entries, pasted.entries)
+  desk.apply(if pasted.is_new_list { :new_list(pasted.entries) } else { :pasted(pasted.entries) })
   if lost > 0 { toasts.show(pasting.loss_message(lost), kind: :warning) }
 }
 

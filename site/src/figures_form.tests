@@ -1,5 +1,7 @@
+import json
 import test_tabs { css, open_tab }
 import ./draft { Draft, Entry }
+import ./grid { Shape }
 import ./reading { chart_words, form_rows, messages, open_draft }
 
 with test_tabs
@@ -120,6 +122,19 @@ test "pasted figures get their own best chart, and not the unit that was picked 
   expect chart_words(tab)[1] == "= 500 homes"
 }
 
+test "a paste that corrects some figures keeps the chosen unit and grid" {
+  tab = open_tab("/")
+  tab.type("Depth", "150")
+  tab.click("Use 1 = 1,000")
+  tab.type("Grid", "1")
+  (field, text) =
+    each(("Name 1", "Riverside\t4,900"), ("Name 2", two_cities), ("Value 1", "4,900\n3,100"))
+
+  tab.paste(field, text)
+  expect form_rows(tab) != homes
+  expect chart_words(tab)[1] == "= 1,000 homes" and tab.value("Grid") == "1"
+}
+
 test "the empty rows below a spreadsheet's figures don't count toward twelve" {
   tab = open_tab("/")
   tab.paste("Name 1", "Leeds\t1,500\nYork\t500\n" + "\t\n".repeat(20))
@@ -138,6 +153,10 @@ fn cells(filled: Filled, word: Str) -> (Text, Text) {
   )
 }
 
+fn replaces_the_list(at: Size, columns: Columns, pasted: [(Text, Text)]) -> Bool {
+  at == 0 and columns == :two and pasted.count(row => row != ("", "")) >= 2
+}
+
 // Says what a paste should leave, in the ticket's words.
 fn rows_after(
   before: [(Text, Text)],
@@ -147,10 +166,7 @@ fn rows_after(
 ) -> List<(Text, Text)> {
   var rows = List<(Text, Text)>()
   rows.extend(before)
-  if at == 0 and columns == :two and pasted.count(row => row != ("", "")) >= 2 {
-    rows.truncate(pasted.size)
-  }
-
+  if replaces_the_list(at, columns, pasted) { rows.truncate(pasted.size) }
   for i, row in pasted {
     under: (Text, Text) = rows.get(at + i) else ("", "")
     covered = match columns {
@@ -179,7 +195,8 @@ test "any paste changes just what it should, and owns up to each figure that wen
   pasted = List.filled_by(copied.size, i => cells(copied[i], "new{i}"))
   at = Int(start) % form.size
   entries = List.filled_by(form.size, id => Entry { id, label: before[id].0, value: before[id].1 })
-  tab = open_draft(Draft { entries })
+  shape = Shape { per_line: 5, labels: :above }
+  tab = open_draft(Draft { entries, picked_id: 2000, picked_shape: shape })
   field = if columns == :values { "Value {at + 1}" } else { "Name {at + 1}" }
   lines = pasted.map(row => if columns == :two { "{row.0}\t{row.1}" } else { row.0 })
 
@@ -192,6 +209,15 @@ test "any paste changes just what it should, and owns up to each figure that wen
   gone = List.filled_by(was.size, i => was[i] != "" and (now.get(i) else "") == "").count(it => it)
   expect messages(tab).map(message => message.cut(' ').0.to_int())
     == if gone > 0 { [gone] } else { [] }
+
+  saved = json.decode<Draft>(tab.stored(:local, "draft") else panic("it was opened with one"))
+  picked: (Int?, Shape?) = if replaces_the_list(at, columns, pasted) {
+    (none, none)
+  } else {
+    (2000, shape)
+  }
+
+  expect (saved.picked_id, saved.picked_shape) == picked
   if now != was { tab.click("Undo") }
   expect form_rows(tab) == was
 }

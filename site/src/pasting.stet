@@ -4,6 +4,8 @@ import ./edits { add_entry, max_entries }
 
 pub type Column = names | values
 
+pub data Pasted { entries: List<Entry>, is_new_list: Bool }
+
 pub table Refusal | advice: Str {
   too_wide        | "Paste one column, or two with the names and then the values."
   too_long        | "That would make more than twelve figures, so nothing was pasted."
@@ -18,24 +20,22 @@ spec fn is_a_new_list(at: Size, copied: [List<Text>]) -> Bool {
 
 // Pastes from the entry `at` down. One column changes only that column. A new list takes the place
 // of all the entries, so that no figure from an earlier chart is left at the bottom.
-pub fn paste(
-  take entries: List<Entry>,
-  at: Size,
-  column: Column,
-  copied: [List<Text>],
-) -> List<Entry> {
+pub fn paste(take entries: List<Entry>, at: Size, column: Column, copied: [List<Text>]) -> Pasted {
   // Only a new list touches an entry that it doesn't cover.
   claim if succeeds and not is_a_new_list(at, copied) {
-    every i, entry in old entries { at <= i < at + copied.size or result.get(i) == entry }
+    every i, entry in old entries { at <= i < at + copied.size or result.entries.get(i) == entry }
   }
+
+  // Nor is any other paste called one, which would cost the designer her chosen unit and grid.
+  claim if succeeds and result.is_new_list { is_a_new_list(at, copied) }
 
   // Each name and value that are pasted together arrive together, in their place.
   claim if succeeds {
     every i, cells in copied {
       if cells.size == 2 and not (cells[0].is_blank() and cells[1].is_blank()) {
-        at + i < result.size
-          and result[at + i].label == cells[0]
-          and result[at + i].value == cells[1]
+        at + i < result.entries.size
+          and result.entries[at + i].label == cells[0]
+          and result.entries[at + i].value == cells[1]
       }
     }
   }
@@ -46,10 +46,8 @@ pub fn paste(
   if lines.any(cells => cells.size > 2) { fail Refusal.too_wide }
   if at + lines.size > max_entries { fail Refusal.too_long }
   has_both = lines.any(cells => cells.size == 2)
-  if at == 0 and has_both and copied.count(cells => is_filled(cells)) >= 2 {
-    entries.truncate(lines.size)
-  }
-
+  is_new_list = at == 0 and has_both and copied.count(cells => is_filled(cells)) >= 2
+  if is_new_list { entries.truncate(lines.size) }
   while entries.size < at + lines.size { add_entry(edit entries) }
   for i, cells in lines {
     edit entry = entries[at + i]
@@ -63,7 +61,7 @@ pub fn paste(
     }
   }
 
-  entries
+  Pasted { entries, is_new_list }
 }
 
 fn is_filled(cells: [Text]) -> Bool { cells.any(cell => not cell.is_blank()) }

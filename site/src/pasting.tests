@@ -19,7 +19,7 @@ test "a paste is too long only if a figure would come after the twelfth" (
     return
   }
 
-  pasted = paste(entries, at, column, lines)
+  pasted = paste(entries, at, column, lines).entries
   expect at + figures <= pasted.size <= 12
 
   // An empty cell still clears what it's pasted over, so that no old figure is left in its place.
