@@ -7,8 +7,16 @@ pub data Line { text: Text, style: Style, x: Int = 0, y: Int = 0 }
 
 pub fn Line.baseline(self) -> Int { @y + @style.size * 19 / 20 }
 
-// One symbol on the page. `row` is the position of the figure that gives it its color.
-pub data Mark { row: Size = 0, is_half: Bool = false, size: Int, x: Int = 0, y: Int = 0 }
+// One symbol on the page. `row` is the position of the figure that gives it its color,
+// unless it's pale.
+pub data Mark {
+  row: Size = 0,
+  is_half: Bool = false,
+  is_pale: Bool = false,
+  size: Int,
+  x: Int = 0,
+  y: Int = 0,
+}
 
 // What to multiply a symbol's outline by, to draw it in points.
 pub fn Mark.scale(self) -> F64 { (lengths.points(@size) * 100.0).round() / 10_000.0 }

@@ -78,7 +78,7 @@ pub fn legend(story: Story, room: Int, max_columns: Int) -> Block {
   // Beside another column, a value that's lined up on the right would seem to belong to that one.
   name_room = room - sample_room(:square, patch_size)
   names = if max_columns == 1 { aligned_labels(story, name_room) } else { labels(story, name_room) }
-  entries = List.filled_by(names.size, i => after_patch(i, names[i]))
+  entries = List.filled_by(names.size, i => after_patch(i, story.figures[i], names[i]))
   pitch = widest(entries) + column_gap
   columns = ((room + column_gap) / pitch).clamp(1, max_columns)
   var whole = Block {}, x = 0
@@ -90,8 +90,9 @@ pub fn legend(story: Story, room: Int, max_columns: Int) -> Block {
   Block { ..whole, depth: whole.depth + 2 * mm }
 }
 
-fn after_patch(row: Size, words: Block) -> Block {
-  var whole = Block { samples: [Mark { row, size: patch_size }], depth: patch_size }
+fn after_patch(row: Size, figure: Figure, words: Block) -> Block {
+  patch = Mark { row, is_pale: figure.role == :rest, size: patch_size }
+  var whole = Block { samples: [patch], depth: patch_size }
   whole.add(words, sample_room(:square, patch_size), 0)
   whole
 }

@@ -50,7 +50,7 @@ pub fn of_comparisons(chart: Trial) -> List<ChangeLine> {
 fn comparison_line(id: Int, pair: Comparison) -> ChangeLine {
   ChangeLine {
     id,
-    subject: "{pair.larger.label} to {pair.smaller.label}",
+    subject: "{pair.larger.label} to {pair.smaller.mid_sentence()}",
     truth: times(pair.true_ratio()),
     drawn: pair.drawn_ratio().map(ratio => times(ratio)) else "–",
     change: pair.change(),

@@ -51,7 +51,7 @@ fn number_column(field: Str, label: Str) -> Column {
 }
 
 view ChangeTable(label: Str, lines: List<ChangeLine>, columns: [Column], sort: Str) {
-  // One page holds all 66 pairs of twelve figures.
+  // One page holds all 78 pairs of twelve figures and one more.
   var query = Query { page_size: 100 }
   live table = data_table.table(
     lines,

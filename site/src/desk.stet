@@ -21,7 +21,9 @@ pub live can_undo = @history.can_undo()
 pub live can_redo = @history.can_redo()
 
 pub live draft = @saved.value
-pub live left_out = @draft.readings().left_out
+live readings = @draft.readings()
+pub live left_out = @readings.left_out
+pub live whole_advice: Text? = if @readings.out_of is :refused(advice) { advice } else { none }
 pub live trials = if @draft.brief() is some(brief) { search.try_all(brief) } else { [] }
 pub live ranked = search.rank(@trials)
 

@@ -1,7 +1,7 @@
 // The form as it's been typed, mistakes and all, and how it's read as a brief.
 import json { Json }
 import unicode
-import ./amounts { Signs }
+import ./amounts { Amount, Signs }
 import ./grid { Shape, Space }
 import ./inks { Ink }
 import ./lengths
@@ -9,11 +9,13 @@ import ./story { Story }
 import ./symbols { Symbol }
 import ./tally { Figure, Figures }
 import ./trial { Brief, Kind }
+import ./whole
 
 pub data Entry { key id: Int, label: Text = "", value: Text = "" }
 
 pub data Draft {
   entries: List<Entry>,
+  out_of: Text = "",
   headline: Text = "",
   noun: Text = "",
   source: Text = "",
@@ -34,8 +36,11 @@ pub Draft is Json
 // An entry that has been begun, but can't be charted as it is.
 pub data LeftOut { key id: Int, name: Text, advice: Text }
 
+pub type OutOf = blank | whole(Amount) | refused(advice: Text)
+
 pub data Readings {
   figures: List<Figure> = [],
+  out_of: OutOf = :blank,
   signs: Signs = Signs {},
   left_out: List<LeftOut> = [],
 }
@@ -46,6 +51,12 @@ pub fn Draft.readings(self) -> Readings {
   // Every entry that has anything in it is either charted or reported.
   claim result.figures.size + result.left_out.size == @entries.count(entry => not entry.is_blank())
 
+  // A whole is never ignored, and never taken if it doesn't suit the figures.
+  claim (result.out_of is :blank) == not @has_whole()
+  claim if result.out_of is :whole(amount) {
+    whole.suits(amount, result.figures, result.signs, @kind)
+  }
+
   var readings = Readings {}
   for i, entry in @entries {
     if entry.is_blank() { continue }
@@ -53,24 +64,45 @@ pub fn Draft.readings(self) -> Readings {
     readings.add(entry, if label.is_empty() { "Figure {i + 1}" } else { label })
   }
 
+  if @has_whole() { readings.add_whole(@out_of, @kind) }
   readings
 }
 
-// A sign such as "£" only has to be typed once, but two different ones can't share a chart.
+pub fn Draft.has_whole(self) -> Bool { not tidy(@out_of).is_empty() }
+
 fn Readings.add(edit self, entry: Entry, name: Str) {
-  reading = amounts.parse(entry.value) catch misread {
-    @left_out.push(LeftOut { id: entry.id, name, advice: misread.advice })
+  value = @read(entry.value) catch unread {
+    @left_out.push(LeftOut { id: entry.id, name, advice: unread.advice })
     return
   }
 
+  @figures.push(Figure { label: name, value })
+}
+
+fn Readings.add_whole(edit self, typed: Str, kind: Kind) {
+  amount = @read(typed) catch unread {
+    @out_of = :refused(unread.advice)
+    return
+  }
+
+  objections = whole.objections(amount, @figures, @signs, kind)
+  @out_of = if objections.is_empty() { :whole(amount) } else { :refused(objections.join(" ")) }
+}
+
+type Unread { advice: Text }
+
+// A sign such as "£" only has to be typed once, but two different ones can't share a chart.
+fn Readings.read(edit self, typed: Str) -> Amount {
+  reading = amounts.parse(typed) catch misread { fail Unread { advice: misread.advice } }
   unsigned = Signs {}
   if @signs == unsigned { @signs = reading.signs }
-  if reading.signs == @signs or reading.signs == unsigned {
-    @figures.push(Figure { label: name, value: reading.amount })
-  } else {
-    advice = "An earlier value is in {@signs.before}{@signs.after}, so use that here too."
-    @left_out.push(LeftOut { id: entry.id, name, advice })
+  if reading.signs != @signs and reading.signs != unsigned {
+    fail Unread {
+      advice: "An earlier value is in {@signs.before}{@signs.after}, so use that here too.",
+    }
   }
+
+  reading.amount
 }
 
 fn tidy(text: Str) -> Text { unicode.words(text).join(" ") }
@@ -83,19 +115,41 @@ pub fn Draft.space(self) -> Space? {
   }
 }
 
-// Returns none until the space can be read, and some figure is above zero.
+// Returns none until the space can be read, some figure is above zero, and any whole suits them.
 pub fn Draft.brief(self) -> Brief? {
-  claim (result is none) == (@space() is none or @readings().figures.all(it => it.value == 0))
+  spec typed = @readings().figures
+  claim (result is none)
+    == (@space() is none or typed.all(it => it.value == 0) or @readings().out_of is :refused(_))
   claim if result is some(brief) {
-    brief.story.figures == @readings().figures
-      and brief.space == @space()
-      and brief.kind == @kind
-      and brief.allows_halves == @allows_halves
+    brief.space == @space() and brief.kind == @kind and brief.allows_halves == @allows_halves
+  }
+
+  // The figures are just those that were typed, and in a hundred squares, any rest of the whole.
+  claim if result is some(brief) {
+    figures = brief.story.figures
+    if @kind == :hundred
+        and @readings().out_of is :whole(amount)
+        and typed.sum(it => it.value) < amount {
+      figures.size == typed.size + 1
+        and figures[..typed.size] == typed
+        and figures[typed.size].role == :rest
+        and figures.sum(it => it.value) == amount
+    } else {
+      figures == typed
+    }
   }
 
   readings = @readings()
+  if readings.out_of is :refused(_) { return none }
+  var figures: List<Figure> = try Figures.of(readings.figures)
+  if @kind == :hundred
+      and readings.out_of is :whole(amount)
+      and whole.rest(amount, figures) is some(rest) {
+    figures.push(rest)
+  }
+
   story = Story {
-    figures: try Figures.of(readings.figures),
+    figures: Figures(figures),
     signs: readings.signs,
     headline: tidy(@headline),
     noun: tidy(@noun),

@@ -148,11 +148,14 @@ fn place_marks(rows: [Row], layout: Layout, top: Int, share_a_band: Bool) -> Lis
       (band, its_place) = if share_a_band { (0, marks.size) } else { (at, place) }
       (x, y) = layout.grid.corner(band, its_place, layout.size)
       is_half = 2 * place + 1 == row.halves
-      marks.push(Mark { row: at, is_half, size: layout.size, x, y: top + y })
+      is_pale = row.role == :rest
+      marks.push(Mark { row: at, is_half, is_pale, size: layout.size, x, y: top + y })
     }
   }
 
   marks
 }
 
-pub fn Drawing.color(self, mark: Mark) -> Literal { @inks[mark.row].color }
+pub fn Drawing.color(self, mark: Mark) -> Literal {
+  if mark.is_pale { inks.pale } else { @inks[mark.row].color }
+}

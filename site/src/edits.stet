@@ -14,6 +14,7 @@ pub const max_entries = 12
 pub type Field =
   | label(id: Int)
   | value(id: Int)
+  | out_of
   | headline
   | noun
   | source
@@ -69,6 +70,7 @@ fn set(edit draft: Draft, field: Field, text: Str) {
   match field {
     :label(id) => if position_of(draft, id) is some(at) { draft.entries[at].label = text }
     :value(id) => if position_of(draft, id) is some(at) { draft.entries[at].value = text }
+    :out_of => draft.out_of = text
     :headline => draft.headline = text
     :noun => draft.noun = text
     :source => draft.source = text

@@ -11,7 +11,16 @@ pub table Example | label: Str {
 // The space and the look carry over, since the next chart is for the same newspaper.
 pub fn blank(last: Draft) -> Draft {
   entries = numbered([("", ""); 6])
-  Draft { ..last, entries, headline: "", noun: "", source: "", picked_id: none, picked_shape: none }
+  Draft {
+    ..last,
+    entries,
+    out_of: "",
+    headline: "",
+    noun: "",
+    source: "",
+    picked_id: none,
+    picked_shape: none,
+  }
 }
 
 pub fn Example.draft(self) -> Draft {

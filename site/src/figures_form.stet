@@ -42,6 +42,7 @@ pub view FiguresForm() {
         <Icon name={icons.arrow_down_wide_narrow}/>"Largest first"
       </button>
     </div>
+    <WholeFields/>
     <label class="inline">
       "What they count"
       <input
@@ -51,6 +52,22 @@ pub view FiguresForm() {
       />
     </label>
   </section>
+}
+
+view WholeFields() {
+  <label class="inline">
+    "Out of"
+    <input
+      placeholder="100%, 650… (optional)"
+      aria-invalid={desk.whole_advice is not none}
+      aria-describedby="whole-advice"
+      value={desk.draft.out_of}
+      on.input={desk.apply(:typed(:out_of, value))}
+    />
+  </label>
+  if desk.whole_advice is some(advice) {
+    <small id="whole-advice" class="advice">{advice}</small>
+  }
 }
 
 view EntryRow(entry: Entry, number: Int) {

@@ -16,5 +16,8 @@ pub table Ink | label: Str | color: Literal {
   violet      | "Violet"   | "#7568c4"
 }
 
+// What's left of a whole is in this gray, which shows on white and is lighter than every ink.
+pub const pale: Literal = "#d4d4d4"
+
 // A chart of several colors starts with the chosen one, and goes round the table.
 pub fn Ink.plus(self, steps: Size) -> Ink { Ink.all[(Int(self) + steps) % Ink.all.size] }

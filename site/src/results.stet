@@ -52,6 +52,9 @@ view NoChart() {
     if desk.draft.space() is none {
       <h2>"How much room is there?"</h2>
       <p>"The chart needs a width, a depth and a smallest symbol."</p>
+    } else if desk.whole_advice is some(advice) {
+      <h2>"Check “Out of”"</h2>
+      <p>{advice}</p>
     } else if desk.trials.is_empty() {
       <h2>"Start with the figures"</h2>
       <p>"Type a value that's above zero, and the charts will appear here."</p>

@@ -73,7 +73,7 @@ pub table symbol_word(scale: Scale) -> Str {
 // The note names the figures, and says what's wrong. Those with no symbols needn't look equal too.
 pub spec fn owns_up_to(note: Str, flaw: Flaw) -> Bool {
   match flaw {
-    :vanishes(row) => note.contains(row.label) and note.contains("too small to show")
+    :vanishes(row) => names_all(note, [row]) and note.contains("too small to show")
     :look_equal(group) =>
       group[0].halves <= 0 or (names_all(note, group) and note.contains("look equal"))
     :look_unequal(group) => names_all(note, group) and note.contains("are equal")
@@ -81,7 +81,9 @@ pub spec fn owns_up_to(note: Str, flaw: Flaw) -> Bool {
 }
 
 spec fn names_all(text: Str, rows: [Row]) -> Bool {
-  every row in rows { text.contains(row.label) }
+  every row in rows {
+    text.contains(row.label) or text.contains(row.mid_sentence())
+  }
 }
 
 // The note that's printed under the chart. It's empty if the reader needs none.
@@ -148,10 +150,15 @@ pub fn count(scale: Scale, halves: Int) -> Text {
   "{number} {symbol_word(scale)}{if halves is 1 | 2 { "" } else { "s" }}"
 }
 
+// Lists them at the start of a sentence.
 fn names(rows: [Row]) -> Text {
   claim names_all(result, rows)
 
-  join_with_and(rows.map(row => row.label))
+  join_with_and(List.filled_by(rows.size, i => if i == 0 {
+    rows[i].label
+  } else {
+    rows[i].mid_sentence()
+  }))
 }
 
 fn join_with_and(parts: [Text]) -> Text {

@@ -2,7 +2,12 @@
 import ./amounts { Amount }
 import ./apportion { apportion }
 
-pub data Figure { label: Text, value: Amount }
+// The rest isn't typed, but it's counted as one more figure.
+pub type Role = typed | rest
+
+pub const rest_name = "The rest"
+
+pub data Figure { label: Text, value: Amount, role: Role = :typed }
 
 // There's no chart to draw until something is above zero.
 pub type Figures = List<Figure> where any figure in it { figure.value > 0 }
@@ -11,10 +16,15 @@ pub type Figures = List<Figure> where any figure in it { figure.value > 0 }
 pub type Unit = Amount where it > 0
 
 // Symbols are counted in halves, so a row of three whole ones has six.
-pub data Row { label: Text, value: Amount, halves: Int }
+pub data Row { label: Text, value: Amount, halves: Int, role: Role }
 
 // A half symbol takes up as much of the grid as a whole one.
 pub fn Row.places(self) -> Int { (@halves + 1) / 2 }
+
+// A name that the page gave loses its capital after the start of a sentence. Hers never change.
+pub fn Row.mid_sentence(self) -> Text {
+  if @role == :rest and @label == rest_name { "the rest" } else { @label }
+}
 
 pub type Tally { pub readonly rows: List<Row> }
   // A larger value never gets fewer symbols than a smaller one.
@@ -30,7 +40,9 @@ pub fn Tally.total_halves(self) -> Int { @rows.sum(row => row.halves) }
 // No figure is dropped, renamed or changed.
 pub spec fn Tally.is_of(self, figures: [Figure]) -> Bool {
   @rows.size == figures.size and every i, figure in figures {
-    @rows[i].label == figure.label and @rows[i].value == figure.value
+    @rows[i].label == figure.label
+      and @rows[i].value == figure.value
+      and @rows[i].role == figure.role
   }
 }
 
@@ -91,7 +103,9 @@ pub fn Tally.in_hundredths(figures: Figures) -> Tally {
   Tally { rows }
 }
 
-fn Figure.with_halves(self, halves: Int) -> Row { Row { label: @label, value: @value, halves } }
+fn Figure.with_halves(self, halves: Int) -> Row {
+  Row { label: @label, value: @value, halves, role: @role }
+}
 
 // Writes seven halves as "3½".
 pub fn write_halves(halves: Int) -> Text {

@@ -1,0 +1,148 @@
+// Figures that are part of a whole, on the page and in the file.
+import test_tabs { BrowserTab, css, open_tab, role }
+import ./draft { Draft, numbered }
+import ./inks { Ink }
+import ./printed
+import ./reading { chart_words, download, expect_picture, open_draft, table_rows }
+
+with test_tabs
+
+// Opens a chart of 100 mm by 120 mm, with 4 mm people who may be cut in half.
+fn open_chart(kind: Kind, figures: [(Str, Str)], out_of: Str, noun: Str = "") -> BrowserTab {
+  tab = open_draft(Draft { entries: numbered(figures), kind, noun, depth: "120 mm" })
+  tab.type("Out of", out_of)
+  tab
+}
+
+fn key_and_note(tab: BrowserTab) -> List<Text> { tab.texts(css(".wording p")) }
+
+fn warnings(tab: BrowserTab) -> List<Text> { tab.texts(css(".caution")) }
+
+// Returns how many squares are in each run of one color, as in "27" or "73 pale".
+fn squares(tab: BrowserTab) -> List<Text> {
+  file = printed.read(download(tab))
+  expect_picture(tab, ".paper", file)
+  colors = file.samples.map(patch => patch.color)
+  counts = colors.map(color => file.symbols.count(square => square.color == color))
+  expect file.symbols.map(square => square.color)
+    == List.filled_by(colors.size, i => List.filled(counts[i], colors[i])).flat_map(run => run)
+  List.filled_by(colors.size, i => "{counts[i]}{if colors[i] == inks.pale { " pale" } else { "" }}")
+}
+
+// Returns why there's no chart, which the field has to say too.
+fn refusal(tab: BrowserTab) -> Text {
+  expect tab.count(css(".paper, .candidate")) == 0 and tab.is_visible("Check “Out of”")
+  expect tab.attribute("Out of", "aria-invalid") == "true"
+  expect tab.texts(css(".no-chart p")) == tab.texts(css("#whole-advice"))
+  tab.texts(css(".no-chart p"))[0]
+}
+
+fn open_poll() -> BrowserTab {
+  tab = open_tab("/")
+  tab.click("Examples")
+  tab.click("A poll that adds up to 99%")
+  tab.type("Out of", "100")
+  tab
+}
+
+test "a poll that adds up to 99% gets one pale square, and nothing is rounded" {
+  tab = open_poll()
+  expect squares(tab) == ["41", "41", "17", "1 pale"] and warnings(tab) == []
+  expect tab.texts(css(".score"))[0] == "Worst change 0%"
+  expect key_and_note(tab) == ["Each square = 1% of voters"]
+}
+
+test "figures that add up to more than the whole can be rows, but not a hundred squares" {
+  tab = open_poll()
+  tab.type("Value 3", "19%")
+  expect refusal(tab) == "The figures add up to 101%, which is more than the whole, 100%."
+  tab.click("Rows of symbols")
+  expect tab.count(css(".paper")) == 1 and tab.count(css(".advice")) == 0
+}
+
+test "a whole that can't be read, or doesn't suit percentages, gives no chart of either kind" {
+  tab = open_poll()
+  tab.click(each("Hundred squares", "Rows of symbols"))
+  for (typed, advice) in [
+    ("1,200", "With percentages, the whole must be 100%."),
+    ("£100", "An earlier value is in %, so use that here too."),
+    ("lots", "Write a number, such as 4,820 or 1.2m."),
+    ("-100", "Symbols can't show a value below zero."),
+  ] {
+    tab.type("Out of", typed)
+    expect refusal(tab) == advice
+  }
+
+  tab.type("Out of", " \u{a0}")
+  expect tab.count(css(".paper")) == 1
+}
+
+test "in rows, a whole that's too small is set against the largest figure" {
+  tab = open_chart(:rows, [("Bike", "110"), ("Car", "120"), ("Boat", "0")], "100")
+  expect refusal(tab) == "Car is 120, which is more than the whole, 100."
+  tab.type("Out of", "50%")
+  expect refusal(tab)
+    == "Car is 120%, which is more than the whole, 50%. With percentages, the whole must be 100%."
+  tab.type("Out of", "120")
+  expect tab.count(css(".paper")) == 1
+}
+
+test "a sign that's typed only in the whole goes for the figures too" {
+  tab = open_chart(:hundred, [("Rent", "4")], "£10.50")
+  expect chart_words(tab)[..5]
+    == ["Each square = 1% of £10.50", "Rent", "£4.00", "The rest", "£6.50"]
+  tab.type("Out of", "100%")
+  expect chart_words(tab) == ["Each square = 1%", "Rent", "4%", "The rest", "96%"]
+}
+
+test "the rest is one more figure in the sharing, the key, the legend and the tables" {
+  tab = open_chart(:hundred, [("Reds", "326"), ("Blues", "121")], "650", noun: "seats")
+  expect squares(tab) == ["50", "19", "31 pale"]
+  expect chart_words(tab)[..7]
+    == ["Each square = 1% of 650 seats", "Reds", "326", "Blues", "121", "The rest", "203"]
+  expect table_rows(tab, "figures")[2] == "The rest | 31.23% | 31 | 31% | −0.7%"
+  expect table_rows(tab, "comparisons") == [
+    "The rest to Blues | 1.68× | 1.63× | −2.7%",
+    "Reds to Blues | 2.69× | 2.63× | −2.3%",
+    "Reds to the rest | 1.61× | 1.61× | +0.4%",
+  ]
+}
+
+test "figures that make up the whole have no rest, and the file is as it is without one" {
+  tab = open_chart(:hundred, [("Reds", "326"), ("Blues", "121")], "447", noun: "seats")
+  expect squares(tab) == ["73", "27"]
+  file = download(tab)
+  tab.type("Out of", "")
+  expect download(tab) == file
+}
+
+test "the rest doesn't count toward the twelve, and takes none of their inks" {
+  tab = open_chart(:hundred, [("", "5"); 12], "100")
+  expect squares(tab) == List.filled(12, Text("5")) + ["40 pale"]
+  expect printed.read(download(tab)).samples[..12].map(patch => patch.color)
+    == Ink.all.map(ink => Text(ink.color))
+}
+
+test "a rest that vanishes, or looks like a figure, is owned up to" {
+  tab = open_chart(:hundred, [("Yes", "99.7%")], "100")
+  expect squares(tab) == ["100", "0 pale"]
+  expect warnings(tab) == ["The rest vanishes: 0.3% gets no squares."]
+  expect key_and_note(tab)[1]
+    == "Shares are rounded to fill 100 squares. The rest is too small to show."
+  tab.type("Value 1", "49.6%")
+  expect squares(tab) == ["50", "50 pale"]
+  expect warnings(tab) == ["Yes and the rest look equal: 49.6% and 50.4% each get 50 squares."]
+  expect key_and_note(tab)[1]
+    == "Shares are rounded to fill 100 squares. Yes and the rest look equal but are not."
+}
+
+test "a figure that she calls \"The rest\" keeps its capital and its ink" {
+  tab = open_chart(:hundred, [("Yes", "49.6%"), ("The rest", "50.4%")], each("", "100"))
+  expect squares(tab) == ["50", "50"]
+  expect key_and_note(tab)[1].ends_with("Yes and The rest look equal but are not.")
+}
+
+test "a whole with no figure above zero has no chart yet" {
+  tab = open_chart(each(Kind.hundred, Kind.rows), [("Yes", "0")], "100")
+  expect tab.is_visible("Start with the figures")
+}
