@@ -1,6 +1,7 @@
 // What the designer has to know about the chosen chart, and the words to print with it.
 import icons { Icon }
 import widgets/toasts
+import ./amounts
 import ./desk
 import ./drawing { Drawing }
 import ./phrases
@@ -62,7 +63,14 @@ view Warnings(chart: Trial) {
   <div class="warnings" role="status">
     for i, flaw in chart.flaws key i { <Warning text={story.warning(chart.scale, flaw)}/> }
     if chart.scale is :hundredths(total) and story.has_odd_percentages() {
-      <Warning text="These percentages add up to {story.write(total)}, so they've been scaled to fill 100 squares."/>
+      <Warning text="These percentages add up to {story.write(total)}, so they've been scaled to fill 100 squares.">
+        if total < 100 * amounts.one {
+          " "
+          <button class="link" on.click={desk.apply(:out_of_100_percent)}>
+            "Show them out of 100%"
+          </button>
+        }
+      </Warning>
     }
     if chart.flaws.is_empty() and desk.left_out.is_empty() {
       <p class="all-clear">
@@ -83,6 +91,6 @@ view Tip(chart: Trial) {
   </p>
 }
 
-pub view Warning(text: Str) {
-  <p class="caution"><Icon name={icons.triangle_alert}/>{text}</p>
+pub view Warning(text: Str, children: view() = view() {}) {
+  <p class="caution"><Icon name={icons.triangle_alert}/><span>{text} children()</span></p>
 }

@@ -51,8 +51,14 @@ test "percentages that miss a hundred are pointed out" {
   tab = open_tab("/")
   enter(tab, ["45%", "30%"])
   tab.click("Hundred squares")
+  expect tab.texts(css(".caution")) == [
+    "These percentages add up to 75%, so they've been scaled to fill 100 squares. Show them out of 100%",
+  ]
+
+  // These can't be shown out of 100%, so there's no button.
+  tab.type("Value 2", "56%")
   expect tab.texts(css(".caution"))
-    == ["These percentages add up to 75%, so they've been scaled to fill 100 squares."]
+    == ["These percentages add up to 101%, so they've been scaled to fill 100 squares."]
 }
 
 // Writes these attributes of an element in the preview as they'd be in a file.

@@ -16,6 +16,7 @@ pub data Entry { key id: Int, label: Text = "", value: Text = "" }
 pub data Draft {
   entries: List<Entry>,
   out_of: Text = "",
+  rest_name: Text = "",
   headline: Text = "",
   noun: Text = "",
   source: Text = "",
@@ -144,7 +145,7 @@ pub fn Draft.brief(self) -> Brief? {
   var figures: List<Figure> = try Figures.of(readings.figures)
   if @kind == :hundred
       and readings.out_of is :whole(amount)
-      and whole.rest(amount, figures) is some(rest) {
+      and whole.rest(amount, figures, tidy(@rest_name)) is some(rest) {
     figures.push(rest)
   }
 

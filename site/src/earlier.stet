@@ -41,6 +41,7 @@ pub fn Earlier.set_aside(edit self, chart: Draft) {
 fn is_worth_keeping(chart: Draft) -> Bool {
   is_empty = chart.headline.is_blank()
     and chart.out_of.is_blank()
+    and chart.rest_name.is_blank()
     and chart.entries.all(entry => entry.is_blank())
   not is_empty and not Example.all.any(example => are_identical(example.draft(), chart))
 }

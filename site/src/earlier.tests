@@ -22,6 +22,14 @@ test "a name, a value or a headline is enough to keep, and its title is the firs
   expect kept.charts.map(chart => title(chart)) == [expected]
 }
 
+test "a whole or a name for the rest is enough to keep, as a headline is" {
+  blank = Draft { entries: numbered([("", "")]) }
+  chart = each(Draft { ..blank, out_of: "650" }, Draft { ..blank, rest_name: "Others" })
+  var kept = Earlier()
+  kept.set_aside(chart)
+  expect kept.charts == [chart]
+}
+
 test "other words and a space aren't enough" {
   var kept = Earlier()
   kept.set_aside(Draft {
@@ -39,6 +47,8 @@ test "an example is kept once anything in it has changed" (example: Example) {
   changed = each(
     Draft { ..unchanged, entries: unchanged.entries.reversed() },
     Draft { ..unchanged, source: "Census" },
+    Draft { ..unchanged, out_of: "100" },
+    Draft { ..unchanged, rest_name: "Others" },
     Draft { ..unchanged, width: "65 mm" },
     Draft { ..unchanged, ink: :teal },
     Draft { ..unchanged, picked_id: 20 },

@@ -15,6 +15,7 @@ pub type Field =
   | label(id: Int)
   | value(id: Int)
   | out_of
+  | rest_name
   | headline
   | noun
   | source
@@ -30,6 +31,7 @@ pub type Edit =
   | sort_entries
   | pasted(List<Entry>)
   | new_list(List<Entry>)
+  | out_of_100_percent
   | allow_halves(Bool)
   | kind(Kind)
   | symbol(Symbol)
@@ -48,6 +50,7 @@ pub fn apply(edit draft: Draft, change: Edit) {
     :sort_entries => draft.entries.sort_by(entry => largest_first(entry))
     :pasted(entries) => draft.entries = entries
     :new_list(entries) => draft = Draft { ..draft, entries, picked_id: none, picked_shape: none }
+    :out_of_100_percent => draft.out_of = "100%"
     :allow_halves(is_allowed) => draft.allows_halves = is_allowed
     :kind(kind) => if kind != draft.kind {
       draft = Draft { ..draft, kind, picked_id: none, picked_shape: none }
@@ -71,6 +74,7 @@ fn set(edit draft: Draft, field: Field, text: Str) {
     :label(id) => if position_of(draft, id) is some(at) { draft.entries[at].label = text }
     :value(id) => if position_of(draft, id) is some(at) { draft.entries[at].value = text }
     :out_of => draft.out_of = text
+    :rest_name => draft.rest_name = text
     :headline => draft.headline = text
     :noun => draft.noun = text
     :source => draft.source = text

@@ -15,6 +15,7 @@ pub fn blank(last: Draft) -> Draft {
     ..last,
     entries,
     out_of: "",
+    rest_name: "",
     headline: "",
     noun: "",
     source: "",

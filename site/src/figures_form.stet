@@ -7,6 +7,7 @@ import ./desk
 import ./draft { Entry }
 import ./edits
 import ./pasting
+import ./tally
 
 pub view FiguresForm() {
   fn add() {
@@ -67,6 +68,16 @@ view WholeFields() {
   </label>
   if desk.whole_advice is some(advice) {
     <small id="whole-advice" class="advice">{advice}</small>
+  }
+  if desk.draft.kind == :hundred and desk.draft.has_whole() {
+    <label class="inline">
+      "Call the rest"
+      <input
+        placeholder={tally.rest_name}
+        value={desk.draft.rest_name}
+        on.input={desk.apply(:typed(:rest_name, value))}
+      />
+    </label>
   }
 }
 

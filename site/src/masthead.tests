@@ -134,6 +134,7 @@ table Field  | label: Str {
   name       | "Name 1"
   later_name | "Name 2"
   value      | "Value 2"
+  out_of     | "Out of"
   noun       | "What they count"
   width      | "Width"
 }
@@ -170,7 +171,8 @@ fn titles_for(chart: Draft) -> List<Text> {
 
 // Sets a chart aside, in the ticket's words.
 fn keep(edit kept: List<Draft>, chart: Draft) {
-  if titles_for(chart).is_empty() and chart.entries.all(entry => entry.value.is_blank()) { return }
+  values = chart.entries.map(entry => entry.value) + [chart.out_of]
+  if titles_for(chart).is_empty() and values.all(value => value.is_blank()) { return }
   if Example.all.any(example => example.draft() == chart) { return }
   if kept.find(chart) is some(at) { kept.remove(at) }
   kept.insert(0, chart)

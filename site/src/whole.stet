@@ -35,10 +35,11 @@ pub fn objections(whole: Amount, figures: [Figure], signs: Signs, kind: Kind) ->
 }
 
 // There's no rest if the figures make up the whole.
-pub fn rest(whole: Amount, figures: [Figure]) -> Figure? {
+pub fn rest(whole: Amount, figures: [Figure], name: Str) -> Figure? {
   left = whole - total(figures)
   if left <= 0 { return none }
-  Figure { label: tally.rest_name, value: Amount(left), role: :rest }
+  label = if name.is_empty() { tally.rest_name } else { name }
+  Figure { label, value: Amount(left), role: :rest }
 }
 
 fn total(figures: [Figure]) -> Int { figures.sum(figure => Int(figure.value)) }

@@ -45,6 +45,79 @@ fn open_poll() -> BrowserTab {
   tab
 }
 
+test "one press shows a lone percentage out of 100%, and the rest can be named" {
+  tab = open_chart(:hundred, [("Can't swim", "27%")], "", noun: "children")
+  expect squares(tab) == ["100"] and warnings(tab).size == 1
+  tab.click("Show them out of 100%")
+  expect tab.value("Out of") == "100%" and squares(tab) == ["27", "73 pale"]
+  expect chart_words(tab)
+    == ["Each square = 1% of children", "Can't swim", "27%", "The rest", "73%"]
+  expect key_and_note(tab) == ["Each square = 1% of children"] and warnings(tab) == []
+  tab.type("Call the rest", "Can swim")
+  expect chart_words(tab)[3..] == ["Can swim", "73%"] and squares(tab) == ["27", "73 pale"]
+  tab.click("Undo")
+  tab.click("Undo")
+  expect squares(tab) == ["100"]
+}
+
+test "the button is its own step to undo, even between two runs of typing in the field" {
+  tab = open_chart(:hundred, [("Yes", "27%")], "9")
+  tab.type("Out of", " ")
+  tab.click("Show them out of 100%")
+  tab.type("Out of", "100")
+  for expected in ["100%", " ", ""] {
+    tab.click("Undo")
+    expect tab.value("Out of") == expected
+  }
+}
+
+test "the rest can be named only in a hundred squares that have a whole" {
+  tab = open_chart(:hundred, [("Yes", "49.6%")], "")
+  expect not tab.is_visible("Call the rest")
+  tab.type("Out of", "100")
+  tab.type("Call the rest", " Don't  know ")
+  expect key_and_note(tab)[1].ends_with("Yes and Don't know look equal but are not.")
+  tab.click("Rows of symbols")
+  expect not tab.is_visible("Call the rest")
+  tab.click("Hundred squares")
+  expect tab.value("Out of") == "100" and tab.value("Call the rest") == " Don't  know "
+  tab.type("Call the rest", " ")
+  expect chart_words(tab)[3] == "The rest"
+}
+
+test "both fields outlast a paste and a reload, and are set aside with their chart" {
+  tab = open_chart(:hundred, [("Reds", "326")], "650")
+  tab.type("Call the rest", "Others")
+  tab.paste("Name 1", "Leeds\t300\nYork\t100")
+  tab.reload()
+  expect tab.value("Out of") == "650" and tab.value("Call the rest") == "Others"
+  file = download(tab)
+  tab.click("New chart")
+  expect tab.value("Out of") == ""
+  tab.type("Out of", "10")
+  expect tab.value("Call the rest") == ""
+  tab.click("Earlier charts")
+  tab.click(role(:menuitem, "Leeds"))
+  expect download(tab) == file and chart_words(tab).has("Others")
+}
+
+test "a draft and an earlier chart from before there were wholes open with both fields empty" {
+  chart = `{"entries":[{"id":0,"label":"Leeds","value":"27%"}],"headline":"","noun":"",`
+    + `"source":"","width":"100 mm","depth":"70 mm","smallest":"4 mm","allows_halves":true,`
+    + `"kind":"hundred","symbol":"house","ink":"red","picked_id":null,"picked_shape":null}`
+  tab = open_tab("/")
+  tab.store(:local, "draft", chart)
+  tab.store(:local, "earlier", `{"charts":[` + chart.replace("Leeds", "York") + "]}")
+  tab.reload()
+  for name in ["Leeds", "York"] {
+    expect tab.value("Name 1") == name and tab.value("Out of") == "" and squares(tab) == ["100"]
+    tab.type("Out of", "100")
+    expect tab.value("Call the rest") == ""
+    tab.click("Earlier charts")
+    tab.click(role(:menuitem, "York"))
+  }
+}
+
 test "a poll that adds up to 99% gets one pale square, and nothing is rounded" {
   tab = open_poll()
   expect squares(tab) == ["41", "41", "17", "1 pale"] and warnings(tab) == []
