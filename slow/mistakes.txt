@@ -126,8 +126,8 @@ svg_file.stet, svg_file.tests: the file's legend has just one patch
 + drawn.words.samples[..min(drawn.words.samples.size, 1)].map(
 
 svg_file.stet, svg_file.tests: the file's half symbols are whole
-- outline(drawn.symbol, mark.is_half)
-+ outline(drawn.symbol, false)
+- outline(drawn.symbol, mark.part)
++ outline(drawn.symbol, :all)
 
 svg_file.stet, svg_file.tests: the file is cut off above its note
 - points(drawn.depth))

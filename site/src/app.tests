@@ -35,7 +35,7 @@ test "halves are drawn only while they're allowed" {
   enter(tab, ["1500", "1000"])
   tab.click("Tree")
   tab.click("Teal")
-  half_a_tree = symbols.outline(:tree, true)
+  half_a_tree = symbols.outline(:tree, :left)
   expect count_with(tab, "d", half_a_tree) == 1 and count_with(tab, "fill", Ink.teal.color) == 3
   tab.click("Allow half symbols")
   expect chart_words(tab)[1] == "= 500 homes"
@@ -45,7 +45,7 @@ test "halves are drawn only while they're allowed" {
 test "a hundred squares are shared out by color" {
   tab = open_tab("/")
   tab.click("Hundred squares")
-  expect count_with(tab, "d", symbols.outline(:square, false)) == 100 and symbol_count(tab) == 100
+  expect count_with(tab, "d", symbols.outline(:square, :all)) == 100 and symbol_count(tab) == 100
 
   // The exact shares are 35.52, 23.21, 15.03, 14.44, 8.92 and 2.87.
   expect Ink.all[..6].map(ink => count_with(tab, "fill", ink.color)) == [36, 23, 15, 14, 9, 3]

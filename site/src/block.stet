@@ -1,5 +1,6 @@
 // A block is some words that have been set, with the sample symbols of any key among them.
 import ./lengths { Extent }
+import ./symbols { Part }
 import ./typeset { Style }
 
 // `y` is the top of the line.
@@ -7,11 +8,11 @@ pub data Line { text: Text, style: Style, x: Int = 0, y: Int = 0 }
 
 pub fn Line.baseline(self) -> Int { @y + @style.size * 19 / 20 }
 
-// One symbol on the page. `row` is the position of the figure that gives it its color,
-// unless it's pale.
+// One symbol on the page, or half of one. `row` is the position of its figure, which gives it its
+// color unless it's pale.
 pub data Mark {
   row: Size = 0,
-  is_half: Bool = false,
+  part: Part = :all,
   is_pale: Bool = false,
   size: Int,
   x: Int = 0,

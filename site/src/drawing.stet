@@ -2,7 +2,7 @@
 // drawn from this.
 import ./block { Block, Mark, are_legible }
 import ./inks { Ink }
-import ./symbols { Symbol }
+import ./symbols { Part, Symbol }
 import ./tally { Row }
 import ./trial { Layout, Trial }
 
@@ -17,7 +17,7 @@ pub data Drawing {
 }
 
 spec fn halves_drawn(marks: [Mark], row: Int) -> Int {
-  marks.sum(mark => if mark.row != row { 0 } else if mark.is_half { 1 } else { 2 })
+  marks.sum(mark => if mark.row != row { 0 } else if mark.part == :all { 2 } else { 1 })
 }
 
 // `shape` is how wide a symbol is, in hundredths of its height.
@@ -61,7 +61,7 @@ pub fn Drawing.new(tried: Trial, layout: Layout, ink: Ink) -> Drawing {
   }
 
   claim if not tried.brief.allows_halves or tried.brief.kind == :hundred {
-    every mark in result.marks { not mark.is_half }
+    every mark in result.marks { mark.part == :all }
   }
 
   // No symbol in a chart of rows is too small to read, whether it's in a row or in the key.
@@ -125,7 +125,7 @@ fn place_marks(rows: [Row], layout: Layout, top: Int, share_a_band: Bool) -> Lis
   claim result.size == rows.sum(row => row.places())
   claim every mark in result { mark.size == layout.size }
   claim if rows.all(row => row.halves % 2 == 0) {
-    every mark in result { not mark.is_half }
+    every mark in result { mark.part == :all }
   }
 
   claim if has_places(layout, rows, share_a_band) {
@@ -147,9 +147,9 @@ fn place_marks(rows: [Row], layout: Layout, top: Int, share_a_band: Bool) -> Lis
 
       (band, its_place) = if share_a_band { (0, marks.size) } else { (at, place) }
       (x, y) = layout.grid.corner(band, its_place, layout.size)
-      is_half = 2 * place + 1 == row.halves
+      part: Part = if 2 * place + 1 == row.halves { :left } else { :all }
       is_pale = row.role == :rest
-      marks.push(Mark { row: at, is_half, is_pale, size: layout.size, x, y: top + y })
+      marks.push(Mark { row: at, part, is_pale, size: layout.size, x, y: top + y })
     }
   }
 

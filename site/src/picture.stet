@@ -32,7 +32,7 @@ pub view Picture(drawn: Drawing, depth: Int, ...svg) {
 view Marks(drawn: Drawing, marks: [Mark]) {
   for i, mark in marks key i {
     <path
-      d={symbols.outline(drawn.symbol, mark.is_half)}
+      d={symbols.outline(drawn.symbol, mark.part)}
       fill={drawn.color(mark)}
       transform="translate({points(mark.x)} {points(mark.y)}) scale({mark.scale()})"
     />

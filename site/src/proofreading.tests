@@ -68,7 +68,7 @@ fn thousandths(written: Str) -> Int {
 
 // A symbol belongs to the last label that begins above its foot.
 fn count_rows(chart: Printed, values: [Words], job: Job) -> List<Int> {
-  (whole, half) = (symbols.outline(job.symbol, false), symbols.outline(job.symbol, true))
+  (whole, half) = (symbols.outline(job.symbol, :all), symbols.outline(job.symbol, :left))
   expect chart.samples.map(sample => sample.outline) == [whole]
   expect (chart.samples + chart.symbols).all(symbol => symbol.color == job.ink.color)
   var halves = List.filled(values.size, 0)
@@ -91,7 +91,7 @@ fn count_squares(chart: Printed, values: [Words], job: Job) -> List<Int> {
     expect patch.x < values[i].x and 0.0 < values[i].y - patch.y < patch.height
   }
 
-  expect (patches + chart.symbols).all(square => square.outline == symbols.outline(:square, false))
+  expect (patches + chart.symbols).all(square => square.outline == symbols.outline(:square, :all))
   squares = patches.map(patch => chart.symbols.count(square => square.color == patch.color))
   expect chart.symbols.size == 100 and squares.sum() == 100
   squares.map(count => 2 * count)

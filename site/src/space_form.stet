@@ -88,7 +88,7 @@ pub view LookForm() {
             on.click={desk.apply(:symbol(symbol))}
           >
             <svg viewBox="0 0 {symbol.width} 100" aria-hidden="true">
-              <path d={symbols.outline(symbol, false)}/>
+              <path d={symbols.outline(symbol, :all)}/>
             </svg>
           </button>
         }

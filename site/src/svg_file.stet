@@ -30,7 +30,7 @@ fn text(line: Line) -> Html {
 }
 
 fn path(drawn: Drawing, mark: Mark) -> Html {
-  outline = symbols.outline(drawn.symbol, mark.is_half)
+  outline = symbols.outline(drawn.symbol, mark.part)
   """
     <path d="{outline}" fill="{drawn.color(mark)}" transform="translate({points(mark.x)} {points(mark.y)}) scale({mark.scale()})"/>
     """
