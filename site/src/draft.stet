@@ -140,17 +140,26 @@ pub fn Draft.brief(self) -> Brief? {
     }
   }
 
+  // Rows are out of the whole that was typed, if one was.
+  claim if result is some(brief) and @kind == :rows {
+    if @readings().out_of is :whole(amount) {
+      brief.story.whole == amount
+    } else {
+      brief.story.whole is none
+    }
+  }
+
   readings = @readings()
   if readings.out_of is :refused(_) { return none }
   var figures: List<Figure> = try Figures.of(readings.figures)
-  if @kind == :hundred
-      and readings.out_of is :whole(amount)
-      and whole.rest(amount, figures, tidy(@rest_name)) is some(rest) {
-    figures.push(rest)
+  out_of: Amount? = if readings.out_of is :whole(amount) { amount } else { none }
+  if @kind == :hundred and out_of is some(amount) {
+    if whole.rest(amount, figures, tidy(@rest_name)) is some(rest) { figures.push(rest) }
   }
 
   story = Story {
     figures: Figures(figures),
+    whole: if @kind == :rows { out_of } else { none },
     signs: readings.signs,
     headline: tidy(@headline),
     noun: tidy(@noun),

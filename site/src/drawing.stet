@@ -3,7 +3,7 @@
 import ./block { Block, Mark, are_legible }
 import ./inks { Ink }
 import ./symbols { Part, Symbol }
-import ./tally { Row }
+import ./tally { Figure, Run }
 import ./trial { Layout, Trial }
 
 pub data Drawing {
@@ -16,8 +16,23 @@ pub data Drawing {
   inks: List<Ink>,
 }
 
-spec fn halves_drawn(marks: [Mark], row: Int) -> Int {
-  marks.sum(mark => if mark.row != row { 0 } else if mark.part == :all { 2 } else { 1 })
+spec fn halves_drawn(marks: [Mark], row: Int, is_pale: Bool) -> Int {
+  marks.sum(mark => if mark.row != row or mark.is_pale != is_pale {
+    0
+  } else if mark.part == :all {
+    2
+  } else {
+    1
+  })
+}
+
+spec fn inked(marks: [Mark], row: Int) -> Int { halves_drawn(marks, row, false) }
+
+spec fn pale(marks: [Mark], row: Int) -> Int { halves_drawn(marks, row, true) }
+
+// A figure's own symbols are in ink, and the rest's are pale.
+spec fn halves_of(marks: [Mark], row: Int, figure: Figure) -> Int {
+  halves_drawn(marks, row, figure.role == :rest)
 }
 
 // `shape` is how wide a symbol is, in hundredths of its height.
@@ -34,12 +49,15 @@ spec fn has_all_its_words(words: Block, tried: Trial, layout: Layout) -> Bool {
 }
 
 pub fn Drawing.new(tried: Trial, layout: Layout, ink: Ink) -> Drawing {
-  claim every i, row in tried.tally.rows { halves_drawn(result.marks, i) == row.halves }
+  spec figures = tried.brief.story.figures
+  spec rows = tried.tally.rows
+  claim every i, figure in figures { halves_of(result.marks, i, figure) == rows[i].halves }
+  claim every mark in result.marks { mark.row < figures.size }
   claim if tried.scale is :hundredths(_) { result.marks.size == 100 }
-  claim every i, larger in tried.brief.story.figures {
-    every j, smaller in tried.brief.story.figures {
+  claim every i, larger in figures {
+    every j, smaller in figures {
       if larger.value > smaller.value {
-        halves_drawn(result.marks, i) >= halves_drawn(result.marks, j)
+        halves_of(result.marks, i, larger) >= halves_of(result.marks, j, smaller)
       }
     }
   }
@@ -48,16 +66,23 @@ pub fn Drawing.new(tried: Trial, layout: Layout, ink: Ink) -> Drawing {
 
   // A reader who counts a figure's symbols and goes by the key is out by half a symbol at most.
   claim if tried.scale is :units(unit, _) {
-    every i, figure in tried.brief.story.figures {
-      (halves_drawn(result.marks, i) * unit - 2 * figure.value).abs() <= unit
+    every i, figure in figures {
+      (halves_of(result.marks, i, figure) * unit - 2 * figure.value).abs() <= unit
     }
   }
 
   // One who counts squares is out by less than one of them.
   claim if tried.scale is :hundredths(total) {
-    every i, figure in tried.brief.story.figures {
-      (halves_drawn(result.marks, i) * total - 200 * figure.value).abs() < 2 * total
+    every i, figure in figures {
+      (halves_of(result.marks, i, figure) * total - 200 * figure.value).abs() < 2 * total
     }
+  }
+
+  // In every row, ink and pale together make the whole's symbols. With no whole, there are none but
+  // the figure's own.
+  claim every i in 0..figures.size {
+    inked(result.marks, i) + pale(result.marks, i)
+      == rows[if tried.brief.story.whole is none { i } else { figures.size }].halves
   }
 
   claim if not tried.brief.allows_halves or tried.brief.kind == :hundred {
@@ -79,16 +104,16 @@ pub fn Drawing.new(tried: Trial, layout: Layout, ink: Ink) -> Drawing {
       and bottom + tried.footer.depth <= tried.brief.space.depth
   }
 
-  rows = tried.tally.rows
+  runs = tried.tally.runs()
   is_hundred = tried.scale is :hundredths(_)
   words = place_words(tried, layout)
   Drawing {
     width: tried.brief.space.width,
     depth: words.depth,
     words,
-    marks: place_marks(rows, layout, tried.header.depth, is_hundred),
+    marks: place_marks(runs, layout, tried.header.depth, is_hundred),
     symbol: tried.brief.symbol,
-    inks: List.filled_by(rows.size, i => if is_hundred { ink.plus(i) } else { ink }),
+    inks: List.filled_by(runs.size, i => if is_hundred { ink.plus(i) } else { ink }),
   }
 }
 
@@ -109,26 +134,24 @@ fn place_words(tried: Trial, layout: Layout) -> Block {
   words
 }
 
-spec fn has_places(layout: Layout, rows: [Row], share_a_band: Bool) -> Bool {
+spec fn has_places(layout: Layout, runs: [Run], share_a_band: Bool) -> Bool {
   layout.size >= 0
     and if share_a_band {
-      layout.grid.holds_a_run_of(rows.sum(row => row.places()), 0)
+      layout.grid.holds_a_run_of(runs.sum(run => run.places()), 0)
     } else {
-      layout.grid.holds_rows(rows, 0)
+      layout.grid.holds_runs(runs, 0)
     }
 }
 
-// If the rows share a band, each goes on from where the one before it stopped.
-fn place_marks(rows: [Row], layout: Layout, top: Int, share_a_band: Bool) -> List<Mark> {
-  proved require every row in rows { row.halves >= 0 }
-  claim every i, row in rows { halves_drawn(result, i) == row.halves }
-  claim result.size == rows.sum(row => row.places())
-  claim every mark in result { mark.size == layout.size }
-  claim if rows.all(row => row.halves % 2 == 0) {
-    every mark in result { mark.part == :all }
+// If the runs share a band, each goes on from where the one before it stopped.
+fn place_marks(runs: [Run], layout: Layout, top: Int, share_a_band: Bool) -> List<Mark> {
+  claim every i, run in runs { inked(result, i) == run.ink and pale(result, i) == run.pale }
+  claim every mark in result { mark.size == layout.size and mark.row < runs.size }
+  claim if runs.all(run => run.ink % 2 == 0 and run.pale % 2 == 0) {
+    result.size == runs.sum(run => run.places()) and every mark in result { mark.part == :all }
   }
 
-  claim if has_places(layout, rows, share_a_band) {
+  claim if has_places(layout, runs, share_a_band) {
     are_inside(
       result,
       layout.grid.pattern.symbol_width,
@@ -137,23 +160,46 @@ fn place_marks(rows: [Row], layout: Layout, top: Int, share_a_band: Bool) -> Lis
     )
   }
 
-  var marks = List<Mark>()
-  for at, row in rows {
-    for place in 0..row.places() {
-      invariant every i, other in rows {
-        halves_drawn(marks, i)
-          == if i < at { other.halves } else if i == at { min(2 * place, row.halves) } else { 0 }
+  var marks = List<Mark>(), filled = 0
+  for at, run in runs {
+    for place in 0..run.places() {
+      invariant every i, other in runs {
+        done = if i < at {
+          other.halves()
+        } else if i == at {
+          min(2 * place, run.halves())
+        } else {
+          0
+        }
+
+        inked(marks, i) == min(done, other.ink) and pale(marks, i) == max(done - other.ink, 0)
       }
 
-      (band, its_place) = if share_a_band { (0, marks.size) } else { (at, place) }
+      (band, its_place) = if share_a_band { (0, filled) } else { (at, place) }
       (x, y) = layout.grid.corner(band, its_place, layout.size)
-      part: Part = if 2 * place + 1 == row.halves { :left } else { :all }
-      is_pale = row.role == :rest
-      marks.push(Mark { row: at, part, is_pale, size: layout.size, x, y: top + y })
+      mark = Mark { row: at, size: layout.size, x, y: top + y }
+      (ink_left, all_left) = (run.ink - 2 * place, run.halves() - 2 * place)
+      if ink_left > 0 {
+        marks.push(Mark { ..mark, part: if ink_left == 1 { :left } else { :all } })
+      }
+
+      if pale_part(ink_left, all_left) is some(part) {
+        marks.push(Mark { ..mark, part, is_pale: true })
+      }
+
+      filled += 1
     }
   }
 
   marks
+}
+
+// Takes how many halves a run has from this place on. Its last one may end in the middle of it.
+table pale_part(in_ink: Int, in_all: Int) -> Part? {
+  ..=0 | 1   => :left
+  ..=0 | _   => :all
+  1    | 2.. => :right
+  _    | _   => none
 }
 
 pub fn Drawing.color(self, mark: Mark) -> Literal {

@@ -1,7 +1,7 @@
 // The shape of a chart's symbols and labels, and the largest symbols at which it fits.
 import ./block { Block }
 import ./lengths { Extent, Length, mm }
-import ./tally { Row }
+import ./tally { Run }
 
 // Larger symbols look like a poster, so they're only used if the designer asks for them.
 const largest_symbol = 12 * mm
@@ -44,11 +44,11 @@ pub type LabelSide = beside | above
 
 pub data Grid { bands: List<Band>, pattern: Pattern, labels: LabelSide }
 
-// Each row has its own band, with a place for each of its symbols.
-pub spec fn Grid.holds_rows(self, rows: [Row], symbol_width: Int) -> Bool {
+// Each run has its own band, with a place for each of its symbols, pale or not.
+pub spec fn Grid.holds_runs(self, runs: [Run], symbol_width: Int) -> Bool {
   @pattern.symbol_width >= symbol_width
-    and @bands.size == rows.size
-    and every i, row in rows { 2 * @bands[i].places >= row.halves }
+    and @bands.size == runs.size
+    and every i, run in runs { 2 * @bands[i].places >= run.halves() }
 }
 
 pub spec fn Grid.holds_a_run_of(self, places: Int, symbol_width: Int) -> Bool {

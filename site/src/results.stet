@@ -6,6 +6,7 @@ import ./desk
 import ./drawing { Drawing }
 import ./lengths
 import ./preview { Preview }
+import ./search
 import ./shortlist { Shortlist }
 import ./trial { Kind, Trial }
 import ./tried_table { TriedTable }
@@ -55,9 +56,14 @@ view NoChart() {
     } else if desk.whole_advice is some(advice) {
       <h2>"Check “Out of”"</h2>
       <p>{advice}</p>
-    } else if desk.trials.is_empty() {
+    } else if desk.draft.brief() is none {
       <h2>"Start with the figures"</h2>
       <p>"Type a value that's above zero, and the charts will appear here."</p>
+    } else if desk.trials.is_empty() {
+      <h2>"The figures are too small to draw out of that whole"</h2>
+      <p>
+        "Even the largest unit would need more than {search.max_symbols.with_commas()} symbols."
+      </p>
     } else if desk.trials.filter_map(tried => tried.depth_to_ask_for()).min() is some(depth) {
       <h2>"Nothing fits that space"</h2>
       <p>"Try more room, a smaller symbol or fewer words."</p>

@@ -6,7 +6,7 @@ import ./distortion { changes_at_most, is_worst_change, lost_figures, misleading
 import ./flaws
 import ./grid { Band, Grid, LabelSide, Pattern, PerLine }
 import ./story { Story }
-import ./tally { Tally, Unit }
+import ./tally { Run, Tally, Unit }
 import ./trial { Brief, Trial }
 
 // Nobody counts more symbols than this, so finer units aren't tried.
@@ -88,8 +88,9 @@ fn try_units(brief: Brief) -> List<Trial> {
   above = captions.labels(brief.story, brief.space.width)
   var trials = List<Trial>()
   for unit in round_units(brief.story) {
-    counted = Tally.in_units(brief.story.figures, unit, brief.allows_halves)
-    grids = row_grids(brief, counted, beside, :beside) + row_grids(brief, counted, above, :above)
+    counted = Tally.in_units(brief.story.figures_and_whole(), unit, brief.allows_halves)
+    runs = counted.runs()
+    grids = row_grids(brief, runs, beside, :beside) + row_grids(brief, runs, above, :above)
     trials.push(Trial(unit, brief, :units(unit, brief.allows_halves), counted, grids))
   }
 
@@ -102,13 +103,13 @@ fn round_units(story: Story) -> List<Unit> {
   values = story.figures.map(figure => Int(figure.value))
   precision =
     [amounts.one, 100, 10].first_where(step => values.all(value => value % step == 0)) else 1
+  to_draw = if story.whole is some(whole) { whole * values.size } else { story.total() }
   var units = List<Unit>()
   for zeros in reverse 0..=17 {
     for tenths in [50, 25, 20, 10] {
       tenfold = tenths * 10.pow(zeros)
       unit = Unit(tenfold / 10)
-      is_in_range =
-        values.any(value => value >= unit) and story.total().ceil_div(unit) <= max_symbols
+      is_in_range = values.any(value => value >= unit) and to_draw.ceil_div(unit) <= max_symbols
       if is_in_range and tenfold % (10 * precision) == 0 { units.push(unit) }
     }
   }
@@ -117,12 +118,11 @@ fn round_units(story: Story) -> List<Unit> {
 }
 
 // A row either runs on one line, or wraps at a number that's easy to count in.
-fn row_grids(brief: Brief, counted: Tally, labels: [Block], side: LabelSide) -> List<Grid> {
-  proved require labels.size == counted.rows.size
-  claim every shape in result { shape.holds_rows(counted.rows, brief.symbol.width) }
+fn row_grids(brief: Brief, runs: [Run], labels: [Block], side: LabelSide) -> List<Grid> {
+  proved require labels.size == runs.size
+  claim every shape in result { shape.holds_runs(runs, brief.symbol.width) }
 
-  bands =
-    List.filled_by(labels.size, i => Band { label: labels[i], places: counted.rows[i].places() })
+  bands = List.filled_by(labels.size, i => Band { label: labels[i], places: runs[i].places() })
   longest = bands.map(band => band.places).max() else panic("a story has a figure")
   line_lengths = [longest] + [50, 40, 30, 25, 20, 15, 10, 5].filter(count => count < longest)
   line_lengths.map(count => {

@@ -2,14 +2,30 @@
 import ./amounts { Amount, Notation, Signs }
 import ./flaws { Flaw }
 import ./scale { Scale }
-import ./tally { Figures, Row }
+import ./tally { Figure, Figures, Row }
 
 pub data Story {
+  // In a hundred squares, the last may be the rest.
   figures: Figures,
+  // In rows, what each figure is out of.
+  whole: Amount? = none,
   signs: Signs = Signs {},
   headline: Text = "",
   noun: Text = "",
   source: Text = "",
+}
+  where every figure in figures {
+    if whole is some(amount) {
+      figure.role == :typed and figure.value <= amount
+    } else {
+      figure.role != :whole
+    }
+  }
+
+// A whole is rounded, ranked and owned up to as one more figure, though it has no row in the chart.
+pub fn Story.figures_and_whole(self) -> List<Figure> {
+  whole = @whole else return @figures
+  @figures + [Figure { label: tally.whole_name, value: whole, role: :whole }]
 }
 
 pub fn Story.total(self) -> Int { @figures.sum(figure => Int(figure.value)) }
@@ -20,7 +36,7 @@ pub fn Story.write(self, amount: Int) -> Text { @notation().write(amount) }
 pub fn Story.write_figure(self, value: Amount) -> Text { @notation().write_figure(value) }
 
 fn Story.notation(self) -> Notation {
-  Notation.suiting(@figures.map(figure => figure.value), @signs)
+  Notation.suiting(@figures_and_whole().map(figure => figure.value), @signs)
 }
 
 // Says what one symbol stands for, as in "500 homes" or "1% of £412m".
@@ -91,6 +107,10 @@ pub fn Story.note(self, scale: Scale, rows: [Row], flaws: [Flaw]) -> Text {
   claim every flaw in flaws { owns_up_to(result, flaw) }
 
   var sentences = List<Text>()
+  if @whole is some(whole) and @signs.after != "%" {
+    sentences.push("Each figure is out of {@quantity(whole)}.")
+  }
+
   if scale is :hundredths(total) and @has_odd_percentages() {
     sentences.push("The figures add up to {@write(total)}.")
   }

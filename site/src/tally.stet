@@ -1,11 +1,13 @@
 // How many symbols each figure gets.
 import ./amounts { Amount }
 import ./apportion { apportion }
+import ./lengths { Extent }
 
-// The rest isn't typed, but it's counted as one more figure.
-pub type Role = typed | rest
+// The rest of a hundred squares, or the whole of a chart in rows, is counted as one more figure.
+pub type Role = typed | rest | whole
 
 pub const rest_name = "The rest"
+pub const whole_name = "The whole"
 
 pub data Figure { label: Text, value: Amount, role: Role = :typed }
 
@@ -23,7 +25,11 @@ pub fn Row.places(self) -> Int { (@halves + 1) / 2 }
 
 // A name that the page gave loses its capital after the start of a sentence. Hers never change.
 pub fn Row.mid_sentence(self) -> Text {
-  if @role == :rest and @label == rest_name { "the rest" } else { @label }
+  match @role {
+    :rest if @label == rest_name => "the rest"
+    :whole => "the whole"
+    else => @label
+  }
 }
 
 pub type Tally { pub readonly rows: List<Row> }
@@ -35,7 +41,30 @@ pub type Tally { pub readonly rows: List<Row> }
   }
   claim every row in @rows { row.halves >= 0 }
 
-pub fn Tally.total_halves(self) -> Int { @rows.sum(row => row.halves) }
+// What's drawn for one figure, in halves: its symbols in ink, and then the pale ones.
+pub data Run { ink: Extent, pale: Extent }
+
+pub fn Run.halves(self) -> Int { @ink + @pale }
+
+pub fn Run.places(self) -> Int { (@halves() + 1) / 2 }
+
+// A whole has no run of its own, but makes every figure's as long as it is.
+pub fn Tally.runs(self) -> List<Run> {
+  if @rows.last() is some(whole) and whole.role == :whole {
+    return @rows[..@rows.size - 1].map(row => Run {
+      ink: row.halves,
+      pale: whole.halves - row.halves,
+    })
+  }
+
+  @rows.map(row => if row.role == :rest {
+    Run { ink: 0, pale: row.halves }
+  } else {
+    Run { ink: row.halves, pale: 0 }
+  })
+}
+
+pub fn Tally.total_halves(self) -> Int { @runs().sum(run => run.halves()) }
 
 // No figure is dropped, renamed or changed.
 pub spec fn Tally.is_of(self, figures: [Figure]) -> Bool {

@@ -23,7 +23,7 @@ pub data Brief {
   kind: Kind = :rows,
   allows_halves: Bool = false,
   symbol: Symbol = :square,
-}
+} where kind == :rows or story.whole is none
 
 // The scale is for the kind of chart that was asked for, and has halves just as the form says.
 spec fn Brief.calls_for(self, scale: Scale) -> Bool {
@@ -36,7 +36,7 @@ spec fn Brief.calls_for(self, scale: Scale) -> Bool {
 // The grid has a place for each symbol that was counted, and none is too narrow.
 spec fn holds(shape: Grid, scale: Scale, counted: Tally, symbol: Symbol) -> Bool {
   match scale {
-    :units(_, _) => shape.holds_rows(counted.rows, symbol.width)
+    :units(_, _) => shape.holds_runs(counted.runs(), symbol.width)
     :hundredths(_) => shape.holds_a_run_of(100, symbol.width)
   }
 }
@@ -60,7 +60,7 @@ pub type Trial {
   // The least depth at which a grid would fit, or none if they're all too wide.
   pub readonly depth_needed: Int?,
 }
-  claim @tally.is_of(@brief.story.figures)
+  claim @tally.is_of(@brief.story.figures_and_whole())
   claim @brief.calls_for(@scale)
   // The symbols are counted at the scale that the key was set for.
   claim @scale.gives(@tally)
@@ -94,7 +94,7 @@ pub type Trial {
 // `proposed` are the grids to try.
 pub fn Trial.new(id: Int, brief: Brief, scale: Scale, counted: Tally, proposed: [Grid]) -> Trial {
   proved require brief.calls_for(scale)
-  proved require counted.is_of(brief.story.figures) and scale.gives(counted)
+  proved require counted.is_of(brief.story.figures_and_whole()) and scale.gives(counted)
   proved require every shape in proposed { holds(shape, scale, counted, brief.symbol) }
   proved require if scale is :units(_, _) {
     every shape in proposed { shape.has_only_words() }

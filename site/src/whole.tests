@@ -3,6 +3,7 @@ import test_tabs { BrowserTab, css, open_tab, role }
 import ./draft { Draft, numbered }
 import ./inks { Ink }
 import ./printed
+import ./symbols
 import ./reading { chart_words, download, expect_picture, open_draft, table_rows }
 
 with test_tabs
@@ -218,4 +219,122 @@ test "a figure that she calls \"The rest\" keeps its capital and its ink" {
 test "a whole with no figure above zero has no chart yet" {
   tab = open_chart(each(Kind.hundred, Kind.rows), [("Yes", "0")], "100")
   expect tab.is_visible("Start with the figures")
+}
+
+// Returns each row of the file, with a "#" for each half in ink and a "-" for each pale one.
+fn rows(tab: BrowserTab) -> List<Text> {
+  file = printed.read(download(tab))
+  expect_picture(tab, ".paper", file)
+  values = file.words.filter(line => line.is_bold)
+  var found = List.filled(values.size, Text(""))
+  for symbol in file.symbols {
+    at = values.count(line => line.y - line.size < symbol.y + symbol.height) - 1
+    half = if symbol.color == inks.pale { "-" } else { "#" }
+    found[at] += half.repeat(if symbol.outline == symbols.outline(:person, :all) { 2 } else { 1 })
+  }
+
+  found
+}
+
+fn row(in_ink: F64, pale: F64) -> Text {
+  "#".repeat((2.0 * in_ink).to_int_clamped(0, 999))
+    + "-".repeat((2.0 * pale).to_int_clamped(0, 999))
+}
+
+fn best(tab: BrowserTab) -> Text { tab.texts(css(".candidate strong"))[0] }
+
+test "every row is as long as the whole, and a half symbol is completed in pale" {
+  tab = open_chart(:rows, [("Car", "70%"), ("Bike", "40%"), ("Boat", "0%")], "100%")
+  expect best(tab) == "1 = 20%"
+    and tab.texts(css(".candidate .muted"))[0].starts_with("15 symbols,")
+  expect table_rows(tab, "tried").has("1 = 20% | 15 | 0% |  | In use")
+  expect rows(tab) == [row(3.5, 1.5), row(2.0, 3.0), row(0.0, 5.0)]
+  expect key_and_note(tab) == ["Each symbol = 20%"]
+  expect chart_words(tab) == ["= 20%", "Car", "70%", "Bike", "40%", "Boat", "0%"]
+
+  file = printed.read(download(tab))
+  expect_picture(tab, ".candidate:first-child svg", file)
+  (left, right) = (file.symbols[3], file.symbols[4])
+  expect left.outline == symbols.outline(:person, :left) and left.color == Ink.red.color
+  expect right.outline == symbols.outline(:person, :right) and right.color == inks.pale
+  expect left.transform == right.transform
+
+  tab.click("Allow half symbols")
+  expect best(tab) == "1 = 10%" and key_and_note(tab) == ["Each symbol = 10%"]
+  expect rows(tab) == [row(7.0, 3.0), row(4.0, 6.0), row(0.0, 10.0)]
+}
+
+test "a figure that looks like the whole, and isn't, is owned up to" {
+  tab = open_chart(:rows, [("Vaccinated", "98%")], "100%")
+  expect best(tab) == "1 = 2%" and rows(tab) == [row(49.0, 1.0)] and warnings(tab) == []
+  tab.click("Use 1 = 10%")
+  expect rows(tab) == [row(10.0, 0.0)]
+  expect warnings(tab) == ["Vaccinated and the whole look equal: 98% and 100% each get 10 symbols."]
+  expect key_and_note(tab)[1]
+    == "Rounded to the nearest half symbol. Vaccinated and the whole look equal but are not."
+  tab.type("Value 1", "100%")
+  expect rows(tab) == [row(10.0, 0.0)] and warnings(tab) == [] and key_and_note(tab).size == 1
+}
+
+test "the whole is rounded as a figure is, and is the last figure in the tables" {
+  tab = open_chart(:rows, [("Leeds", "300")], "1,240", noun: "homes")
+  expect tab.texts(css("#tried tbody tr > :first-child"))
+    == [250, 200, 100, 50, 25, 20, 10, 5, 2].map(unit => "1 = {unit}")
+  expect best(tab) == "1 = 20" and rows(tab) == [row(15.0, 47.0)]
+  expect key_and_note(tab)[1] == "Each figure is out of 1,240 homes."
+  tab.click("Use 1 = 100")
+  expect rows(tab) == [row(3.0, 9.5)]
+  expect key_and_note(tab)[1]
+    == "Each figure is out of 1,240 homes. Rounded to the nearest half symbol."
+  expect table_rows(tab, "figures")
+    == ["Leeds | 300 | 3 | 300 | 0%", "The whole | 1,240 | 12½ | 1,250 | +0.8%"]
+  expect table_rows(tab, "comparisons") == ["The whole to Leeds | 4.13× | 4.17× | +0.8%"]
+  tab.click("Allow half symbols")
+  expect rows(tab) == [row(3.0, 9.0)]
+}
+
+test "a half symbol isn't completed if the row ends there" {
+  tab = open_chart(:rows, [("Leeds", "250")], "250")
+  tab.click("Use 1 = 100")
+  expect rows(tab) == [row(2.5, 0.0)]
+  expect table_rows(tab, "comparisons") == ["Leeds to the whole | 1.00× | 1.00× | 0%"]
+}
+
+test "the note words the whole as the key words a unit" {
+  (value, out_of, noun, expected) = each(
+    ("4", "10", "", "10"),
+    ("£4.50", "10", "rent", "£10 of rent"),
+    ("1.2m", "3m", "homes", "3m homes"),
+    ("4", "10", "million people", "10 million people"),
+  )
+
+  tab = open_chart(:rows, [("A", value)], out_of, noun: noun)
+  expect key_and_note(tab)[1].starts_with("Each figure is out of {expected}.")
+}
+
+test "figures are too small if every unit would take over a thousand symbols" {
+  too_small = "The figures are too small to draw out of that whole"
+  tab = open_chart(:rows, [("Leeds", "3"), ("York", "0")], "10,000")
+  expect tab.is_visible(too_small) and tab.count(css(".paper")) == 0
+  tab.type("Out of", "1,001")
+  expect tab.is_visible(too_small)
+  tab.type("Out of", "1,000")
+  expect not tab.is_visible(too_small)
+  tab.click("Remove figure 2")
+  tab.type("Out of", "10,000")
+  expect tab.is_visible(too_small)
+}
+
+test "a corrected chart keeps its unit and its whole, and comes back as the same file" {
+  tab = open_chart(:rows, [("Leeds", "300")], "1,240")
+  tab.click("Use 1 = 100")
+  tab.paste("Name 1", "Leeds\t400")
+  expect chart_words(tab)[0] == "= 100" and rows(tab) == [row(4.0, 8.5)]
+  file = download(tab)
+  tab.click("New chart")
+  expect tab.value("Out of") == ""
+  tab.reload()
+  tab.click("Earlier charts")
+  tab.click(role(:menuitem, "Leeds"))
+  expect tab.value("Out of") == "1,240" and download(tab) == file
 }
