@@ -11,8 +11,10 @@ data Area { left: Int, top: Int, right: Int, bottom: Int }
 
 fn areas(drawn: Drawing) -> List<Area> {
   of_marks = (drawn.marks + drawn.words.samples).map(mark => {
-    right = mark.x + mark.size * drawn.symbol.width / 100
-    Area { left: mark.x, top: mark.y, right, bottom: mark.y + mark.size }
+    width = mark.size * drawn.symbol.width / 100
+    left = mark.x + if mark.part == :right { width / 2 } else { 0 }
+    right = mark.x + if mark.part == :left { width / 2 } else { width }
+    Area { left, top: mark.y, right, bottom: mark.y + mark.size }
   })
 
   of_marks + drawn.words.lines.map(line => {
@@ -101,6 +103,17 @@ test "extreme values are drawn too" {
     each(Kind.rows, Kind.hundred),
     :person,
   ) > 0
+}
+
+test "twelve rows can be out of the largest whole" {
+  huge = 500_000_000_000_000
+  story = Story {
+    figures: lettered(List.filled(11, huge / 3) + [each(0, huge)]),
+    whole: Amount(huge * 1000),
+  }
+
+  space = Space { width: 100 * mm, depth: 200 * mm, smallest: 3 * mm }
+  expect expect_tidy(story, space, :rows, :person) > 0
 }
 
 test "a hundred squares fill their rectangle in the figures' order" {

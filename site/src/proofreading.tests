@@ -1,8 +1,11 @@
 // Checks a printed chart against the form, as a proofreader would: by counting its symbols and
 // reading its words. It never calls the code that counts, finds flaws or writes the note.
+import ./amounts
+import ./inks
 import ./printed { Printed, Shape, Words }
 import ./samples { Job }
 import ./symbols { Symbol }
+import ./tally { Figure }
 
 // A figure, how its value is printed, and how many halves of a symbol were counted for it.
 pub data Count { name: Text, value: Int, written: Text, halves: Int }
@@ -11,7 +14,7 @@ pub data Count { name: Text, value: Int, written: Text, halves: Int }
 pub data Proof { key: Text, counts: List<Count>, note: Text }
 
 pub fn proofread(chart: Printed, job: Job) -> Proof {
-  (form, figures) = (job.draft(), job.figures())
+  (form, figures) = (job.draft(), job.figures() + rest_of(job))
   expect chart.words.all(line => [11.0, 7.5, 6.5].has(line.size))
   expect run_on(chart.words.filter(line => line.size == 11.0)) == squeezed(form.headline)
 
@@ -28,28 +31,57 @@ pub fn proofread(chart: Printed, job: Job) -> Proof {
     count_squares(chart, values, job)
   }
 
-  counts = List.filled_by(figures.size, i => Count {
+  var counts = List.filled_by(figures.size, i => Count {
     name: figures[i].label,
     value: figures[i].value,
     written: values[i].text,
     halves: halves[i],
   })
 
+  // The whole has no label, so its value is as the note gives it.
+  small_print = run_on(chart.words.filter(line => line.size == 6.5))
+  if job.kind == :rows and job.whole() is some(value) {
+    written = first_amount(small_print.trim_prefix("Eachfigureisoutof"))
+    expect thousandths(written) == value
+    counts.push(Count { name: "The whole", value, written, halves: halves[figures.size] })
+  }
+
   for a in counts {
     expect counts.all(b => a.value <= b.value or a.halves >= b.halves)
   }
 
   is_exact = expect_true_key(key.trim_suffix(form.noun), counts, job)
-  note = note_for(counts, is_exact, job)
+  var note = note_for(counts, is_exact, job)
+  if job.kind == :rows and job.whole() is not none {
+    out_of = "{counts[figures.size].written} {form.noun}".trim()
+    note = "Each figure is out of {out_of}. {note}".trim()
+  }
+
   source = if form.source.is_empty() { "" } else { "Source: {form.source}" }
-  expect run_on(chart.words.filter(line => line.size == 6.5)) == squeezed(note + source)
+  expect small_print == squeezed(note + source)
   Proof { key, counts, note }
+}
+
+fn rest_of(job: Job) -> List<Figure> {
+  rest = (job.whole() else 0) - job.figures().sum(figure => Int(figure.value))
+  if job.kind == :rows or rest <= 0 { return [] }
+  [
+    Figure {
+      label: if job.has_words { "Everyone else" } else { "The rest" },
+      value: amounts.Amount(rest),
+    },
+  ]
 }
 
 // Lines may break anywhere, so words are compared without their spaces.
 pub fn squeezed(text: Str) -> Text { text.replace(" ", "") }
 
 fn run_on(lines: [Words]) -> Text { squeezed(lines.map(line => line.text).join("")) }
+
+fn first_amount(text: Str) -> Text {
+  number = text.trim_suffix(text.trim_start_chars(ascii_set("0123456789,.mbtn")))
+  number.trim_suffix(".")
+}
 
 fn thousandths(written: Str) -> Int {
   if written == "oneofthe" { return 1000 }
@@ -66,26 +98,44 @@ fn thousandths(written: Str) -> Int {
   digits.to_int() else panic("{written} isn't a number")
 }
 
-// A symbol belongs to the last label that begins above its foot.
+// Returns each row's halves in ink and then, if there's a whole, how long all the rows are. A
+// symbol belongs to the last label that begins above its foot.
 fn count_rows(chart: Printed, values: [Words], job: Job) -> List<Int> {
-  (whole, half) = (symbols.outline(job.symbol, :all), symbols.outline(job.symbol, :left))
-  expect chart.samples.map(sample => sample.outline) == [whole]
-  expect (chart.samples + chart.symbols).all(symbol => symbol.color == job.ink.color)
-  var halves = List.filled(values.size, 0)
-  for symbol in chart.symbols {
+  (whole, left) = (symbols.outline(job.symbol, :all), symbols.outline(job.symbol, :left))
+  expect chart.samples.map(sample => (sample.outline, sample.color)) == [(whole, job.ink.color)]
+  var inked = List.filled(values.size, 0), lengths = List.filled(values.size, 0)
+  for i, symbol in chart.symbols {
     at = values.count(line => line.y - line.size < symbol.y + symbol.height) - 1
-    expect halves[at] % 2 == 0  // Only a row's last symbol can be a half.
-    expect symbol.outline == whole or (symbol.outline == half and job.allows_halves)
-    halves[at] += if symbol.outline == whole { 2 } else { 1 }
+    halves = if symbol.outline == whole { 2 } else { 1 }
+    expect halves == 2 or job.allows_halves
+    if lengths[at] % 2 == 0 {
+      expect symbol.outline == whole or symbol.outline == left
+    } else {
+      // Nothing follows a half symbol, unless it's in ink and its other half is pale.
+      expect symbol.outline == symbols.outline(job.symbol, :right) and symbol.color == inks.pale
+      expect inked[at] == lengths[at] and symbol.transform == chart.symbols[i - 1].transform
+    }
+
+    if symbol.color != inks.pale {
+      expect symbol.color == job.ink.color and inked[at] == lengths[at]
+      inked[at] += halves
+    }
+
+    lengths[at] += halves
   }
 
-  halves
+  has_whole = job.whole() is not none
+  expect lengths == if has_whole { List.filled(values.size, lengths[0]) } else { inked }
+  if has_whole { inked + [lengths[0]] } else { inked }
 }
 
 // A square belongs to the label that has a patch of its color.
 fn count_squares(chart: Printed, values: [Words], job: Job) -> List<Int> {
   patches = chart.samples
   expect patches.size == values.size and patches[0].color == job.ink.color
+  has_rest = not rest_of(job).is_empty()
+  expect patches.find_where(patch => patch.color == inks.pale)
+    == if has_rest { patches.size - 1 } else { none }
   expect Set.of(patches.map(patch => patch.color)).size == patches.size
   for i, patch in patches {
     expect patch.x < values[i].x and 0.0 < values[i].y - patch.y < patch.height
@@ -137,6 +187,11 @@ pub fn looking_unequal(counts: [Count]) -> List<List<Count>> {
   mixed_groups(counts, count => count.value, count => count.halves)
 }
 
+// Returns the names as they begin a sentence.
+pub fn names(group: [Count]) -> Text {
+  listed(group, it => it.name).replace(" The rest", " the rest").replace(" The whole", " the whole")
+}
+
 // Writes "A", "A and B" or "A, B and C".
 pub fn listed(group: [Count], word: fn(Count) -> Text) -> Text {
   var text = ""
@@ -158,17 +213,15 @@ fn note_for(counts: [Count], is_exact: Bool, job: Job) -> Text {
 
   lost = vanished(counts)
   if lost.size == 1 { note += " {lost[0].name} is too small to show." }
-  if lost.size > 1 {
-    note += " {listed(lost, it => it.name)} are too small to show."
-  }
+  if lost.size > 1 { note += " {names(lost)} are too small to show." }
 
   for count in counts {
     for group in looking_equal(counts).filter(group => group[0] == count and count.halves > 0) {
-      note += " {listed(group, it => it.name)} look equal but are not."
+      note += " {names(group)} look equal but are not."
     }
 
     for group in looking_unequal(counts).filter(group => group[0] == count) {
-      note += " {listed(group, it => it.name)} are equal, but the squares do not divide evenly."
+      note += " {names(group)} are equal, but the squares do not divide evenly."
     }
   }
 

@@ -29,6 +29,9 @@ pub type Value = of(u8, Magnitude) | just_over_the_last | same_as_the_last
 
 pub type Values = List<Value> where it.size <= 11
 
+// How much a whole is above the least that the figures allow.
+pub type Spare = nothing | of(u8, Magnitude) | one | times(u8)
+
 const names: List<Text> = [
   "Ayr",
   "Bath & <Wells>",
@@ -56,6 +59,8 @@ pub data Job {
   depth: u8 = 0,
   smallest: u8 = 0,
   has_words: Bool,
+  // It's none if "Out of" is empty.
+  spare: Spare? = none,
 }
 
 // Returns the figures that are typed in, in thousandths.
@@ -73,6 +78,22 @@ pub fn Job.figures(self) -> List<Figure> {
   List.filled_by(values.size, i => Figure { label: names[i], value: Amount(values[i]) })
 }
 
+// Returns what's typed in "Out of", which is left empty if no amount is large enough.
+pub fn Job.whole(self) -> Amount? {
+  values = @figures().map(figure => Int(figure.value))
+  least = try Amount.of(if @kind == :hundred { values.sum() } else { try values.max() })
+  Amount.of(
+    least + match try @spare {
+      :nothing => 0
+      :of(count, magnitude) => Int(count) * magnitude.thousandths
+      :one => 1000
+      :times(count) => least * (Int(count) % 10)
+    }
+  )
+}
+
+fn typed(thousandths: Int) -> Text { "{thousandths / 1000}.{(thousandths % 1000).zero_pad(3)}" }
+
 // Generated numbers lean toward zero, which here is a space that most charts fit.
 pub fn Job.draft(self) -> Draft {
   figures = @figures()
@@ -80,8 +101,10 @@ pub fn Job.draft(self) -> Draft {
     entries: List.filled_by(figures.size, id => Entry {
       id,
       label: figures[id].label,
-      value: "{figures[id].value / 1000}.{(figures[id].value % 1000).zero_pad(3)}",
+      value: typed(figures[id].value),
     }),
+    out_of: @whole().map(whole => typed(whole)) else "",
+    rest_name: if @has_words { "Everyone else" } else { "" },
     headline: if @has_words { "A headline that may need two lines" } else { "" },
     noun: if @has_words { "homes" } else { "" },
     source: if @has_words { "Us" } else { "" },
@@ -110,5 +133,6 @@ pub fn each_crowded_job() -> Job {
     symbol: :tree,
     ink: :violet,
     has_words: true,
+    spare: each(none, some(Spare.one)),
   }
 }

@@ -23,6 +23,15 @@ test "units stop at a thousand symbols" {
   expect round_units(Story { figures: lettered([6000, 4001]) }).last() == 20_000
 }
 
+test "with a whole, the thousand symbols are those of all its rows" {
+  story = Story { figures: lettered([60, 0]), whole: 5_000_000 }
+  expect round_units(story) == [50_000, 25_000, 20_000, 10_000]
+  expect round_units(Story { ..story, whole: 5_000_001 }) == [50_000, 25_000, 20_000]
+
+  // The whole's decimals don't allow finer units.
+  expect round_units(Story { figures: lettered([3]), whole: 10_500 }) == [2000, 1000]
+}
+
 test "of the exact charts, the one with the fewest symbols is best" {
   expect ranked_units(brief([75, 25, 50], 200, 200)) == [25, 5, 1, 2, 10, 20, 50]
 }
@@ -61,7 +70,7 @@ test "no depth helps a column that's narrower than its words" {
 
 // The rest of this file is a slow, plain model of README.md's rules, which shares no code with
 // them.
-fn model_units(values: [Int]) -> List<Int> {
+fn model_units(values: [Int], whole: Int?) -> List<Int> {
   decimals = values.map(value => model_decimals(value)).max() else 0
   var units = List<Int>()
   for power in 0..=17 {
@@ -73,7 +82,7 @@ fn model_units(values: [Int]) -> List<Int> {
   units.reversed().filter(
     unit => values.any(value => value >= unit)
       and model_decimals(unit) <= decimals
-      and i128(values.sum()) <= i128(unit) * 1000
+      and values.sum(value => i128(whole else value)) <= i128(unit) * 1000
   )
 }
 
@@ -115,11 +124,14 @@ test "the units that are tried, their order and the next better one match a plai
 ) {
   set_time_limit(120s)
   values = job.figures().map(figure => Int(figure.value))
-  trials = try_all(Job { ..job, kind: :rows }.draft().brief() else panic("the job can be read"))
-  expect trials.map(tried => tried.id) == model_units(values)
+  in_rows = Job { ..job, kind: :rows }
+  whole = in_rows.whole().map(amount => Int(amount))
+  trials = try_all(in_rows.draft().brief() else panic("the job can be read"))
+  expect trials.map(tried => tried.id) == model_units(values, whole)
 
+  counted = if whole is some(last) { values + [last] } else { values }
   scores =
-    Map.of(trials, tried => (tried.id, model_distortion(values, tried.id, job.allows_halves)))
+    Map.of(trials, tried => (tried.id, model_distortion(counted, tried.id, job.allows_halves)))
   fitting = trials.filter(tried => tried.fits()).map(tried => tried.id)
   ranked = rank(trials)
   expect ranked.map(tried => tried.id) == fitting.sorted_by(unit => (scores[unit], -unit))

@@ -3,7 +3,7 @@
 import test_tabs { BrowserTab, css }
 import ./printed { Printed, Shape }
 import ./proofreading {
-  Count, Proof, listed, looking_equal, looking_unequal, proofread, squeezed, vanished,
+  Count, Proof, listed, looking_equal, looking_unequal, names, proofread, squeezed, vanished,
 }
 import ./reading { download, expect_picture, open_draft }
 import ./samples { Job }
@@ -29,13 +29,15 @@ fn symbols_in(halves: Int, word: Str) -> Text {
 fn warnings_for(counts: [Count], word: Str) -> List<Text> {
   var warnings = vanished(counts).map(it => "{it.name} vanishes: {it.written} gets no {word}s.")
   for group in looking_equal(counts) {
-    (names, values) = (listed(group, it => it.name), listed(group, it => it.written))
-    warnings.push("{names} look equal: {values} each get {symbols_in(group[0].halves, word)}.")
+    values = listed(group, it => it.written)
+    warnings.push(
+      "{names(group)} look equal: {values} each get {symbols_in(group[0].halves, word)}."
+    )
   }
 
   for group in looking_unequal(counts) {
-    (names, numbers) = (listed(group, it => it.name), listed(group, it => number_of(it.halves)))
-    warnings.push("{names} are equal at {group[0].written}, but get {numbers} {word}s.")
+    numbers = listed(group, it => number_of(it.halves))
+    warnings.push("{names(group)} are equal at {group[0].written}, but get {numbers} {word}s.")
   }
 
   warnings
@@ -65,6 +67,13 @@ fn expect_page_agrees(tab: BrowserTab, job: Job) {
     expect tab.texts(css(".candidate[aria-pressed=true] .badge")) == badges_for(counts)
   }
 
+  halves = if job.kind == :rows and job.whole() is not none {
+    counts[counts.size - 1].halves * (counts.size - 1)
+  } else {
+    counts.sum(count => count.halves)
+  }
+
+  expect tab.texts(css("#tried tr:has(strong) > :nth-child(2)")) == [number_of(halves)]
   wordings = tab.texts(css(".wording p"))
   expect squeezed(wordings[0]) == if job.kind == :rows { "Eachsymbol{key}" } else { key }
   expect wordings[1..].join("") == note
