@@ -51,6 +51,7 @@ pub fn Entry.is_blank(self) -> Bool { @label.is_blank() and @value.is_blank() }
 pub fn Draft.readings(self) -> Readings {
   // Every entry that has anything in it is either charted or reported.
   claim result.figures.size + result.left_out.size == @entries.count(entry => not entry.is_blank())
+  claim every figure in result.figures { figure.role == :typed }
 
   // A whole is never ignored, and never taken if it doesn't suit the figures.
   claim (result.out_of is :blank) == not @has_whole()

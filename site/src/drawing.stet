@@ -85,6 +85,22 @@ pub fn Drawing.new(tried: Trial, layout: Layout, ink: Ink) -> Drawing {
       == rows[if tried.brief.story.whole is none { i } else { figures.size }].halves
   }
 
+  // A figure that's less than the whole never has all of its row, unless the page owns up to that.
+  claim if tried.brief.story.whole is some(whole) {
+    every i, figure in figures {
+      if figure.value < whole and pale(result.marks, i) == 0 {
+        tried.admits_likeness(rows[i], rows[figures.size])
+      }
+    }
+  }
+
+  // Nor does it have all hundred squares, unless the page owns up to what has vanished.
+  claim if tried.scale is :hundredths(total) {
+    every i, figure in figures {
+      if figure.value < total and inked(result.marks, i) == 200 { tried.admits_a_loss() }
+    }
+  }
+
   claim if not tried.brief.allows_halves or tried.brief.kind == :hundred {
     every mark in result.marks { mark.part == :all }
   }
@@ -104,16 +120,23 @@ pub fn Drawing.new(tried: Trial, layout: Layout, ink: Ink) -> Drawing {
       and bottom + tried.footer.depth <= tried.brief.space.depth
   }
 
-  runs = tried.tally.runs()
+  if tried.scale is :hundredths(total) {
+    prove every i, figure in figures {
+      if figure.value < total and rows[i].halves == 200 { tried.admits_a_loss() }
+    } by {
+      trial.filling_is_admitted(tried, i)
+    }
+  }
+
   is_hundred = tried.scale is :hundredths(_)
   words = place_words(tried, layout)
   Drawing {
     width: tried.brief.space.width,
     depth: words.depth,
     words,
-    marks: place_marks(runs, layout, tried.header.depth, is_hundred),
+    marks: place_marks(tried.runs, layout, tried.header.depth, is_hundred),
     symbol: tried.brief.symbol,
-    inks: List.filled_by(runs.size, i => if is_hundred { ink.plus(i) } else { ink }),
+    inks: List.filled_by(tried.runs.size, i => if is_hundred { ink.plus(i) } else { ink }),
   }
 }
 
@@ -147,7 +170,7 @@ spec fn has_places(layout: Layout, runs: [Run], share_a_band: Bool) -> Bool {
 fn place_marks(runs: [Run], layout: Layout, top: Int, share_a_band: Bool) -> List<Mark> {
   claim every i, run in runs { inked(result, i) == run.ink and pale(result, i) == run.pale }
   claim every mark in result { mark.size == layout.size and mark.row < runs.size }
-  claim if runs.all(run => run.ink % 2 == 0 and run.pale % 2 == 0) {
+  claim if runs.all(run => run.is_uncut()) {
     result.size == runs.sum(run => run.places()) and every mark in result { mark.part == :all }
   }
 
@@ -163,6 +186,8 @@ fn place_marks(runs: [Run], layout: Layout, top: Int, share_a_band: Bool) -> Lis
   var marks = List<Mark>(), filled = 0
   for at, run in runs {
     for place in 0..run.places() {
+      invariant filled == runs[..at].sum(other => other.places()) + place
+      invariant if runs.all(other => other.is_uncut()) { marks.size == filled }
       invariant every i, other in runs {
         done = if i < at {
           other.halves()

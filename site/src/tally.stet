@@ -48,8 +48,14 @@ pub fn Run.halves(self) -> Int { @ink + @pale }
 
 pub fn Run.places(self) -> Int { (@halves() + 1) / 2 }
 
+pub spec fn Run.is_uncut(self) -> Bool { @ink % 2 == 0 and @pale % 2 == 0 }
+
 // A whole has no run of its own, but makes every figure's as long as it is.
 pub fn Tally.runs(self) -> List<Run> {
+  claim if @rows.all(row => row.role != :whole) {
+    result.sum(run => run.places()) == @rows.sum(row => row.places())
+  }
+
   if @rows.last() is some(whole) and whole.role == :whole {
     return @rows[..@rows.size - 1].map(row => Run {
       ink: row.halves,
@@ -77,7 +83,9 @@ pub spec fn Tally.is_of(self, figures: [Figure]) -> Bool {
 
 // There are exactly a hundred squares, and none is cut in half.
 pub spec fn Tally.is_a_hundred(self) -> Bool {
-  @rows.sum(row => row.places()) == 100 and every row in @rows { row.halves % 2 == 0 }
+  @rows.sum(row => row.places()) == 100
+    and @rows.sum(row => row.halves) == 200
+    and every row in @rows { row.halves % 2 == 0 }
 }
 
 // Each figure has the nearest symbol, or the nearest half of one. From midway it goes up.

@@ -9,7 +9,7 @@ import ./lengths { Length, mm }
 import ./scale { Scale }
 import ./story { Story }
 import ./symbols { Symbol }
-import ./tally { Tally }
+import ./tally { Row, Run, Tally }
 
 pub table Kind | label: Str {
   rows         | "Rows of symbols"
@@ -34,11 +34,23 @@ spec fn Brief.calls_for(self, scale: Scale) -> Bool {
 }
 
 // The grid has a place for each symbol that was counted, and none is too narrow.
-spec fn holds(shape: Grid, scale: Scale, counted: Tally, symbol: Symbol) -> Bool {
+spec fn holds(shape: Grid, scale: Scale, runs: [Run], symbol: Symbol) -> Bool {
   match scale {
-    :units(_, _) => shape.holds_runs(counted.runs(), symbol.width)
+    :units(_, _) => shape.holds_runs(runs, symbol.width)
     :hundredths(_) => shape.holds_a_run_of(100, symbol.width)
   }
+}
+
+// Each figure's run has its own symbols, and is as long as the whole if there is one.
+spec fn are_runs_of(runs: [Run], rows: [Row], story: Story) -> Bool {
+  figures = story.figures
+  runs.size == figures.size
+    and rows.size == figures.size + (if story.whole is none { 0 } else { 1 })
+    and every i, run in runs {
+      rows[i].value == figures[i].value
+        and (if figures[i].role == :rest { run.pale } else { run.ink }) == rows[i].halves
+        and run.halves() == rows[if story.whole is none { i } else { figures.size }].halves
+    }
 }
 
 // A grid, and the height of its symbols.
@@ -50,6 +62,7 @@ pub type Trial {
   pub readonly brief: Brief,
   pub readonly scale: Scale,
   pub readonly tally: Tally,
+  pub readonly runs: List<Run>,
   pub readonly flaws: List<Flaw>,
   pub readonly worst_change: Change,
   pub readonly note: Text,
@@ -61,6 +74,11 @@ pub type Trial {
   pub readonly depth_needed: Int?,
 }
   claim @tally.is_of(@brief.story.figures_and_whole())
+  claim are_runs_of(@runs, @tally.rows, @brief.story)
+  claim if @scale is :hundredths(_) { @runs.sum(run => run.places()) == 100 }
+  claim if @scale is not :units(_, true) {
+    every run in @runs { run.is_uncut() }
+  }
   claim @brief.calls_for(@scale)
   // The symbols are counted at the scale that the key was set for.
   claim @scale.gives(@tally)
@@ -74,7 +92,7 @@ pub type Trial {
   claim @flaws.size - @vanished_count() == flaws.misleading_groups(@tally.rows)
   claim distortion.is_worst_change(@worst_change.tenths(), @scale, @tally.rows)
   claim if @scale is :hundredths(_) { @tally.is_a_hundred() }
-  claim every layout in @layouts { holds(layout.grid, @scale, @tally, @brief.symbol) }
+  claim every layout in @layouts { holds(layout.grid, @scale, @runs, @brief.symbol) }
   // Every layout that's offered is legible, and fits the space along with its words.
   claim every layout in @layouts {
     layout.size >= @brief.space.smallest
@@ -91,11 +109,47 @@ pub type Trial {
       }
   }
 
+// These two are in one of the flaws, which has a warning, and the note owns up to it.
+pub spec fn Trial.admits_likeness(self, a: Row, b: Row) -> Bool {
+  any flaw in @flaws {
+    flaw is :look_equal(group) and group.has(a) and group.has(b) and story.owns_up_to(@note, flaw)
+  }
+}
+
+pub spec fn Trial.admits_a_loss(self) -> Bool {
+  any flaw in @flaws { flaw is :vanishes(_) and story.owns_up_to(@note, flaw) }
+}
+
+// A figure gets every square only if the others, or the rest, have vanished.
+pub proof fn filling_is_admitted(tried: Trial, at: Size) {
+  require tried.scale is :hundredths(_),
+    at < tried.tally.rows.size,
+    tried.tally.rows[at].halves == 200
+  require tried.tally.rows[at].value < tried.brief.story.figures.sum(figure => figure.value)
+  claim tried.admits_a_loss()
+
+  rows = tried.tally.rows
+  prove rows.sum(row => row.value) == tried.brief.story.figures.sum(figure => figure.value)
+  others_are_lost(rows, at)
+}
+
+proof fn others_are_lost(rows: [Row], at: Size) {
+  require at < rows.size, every row in rows { row.halves >= 0 }
+  require rows[at].halves == rows.sum(row => row.halves),
+    rows[at].value < rows.sum(row => row.value)
+  claim any row in rows { row.value > 0 and row.halves == 0 }
+
+  (before, after) = (rows[..at], rows[at + 1..])
+  prove rows == before + [rows[at]] + after
+  prove before.sum(row => row.halves) == 0 and after.sum(row => row.halves) == 0
+  prove before.sum(row => row.value) > 0 or after.sum(row => row.value) > 0
+}
+
 // `proposed` are the grids to try.
 pub fn Trial.new(id: Int, brief: Brief, scale: Scale, counted: Tally, proposed: [Grid]) -> Trial {
   proved require brief.calls_for(scale)
   proved require counted.is_of(brief.story.figures_and_whole()) and scale.gives(counted)
-  proved require every shape in proposed { holds(shape, scale, counted, brief.symbol) }
+  proved require every shape in proposed { holds(shape, scale, counted.runs(), brief.symbol) }
   proved require if scale is :units(_, _) {
     every shape in proposed { shape.has_only_words() }
   }
@@ -115,6 +169,7 @@ pub fn Trial.new(id: Int, brief: Brief, scale: Scale, counted: Tally, proposed: 
     brief,
     scale,
     worst_change: scale.worst_change(counted.rows),
+    runs: counted.runs(),
     tally: counted,
     flaws: found,
     note,
