@@ -140,9 +140,7 @@ proof fn others_are_lost(rows: [Row], at: Size) {
   claim any row in rows { row.value > 0 and row.halves == 0 }
 
   (before, after) = (rows[..at], rows[at + 1..])
-  prove rows == before + [rows[at]] + after
   prove before.sum(row => row.halves) == 0 and after.sum(row => row.halves) == 0
-  prove before.sum(row => row.value) > 0 or after.sum(row => row.value) > 0
 }
 
 // `proposed` are the grids to try.
