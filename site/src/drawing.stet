@@ -85,6 +85,13 @@ pub fn Drawing.new(tried: Trial, layout: Layout, ink: Ink) -> Drawing {
       == rows[if tried.brief.story.whole is none { i } else { figures.size }].halves
   }
 
+  // So one who counts a whole row is as near to the whole as to any figure.
+  claim if tried.scale is :units(unit, _) and tried.brief.story.whole is some(whole) {
+    every i in 0..figures.size {
+      ((inked(result.marks, i) + pale(result.marks, i)) * unit - 2 * whole).abs() <= unit
+    }
+  }
+
   // A figure that's less than the whole never has all of its row, unless the page owns up to that.
   claim if tried.brief.story.whole is some(whole) {
     every i, figure in figures {
@@ -120,6 +127,16 @@ pub fn Drawing.new(tried: Trial, layout: Layout, ink: Ink) -> Drawing {
       and bottom + tried.footer.depth <= tried.brief.space.depth
   }
 
+  if tried.brief.story.whole is some(whole) {
+    prove every i, figure in figures {
+      if figure.value < whole and tried.runs[i].pale == 0 {
+        tried.admits_likeness(rows[i], rows[figures.size])
+      }
+    } by {
+      trial.likeness_is_admitted(tried, rows[i], rows[figures.size])
+    }
+  }
+
   if tried.scale is :hundredths(total) {
     prove every i, figure in figures {
       if figure.value < total and rows[i].halves == 200 { tried.admits_a_loss() }
@@ -149,6 +166,9 @@ fn place_words(tried: Trial, layout: Layout) -> Block {
   (grid, size, top) = (layout.grid, layout.size, tried.header.depth)
   var words = tried.header
   for i, band in grid.bands {
+    invariant words.texts()
+      == tried.header.texts() + grid.bands[..i].flat_map(it => it.label.texts())
+
     (label_top, _) = grid.tops_within(band, size)
     words.add(band.label, 0, top + grid.top_of(i, size) + label_top)
   }

@@ -98,7 +98,9 @@ pub spec fn owns_up_to(note: Str, flaw: Flaw) -> Bool {
 
 spec fn names_all(text: Str, rows: [Row]) -> Bool {
   every row in rows {
-    text.contains(row.label) or text.contains(row.mid_sentence())
+    text.contains(row.label)
+      or (row.role == :rest and row.label == "The rest" and text.contains("the rest"))
+      or (row.role == :whole and text.contains("the whole"))
   }
 }
 

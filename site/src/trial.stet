@@ -120,6 +120,11 @@ pub spec fn Trial.admits_a_loss(self) -> Bool {
   any flaw in @flaws { flaw is :vanishes(_) and story.owns_up_to(@note, flaw) }
 }
 
+pub proof fn likeness_is_admitted(tried: Trial, a: Row, b: Row) {
+  require tried.tally.rows.has(a), tried.tally.rows.has(b)
+  claim if a.value != b.value and a.halves == b.halves { tried.admits_likeness(a, b) }
+}
+
 // A figure gets every square only if the others, or the rest, have vanished.
 pub proof fn filling_is_admitted(tried: Trial, at: Size) {
   require tried.scale is :hundredths(_),
