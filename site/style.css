@@ -56,7 +56,7 @@ input.number { text-align: end; }
 .advice { grid-column: 1 / -1; color: var(--primary-text); }
 label.inline { display: flex; align-items: center; gap: 0.75rem; white-space: nowrap; }
 label.inline > * { flex: 1; min-width: 0; }
-.form label.inline { display: grid; grid-template-columns: 7.25rem minmax(0, 1fr); }
+.form label.inline > input { flex: 0 1 calc(100% - 8rem); margin-inline-start: auto; }
 
 .swatches { display: flex; gap: 0.35rem; margin-top: 0.2rem; }
 .swatches button { flex: 1; display: grid; place-items: center; min-width: 0; min-height: 1.75rem; border-radius: var(--radius); box-shadow: inset 0 0 0 1px var(--border); }

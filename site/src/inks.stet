@@ -17,7 +17,7 @@ pub table Ink | label: Str | color: Literal {
 }
 
 // What's left of a whole is in this gray, which shows on white and is lighter than every ink.
-pub const pale: Literal = "#d4d4d4"
+pub const pale: Literal = "#d9d9d9"
 
 // A chart of several colors starts with the chosen one, and goes round the table.
 pub fn Ink.plus(self, steps: Size) -> Ink { Ink.all[(Int(self) + steps) % Ink.all.size] }
