@@ -189,6 +189,7 @@ spec fn has_places(layout: Layout, runs: [Run], share_a_band: Bool) -> Bool {
 // If the runs share a band, each goes on from where the one before it stopped.
 fn place_marks(runs: [Run], layout: Layout, top: Int, share_a_band: Bool) -> List<Mark> {
   claim every i, run in runs { inked(result, i) == run.ink and pale(result, i) == run.pale }
+  claim result.count(mark => mark.part != :right) == runs.sum(run => run.places())
   claim every mark in result { mark.size == layout.size and mark.row < runs.size }
   claim if runs.all(run => run.is_uncut()) {
     result.size == runs.sum(run => run.places()) and every mark in result { mark.part == :all }
@@ -207,6 +208,7 @@ fn place_marks(runs: [Run], layout: Layout, top: Int, share_a_band: Bool) -> Lis
   for at, run in runs {
     for place in 0..run.places() {
       invariant filled == runs[..at].sum(other => other.places()) + place
+      invariant marks.count(mark => mark.part != :right) == filled
       invariant if runs.all(other => other.is_uncut()) { marks.size == filled }
       invariant every i, other in runs {
         done = if i < at {
