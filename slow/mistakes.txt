@@ -220,3 +220,39 @@ masthead.stet, masthead.tests: the menu always opens its newest chart
 earlier.stet, earlier.tests: a chart that has only values isn't kept
 - entry => entry.is_blank()
 + entry => entry.label.is_blank()
+
+picture.stet, warnings.tests: the screen leaves out the pale symbols
+- marks={drawn.marks}
++ marks={drawn.marks.filter(mark => not mark.is_pale)}
+
+svg_file.stet, svg_file.tests: the file's pale symbols are in ink
+- drawn.color(mark)
++ drawn.color(Mark { ..mark, is_pale: false })
+
+drawing.stet, svg_file.tests: a pale half is drawn over the half in ink, and not beside it
+- => :right
++ => :left
+
+captions.stet, svg_file.tests: the rest's patch in the legend isn't pale
+- is_pale: figure.role == :rest
++ is_pale: figure.role == :whole
+
+tally.stet, warnings.tests: the pale symbols aren't in a chart's number of symbols
+- @runs().sum(run => run.halves())
++ @runs().sum(run => run.ink)
+
+tally.stet, svg_file.tests: the whole is misspelled inside a sentence
+- :whole => "the whole"
++ :whole => "THE WHOLE"
+
+search.stet, search.tests: the limit of a thousand symbols counts the whole only once
+- whole * values.size
++ whole * min(values.size, 1)
+
+figures_form.stet, figures_form.tests: a new list keeps the unit that was chosen for the old one
+- :new_list(pasted.entries)
++ :pasted(pasted.entries)
+
+examples.stet, whole.tests: a new chart keeps the last one's name for the rest
+- rest_name: "",
++ rest_name: last.rest_name,
