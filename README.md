@@ -89,7 +89,8 @@ Stet, whose pages are experimental, and it has only been tried in Chromium.
 ## Where the brief was silent
 
 - **Round units** are 1, 2, 2.5 and 5 times a power of ten. None is above the largest value, has
-  more decimals than the figures, or goes into their total more than 1,000 times.
+  more decimals than the figures, or goes into their total more than 1,000 times. With a whole,
+  that total is the whole times the number of rows.
 - **The least distortion** means the fewest vanished figures, then the smallest worst change to any
   figure or ratio that's drawn, then the fewest pairs that wrongly look equal or unequal, and then
   the largest unit. Changes are compared as they're shown, to the nearest tenth of a percent and up
@@ -131,6 +132,7 @@ Stet, whose pages are experimental, and it has only been tried in Chromium.
 These are proved, for every call that returns. The files are in site/src. The proofs run from the
 figures that were read from the form to the drawing, which says where each symbol and word goes.
 **That the screen and the downloaded file show that drawing, and the warnings, is only tested.**
+The rest counts as a figure in all of them, and so does the whole in those about flaws and ranking.
 
 | Proved | Where | Only tested |
 |-|-|-|
@@ -138,13 +140,16 @@ figures that were read from the form to the drawing, which says where each symbo
 | Each figure's squares are less than one from its exact share of the total, and spare squares go to the largest remainders. | apportion, tally, drawing | Who wins a tie, and how the key words the total |
 | A larger value never gets fewer symbols than a smaller one. | tally, drawing | That each row of symbols is next to its own label |
 | In rows, each figure gets the nearest symbol, or the nearest half if the form allows halves, at the unit that its key is set for. | draft, search, trial, story, drawing | How the unit is written, and that the key's words are all in the drawing |
+| The check on a whole passes just when it's large enough, and is 100 if it's a percentage. A whole that fails it, or can't be read, gives no chart. In a hundred squares, the figures and any rest add up to it. | whole, draft | Reading it and its sign, that one which passes is never refused, the message, the button, and the rest's name |
+| Ink and pale together make exactly the whole: a hundred squares, or in every row the whole's own number of symbols, rounded as a figure is. Only the rest, and what follows a figure in its row, are pale. With "Out of" empty, no figure's symbol is. | draft, tally, trial, drawing | That the ink comes first, that a pale half meets its half in ink, the gray itself, the colors in the key and legend, and the note's first sentence |
+| A figure that's less than the whole fills its row only if a flaw has them both, and gets all hundred squares only if a flaw says that something has vanished. The next two rules cover that flaw. | trial, drawing | When "the rest" and "the whole" have a capital |
 | Every figure that vanishes, and every group of different values that look equal or of equal ones that don't, is found, with no false alarms. | flaws, trial | The badges that count them |
 | Each such flaw's warning names its figures and says what's wrong. So does the note, though it needn't add that figures with no symbols look equal. | story, trial | The rest of their wording, that they name no other figure, and that the note's words are all in the drawing |
 | By its measurements, every chart that's offered fits the space with its words and its key, and its grid's symbols or squares are legible. None of those runs past the right edge, or into the room that's kept for the note. | grid, trial, drawing | That the words and the key are where they were measured, the top and left edges, that nothing overlaps, and that an offer of more depth is just enough |
 | No symbol that's placed in a chart of rows, the key's included, is smaller than the smallest legible one. | trial, drawing | That the key has a symbol, its exact size and centering, and that the screen and the file keep those sizes, to a hundredth of a point |
 | Every chart that was tried and fits is ranked by its distortion, which distortion.stet defines apart from the code. A tie goes to the one that was tried first. None loses fewer figures than the best, or as few with a smaller worst change, or with the same and fewer pairs that mislead. | distortion, scale, flaws, search | Which units and grids are tried, and in what order, that each one that could fit is offered, and the tip about more room |
 | As many entries are charted or reported as have anything typed in them. | draft | Reading numbers and lengths |
-| Unless it replaces the whole list, a paste changes no row that it doesn't cover. Each name and value that are pasted together arrive in their row. The count of lost figures is zero only if no row that had something in it is gone or empty. | pasting | Pastes of one column, what empty rows clear, the exact count, and that the page shows it |
+| Unless it replaces the whole list, a paste changes no row that it doesn't cover. Each name and value that are pasted together arrive in their row. The count of lost figures is zero only if no row that had something in it is gone or empty. | pasting | Pastes of one column, what empty rows clear, the exact count, that the page shows it, and when the chosen unit and grid stay |
 | A chart that's set aside goes to the top of the list just as it is. The rest keep their order, up to ten in all. None is lost but the tenth, or one that has all the same figures, words and settings as the new one. | earlier | Which charts are worth keeping, that none is listed twice, their titles, that the page sets one aside each time, and that it's saved and opens as it was |
 
 How numbers and money are written, where lines break, the tables, undo, saving and the rest of the
@@ -153,9 +158,9 @@ time wherever they aren't proved.
 
 ### How the rest is tested
 
-- **Proofreading.** For generated figures and spaces, svg_file.tests reads each chart's file back,
-  counts its symbols, and works out what its key and note should say. warnings.tests does that with
-  the page's own download, and expects the picture, warnings and badges on the screen to agree.
+- **Proofreading.** For generated figures, wholes and spaces, svg_file.tests reads each chart's file
+  back, counts its symbols, and works out what its key and note should say. warnings.tests does that
+  with the page's own download, and expects the picture, warnings and badges on the screen to agree.
   It also takes the tip about more room, and counts what that gained.
 - **A plain model** in search.tests gives the units, their ranking and the next better chart.
 - **Pastes, earlier charts and line breaks** have plain models too. figures_form.tests makes
