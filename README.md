@@ -59,6 +59,22 @@ Stet, whose pages are experimental, and it has only been tried in Chromium.
 - Except with percentages, the note begins "Each figure is out of 650 seats.", with the amount
   worded as the key words a unit.
 
+## At least one square each
+
+- This switch shows only for a hundred squares, and does nothing to rows. It starts off, also in the
+  examples and in charts from before there was one. It's saved, undone and carried to a new chart as
+  "Allow half symbols" is.
+- With it on, the squares are first shared as usual. Then each figure that would vanish, the rest
+  included, is given one. A true zero still gets none. If nothing would vanish, nothing changes.
+- Those squares are taken one at a time from the figure that has the most, which can be the rest. If
+  several have as many, the smallest value gives, so that a larger one never has fewer. Of equal
+  values, the later gives first. A giver may end up a square or more below its exact share.
+- The note says "Arts is less than a square but is shown as one.", or "Tram and Ferry are less than
+  a square but are shown as one each." It doesn't name a small figure that won its square in the
+  sharing.
+- Being given a square has no warning. The previews, tables, file and other warnings go by the new
+  counts, so 0.2% and 0.3% with a square each are still said to look equal.
+
 ## Pasting
 
 - A paste of one column or two changes only the rows that it covers, and adds rows if it runs past
@@ -97,7 +113,7 @@ Stet, whose pages are experimental, and it has only been tried in Chromium.
   from midway, so one of "<0.1%" ties with none at all, and an exact chart can lose to it.
 - **A hundred squares** are whole ones, shared by largest remainders. A tie goes to the smaller
   value, and then the earlier one. So 50.5% and 49.5% get 50 squares each, and equal values can
-  differ by a square. The page warns of both.
+  differ by a square. The page warns of both. "At least one square each" may then move some.
 - **Percentages that don't add up to 100** are scaled to fill a hundred squares, with a warning. So
   "41%" alone fills them all, until "Out of" is filled in.
 - **The space** holds the headline, key, labels, note and source too, in Helvetica or Arial at 11,
