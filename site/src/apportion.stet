@@ -63,3 +63,26 @@ fn most_owed(owed: [i128], values: [Amount]) -> Size {
 
   most
 }
+
+// Takes the squares as they were shared, and gives one to each value that would vanish. They're
+// taken one at a time from the value that has the most.
+pub fn give_one_each(values: [Amount], shared: [Int]) -> List<Int> {
+  // A chart has thirteen at most, so there are always enough squares to go round.
+  require values.size <= 100
+
+  var counts = List.filled_by(values.size, i => if values[i] > 0 { max(shared[i], 1) } else { 0 })
+  while counts.sum() > 100 { counts[next_giver(counts, values)] -= 1 }
+  counts
+}
+
+// A tie goes to the smaller value, so that a larger one never has fewer, and then to the later one.
+fn next_giver(counts: [Int], values: [Amount]) -> Size {
+  var giver: Size = 0
+  for i in 1..counts.size {
+    if counts[i] > counts[giver] or (counts[i] == counts[giver] and values[i] <= values[giver]) {
+      giver = i
+    }
+  }
+
+  giver
+}

@@ -24,3 +24,53 @@ test "it matches the textbook method" (first: u16, others: List<u16>) {
   for i in by_remainder[..left_over] { expected[i] += 1 }
   expect apportion(values) == expected
 }
+
+fn with_one_each(values: [Amount]) -> List<Int> { give_one_each(values, apportion(values)) }
+
+test "a value that would vanish gets a square from the one that has the most, and a zero gets none" {
+  expect with_one_each([520, 310, 167, 3]) == [51, 31, 17, 1]
+  expect with_one_each([800, 196, 2, 2, 0]) == [78, 20, 1, 1, 0]
+  expect with_one_each([994, 6]) == [99, 1]
+}
+
+test "squares are taken one at a time, so the giver can change" {
+  expect apportion([507, 489, 1, 1, 1, 1]) == [51, 49, 0, 0, 0, 0]
+  expect with_one_each([507, 489, 1, 1, 1, 1]) == [48, 48, 1, 1, 1, 1]
+}
+
+test "of those that have the most, the smallest value gives, and then the later one" {
+  expect with_one_each([498, 500, 2]) == [49, 50, 1]
+  expect with_one_each([500, 498, 2]) == [50, 49, 1]
+  expect with_one_each([499, 499, 2]) == [50, 49, 1]
+}
+
+test "of equal values that were shared unevenly, the one that has more gives" {
+  expect with_one_each([333, 333, 333, 1]) == [33, 33, 33, 1]
+}
+
+// Values that are so few, and so close, often tie or vanish.
+table Sample | value: Amount {
+  zero       | 0
+  speck      | 1
+  tiny       | 2
+  small      | 9
+  under      | 298
+  large      | 300
+  over       | 307
+}
+
+type Samples = List<Sample> where it.size <= 12
+
+test "giving one each matches a plain model" (others: Samples, place: u8) {
+  var values = others.map(sample => sample.value)
+  values.insert(Int(place) % (values.size + 1), 300)
+  var expected = apportion(values)
+  places = List.filled_by(values.size, i => i)
+  for taker in places.filter(i => values[i] > 0 and expected[i] == 0) {
+    giver = places.sorted_by(i => (-expected[i], values[i], -i))[0]
+    expected[giver] -= 1
+    expected[taker] += 1
+  }
+
+  expect with_one_each(values) == expected
+}
