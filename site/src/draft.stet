@@ -24,6 +24,7 @@ pub data Draft {
   depth: Text = "80 mm",
   smallest: Text = "4 mm",
   allows_halves: Bool = true,
+  gives_one_each: Bool = false,
   kind: Kind = :rows,
   symbol: Symbol = :person,
   ink: Ink = :red,
@@ -168,7 +169,7 @@ pub fn Draft.brief(self) -> Brief? {
   }
 
   symbol = if @kind == :hundred { Symbol.square } else { @symbol }
-  Brief { story, space: try @space(), kind: @kind, allows_halves: @allows_halves, symbol }
+  Brief { story, space: try @space(), kind: @kind, allows_halves: @allows_halves, gives_one_each: @gives_one_each, symbol }
 }
 
 pub fn numbered(pairs: [(Str, Str)]) -> List<Entry> {

@@ -50,6 +50,7 @@ test "an example is kept once anything in it has changed" (example: Example) {
     Draft { ..unchanged, out_of: "100" },
     Draft { ..unchanged, rest_name: "Others" },
     Draft { ..unchanged, width: "65 mm" },
+    Draft { ..unchanged, gives_one_each: true },
     Draft { ..unchanged, ink: :teal },
     Draft { ..unchanged, picked_id: 20 },
   )

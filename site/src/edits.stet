@@ -33,6 +33,7 @@ pub type Edit =
   | new_list(List<Entry>)
   | out_of_100_percent
   | allow_halves(Bool)
+  | give_one_each(Bool)
   | kind(Kind)
   | symbol(Symbol)
   | ink(Ink)
@@ -52,6 +53,7 @@ pub fn apply(edit draft: Draft, change: Edit) {
     :new_list(entries) => draft = Draft { ..draft, entries, picked_id: none, picked_shape: none }
     :out_of_100_percent => draft.out_of = "100%"
     :allow_halves(is_allowed) => draft.allows_halves = is_allowed
+    :give_one_each(is_on) => draft.gives_one_each = is_on
     :kind(kind) => if kind != draft.kind {
       draft = Draft { ..draft, kind, picked_id: none, picked_shape: none }
     }

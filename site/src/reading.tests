@@ -2,6 +2,7 @@
 import json
 import test_tabs { BrowserTab, css, open_blank_tab }
 import ./draft { Draft }
+import ./inks
 import ./printed { Printed, Shape }
 
 // Opens the page in a browser that has this draft saved.
@@ -66,6 +67,21 @@ pub fn download(tab: BrowserTab) -> Text {
   tab.click("Download SVG")
   files = tab.downloads()
   (files.last() else panic("nothing was downloaded")).text()
+}
+
+pub fn key_and_note(tab: BrowserTab) -> List<Text> { tab.texts(css(".wording p")) }
+
+pub fn warnings(tab: BrowserTab) -> List<Text> { tab.texts(css(".caution")) }
+
+// Returns how many squares are in each run of one color, as in "27" or "73 pale".
+pub fn squares(tab: BrowserTab) -> List<Text> {
+  file = printed.read(download(tab))
+  expect_picture(tab, ".paper", file)
+  colors = file.samples.map(patch => patch.color)
+  counts = colors.map(color => file.symbols.count(square => square.color == color))
+  expect file.symbols.map(square => square.color)
+    == List.filled_by(colors.size, i => List.filled(counts[i], colors[i])).flat_map(run => run)
+  List.filled_by(colors.size, i => "{counts[i]}{if colors[i] == inks.pale { " pale" } else { "" }}")
 }
 
 // Expects a picture on the screen to have just the file's words and symbols, in the same places.

@@ -146,7 +146,7 @@ fn try_hundreds(brief: Brief) -> List<Trial> {
 
   beside = captions.legend(brief.story, brief.space.width / 2, 1)
   above = captions.legend(brief.story, brief.space.width, 6)
-  counted = Tally.in_hundredths(brief.story.figures)
+  counted = Tally.in_hundredths(brief.story.figures, gives_one_each: brief.gives_one_each)
   var trials = List<Trial>()
   for per_line in squares_per_line {
     grids = [square_grid(per_line, beside, :beside), square_grid(per_line, above, :above)]

@@ -34,17 +34,26 @@ pub view SpaceForm() {
     />
     <small class="muted">"Type mm, cm, in, pt, or picas such as 20p6."</small>
     if desk.draft.kind == :rows {
-      <label>
-        <input
-          type="checkbox"
-          role="switch"
-          checked={desk.draft.allows_halves}
-          on.change={desk.apply(:allow_halves(checked))}
-        />
-        "Allow half symbols"
-      </label>
+      <Switch
+        label="Allow half symbols"
+        is_on={desk.draft.allows_halves}
+        on.flip={desk.apply(:allow_halves(value))}
+      />
+    } else {
+      <Switch
+        label="At least one square each"
+        is_on={desk.draft.gives_one_each}
+        on.flip={desk.apply(:give_one_each(value))}
+      />
     }
   </section>
+}
+
+view Switch(label: Str, is_on: Bool, on.flip: Bool) {
+  <label>
+    <input type="checkbox" role="switch" checked={is_on} on.change={on.flip(checked)}/>
+    {label}
+  </label>
 }
 
 // The slider covers the usual sizes, and any other can be typed.

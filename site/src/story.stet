@@ -124,6 +124,8 @@ pub fn Story.note(self, scale: Scale, rows: [Row], flaws: [Flaw]) -> Text {
     sentences.push("{names(vanished)} {verb} too small to show.")
   }
 
+  given = rows.filter(row => row.was_given_a_square())
+  if not given.is_empty() { sentences.push(gift_note(given)) }
   (sentences + flaws.filter_map(flaw => likeness_note(flaw))).join(" ")
 }
 
@@ -131,6 +133,14 @@ table rounding_note(scale: Scale) -> Str {
   :units(_, true)  => "Rounded to the nearest half symbol."
   :units(_, false) => "Rounded to the nearest symbol."
   :hundredths(_)   => "Shares are rounded to fill 100 squares."
+}
+
+fn gift_note(given: [Row]) -> Text {
+  if given.size == 1 {
+    "{names(given)} is less than a square but is shown as one."
+  } else {
+    "{names(given)} are less than a square but are shown as one each."
+  }
 }
 
 // Rows that look equal because they're empty have already been called too small to show.

@@ -1,6 +1,6 @@
 // How many symbols each figure gets.
 import ./amounts { Amount }
-import ./apportion { apportion }
+import ./apportion { apportion, give_one_each }
 import ./lengths { Extent }
 
 // The rest of a hundred squares, or the whole of a chart in rows, is counted as one more figure.
@@ -18,7 +18,16 @@ pub type Figures = List<Figure> where any figure in it { figure.value > 0 }
 pub type Unit = Amount where it > 0
 
 // Symbols are counted in halves, so a row of three whole ones has six.
-pub data Row { label: Text, value: Amount, halves: Int, role: Role }
+pub data Row {
+  label: Text,
+  value: Amount,
+  halves: Int,
+  role: Role,
+  // How many of its halves it was given to keep it from vanishing. For a giver, it's below zero.
+  gained: Int = 0,
+}
+
+pub fn Row.was_given_a_square(self) -> Bool { @gained > 0 }
 
 // A half symbol takes up as much of the grid as a whole one.
 pub fn Row.places(self) -> Int { (@halves + 1) / 2 }
@@ -128,15 +137,20 @@ fn round(value: Amount, unit: Unit, allows_halves: Bool) -> Int {
 }
 
 // Shares a hundred whole squares among the figures.
-pub fn Tally.in_hundredths(figures: Figures) -> Tally {
+pub fn Tally.in_hundredths(figures: Figures, gives_one_each: Bool = false) -> Tally {
   claim result.is_of(figures)
   claim result.is_a_hundred()
   claim result.has_fair_shares_of(figures.sum(figure => figure.value))
   claim result.favors_largest_remainders(figures.sum(figure => figure.value))
 
-  counts = apportion(figures.map(figure => figure.value))
+  values = figures.map(figure => figure.value)
+  shared = apportion(values)
+  counts = if gives_one_each { give_one_each(values, shared) } else { copy shared }
   var rows = List<Row>()
-  for i, figure in figures { rows.push(figure.with_halves(2 * counts[i])) }
+  for i, figure in figures {
+    rows.push(Row { ..figure.with_halves(2 * counts[i]), gained: 2 * (counts[i] - shared[i]) })
+  }
+
   Tally { rows }
 }
 

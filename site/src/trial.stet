@@ -22,6 +22,7 @@ pub data Brief {
   space: Space,
   kind: Kind = :rows,
   allows_halves: Bool = false,
+  gives_one_each: Bool = false,
   symbol: Symbol = :square,
 } where kind == :rows or story.whole is none
 

@@ -4,7 +4,9 @@ import ./draft { Draft, numbered }
 import ./inks { Ink }
 import ./printed
 import ./symbols
-import ./reading { chart_words, download, expect_picture, open_draft, table_rows }
+import ./reading {
+  chart_words, download, expect_picture, key_and_note, open_draft, squares, table_rows, warnings,
+}
 
 with test_tabs
 
@@ -13,21 +15,6 @@ fn open_chart(kind: Kind, figures: [(Str, Str)], out_of: Str, noun: Str = "") ->
   tab = open_draft(Draft { entries: numbered(figures), kind, noun, depth: "120 mm" })
   tab.type("Out of", out_of)
   tab
-}
-
-fn key_and_note(tab: BrowserTab) -> List<Text> { tab.texts(css(".wording p")) }
-
-fn warnings(tab: BrowserTab) -> List<Text> { tab.texts(css(".caution")) }
-
-// Returns how many squares are in each run of one color, as in "27" or "73 pale".
-fn squares(tab: BrowserTab) -> List<Text> {
-  file = printed.read(download(tab))
-  expect_picture(tab, ".paper", file)
-  colors = file.samples.map(patch => patch.color)
-  counts = colors.map(color => file.symbols.count(square => square.color == color))
-  expect file.symbols.map(square => square.color)
-    == List.filled_by(colors.size, i => List.filled(counts[i], colors[i])).flat_map(run => run)
-  List.filled_by(colors.size, i => "{counts[i]}{if colors[i] == inks.pale { " pale" } else { "" }}")
 }
 
 // Returns why there's no chart, which the field has to say too.

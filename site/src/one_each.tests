@@ -1,0 +1,147 @@
+// The switch "At least one square each", on the page and in the file.
+import test_tabs { BrowserTab, css, open_tab, role }
+import ./draft { Draft, numbered }
+import ./printed
+import ./reading {
+  download, expect_picture, key_and_note, open_draft, squares, table_rows, warnings,
+}
+
+with test_tabs
+
+const one_each = "At least one square each"
+const rounded = "Shares are rounded to fill 100 squares."
+
+// Opens a hundred squares of 100 mm by 120 mm, with the switch as it starts.
+fn open_squares(figures: [(Str, Str)], out_of: Str = "") -> BrowserTab {
+  open_draft(Draft { entries: numbered(figures), out_of, kind: :hundred, depth: "120 mm" })
+}
+
+fn open_switched_on(figures: [(Str, Str)], out_of: Str = "") -> BrowserTab {
+  tab = open_squares(figures, out_of: out_of)
+  tab.click(one_each)
+  tab
+}
+
+fn open_budget() -> BrowserTab {
+  open_squares([("Schools", "£520m"), ("Roads", "£310m"), ("Waste", "£167m"), ("Arts", "£3m")])
+}
+
+fn note(tab: BrowserTab) -> Text { key_and_note(tab)[1] }
+
+test "a small budget line gets a square from the largest, as one step of Undo" {
+  tab = open_budget()
+  expect not tab.is_checked(one_each) and squares(tab) == ["52", "31", "17", "0"]
+  expect warnings(tab) == ["Arts vanishes: £3m gets no squares."]
+
+  tab.click(one_each)
+  expect squares(tab) == ["51", "31", "17", "1"] and warnings(tab) == []
+  expect tab.count(css(".badge")) == 0
+  expect note(tab) == "{rounded} Arts is less than a square but is shown as one."
+  expect table_rows(tab, "figures") == [
+    "Schools | 52.00% | 51 | 51% | −1.9%",
+    "Roads | 31.00% | 31 | 31% | 0%",
+    "Waste | 16.70% | 17 | 17% | +1.8%",
+    "Arts | 0.30% | 1 | 1% | +233.3%",
+  ]
+  expect table_rows(tab, "comparisons").has("Schools to Arts | 173.33× | 51.00× | −70.6%")
+  expect tab.texts(css(".score"))[0] == "Worst change 233.3%"
+  expect_picture(tab, ".candidate:first-child svg", printed.read(download(tab)))
+
+  tab.click("Undo")
+  expect not tab.is_checked(one_each) and squares(tab) == ["52", "31", "17", "0"]
+  tab.click("Redo")
+  expect tab.is_checked(one_each) and squares(tab) == ["51", "31", "17", "1"]
+}
+
+test "several figures get one each, and a true zero gets none" {
+  tab = open_switched_on([
+    ("Car", "80%"), ("Bus", "19.6%"), ("Tram", "0.2%"), ("Ferry", "0.2%"), ("Boat", "0%"),
+  ])
+
+  expect squares(tab) == ["78", "20", "1", "1", "0"] and warnings(tab) == []
+  expect note(tab) == "{rounded} Tram and Ferry are less than a square but are shown as one each."
+}
+
+test "the rest can give a square, or be given one" {
+  tab = open_switched_on([("Upheld", "0.3%")], out_of: "100")
+  expect squares(tab) == ["1", "99 pale"]
+  expect note(tab) == "{rounded} Upheld is less than a square but is shown as one."
+  tab.type("Value 1", "99.7%")
+  expect squares(tab) == ["99", "1 pale"] and warnings(tab) == []
+  expect note(tab) == "{rounded} The rest is less than a square but is shown as one."
+}
+
+test "different figures that get one each are still said to look equal" {
+  tab = open_switched_on([("Yes", "99.7%"), ("No", "0.1%")], out_of: "100")
+  expect squares(tab) == ["98", "1", "1 pale"]
+  expect warnings(tab) == ["No and the rest look equal: 0.1% and 0.2% each get 1 square."]
+  expect note(tab)
+    == "{rounded} No and the rest are less than a square but are shown as one each. "
+      + "No and the rest look equal but are not."
+}
+
+test "of two equal figures the later gives, and the page says that they're equal" {
+  tab = open_switched_on([("For", "49.9%"), ("Against", "49.9%"), ("Spoilt", "0.2%")])
+  expect squares(tab) == ["50", "49", "1"]
+  expect warnings(tab) == ["For and Against are equal at 49.9%, but get 50 and 49 squares."]
+  expect note(tab)
+    == "{rounded} Spoilt is less than a square but is shown as one. "
+      + "For and Against are equal, but the squares do not divide evenly."
+}
+
+test "a small figure that won its square in the sharing isn't named, and the file is the same" {
+  tab = open_squares([("Yes", "99.4%"), ("No", "0.6%")])
+  file = download(tab)
+  tab.click(one_each)
+  expect squares(tab) == ["99", "1"] and note(tab) == rounded and download(tab) == file
+}
+
+test "the switch is off in an example, and changes nothing if nothing would vanish" {
+  tab = open_switched_on([("Yes", "1")])
+  tab.click("Examples")
+  tab.click("A council's budget")
+  expect not tab.is_checked(one_each)
+  file = download(tab)
+  tab.click(one_each)
+  expect tab.is_checked(one_each) and download(tab) == file
+}
+
+test "the switch does nothing to rows, carries to a new chart, and is set aside with its own" {
+  tab = open_budget()
+  tab.click(one_each)
+  file = download(tab)
+  expect not tab.is_visible("Allow half symbols")
+  tab.click("Rows of symbols")
+  tab.click("Use 1 = £50m")
+  expect not tab.is_visible(one_each) and warnings(tab) == ["Arts vanishes: £3m gets no symbols."]
+
+  tab.click("Hundred squares")
+  tab.click("New chart")
+  expect tab.is_checked(one_each)
+  tab.click(one_each)
+  tab.reload()
+  expect not tab.is_checked(one_each)
+  tab.click("Earlier charts")
+  tab.click(role(:menuitem, "Schools"))
+  expect tab.is_checked(one_each) and download(tab) == file
+  tab.reload()
+  expect tab.is_checked(one_each)
+}
+
+test "a draft and an earlier chart from before there was a switch open with it off" {
+  chart = `{"entries":[{"id":0,"label":"Leeds","value":"0.3%"}],"out_of":"100","rest_name":"",`
+    + `"headline":"","noun":"","source":"","width":"100 mm","depth":"120 mm","smallest":"4 mm",`
+    + `"allows_halves":true,"kind":"hundred","symbol":"house","ink":"red","picked_id":null,`
+    + `"picked_shape":null}`
+  tab = open_tab("/")
+  tab.store(:local, "draft", chart)
+  tab.store(:local, "earlier", `{"charts":[` + chart.replace("Leeds", "York") + "]}")
+  tab.reload()
+  for name in ["Leeds", "York"] {
+    expect tab.value("Name 1") == name
+    expect not tab.is_checked(one_each) and squares(tab) == ["0", "100 pale"]
+    tab.click(one_each)
+    tab.click("Earlier charts")
+    tab.click(role(:menuitem, "York"))
+  }
+}
