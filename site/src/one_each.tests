@@ -145,3 +145,12 @@ test "a draft and an earlier chart from before there was a switch open with it o
     tab.click(role(:menuitem, "York"))
   }
 }
+
+test "the smallest figure can be given a square beside eleven of the largest" {
+  tab = open_switched_on(List.filled(11, ("", "500tn")) + [("Speck", "0.001")])
+  expect squares(tab) == List.filled(11, Text("9")) + ["1"]
+
+  // It's drawn 55 million billion times too large.
+  expect table_rows(tab, "figures")[11] == "Speck | 0.00% | 1 | 1% | +5499999999999999901.0%"
+  expect tab.texts(css(".score"))[0] == "Worst change 5499999999999999901.0%"
+}

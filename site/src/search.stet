@@ -71,7 +71,7 @@ pub fn next_better(trials: [Trial], best: Trial) -> Trial? {
 
 // Values that look equal only break a tie, since it's better to draw 1,499 and 1,501 alike than as
 // one symbol and two. Changes are compared to the tenth of a percent that the page shows.
-fn score(tried: Trial) -> (Int, Int, Int) {
+fn score(tried: Trial) -> (Int, i128, Int) {
   spec rows = tried.tally.rows
   claim result.0 == lost_figures(rows)
   claim is_worst_change(result.1, tried.scale, rows)
