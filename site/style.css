@@ -96,6 +96,7 @@ label.inline > * { flex: 1; min-width: 0; }
 .candidate svg { flex: 1 1 8rem; min-width: 0; height: 7.25rem; padding: 0.3rem; background: white; }
 .facts { flex: 0 1 8.75rem; min-width: 0; display: grid; gap: 0.1rem; font-size: 0.8rem; }
 .facts strong { font: 700 1.4rem/1.15 var(--font-heading); overflow-wrap: anywhere; }
+.score { overflow-wrap: anywhere; }
 .kicker { color: var(--primary-text); font-size: 0.7rem; font-weight: 700; letter-spacing: 0.09em; text-transform: uppercase; }
 .badges { display: inline-flex; flex-wrap: wrap; gap: 0.2rem; }
 
@@ -119,7 +120,7 @@ label.inline > * { flex: 1; min-width: 0; }
 /* The tables */
 
 .results section { display: grid; grid-template-columns: minmax(0, 1fr); gap: 0.5rem; margin-top: 1rem; padding-top: 0.75rem; border-top: 2px solid var(--foreground); }
-.change { display: inline-grid; grid-template-columns: 28cqw 3.75rem; align-items: center; vertical-align: middle; text-align: end; }
+.change { display: inline-grid; grid-template-columns: 28cqw max(3.75rem, var(--letters) * 1ch + 0.25rem); align-items: center; vertical-align: middle; text-align: end; }
 .track { position: relative; height: 1.2rem; background: linear-gradient(var(--muted-foreground) 0 0) center / 1px 100% no-repeat; }
 .bar { position: absolute; inset: 0.25rem auto 0.25rem 50%; background: var(--primary-text); }
 .bar.under { inset-inline: auto 50%; background: var(--guide); }

@@ -64,6 +64,10 @@ view ChangeTable(label: Str, lines: List<ChangeLine>, columns: [Column], sort: S
   live full_bar =
     max(lines.filter_map(line => line.change?.fraction().abs()).max() else 0.0, least_full_bar)
 
+  // A figure that was given a square can change by any amount, and the bars still have to line up.
+  live letters =
+    lines.filter_map(line => line.change).map(it => signed(it).char_count()).max() else 0
+
   <data_table.Table
     table={@table}
     label={label}
@@ -74,7 +78,7 @@ view ChangeTable(label: Str, lines: List<ChangeLine>, columns: [Column], sort: S
       if field != "severity" {
         {@table.cell_text(line, field)}
       } else if line.change is some(change) {
-        <ChangeBar change={change} full={@full_bar}/>
+        <ChangeBar change={change} full={@full_bar} letters={@letters}/>
       } else {
         <span class="badge warning">"lost"</span>
       }
@@ -82,11 +86,16 @@ view ChangeTable(label: Str, lines: List<ChangeLine>, columns: [Column], sort: S
   </data_table.Table>
 }
 
-view ChangeBar(change: Change, full: F64) {
+fn signed(change: Change) -> Text {
   fraction = change.fraction()
   sign = if fraction > 0.0 { "+" } else if fraction < 0.0 { "−" } else { "" }
+  "{sign}{phrases.percent(change)}"
+}
 
-  <span class="change">
+view ChangeBar(change: Change, full: F64, letters: Int) {
+  fraction = change.fraction()
+
+  <span class="change" style.--letters={letters}>
     <span class="track">
       <span
         class="bar"
@@ -94,6 +103,6 @@ view ChangeBar(change: Change, full: F64) {
         style.width="{50.0 * fraction.abs() / full}%"
       ></span>
     </span>
-    "{sign}{phrases.percent(change)}"
+    {signed(change)}
   </span>
 }

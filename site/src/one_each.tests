@@ -154,3 +154,14 @@ test "the smallest figure can be given a square beside eleven of the largest" {
   expect table_rows(tab, "figures")[11] == "Speck | 0.00% | 1 | 1% | +5499999999999999901.0%"
   expect tab.texts(css(".score"))[0] == "Worst change 5499999999999999901.0%"
 }
+
+test "in a real browser, a very large change stays in its cell and its card" {
+  set_time_limit(120s)
+  tab = open_switched_on([("Schools", each("£520m", "£500tn")), ("Arts", "£3,000")])
+  for width in [1400, 960, 390] {
+    tab.resize(width, 800)
+    for part in ["html", ".candidate:first-child", "#figures tr:last-child td:last-child"] {
+      expect not tab.overflows_horizontally(css(part))
+    }
+  }
+}
