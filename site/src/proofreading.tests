@@ -50,8 +50,9 @@ pub fn proofread(chart: Printed, job: Job) -> Proof {
     expect counts.all(b => a.value <= b.value or a.halves >= b.halves)
   }
 
-  is_exact = expect_true_key(key.trim_suffix(form.noun), counts, job)
-  var note = note_for(counts, is_exact, job)
+  given = if job.kind == :hundred and job.gives_one_each { expect_one_each(counts) } else { [] }
+  is_exact = expect_true_key(key.trim_suffix(form.noun), counts, given, job)
+  var note = note_for(counts, given, is_exact, job)
   if job.kind == :rows and job.whole() is not none {
     out_of = "{counts[figures.size].written} {form.noun}".trim()
     note = "Each figure is out of {out_of}. {note}".trim()
@@ -147,14 +148,38 @@ fn count_squares(chart: Printed, values: [Words], job: Job) -> List<Int> {
   squares.map(count => 2 * count)
 }
 
+// Shares the squares as the textbook does, and then moves them as README.md says. Expects those
+// counts, and returns the figures that were given a square.
+fn expect_one_each(counts: [Count]) -> List<Count> {
+  values = counts.map(count => i128(count.value))
+  total = values.sum()
+  places = List.filled_by(counts.size, i => i)
+  var squares = values.map(value => Int(value * 100 / total))
+  by_remainder = places.sorted_by(i => (-(values[i] * 100 % total), values[i]))
+  left_over = 100 - squares.sum()
+  for i in by_remainder[..left_over] { squares[i] += 1 }
+
+  takers = places.filter(i => values[i] > 0 and squares[i] == 0)
+  for taker in takers {
+    giver = places.sorted_by(i => (-squares[i], values[i], -i))[0]
+    squares[giver] -= 1
+    squares[taker] += 1
+  }
+
+  expect counts.map(count => count.halves / 2) == squares and vanished(counts) == []
+  takers.map(i => counts[i])
+}
+
 // Expects the key to give each figure's value as nearly as symbols can, and returns whether it
 // gives them all exactly.
-fn expect_true_key(key: Str, counts: [Count], job: Job) -> Bool {
+fn expect_true_key(key: Str, counts: [Count], given: [Count], job: Job) -> Bool {
   if job.kind == :hundred {
     total = thousandths(key.trim_prefix("Eachsquare=1%of"))
     expect total == counts.sum(count => count.value)
     errors = counts.map(count => (i128(count.halves / 2) * total - i128(count.value) * 100).abs())
-    expect errors.all(error => error < total)
+
+    // A giver may be further from its share, and expect_one_each has checked its count.
+    if given.is_empty() { expect errors.all(error => error < total) }
     return errors.all(error => error == 0)
   }
 
@@ -203,7 +228,7 @@ pub fn listed(group: [Count], word: fn(Count) -> Text) -> Text {
   text
 }
 
-fn note_for(counts: [Count], is_exact: Bool, job: Job) -> Text {
+fn note_for(counts: [Count], given: [Count], is_exact: Bool, job: Job) -> Text {
   if is_exact { return "" }
   var note: Text = match (job.kind, job.allows_halves) {
     (:rows, true) => "Rounded to the nearest half symbol."
@@ -214,6 +239,8 @@ fn note_for(counts: [Count], is_exact: Bool, job: Job) -> Text {
   lost = vanished(counts)
   if lost.size == 1 { note += " {lost[0].name} is too small to show." }
   if lost.size > 1 { note += " {names(lost)} are too small to show." }
+  if given.size == 1 { note += " {given[0].name} is less than a square but is shown as one." }
+  if given.size > 1 { note += " {names(given)} are less than a square but are shown as one each." }
 
   for count in counts {
     for group in looking_equal(counts).filter(group => group[0] == count and count.halves > 0) {

@@ -53,6 +53,7 @@ pub data Job {
   others: Values,
   kind: Kind,
   allows_halves: Bool,
+  gives_one_each: Bool,
   symbol: Symbol,
   ink: Ink,
   width: u8 = 0,
@@ -112,6 +113,7 @@ pub fn Job.draft(self) -> Draft {
     depth: "{285 - Int(@depth)} mm",
     smallest: "{1 + Int(@smallest) / 20}.{(Int(@smallest) % 20 * 5).zero_pad(2)} mm",
     allows_halves: @allows_halves,
+    gives_one_each: @gives_one_each,
     kind: @kind,
     symbol: @symbol,
     ink: @ink,
@@ -130,6 +132,7 @@ pub fn each_crowded_job() -> Job {
     ],
     kind,
     allows_halves,
+    gives_one_each: kind == :hundred and each(false, true),
     symbol: :tree,
     ink: :violet,
     has_words: true,

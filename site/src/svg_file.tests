@@ -1,5 +1,5 @@
 import ./printed { Printed, is_near }
-import ./proofreading { proofread }
+import ./proofreading { proofread, vanished }
 import ./samples { Job }
 import ./search
 
@@ -48,4 +48,20 @@ test "any chart's file has the right symbols for its key, and a note that owns u
 
 test "so does the file of a chart of twelve figures" {
   expect_true_files(samples.each_crowded_job(), each(0, 1))
+}
+
+test "the switch changes a file just when it has a hundred squares and something vanishes" (
+  job: Job,
+) {
+  set_time_limit(120s)
+  var files = List<List<Text>>()
+  for gives_one_each in [false, true] {
+    brief = Job { ..job, gives_one_each }.draft().brief() else panic("the job can be read")
+    ranked = search.rank(search.try_all(brief))
+    files.push(ranked.map(tried => write(Drawing(tried, tried.layouts[0], job.ink))))
+  }
+
+  before = files[0].first() else return
+  counts = proofread(printed.read(before), Job { ..job, gives_one_each: false }).counts
+  expect (files[0] != files[1]) == (job.kind == :hundred and not vanished(counts).is_empty())
 }
