@@ -64,19 +64,59 @@ fn most_owed(owed: [i128], values: [Amount]) -> Size {
   most
 }
 
+// A larger value never has fewer squares than a smaller one.
+spec fn are_in_order(counts: [Int], values: [Amount]) -> Bool {
+  every i, larger in values {
+    every j, smaller in values {
+      if larger > smaller { counts[i] >= counts[j] }
+    }
+  }
+}
+
 // Takes the squares as they were shared, and gives one to each value that would vanish. They're
 // taken one at a time from the value that has the most.
 pub fn give_one_each(values: [Amount], shared: [Int]) -> List<Int> {
   // A chart has thirteen at most, so there are always enough squares to go round.
   require values.size <= 100
+  proved require shared.size == values.size and shared.sum() == 100
+  proved require every i, value in values { shared[i] >= 0 and (value > 0 or shared[i] == 0) }
+  proved require are_in_order(shared, values)
+
+  claim result.size == values.size and result.sum() == 100
+  claim are_in_order(result, values)
+  claim every i, value in values {
+    if value == 0 { result[i] == 0 } else { 1 <= result[i] <= max(shared[i], 1) }
+  }
+
+  // A value only gives while no other has more.
+  claim every i, count in result {
+    count >= shared[i] or every other in result { other <= count + 1 }
+  }
 
   var counts = List.filled_by(values.size, i => if values[i] > 0 { max(shared[i], 1) } else { 0 })
-  while counts.sum() > 100 { counts[next_giver(counts, values)] -= 1 }
+  while counts.sum() > 100 {
+    invariant counts.size == values.size and counts.sum() >= 100 and are_in_order(counts, values)
+    invariant every i, value in values {
+      if value == 0 { counts[i] == 0 } else { 1 <= counts[i] <= max(shared[i], 1) }
+    }
+
+    invariant every i, count in counts {
+      count >= shared[i] or every other in counts { other <= count + 1 }
+    }
+
+    counts[next_giver(counts, values)] -= 1
+  }
+
   counts
 }
 
 // A tie goes to the smaller value, so that a larger one never has fewer, and then to the later one.
 fn next_giver(counts: [Int], values: [Amount]) -> Size {
+  proved require counts.size == values.size and counts.size > 0
+  claim result < counts.size and every i, count in counts {
+    count < counts[result] or (count == counts[result] and values[i] >= values[result])
+  }
+
   var giver: Size = 0
   for i in 1..counts.size {
     if counts[i] > counts[giver] or (counts[i] == counts[giver] and values[i] <= values[giver]) {

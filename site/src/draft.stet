@@ -124,7 +124,10 @@ pub fn Draft.brief(self) -> Brief? {
   claim (result is none)
     == (@space() is none or typed.all(it => it.value == 0) or @readings().out_of is :refused(_))
   claim if result is some(brief) {
-    brief.space == @space() and brief.kind == @kind and brief.allows_halves == @allows_halves
+    brief.space == @space()
+      and brief.kind == @kind
+      and brief.allows_halves == @allows_halves
+      and brief.gives_one_each == @gives_one_each
   }
 
   // The figures are just those that were typed, and in a hundred squares, any rest of the whole.
@@ -169,7 +172,14 @@ pub fn Draft.brief(self) -> Brief? {
   }
 
   symbol = if @kind == :hundred { Symbol.square } else { @symbol }
-  Brief { story, space: try @space(), kind: @kind, allows_halves: @allows_halves, gives_one_each: @gives_one_each, symbol }
+  Brief {
+    story,
+    space: try @space(),
+    kind: @kind,
+    allows_halves: @allows_halves,
+    gives_one_each: @gives_one_each,
+    symbol,
+  }
 }
 
 pub fn numbered(pairs: [(Str, Str)]) -> List<Entry> {

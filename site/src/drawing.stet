@@ -2,6 +2,7 @@
 // drawn from this.
 import ./block { Block, Mark, are_legible }
 import ./inks { Ink }
+import ./story
 import ./symbols { Part, Symbol }
 import ./tally { Figure, Run }
 import ./trial { Layout, Trial }
@@ -71,10 +72,27 @@ pub fn Drawing.new(tried: Trial, layout: Layout, ink: Ink) -> Drawing {
     }
   }
 
-  // One who counts squares is out by less than one of them.
+  // One who counts squares is out by less than one of them, unless that figure had to give some up.
+  spec has_gifts = tried.brief.gives_one_each and any row in rows { row.would_vanish() }
   claim if tried.scale is :hundredths(total) {
     every i, figure in figures {
-      (halves_of(result.marks, i, figure) * total - 200 * figure.value).abs() < 2 * total
+      excess = halves_of(result.marks, i, figure) * total - 200 * figure.value
+      excess < 2 * total and (excess > -2 * total or (has_gifts and rows[i].gained < 0))
+    }
+  }
+
+  // With the switch on, every figure above zero has a square, and no true zero has. Each one that
+  // would have vanished has just one, really is less than that, and is named in the note.
+  claim if tried.scale is :hundredths(total) and tried.brief.gives_one_each {
+    every i, figure in figures {
+      (halves_of(result.marks, i, figure) > 0) == (figure.value > 0)
+        and if rows[i].would_vanish() {
+          halves_of(result.marks, i, figure) == 2
+            and 100 * figure.value < total
+            and story.owns_up_to_gift(tried.note, rows[i])
+        } else {
+          true
+        }
     }
   }
 

@@ -239,8 +239,13 @@ fn note_for(counts: [Count], given: [Count], is_exact: Bool, job: Job) -> Text {
   lost = vanished(counts)
   if lost.size == 1 { note += " {lost[0].name} is too small to show." }
   if lost.size > 1 { note += " {names(lost)} are too small to show." }
-  if given.size == 1 { note += " {given[0].name} is less than a square but is shown as one." }
-  if given.size > 1 { note += " {names(given)} are less than a square but are shown as one each." }
+  if given.size == 1 {
+    note += " {given[0].name} is less than a square but is shown as one."
+  }
+
+  if given.size > 1 {
+    note += " {names(given)} are less than a square but are shown as one each."
+  }
 
   for count in counts {
     for group in looking_equal(counts).filter(group => group[0] == count and count.halves > 0) {

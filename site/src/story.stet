@@ -96,6 +96,11 @@ pub spec fn owns_up_to(note: Str, flaw: Flaw) -> Bool {
   }
 }
 
+// The note names a figure that was given a square, and says that it's drawn too large.
+pub spec fn owns_up_to_gift(note: Str, row: Row) -> Bool {
+  names_all(note, [row]) and note.contains("less than a square") and note.contains("shown as one")
+}
+
 spec fn names_all(text: Str, rows: [Row]) -> Bool {
   every row in rows {
     text.contains(row.label)
@@ -107,6 +112,7 @@ spec fn names_all(text: Str, rows: [Row]) -> Bool {
 // The note that's printed under the chart. It's empty if the reader needs none.
 pub fn Story.note(self, scale: Scale, rows: [Row], flaws: [Flaw]) -> Text {
   claim every flaw in flaws { owns_up_to(result, flaw) }
+  claim every row in rows { row.gained <= 0 or owns_up_to_gift(result, row) }
 
   var sentences = List<Text>()
   if @whole is some(whole) and @signs.after != "%" {
@@ -136,6 +142,8 @@ table rounding_note(scale: Scale) -> Str {
 }
 
 fn gift_note(given: [Row]) -> Text {
+  claim every row in given { owns_up_to_gift(result, row) }
+
   if given.size == 1 {
     "{names(given)} is less than a square but is shown as one."
   } else {

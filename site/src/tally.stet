@@ -29,6 +29,11 @@ pub data Row {
 
 pub fn Row.was_given_a_square(self) -> Bool { @gained > 0 }
 
+// Its halves when the squares were first shared, before any were moved.
+pub spec fn Row.first_share(self) -> Int { @halves - @gained }
+
+pub spec fn Row.would_vanish(self) -> Bool { @value > 0 and @first_share() == 0 }
+
 // A half symbol takes up as much of the grid as a whole one.
 pub fn Row.places(self) -> Int { (@halves + 1) / 2 }
 
@@ -108,24 +113,41 @@ pub spec fn Tally.is_rounded_to(self, unit: Unit, allows_halves: Bool) -> Bool {
   }
 }
 
-// Each figure is less than one square from its exact share of the total.
+// As they were first shared, each figure is less than one square from its exact share of the total.
 pub spec fn Tally.has_fair_shares_of(self, total: Int) -> Bool {
-  every row in @rows { (200 * row.value - row.halves * total).abs() < 2 * total }
+  every row in @rows {
+    (200 * row.value - row.first_share() * total).abs() < 2 * total
+  }
 }
 
-// No figure could give a square to another and leave the two of them nearer their exact shares.
+// Nor could one have given a square to another, and left the two of them nearer their exact shares.
 pub spec fn Tally.favors_largest_remainders(self, total: Int) -> Bool {
   every giver in @rows {
     every taker in @rows {
-      200 * taker.value - taker.halves * total <= 200 * giver.value - (giver.halves - 2) * total
+      200 * taker.value - taker.first_share() * total
+        <= 200 * giver.value - (giver.first_share() - 2) * total
     }
+  }
+}
+
+pub spec fn Tally.moves_none(self) -> Bool {
+  every row in @rows { row.gained == 0 }
+}
+
+// Just the figures that would vanish are given a square, and one only gives while it has the most.
+pub spec fn Tally.gives_one_each(self) -> Bool {
+  @rows.sum(row => row.gained) == 0 and every row in @rows {
+    (row.halves > 0) == (row.value > 0)
+      and row.gained % 2 == 0
+      and (if row.would_vanish() { row.gained == 2 } else { row.gained <= 0 })
+      and (row.gained >= 0 or every other in @rows { other.halves <= row.halves + 2 })
   }
 }
 
 // Rounds each figure to the nearest symbol, or the nearest half of one.
 pub fn Tally.in_units(figures: [Figure], unit: Unit, allows_halves: Bool) -> Tally {
   claim result.is_of(figures)
-  claim result.is_rounded_to(unit, allows_halves)
+  claim result.is_rounded_to(unit, allows_halves) and result.moves_none()
 
   Tally {
     rows: figures.map(figure => figure.with_halves(round(figure.value, unit, allows_halves))),
@@ -142,6 +164,7 @@ pub fn Tally.in_hundredths(figures: Figures, gives_one_each: Bool = false) -> Ta
   claim result.is_a_hundred()
   claim result.has_fair_shares_of(figures.sum(figure => figure.value))
   claim result.favors_largest_remainders(figures.sum(figure => figure.value))
+  claim if gives_one_each { result.gives_one_each() } else { result.moves_none() }
 
   values = figures.map(figure => figure.value)
   shared = apportion(values)

@@ -34,6 +34,15 @@ spec fn Brief.calls_for(self, scale: Scale) -> Bool {
   }
 }
 
+// Squares are moved only in a hundred squares that have the switch on.
+spec fn Brief.is_heeded_by(self, counted: Tally) -> Bool {
+  if @kind == :hundred and @gives_one_each {
+    counted.gives_one_each()
+  } else {
+    counted.moves_none()
+  }
+}
+
 // The grid has a place for each symbol that was counted, and none is too narrow.
 spec fn holds(shape: Grid, scale: Scale, runs: [Run], symbol: Symbol) -> Bool {
   match scale {
@@ -83,11 +92,16 @@ pub type Trial {
   claim @brief.calls_for(@scale)
   // The symbols are counted at the scale that the key was set for.
   claim @scale.gives(@tally)
+  claim @brief.is_heeded_by(@tally)
+  // If nothing would vanish, the switch moves nothing.
+  claim @tally.moves_none() or any row in @tally.rows { row.would_vanish() }
   claim @header == captions.header(@brief.story, @scale, @brief.symbol, @brief.space)
   claim flaws.leaves_none_out(@flaws, @tally.rows)
   claim every flaw in @flaws { flaw.is_true_of(@tally.rows) }
-  // The note owns up to each flaw, and it's what the footer was set from.
+  // The note owns up to each flaw and each square that was given, and it's what the footer was set
+  // from.
   claim every flaw in @flaws { story.owns_up_to(@note, flaw) }
+  claim every row in @tally.rows { row.gained <= 0 or story.owns_up_to_gift(@note, row) }
   claim @footer == captions.footer(@brief.story, @note, @brief.space.width)
   claim @vanished_count() == distortion.lost_figures(@tally.rows)
   claim @flaws.size - @vanished_count() == flaws.misleading_groups(@tally.rows)
@@ -153,6 +167,7 @@ proof fn others_are_lost(rows: [Row], at: Size) {
 pub fn Trial.new(id: Int, brief: Brief, scale: Scale, counted: Tally, proposed: [Grid]) -> Trial {
   proved require brief.calls_for(scale)
   proved require counted.is_of(brief.story.figures_and_whole()) and scale.gives(counted)
+  proved require brief.is_heeded_by(counted)
   proved require every shape in proposed { holds(shape, scale, counted.runs(), brief.symbol) }
   proved require if scale is :units(_, _) {
     every shape in proposed { shape.has_only_words() }
