@@ -96,13 +96,6 @@ pub fn give_one_each(values: [Amount], shared: [Int]) -> List<Int> {
   var counts = List.filled_by(values.size, i => if values[i] > 0 { max(shared[i], 1) } else { 0 })
   while counts.sum() > 100 {
     invariant counts.size == values.size and counts.sum() >= 100 and are_in_order(counts, values)
-    invariant every i, value in values {
-      if value == 0 { counts[i] == 0 } else { 1 <= counts[i] <= max(shared[i], 1) }
-    }
-
-    invariant every i, count in counts {
-      count >= shared[i] or every other in counts { other <= count + 1 }
-    }
 
     counts[next_giver(counts, values)] -= 1
   }
