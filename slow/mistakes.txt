@@ -256,3 +256,27 @@ figures_form.stet, figures_form.tests: a new list keeps the unit that was chosen
 examples.stet, whole.tests: a new chart keeps the last one's name for the rest
 - rest_name: "",
 + rest_name: last.rest_name,
+
+apportion.stet, apportion.tests: of two equal values, the earlier gives a square
+- values[i] <= values[giver]
++ values[i] < values[giver]
+
+story.stet, svg_file.tests: the note says that a giver was given a square
+- row => row.was_given_a_square()
++ row => row.gained != 0
+
+story.stet, one_each.tests: the note names a small figure that won its square in the sharing
+- row => row.was_given_a_square()
++ row => row.halves == 2 and scale.change(row).fraction() > 0.0
+
+space_form.stet, one_each.tests: the switch for one square each shows whether halves are allowed
+- is_on={desk.draft.gives_one_each}
++ is_on={desk.draft.allows_halves}
+
+examples.stet, one_each.tests: a new chart forgets to give one square each
+- out_of: "",
++ out_of: "", gives_one_each: false,
+
+change_tables.stet, one_each.tests: the change to a figure that was given a square is cut off
+- letters={@letters}
++ letters={min(@letters, 7)}
