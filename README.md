@@ -7,7 +7,8 @@ for, so that a chart fits its column and distorts the figures least.
    they're part of a whole, give it in "Out of", and the rest is drawn in pale gray.
 2. Give the width, the depth and the smallest legible symbol, and say whether halves are allowed.
 3. Choose rows of symbols or a hundred squares, and pick one of the best three charts. The tables
-   show what rounding does to each figure and comparison, and what more depth would buy.
+   show what rounding does to each figure and comparison, and what more depth would buy. In a
+   hundred squares, "At least one square each" keeps a tiny figure from vanishing.
 4. Copy the key and the note, or download the chart as an SVG file at its printed size.
 
 It has no server, and keeps your draft and your last ten charts in the browser. It's written in
@@ -153,7 +154,8 @@ The rest counts as a figure in all of them, and so does the whole in those about
 | Proved | Where | Only tested |
 |-|-|-|
 | A hundred-square chart has exactly 100 squares, and all are whole. | tally, drawing | That they fill their rectangle, and that each figure has its own color |
-| Each figure's squares are less than one from its exact share of the total, and spare squares go to the largest remainders. | apportion, tally, drawing | Who wins a tie, and how the key words the total |
+| As they're first shared, each figure's squares are less than one from its exact share of the total, and spare squares go to the largest remainders. Those are the squares that are drawn, unless "At least one square each" is on and something would vanish. It moves nothing in rows. | apportion, tally, trial, drawing | Who wins a tie, how the key words the total, and that the rest of the file is the same if no square moves |
+| With that switch on, every figure above zero has a square, and no true zero has. Just those that would vanish gain one, each is really less than a square, and the note names it and says so. A figure that gave ends at most one square behind any other. | apportion, tally, story, trial, drawing | Which of two equal values gives, the rest of the note's wording, that it names no other figure, and that the switch is shown, saved and undone |
 | A larger value never gets fewer symbols than a smaller one. | tally, drawing | That each row of symbols is next to its own label |
 | In rows, each figure gets the nearest symbol, or the nearest half if the form allows halves, at the unit that its key is set for. | draft, search, trial, story, drawing | How the unit is written, and that the key's words are all in the drawing |
 | The check on a whole passes just when it's large enough, and is 100 if it's a percentage. A whole that fails it, or can't be read, gives no chart. In a hundred squares, the figures and any rest add up to it. | whole, draft | Reading it and its sign, that one which passes is never refused, the message, the button, and the rest's name |
@@ -170,14 +172,16 @@ The rest counts as a figure in all of them, and so does the whole in those about
 
 How numbers and money are written, where lines break, the tables, undo, saving and the rest of the
 page are only tested. The limits on a type, such as that no depth is below zero, are checked at run
-time wherever they aren't proved.
+time wherever they aren't proved. So is that there are no more figures than squares to give them,
+which the form's limit of twelve sees to.
 
 ### How the rest is tested
 
 - **Proofreading.** For generated figures, wholes and spaces, svg_file.tests reads each chart's file
   back, counts its symbols, and works out what its key and note should say. warnings.tests does that
   with the page's own download, and expects the picture, warnings and badges on the screen to agree.
-  It also takes the tip about more room, and counts what that gained.
+  It also takes the tip about more room, and counts what that gained. With "At least one square
+  each", both expect the exact counts that a plain model gives.
 - **A plain model** in search.tests gives the units, their ranking and the next better chart.
 - **Pastes, earlier charts and line breaks** have plain models too. figures_form.tests makes
   generated pastes into generated forms, masthead.tests takes generated steps in two tabs, and
