@@ -135,12 +135,37 @@ test "taking the tip does what it says, whichever chart was in use" (drawn_job: 
   set_time_limit(120s)
 
   // A shallow space leaves room for a tip.
-  job = Job { ..drawn_job, kind: :rows, depth: 255 - drawn_job.depth }
+  expect_true_tip(Job { ..drawn_job, kind: :rows, depth: 255 - drawn_job.depth }, chart)
+}
+
+// Generated jobs seldom get this tip.
+test "so does a tip that only tells more values apart" {
+  job = Job {
+    first: 41,
+    others: [:just_over_the_last, :of(41, :tens)],
+    kind: :rows,
+    allows_halves: false,
+    gives_one_each: false,
+    symbol: :person,
+    ink: :red,
+    depth: 255,
+    has_words: false,
+  }
+
+  tab = open_draft(job.draft())
+  expect tab.has_text(css(".tip"), "would tell more values apart.")
+  in_use = other_charts(tab).size
+  tab.close()
+  expect_true_tip(job, in_use)
+}
+
+// `chart` is which of the other charts to use first. One past the last keeps the best.
+fn expect_true_tip(job: Job, chart: Int) {
   tab = open_draft(job.draft())
   if tab.count(css(".no-chart button")) > 0 { tab.click(css(".no-chart button")) }
   if tab.count(css(".tip")) == 0 { return }
   others = other_charts(tab)
-  if others.get(Int(chart) % (others.size + 1)) is some(button) { tab.click(button) }
+  if others.get(chart % (others.size + 1)) is some(button) { tab.click(button) }
   tip = tab.texts(css(".tip"))[0]
   before = faults_in_use(tab, job)
   tab.click(css(".tip button"))
