@@ -146,34 +146,45 @@ Stet, whose pages are experimental, and it has only been tried in Chromium.
 
 ## The rules that it keeps
 
-These are proved, for every call that returns. The files are in site/src. The proofs run from the
-figures that were read from the form to the drawing, which says where each symbol and word goes.
-**That the screen and the downloaded file show that drawing, and the warnings, is only tested.**
-The rest counts as a figure in all of them, and so does the whole in those about flaws and ranking.
+The proofs cover the way from the figures, once they've been read, to the drawing, which says where
+each symbol and word goes. They hold whenever the code finishes. These parts are **only tested**,
+for every rule below:
+
+- **Reading the form:** that each name, value, length and "Out of" is read as it was typed.
+- **Showing the answer:** that the screen and the downloaded file show the drawing, and that the
+  screen shows the warnings.
+- **The wording:** that the key, labels and note reach the drawing complete, and that their numbers
+  are written correctly. Where a warning or the note "says" something below, it's proved to contain
+  the names and a phrase such as "look equal". That they're in one sentence, with no wrong names,
+  is only tested.
+- **Finding a chart:** that one is offered whenever one could fit.
+
+In the table, "the switch" is "At least one square each". The rest counts as a figure, and so does
+the whole in the rules about warnings and ranking. The files are in site/src.
 
 | Proved | Where | Only tested |
 |-|-|-|
 | A hundred-square chart has exactly 100 squares, and all are whole. | tally, drawing | That they fill their rectangle, and that each figure has its own color |
-| As they're first shared, each figure's squares are less than one from its exact share of the total, and spare squares go to the largest remainders. Those are the squares that are drawn, unless "At least one square each" is on and something would vanish. It moves nothing in rows. | apportion, tally, trial, drawing | Who wins a tie, how the key words the total, and that the rest of the file is the same if no square moves |
-| With that switch on, every figure above zero has a square, and no true zero has. Just those that would vanish gain one, each is really less than a square, and the note names it and says so. A figure that gave ends at most one square behind any other. | apportion, tally, story, trial, drawing | Which of two equal values gives, the rest of the note's wording, that it names no other figure, and that the switch is shown, saved and undone |
+| Each figure's squares are less than one from its exact share, and spare squares go to the largest remainders. Only the switch changes that, and only if something would vanish. It moves nothing in rows. | apportion, tally, trial, drawing | Who wins a tie, and that the switch leaves the file the same if no square moves |
+| With the switch on, every figure above zero has a square, and no true zero has. Only a figure that would vanish is given one. It really is less than a square, and the note says so. A figure that gives ends at most one square behind any other. | apportion, tally, story, trial, drawing | Which of two equal values gives, and that the switch is shown, saved and undone |
 | A larger value never gets fewer symbols than a smaller one. | tally, drawing | That each row of symbols is next to its own label |
-| In rows, each figure gets the nearest symbol, or the nearest half if the form allows halves, at the unit that its key is set for. | draft, search, trial, story, drawing | How the unit is written, and that the key's words are all in the drawing |
-| The check on a whole passes just when it's large enough, and is 100 if it's a percentage. A whole that fails it, or can't be read, gives no chart. In a hundred squares, the figures and any rest add up to it. | whole, draft | Reading it and its sign, that one which passes is never refused, the message, the button, and the rest's name |
-| Ink and pale together make exactly the whole: a hundred squares, or in every row the whole's own number of symbols, rounded as a figure is. Only the rest, and what follows a figure in its row, are pale. With "Out of" empty, no figure's symbol is. | draft, tally, trial, drawing | That the ink comes first, that a pale half meets its half in ink, the gray itself, the colors in the key and legend, and the note's first sentence |
-| A figure that's less than the whole fills its row only if a flaw has them both, and gets all hundred squares only if a flaw says that something has vanished. The next two rules cover that flaw. | trial, drawing | When "the rest" and "the whole" have a capital |
-| Every figure that vanishes, and every group of different values that look equal or of equal ones that don't, is found, with no false alarms. | flaws, trial | The badges that count them |
-| Each such flaw's warning names its figures and says what's wrong. So does the note, though it needn't add that figures with no symbols look equal. | story, trial | The rest of their wording, that they name no other figure, and that the note's words are all in the drawing |
-| By its measurements, every chart that's offered fits the space with its words and its key, and its grid's symbols or squares are legible. None of those runs past the right edge, or into the room that's kept for the note. | grid, trial, drawing | That the words and the key are where they were measured, the top and left edges, that nothing overlaps, and that an offer of more depth is just enough |
-| No symbol that's placed in a chart of rows, the key's included, is smaller than the smallest legible one. | trial, drawing | That the key has a symbol, its exact size and centering, and that the screen and the file keep those sizes, to a hundredth of a point |
-| Every chart that was tried and fits is ranked by its distortion, which distortion.stet defines apart from the code. A tie goes to the one that was tried first. None loses fewer figures than the best, or as few with a smaller worst change, or with the same and fewer pairs that mislead. | distortion, scale, flaws, search | Which units and grids are tried, and in what order, that each one that could fit is offered, and the tip about more room |
-| As many entries are charted or reported as have anything typed in them. | draft | Reading numbers and lengths |
-| Unless it replaces the whole list, a paste changes no row that it doesn't cover. Each name and value that are pasted together arrive in their row. The count of lost figures is zero only if no row that had something in it is gone or empty. | pasting | Pastes of one column, what empty rows clear, the exact count, that the page shows it, and when the chosen unit and grid stay |
-| A chart that's set aside goes to the top of the list just as it is. The rest keep their order, up to ten in all. None is lost but the tenth, or one that has all the same figures, words and settings as the new one. | earlier | Which charts are worth keeping, that none is listed twice, their titles, that the page sets one aside each time, and that it's saved and opens as it was |
+| In rows, each figure gets the nearest symbol at the chart's unit, or the nearest half if halves are allowed. | draft, search, trial, story, drawing | That the printed key gives that unit |
+| "Out of" is never ignored. There's no chart if it's too small, or if it isn't 100 with percentages. In a hundred squares, the figures and any rest add up to it. | whole, draft | That one which can't be read gives no chart, that a good one is never refused, the message, the button, and the rest's name |
+| Ink and pale together make the whole: a hundred squares, or in every row the whole's own symbols, rounded as a figure's are. Only the rest, and what follows a figure in its row, are pale. With "Out of" empty, no figure's symbol is. | draft, tally, trial, drawing | That the ink comes first, that a pale half meets its half in ink, the gray itself, the colors in the key and legend, and the note's first sentence |
+| If a figure is less than the whole but fills its row, the page says that they look equal. If it gets all hundred squares, the page says that something has vanished. | trial, drawing | When "the rest" and "the whole" have a capital |
+| If a figure vanishes, different values look equal, or equal ones look different, a warning says so. There are no false alarms. | flaws, story, trial | The badges that count them |
+| The note says so too, though it needn't add that figures with no symbols look equal. | story, trial | Its sentences about rounding and scaled percentages |
+| By the page's own measurements, every chart that's offered fits the space with its words and key. The symbols or squares in its grid are at least as tall as the smallest legible one. None runs past the right edge, or into the note's room. | grid, trial, drawing | The widths of letters, that the words and key are where they were measured, the top and left edges, that nothing overlaps, and that an offer of more depth is just enough |
+| In rows, the key's symbol is also at least as tall as the smallest legible one. | trial, drawing | That the key has a symbol, its exact size and centering, and that the screen and the file keep all sizes to a hundredth of a point |
+| Of the charts that were tried and fit, the one that's ranked best has the least distortion, as defined above, and the others follow in order. A tie goes to the one that was tried first. | distortion, scale, flaws, search | Which units and grids are tried and in what order, which chart is in use, and the tip about more room, which doesn't always choose the best (see REVIEWS.md) |
+| The figures that are charted and those that are reported as left out add up to the number of rows with anything typed in them. | draft | That they're the right ones, and that one which is left out stops the download |
+| Unless it replaces the whole list, a paste changes no row that it doesn't cover. If it's accepted, each name and value that are pasted together arrive in their row. | pasting | Splitting the clipboard into cells, which pastes are refused, pastes of one column, what empty rows clear, and when the chosen unit and grid stay |
+| If a paste removes a filled row or leaves it wholly empty, it's counted as losing a figure. A row that's overwritten, or loses just its name or its value, isn't counted. | pasting | The exact count, and that the page shows it |
+| A chart that's set aside goes to the top of the list just as it is. The others keep their order, up to ten in all. None is dropped but the tenth, or one with all the same figures, words and settings as the new one. | earlier | Which charts are worth keeping, that none is listed twice, their titles, that the page sets one aside each time, and that it's saved and opens as it was |
 
-How numbers and money are written, where lines break, the tables, undo, saving and the rest of the
-page are only tested. The limits on a type, such as that no depth is below zero, are checked at run
-time wherever they aren't proved. So is that there are no more figures than squares to give them,
-which the form's limit of twelve sees to.
+Line breaks, the tables, Undo, saving and everything else on the page are only tested. Some limits
+are checked as the page runs, and aren't proved, such as that no depth is below zero, and that there
+are no more figures than squares.
 
 ### How the rest is tested
 
