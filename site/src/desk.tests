@@ -1,5 +1,5 @@
-import test_tabs { css, open_tab }
-import ./reading { chart_words, pick }
+import test_tabs { BrowserTab, css, open_tab, role }
+import ./reading { begin_chart, chart_words, form_rows, pick }
 
 with test_tabs
 
@@ -30,6 +30,56 @@ test "typing after an undo is a new step" {
     tab.click("Undo")
     expect tab.value("Value 1") == "4,820"
   }
+}
+
+fn erase(tab: BrowserTab, field: Str) {
+  tab.press_in(field, "ctrl+a")
+  tab.press("backspace")
+}
+
+test "the keys undo a paste and then a deletion, and redo both" {
+  mod = each("ctrl", "meta")
+  tab = open_tab("/")
+  erase(tab, "Value 2")
+  tab.paste("Value 1", "50\n40\n30\n")
+  for (keys, values) in [
+    ("z", "4,820 |  | 2,040"),
+    ("z", "4,820 | 3,150 | 2,040"),
+    ("z", "4,820 | 3,150 | 2,040"),
+    ("shift+z", "4,820 |  | 2,040"),
+    ("y", "50 | 40 | 30"),
+    ("y", "50 | 40 | 30"),
+  ] {
+    tab.press("{mod}+{keys}")
+    expect [1, 2, 3].map(row => tab.value("Value {row}")).join(" | ") == values
+  }
+}
+
+test "Ctrl+Z brings back a removed figure, and has nothing to undo after a reload" {
+  tab = open_tab("/")
+  tab.type("Value 2", "3300")
+  tab.click("Remove figure 5")
+  tab.press("ctrl+z")
+  expect tab.value("Name 5") == "Hillcrest" and tab.value("Value 2") == "3300"
+  tab.press("ctrl+z")
+  rows = form_rows(tab)
+  expect rows[1] == "Northgate 3,150"
+  tab.reload()
+  tab.press_in("Value 2", "ctrl+z")
+  expect form_rows(tab) == rows
+}
+
+test "Ctrl+Z carries nothing from one chart into another" {
+  tab = open_tab("/")
+  begin_chart(tab, [("Leeds", "150"), ("York", "50")])
+  begin_chart(tab, [("Cats", "70"), ("Dogs", "45")])
+  erase(tab, "Value 2")
+  tab.click("Earlier charts")
+  tab.click(role(:menuitem, "Leeds"))
+  tab.press("ctrl+z")
+  expect form_rows(tab)[..2] == ["Cats 70", "Dogs"]
+  tab.click("Redo")
+  expect form_rows(tab)[..2] == ["Leeds 150", "York 50"]
 }
 
 test "a new chart clears the figures and the words, and keeps the space" {
