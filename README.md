@@ -15,7 +15,7 @@ It has no server, and keeps your draft and your last ten charts in the browser. 
 Stet, whose pages are experimental, and it has only been tried in Chromium.
 
     stet run --watch    # serves the page, and needs Node 22.15 or later
-    stet test           # runs the tests
+    stet test           # runs the tests, and with --scripts those in test/ too
     stet prove          # proves the claims
     stet release        # writes the site to site/dist
 
@@ -85,6 +85,13 @@ Stet, whose pages are experimental, and it has only been tried in Chromium.
 - If a paste removes rows that had something in them, or leaves them wholly empty, a message says
   how many, and that Undo brings them back. Rows that get new text don't count.
 - A paste keeps the chosen unit and grid, as typing does, unless it replaces the whole list.
+
+## Undo
+
+- Ctrl+Z does just what the Undo button does, wherever the focus is, and Ctrl+Shift+Z and Ctrl+Y do
+  what Redo does. Cmd counts as Ctrl. With no step to take, nothing changes.
+- Undo and Redo in the browser's own menus do the same, or nothing, since it's the browser that
+  decides when to offer them. Its own history of a field is never used.
 
 ## Earlier charts
 
@@ -197,6 +204,8 @@ are no more figures than squares.
 - **Pastes, earlier charts and line breaks** have plain models too. figures_form.tests makes
   generated pastes into generated forms, masthead.tests takes generated steps in two tabs, and
   typeset.tests wraps generated words.
+- **Undo.** `test/undo.py` mixes random edits with every route to Undo and Redo in Chromium, and
+  expects each to give the form that came before or after.
 - **Overlaps.** drawing.tests tries every grid of every chart, in both kinds, with halves and
   without, and at each depth that's offered. It goes by the page's own widths for letters.
   results.tests compares those with Chromium's, for the common Latin, Greek and Cyrillic ones.
@@ -207,6 +216,7 @@ are no more figures than squares.
 ## Stet's parts
 
 The page uses the starter's look, data_table, sortable, undo, icons, tabs, menus, toasts and
-tooltips. It leaves out dialog, since a change can be undone and a chart is set aside, and panes,
+tooltips. From shortcuts it takes just the names of keys, since its listener leaves Ctrl+Z to a
+text field. It leaves out dialog, since a change can be undone and a chart is set aside, and panes,
 since the form has one useful width and goes above the results on a phone. The charts' symbols
 aren't from icons, whose line drawings can't be cut in half or written to a file.

@@ -49,7 +49,7 @@ pub view FiguresForm() {
       <input
         placeholder="people, homes…"
         value={desk.draft.noun}
-        on.input={desk.apply(:typed(:noun, value))}
+        on.input={desk.type_in(:noun, event, value)}
       />
     </label>
   </section>
@@ -63,7 +63,7 @@ view WholeFields() {
       aria-invalid={desk.whole_advice is not none}
       aria-describedby="whole-advice"
       value={desk.draft.out_of}
-      on.input={desk.apply(:typed(:out_of, value))}
+      on.input={desk.type_in(:out_of, event, value)}
     />
   </label>
   if desk.whole_advice is some(advice) {
@@ -75,7 +75,7 @@ view WholeFields() {
       <input
         placeholder={tally.rest_name}
         value={desk.draft.rest_name}
-        on.input={desk.apply(:typed(:rest_name, value))}
+        on.input={desk.type_in(:rest_name, event, value)}
       />
     </label>
   }
@@ -97,7 +97,7 @@ view EntryRow(entry: Entry, number: Int) {
     if input.input_type == "insertFromPaste" and text.is_blank() and other_cell.is_blank() {
       paste_cells(number - 1, column, [[text]])
     } else {
-      desk.apply(:typed(if column == :names { :label(entry.id) } else { :value(entry.id) }, text))
+      desk.type_in(if column == :names { :label(entry.id) } else { :value(entry.id) }, input, text)
     }
   }
 
@@ -149,10 +149,10 @@ pub view WordsForm() {
     <h2>"The words"</h2>
     <label>
       "Headline"
-      <input value={desk.draft.headline} on.input={desk.apply(:typed(:headline, value))}/>
+      <input value={desk.draft.headline} on.input={desk.type_in(:headline, event, value)}/>
     </label>
     <label>
-      "Source" <input value={desk.draft.source} on.input={desk.apply(:typed(:source, value))}/>
+      "Source" <input value={desk.draft.source} on.input={desk.type_in(:source, event, value)}/>
     </label>
   </section>
 }

@@ -76,7 +76,7 @@ view LengthField(label: Str, field: Field, text: Text, least: Int, most: Int, st
       aria-label={label}
       aria-invalid={@length is none}
       value={text}
-      on.input={desk.apply(:typed(field, value))}
+      on.input={desk.type_in(field, event, value)}
     />
     if @length is none {
       <small class="advice" role="alert">"Give a length from 1 mm to 1000 mm."</small>
