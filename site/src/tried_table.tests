@@ -1,5 +1,5 @@
 import test_tabs { css, open_tab }
-import ./reading { chart_words, enter, table_rows }
+import ./reading { begin_chart, chart_words, enter, table_rows, warnings }
 
 with test_tabs
 
@@ -32,6 +32,27 @@ test "the tip says when more depth would bring back a figure, and it does" {
   expect tab.has_text(css(".tip"), "With more room, 1 = 10 would bring back 1 lost figure.")
   tab.click(css(".tip button"))
   expect chart_words(tab)[1] == "= 10 homes" and tab.count(css(".caution")) == 0
+}
+
+test "the tip chooses the best of the charts that its depth allows, and a row's button its own" {
+  tab = open_tab("/")
+  begin_chart(tab, [
+    ("A", "4810"), ("B", "4660"), ("C", "3800"), ("D", "450"), ("E", "370"), ("F", "250"),
+  ])
+  for (field, length) in [("Width", "152"), ("Depth", "60"), ("Smallest symbol", "6")] {
+    tab.type(field, length)
+  }
+
+  expect tab.texts(css(".tip"))
+    == ["With more room, 1 = 250 would bring back 3 lost figures. Make it 64 mm deep"]
+  tab.click(css(".tip button"))
+  expect tab.texts(css(".candidate[aria-pressed=true] .kicker")) == ["Best"]
+  expect tab.texts(css("#figures tbody tr > :nth-child(3)")) == ["19", "18½", "15", "2", "1½", "1"]
+  expect tab.value("Depth") == "64 mm" and warnings(tab) == []
+
+  tab.click("Undo")
+  tab.click("Make it 64 mm deep, for 1 = 1,000")
+  expect chart_words(tab)[0] == "= 1,000"
 }
 
 test "an offer of more depth gives its own chart, though a better one fits too" {
