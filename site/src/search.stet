@@ -64,6 +64,23 @@ pub fn rank(trials: [Trial]) -> List<Trial> {
 
 // Of the trials that would beat `best` if they fitted, returns the one that needs the least depth.
 pub fn next_better(trials: [Trial], best: Trial) -> Trial? {
+  // The offer is an improvement, and no chart that would fit its depth has less distortion.
+  claim if result is some(offer) {
+    trials.has(offer)
+      and score(offer) < score(best)
+      and offer.depth_to_ask_for() is some(depth)
+      and every other in trials {
+        if other.would_fit(depth) { score(offer) <= score(other) }
+      }
+  }
+
+  // If some depth would allow an improvement, there's an offer, and it asks for no more than that.
+  claim every other in trials {
+    if score(other) < score(best) and other.depth_to_ask_for() is some(depth) {
+      result is some(offer) and offer.would_fit(depth)
+    }
+  }
+
   better =
     trials.filter(tried => score(tried) < score(best) and tried.depth_to_ask_for() is not none)
   better.min_by(tried => tried.depth_needed else panic("it has a depth to ask for"))

@@ -64,6 +64,33 @@ test "the depth that a trial asks for is just enough" {
   }
 }
 
+// Charts share a depth when each row is one line, so these figures are few and the column is wide.
+type Ordinary = List<u16> where 1 <= it.size <= 6
+
+fn best_at(asked: Brief, depth: Int) -> Trial? {
+  rank(try_all(Brief { ..asked, space: Space { ..asked.space, depth: Length(depth) } })).first()
+}
+
+test "each tip in turn is the best chart at its depth, and a millimetre less gains nothing" (
+  figures: Ordinary,
+  width: u8,
+  allows_halves: Bool,
+) {
+  values = figures.map(figure => 4810 - Int(figure) * 37 % 4800)
+  asked = Brief { ..brief(values, 300 - Int(width), 1), allows_halves }
+  trials = try_all(asked)
+  least_depth = trials.filter_map(tried => tried.depth_to_ask_for()).min() else return
+  var best = best_at(asked, least_depth) else panic("that depth was asked for")
+  while next_better(trials, best) is some(offer) {
+    depth = offer.depth_to_ask_for() else panic("an offer has a depth")
+    expect best_at(asked, depth)?.id == offer.id
+    expect best_at(asked, depth - mm).map(tried => score(tried)) == score(best)
+    best = offer
+  }
+
+  expect best_at(asked, 1000 * mm).map(tried => score(tried)) == score(best)
+}
+
 test "no depth helps a column that's narrower than its words" {
   expect try_all(brief([1_234_567], 9, 1000)).all(tried => tried.depth_needed is none)
 }

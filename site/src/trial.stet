@@ -225,6 +225,10 @@ pub fn Trial.fits(self) -> Bool { not @layouts.is_empty() }
 // The depth that's needed, in whole millimetres. It's none if no page is that deep.
 pub fn Trial.depth_to_ask_for(self) -> Length? { Length.of((try @depth_needed).ceil_div(mm) * mm) }
 
+pub spec fn Trial.would_fit(self, depth: Int) -> Bool {
+  @depth_needed is some(needed) and 0 < needed <= depth
+}
+
 // Returns the position of the layout that has this shape, or else of the best one.
 pub fn Trial.find_layout(self, shape: Shape?) -> Size {
   @layouts.find_where(layout => layout.grid.shape() == shape) else 0
