@@ -144,8 +144,9 @@ Stet, whose pages are experimental, and it has only been tried in Chromium.
   commas or by spaces, but not both.
 - **A point always marks decimals, and a sign that's typed once goes for every figure.** So "4.820"
   is 4.82, and "0.41" next to "35%" is 0.41%. The labels show what was read, but there's no query.
-- **The tip about more room** offers the shallowest chart that beats all that fit, and says what it
-  gains over the one in use.
+- **The tip about more room** offers the least depth, in whole millimetres, at which a better chart
+  fits. It names and chooses the chart that's "Best" at that depth, and says what it gains over the
+  one in use. A button in "Everything that was tried" chooses its own row.
 - **Money** in $, £, €, ¥ or ₹ has two decimals if it isn't whole, or three if it needs them, as in
   £6.50 and £1.459. If any figure isn't whole, the whole figures get two as well, as in £5.00. Any
   other whole sum has none, such as a unit, a total or what a row looks like. Short forms such as
@@ -183,7 +184,8 @@ the whole in the rules about warnings and ranking. The files are in site/src.
 | The note says so too, though it needn't add that figures with no symbols look equal. | story, trial | Its sentences about rounding and scaled percentages |
 | By the page's own measurements, every chart that's offered fits the space with its words and key. The symbols or squares in its grid are at least as tall as the smallest legible one. None runs past the right edge, or into the note's room. | grid, trial, drawing | The widths of letters, that the words and key are where they were measured, the top and left edges, that nothing overlaps, and that an offer of more depth is just enough |
 | In rows, the key's symbol is also at least as tall as the smallest legible one. | trial, drawing | That the key has a symbol, its exact size and centering, and that the screen and the file keep all sizes to a hundredth of a point |
-| Of the charts that were tried and fit, the one that's ranked best has the least distortion, as defined above, and the others follow in order. A tie goes to the one that was tried first. | distortion, scale, flaws, search | Which units and grids are tried and in what order, which chart is in use, and the tip about more room, which doesn't always choose the best (see REVIEWS.md) |
+| Of the charts that were tried and fit, the one that's ranked best has the least distortion, as defined above, and the others follow in order. A tie goes to the one that was tried first. | distortion, scale, flaws, search | Which units and grids are tried and in what order, and which chart is in use |
+| Going by the depth that each chart is said to need, the tip about more room asks for the least that allows a better chart, and none that would fit there has less distortion than the one it offers. | search | That those depths are right, who wins a tie, the tip's words, and that its button puts that chart in use |
 | The figures that are charted and those that are reported as left out add up to the number of rows with anything typed in them. | draft | That they're the right ones, and that one which is left out stops the download |
 | Unless it replaces the whole list, a paste changes no row that it doesn't cover. If it's accepted, each name and value that are pasted together arrive in their row. | pasting | Splitting the clipboard into cells, which pastes are refused, pastes of one column, what empty rows clear, and when the chosen unit and grid stay |
 | If a paste removes a filled row or leaves it wholly empty, it's counted as losing a figure. A row that's overwritten, or loses just its name or its value, isn't counted. | pasting | The exact count, and that the page shows it |

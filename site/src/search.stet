@@ -62,7 +62,8 @@ pub fn rank(trials: [Trial]) -> List<Trial> {
   trials.filter(tried => tried.fits()).sorted_by(tried => score(tried))
 }
 
-// Of the trials that would beat `best` if they fitted, returns the one that needs the least depth.
+// Finds the least depth, in whole millimetres, at which some trial would beat `best`, and returns
+// the one that would be ranked first there.
 pub fn next_better(trials: [Trial], best: Trial) -> Trial? {
   // The offer is an improvement, and no chart that would fit its depth has less distortion.
   claim if result is some(offer) {
@@ -83,7 +84,7 @@ pub fn next_better(trials: [Trial], best: Trial) -> Trial? {
 
   better =
     trials.filter(tried => score(tried) < score(best) and tried.depth_to_ask_for() is not none)
-  better.min_by(tried => tried.depth_needed else panic("it has a depth to ask for"))
+  better.min_by(tried => (tried.depth_to_ask_for() else panic("it has a depth"), score(tried)))
 }
 
 // Values that look equal only break a tie, since it's better to draw 1,499 and 1,501 alike than as

@@ -167,7 +167,8 @@ test "the units that are tried, their order and the next better one match a plai
   offers = trials.filter(
     tried => scores[tried.id] < scores[best.id] and tried.depth_to_ask_for() is not none
   )
-  offered = next_better(trials, best)
-  expect offered?.depth_needed == offers.filter_map(tried => tried.depth_needed).min()
-  expect offered is none or offers.any(tried => tried.id == offered?.id)
+  least_depth = offers.filter_map(tried => tried.depth_to_ask_for()).min()
+  shallowest = offers.filter(tried => tried.depth_to_ask_for() == least_depth)
+  expect next_better(trials, best)?.id
+    == shallowest.map(tried => tried.id).min_by(unit => (scores[unit], -unit))
 }
