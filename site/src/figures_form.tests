@@ -1,8 +1,9 @@
 import json
 import test_tabs { css, open_tab }
-import ./draft { Draft, Entry }
+import ./draft { Draft, Entry, numbered }
 import ./grid { Shape }
-import ./reading { chart_words, form_rows, messages, open_draft }
+import ./printed
+import ./reading { chart_words, download, form_rows, messages, open_draft }
 
 with test_tabs
 
@@ -139,6 +140,46 @@ test "the empty rows below a spreadsheet's figures don't count toward twelve" {
   tab = open_tab("/")
   tab.paste("Name 1", "Leeds\t1,500\nYork\t500\n" + "\t\n".repeat(20))
   expect chart_words(tab)[2..] == ["Leeds", "1,500", "York", "500", "Source: made-up figures"]
+}
+
+test "a name from a cell of two lines keeps its words apart, and loses the cell's quotation marks" {
+  tab = open_tab("/")
+  tab.click("New chart")
+  tab.paste("Name 1", "\"Health and\nsocial care\"\t168\nSchools\t121\n")
+  tab.press_in("Name 1", "end")
+  tab.press("*")
+  name = "Health and social care*"
+  expect tab.value("Name 1") == name and chart_words(tab).has(name)
+  expect printed.read(download(tab)).words.any(line => line.text == name)
+
+  tab.click("Add a figure")
+  tab.click("Add a figure")
+  tab.paste("Name 3", "\"Roads and\n\nbridges\"\n")
+  tab.paste("Name 4", "\"Don't know\"")
+  expect form_rows(tab)[2..] == ["Roads and bridges", "\"Don't know\""]
+}
+
+test "a cell of two lines goes where the cursor is, and the cursor follows it" {
+  tab = open_tab("/")
+  tab.type("Name 1", "Dún , east")
+  for _ in 0..6 { tab.press("left") }
+  tab.paste("Name 1", "\"Laoghaire\nharbour\"\n")
+  tab.press("*")
+  expect tab.value("Name 1") == "Dún Laoghaire harbour*, east"
+}
+
+test "a name that was saved with a line break opens with a space" {
+  tab = open_draft(Draft { entries: numbered([("Health and\nsocial care", "168")]) })
+  expect form_rows(tab) == ["Health and social care 168"]
+}
+
+const two_lines = "A value has more than one line, so nothing was pasted."
+
+test "a value of two lines isn't read as one number" {
+  tab = open_tab("/")
+  (field, text) = each(("Name 1", "A\t\"482\n315\"\nB\t121\n"), ("Value 1", "\"482\n315\"\n"))
+  tab.paste(field, text)
+  expect messages(tab) == [two_lines] and form_rows(tab) == homes and tab.is_disabled("Undo")
 }
 
 // Which of a row's two cells have anything in them.
