@@ -49,6 +49,9 @@ pub data Readings {
 
 pub fn Entry.is_blank(self) -> Bool { @label.is_blank() and @value.is_blank() }
 
+// A field can't show a line break, and would run the words on each side of it together.
+pub fn is_one_line(text: Str) -> Bool { not text.has('\n') and not text.has('\r') }
+
 pub fn Draft.readings(self) -> Readings {
   // Every entry that has anything in it is either charted or reported.
   claim result.figures.size + result.left_out.size == @entries.count(entry => not entry.is_blank())

@@ -40,6 +40,11 @@ pub fn paste(take entries: List<Entry>, at: Size, column: Column, copied: [List<
     }
   }
 
+  // No paste puts a line break in a name.
+  claim if succeeds and every entry in old entries { draft.is_one_line(entry.label) } {
+    every entry in result.entries { draft.is_one_line(entry.label) }
+  }
+
   // Empty rows at the end clear the entries that they cover, but don't add any.
   last_filled = copied.find_last_where(cells => is_filled(cells)) else 0
   lines = copied[..min(copied.size, max(last_filled + 1, entries.size - at))]
