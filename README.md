@@ -84,6 +84,14 @@ Stet, whose pages are experimental, and it has only been tried in Chromium.
   the whole list.
 - If a paste removes rows that had something in them, or leaves them wholly empty, a message says
   how many, and that Undo brings them back. Rows that get new text don't count.
+- In a name, each run of line breaks becomes one space, and any at either end are dropped. That goes
+  for names in saved charts too. A line break is a line feed or a carriage return.
+- A cell of several lines that's pasted alone into a figure's name or value loses the spreadsheet's
+  quotation marks. In a name, it goes where the cursor is. One line that's pasted alone keeps its
+  own quotation marks.
+- If a value's cell has two or more filled lines, pasted alone or with others, nothing changes, and
+  a message says "A value has more than one line, so nothing was pasted." Dragged text isn't a cell,
+  and nor is a column that has only carriage returns between its lines.
 - A paste keeps the chosen unit and grid, as typing does, unless it replaces the whole list.
 
 ## Undo
@@ -187,11 +195,11 @@ the whole in the rules about warnings and ranking. The files are in site/src.
 | Of the charts that were tried and fit, the one that's ranked best has the least distortion, as defined above, and the others follow in order. A tie goes to the one that was tried first. | distortion, scale, flaws, search | Which units and grids are tried and in what order, and which chart is in use |
 | Going by the depth that each chart is said to need, the tip about more room asks for the least that allows a better chart, and none that would fit there has less distortion than the one it offers. | search | That those depths are right, who wins a tie, the tip's words, and that its button puts that chart in use |
 | The figures that are charted and those that are reported as left out add up to the number of rows with anything typed in them. | draft | That they're the right ones, and that one which is left out stops the download |
-| Unless it replaces the whole list, a paste changes no row that it doesn't cover. If it's accepted, each name and value that are pasted together arrive in their row. | pasting | Splitting the clipboard into cells, which pastes are refused, pastes of one column, what empty rows clear, and when the chosen unit and grid stay |
+| Unless it replaces the whole list, a paste changes no row that it doesn't cover. If it's accepted, each name and value that are pasted together arrive in their row, unchanged unless they have a line break. Pasted cells put no line break in a name. | pasting, draft | Splitting the clipboard into cells, which pastes are refused, pastes of one column, what empty rows clear, what line breaks become, here and in saved charts, and when the chosen unit and grid stay |
 | If a paste removes a filled row or leaves it wholly empty, it's counted as losing a figure. A row that's overwritten, or loses just its name or its value, isn't counted. | pasting | The exact count, and that the page shows it |
 | A chart that's set aside goes to the top of the list just as it is. The others keep their order, up to ten in all. None is dropped but the tenth, or one with all the same figures, words and settings as the new one. | earlier | Which charts are worth keeping, that none is listed twice, their titles, that the page sets one aside each time, and that it's saved and opens as it was |
 
-Line breaks, the tables, Undo, saving and everything else on the page are only tested. Some limits
+Where the chart's words wrap, the tables, Undo, saving and everything else on the page are only tested. Some limits
 are checked as the page runs, and aren't proved, such as that no depth is below zero, and that there
 are no more figures than squares.
 

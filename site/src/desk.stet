@@ -1,4 +1,5 @@
 // The page's state: the draft, the charts that follow from it, and those that were set aside.
+import json
 import storage
 import extra/undo
 import ./draft { Draft }
@@ -7,11 +8,17 @@ import ./edits { Edit, Field }
 import ./examples { Example }
 import ./search
 
-live saved = storage.slot("draft", Example.homes.draft(), on.outside_change: forget_history())
+live saved = storage.slot(
+  "draft",
+  Example.homes.draft(),
+  from_text: read_draft,
+  on.outside_change: forget_history(),
+)
+
 var history = undo.History<Draft>.new()
 
 // These are kept apart from the draft, so that Undo and Redo leave them alone.
-live saved_earlier = storage.slot("earlier", Earlier())
+live saved_earlier = storage.slot("earlier", Earlier(), from_text: read_earlier)
 pub live earlier_charts = @saved_earlier.value.charts
 
 // The field that the last change was typed in, so that a run of typing is one step to undo.
@@ -61,6 +68,10 @@ fn restore(restored: Draft) {
   @saved.set(restored)
   @typing_in = none
 }
+
+fn read_draft(text: Str) -> Draft? { json.try_decode<Draft>(text)?.mended() }
+
+fn read_earlier(text: Str) -> Earlier? { json.try_decode<Earlier>(text)?.mended() }
 
 // Undo would otherwise erase what another tab has done.
 fn forget_history() {

@@ -52,6 +52,35 @@ pub fn Entry.is_blank(self) -> Bool { @label.is_blank() and @value.is_blank() }
 // A field can't show a line break, and would run the words on each side of it together.
 pub fn is_one_line(text: Str) -> Bool { not text.has('\n') and not text.has('\r') }
 
+// Returns the text's lines, leaving out those that have no characters.
+pub fn lines_of(text: Str) -> List<Text> {
+  claim every line in result { is_one_line(line) }
+  claim if is_one_line(text) {
+    result == if text.is_empty() { [] } else { [text] }
+  }
+
+  text.replace("\r", "\n")
+    .split('\n')
+    .list()
+    .filter(line => not line.is_empty())
+    .map(line => Text(line))
+}
+
+pub fn on_one_line(text: Str) -> Text {
+  claim is_one_line(result)
+  claim if is_one_line(text) { result == text }
+
+  lines_of(text).join(" ")
+}
+
+// A chart that an older page saved may have line breaks in its names.
+pub fn Draft.mended(self) -> Draft {
+  Draft {
+    ..self,
+    entries: @entries.map(entry => Entry { ..entry, label: on_one_line(entry.label) }),
+  }
+}
+
 pub fn Draft.readings(self) -> Readings {
   // Every entry that has anything in it is either charted or reported.
   claim result.figures.size + result.left_out.size == @entries.count(entry => not entry.is_blank())

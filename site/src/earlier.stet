@@ -12,6 +12,8 @@ pub Earlier is Json
 
 pub fn Earlier.new() -> Earlier { Earlier {} }
 
+pub fn Earlier.mended(self) -> Earlier { Earlier { charts: @charts.map(chart => chart.mended()) } }
+
 pub fn Earlier.set_aside(edit self, chart: Draft) {
   spec others = (old @charts).filter(other => not are_identical(other, chart))
   claim if is_worth_keeping(chart) {

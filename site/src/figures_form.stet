@@ -1,6 +1,5 @@
 // The part of the form where the figures, and the words that go with them, are typed.
 import icons { Icon }
-import extra/data_table/clipboard_text
 import extra/sortable { Sortable }
 import widgets/toasts
 import ./desk
@@ -85,13 +84,22 @@ view EntryRow(entry: Entry, number: Int) {
   live advice = desk.left_out.first_where(other => other.id == entry.id)?.advice
 
   fn paste(pasted: TextEvent, column: pasting.Column) {
-    lines = clipboard_text.read(pasted.text)
-    if lines.sum(cells => cells.size) <= 1 { return }
+    match pasting.read(pasted.text, column) {
+      :plain_text => return
+      :words(words) => paste_in_name(words, pasted.selection else panic("a name is a text field"))
+      :cells(lines) => paste_cells(number - 1, column, lines)
+    }
+
     pasted.prevent_default()
-    paste_cells(number - 1, column, lines)
   }
 
-  // The browser pastes a single cell by itself, but a blank one can empty the row too.
+  fn paste_in_name(words: Str, selection: (Int, Int)) {
+    before_cursor = entry.label[..selection.0] + words
+    paste_cells(number - 1, :names, [[before_cursor + entry.label[selection.1..]]])
+    Window.place_caret("label-{entry.id}", before_cursor)
+  }
+
+  // The browser pastes plain text by itself, but if that's blank it can empty the row too.
   fn enter(input: TextEvent, column: pasting.Column, text: Text) {
     other_cell = if column == :names { entry.value } else { entry.label }
     if input.input_type == "insertFromPaste" and text.is_blank() and other_cell.is_blank() {

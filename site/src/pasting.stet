@@ -1,14 +1,28 @@
 // Fills the form from cells that were copied in a spreadsheet.
-import ./draft { Entry }
+import extra/data_table/clipboard_text
+import ./draft { Entry, is_one_line, lines_of, on_one_line }
 import ./edits { add_entry, max_entries }
 
 pub type Column = names | values
+
+// Plain text is left to the browser, and words go in a name where the cursor is.
+pub type Clipping = plain_text | words(Text) | cells(List<List<Text>>)
 
 pub data Pasted { entries: List<Entry>, is_new_list: Bool }
 
 pub table Refusal | advice: Str {
   too_wide        | "Paste one column, or two with the names and then the values."
   too_long        | "That would make more than twelve figures, so nothing was pasted."
+  split_value     | "A value has more than one line, so nothing was pasted."
+}
+
+pub fn read(text: Str, column: Column) -> Clipping {
+  copied = clipboard_text.read(text)
+  [[cell]] = copied else return :cells(copied)
+
+  // A spreadsheet puts a cell of several lines in quotation marks, which the browser would keep.
+  if is_one_line(cell) or not text.starts_with("\"") { return :plain_text }
+  if column == :names { :words(on_one_line(cell)) } else { :cells(copied) }
 }
 
 // Two or more filled rows, in two columns, at the first figure.
@@ -34,15 +48,15 @@ pub fn paste(take entries: List<Entry>, at: Size, column: Column, copied: [List<
     every i, cells in copied {
       if cells.size == 2 and not (cells[0].is_blank() and cells[1].is_blank()) {
         at + i < result.entries.size
-          and result.entries[at + i].label == cells[0]
-          and result.entries[at + i].value == cells[1]
+          and result.entries[at + i].label == on_one_line(cells[0])
+          and result.entries[at + i].value == on_one_line(cells[1])
       }
     }
   }
 
   // No paste puts a line break in a name.
-  claim if succeeds and every entry in old entries { draft.is_one_line(entry.label) } {
-    every entry in result.entries { draft.is_one_line(entry.label) }
+  claim if succeeds and every entry in old entries { is_one_line(entry.label) } {
+    every entry in result.entries { is_one_line(entry.label) }
   }
 
   // Empty rows at the end clear the entries that they cover, but don't add any.
@@ -51,12 +65,17 @@ pub fn paste(take entries: List<Entry>, at: Size, column: Column, copied: [List<
   if lines.any(cells => cells.size > 2) { fail Refusal.too_wide }
   if at + lines.size > max_entries { fail Refusal.too_long }
   has_both = lines.any(cells => cells.size == 2)
+  if has_both or column == :values {
+    values = lines.filter_map(cells => cells.get(if has_both { 1 } else { 0 }))
+    if values.any(value => is_split(value)) { fail Refusal.split_value }
+  }
+
   is_new_list = at == 0 and has_both and copied.count(cells => is_filled(cells)) >= 2
   if is_new_list { entries.truncate(lines.size) }
   while entries.size < at + lines.size { add_entry(edit entries) }
   for i, cells in lines {
     edit entry = entries[at + i]
-    (first, second) = (cells.get(0) else "", cells.get(1) else "")
+    (first, second) = (on_one_line(cells.get(0) else ""), on_one_line(cells.get(1) else ""))
     if has_both {
       (entry.label, entry.value) = (first, second)
     } else if column == :names {
@@ -70,6 +89,9 @@ pub fn paste(take entries: List<Entry>, at: Size, column: Column, copied: [List<
 }
 
 fn is_filled(cells: [Text]) -> Bool { cells.any(cell => not cell.is_blank()) }
+
+// On one line, "482" above "315" would be read as 482,315.
+fn is_split(value: Str) -> Bool { lines_of(value).count(line => not line.is_blank()) >= 2 }
 
 // Counts the entries that had something in them, and that a paste has removed or left empty.
 pub fn count_lost(before: [Entry], after: [Entry]) -> Int {

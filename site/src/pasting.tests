@@ -1,5 +1,13 @@
 import ./draft { numbered }
 
+test read {
+  "\"Don't know\"\n", :names               => :plain_text
+  "\"Roads\r\nand bridges\n\"\r\n", :names => :words("Roads and bridges")
+  "\"\r\"\n", :names                       => :words("")
+  "\"\n\"\n", :values                      => :cells([["\n"]])
+  "482\r315\r", :values                    => :plain_text
+}
+
 test "a paste is too long only if a figure would come after the twelfth" (
   size: u8,
   start: u8,
