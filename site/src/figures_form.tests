@@ -71,6 +71,38 @@ test "a blank cell that's pasted over all that a row has is owned up to as well"
   expect form_rows(tab)[2] == "Ely"
 }
 
+test "a line from a web page changes one name, and a paste that erases another says so" {
+  tab = open_tab("/")
+  tab.press_in("Name 2", "ctrl+a")
+  tab.paste("Name 2", "Eastgate\n\n")
+  corrected = homes[..1] + ["Eastgate 3,150"] + homes[2..]
+  expect form_rows(tab) == corrected and messages(tab) == []
+  tab.paste("Name 1", "East\n\nWest\n")
+  expect form_rows(tab) == ["East 4,820", "3,150", "West 2,040"] + homes[3..]
+  expect messages(tab) == ["1 name was erased. Undo brings it back."]
+  tab.click("Undo")
+  expect form_rows(tab) == corrected
+}
+
+test "a new list can both remove figures and erase names, and the page says both" {
+  tab = open_tab("/")
+  tab.paste("Name 1", "\t10\n\t20\nEly\t30\n")
+  expect messages(tab).sorted() == [
+    "2 names were erased. Undo brings them back.",
+    "3 figures were removed. Undo brings them back.",
+  ]
+}
+
+test "a space that's pasted over a name just typed erases it as a step of its own" {
+  tab = open_tab("/")
+  tab.type("Name 3", "Ely")
+  tab.press_in("Name 3", "ctrl+a")
+  tab.paste("Name 3", " ")
+  expect messages(tab) == ["1 name was erased. Undo brings it back."]
+  tab.click("Undo")
+  expect form_rows(tab)[2] == "Ely 2,040"
+}
+
 test "one pasted column leaves the other alone" {
   tab = open_tab("/")
   tab.paste("Value 6", "10\n20")
