@@ -147,9 +147,9 @@ fn paste_cells(at: Size, column: pasting.Column, lines: [List<Text>]) {
     return
   }
 
-  lost = pasting.count_lost(desk.draft.entries, pasted.entries)
+  losses = pasting.losses(desk.draft.entries, pasted.entries)
   desk.apply(if pasted.is_new_list { :new_list(pasted.entries) } else { :pasted(pasted.entries) })
-  if lost > 0 { toasts.show(pasting.loss_message(lost), kind: :warning) }
+  for loss in losses { toasts.show(loss, kind: :warning) }
 }
 
 pub view WordsForm() {

@@ -302,6 +302,10 @@ fn replaces_the_list(at: Size, columns: Columns, pasted: [(Text, Text)]) -> Bool
   at == 0 and columns == :two and pasted.count(row => row != ("", "")) >= 2
 }
 
+fn is_one_name(columns: Columns, pasted: [(Text, Text)]) -> Bool {
+  columns == :names and pasted[0].0 != "" and pasted[1..].all(row => row.0 == "")
+}
+
 // Says what a paste should leave, in the ticket's words.
 fn rows_after(
   before: [(Text, Text)],
@@ -312,7 +316,7 @@ fn rows_after(
   var rows = List<(Text, Text)>()
   rows.extend(before)
   if replaces_the_list(at, columns, pasted) { rows.truncate(pasted.size) }
-  for i, row in pasted {
+  for i, row in pasted[..if is_one_name(columns, pasted) { 1 } else { pasted.size }] {
     under: (Text, Text) = rows.get(at + i) else ("", "")
     covered = match columns {
       :two => row
@@ -329,7 +333,7 @@ fn rows_after(
 
 fn written(rows: [(Text, Text)]) -> List<Text> { rows.map(row => Text("{row.0} {row.1}".trim())) }
 
-test "any paste changes just what it should, and owns up to each figure that went" (
+test "any paste changes just what it should, and owns up to each figure and name that went" (
   form: Rows,
   copied: Rows,
   start: u8,
@@ -350,10 +354,20 @@ test "any paste changes just what it should, and owns up to each figure that wen
   tab.paste(field, if lines == [""] { " " } else { lines.join("\n") + "\n" })
 
   (was, now) = (written(before), form_rows(tab))
-  expect now == written(rows_after(before, at, columns, pasted))
+  after = rows_after(before, at, columns, pasted)
+  expect now == written(after)
   gone = List.filled_by(was.size, i => was[i] != "" and (now.get(i) else "") == "").count(it => it)
-  expect messages(tab).map(message => message.cut(' ').0.to_int())
-    == if gone > 0 { [gone] } else { [] }
+  erased = List
+    .filled_by(min(before.size, after.size), i => {
+      before[i].0 != "" and after[i].0 == "" and after[i].1 != ""
+    })
+    .count(it => it)
+  said = [
+    "{gone} {if gone == 1 { "figure was" } else { "figures were" }} removed",
+    "{erased} {if erased == 1 { "name was" } else { "names were" }} erased",
+  ]
+  expect messages(tab).map(message => Text(message.cut('.').0)).sorted()
+    == said.filter(message => not message.starts_with("0")).sorted()
 
   saved = json.decode<Draft>(tab.stored(:local, "draft") else panic("it was opened with one"))
   picked: (Int?, Shape?) = if replaces_the_list(at, columns, pasted) {

@@ -94,7 +94,7 @@ fn is_filled(cells: [Text]) -> Bool { cells.any(cell => not cell.is_blank()) }
 fn is_split(value: Str) -> Bool { lines_of(value).count(line => not line.is_blank()) >= 2 }
 
 // Counts the entries that had something in them, and that a paste has removed or left empty.
-pub fn count_lost(before: [Entry], after: [Entry]) -> Int {
+fn count_lost(before: [Entry], after: [Entry]) -> Int {
   // The count is zero only if each of them is still there, with something in it.
   claim (result == 0) == every i, entry in before {
     entry.is_blank() or (i < after.size and not after[i].is_blank())
@@ -109,7 +109,18 @@ pub fn count_lost(before: [Entry], after: [Entry]) -> Int {
   lost
 }
 
-pub fn loss_message(lost: Int) -> Text {
-  if lost == 1 { return "1 figure was removed. Undo brings it back." }
-  "{lost} figures were removed. Undo brings them back."
+// Returns what the designer has to be told about a paste.
+pub fn losses(before: [Entry], after: [Entry]) -> List<Text> {
+  // Nothing is said only if every name is still there or has new text, and no row was emptied.
+  claim result.is_empty() == every i, entry in before {
+    entry.is_blank()
+      or (i < after.size
+        and not after[i].is_blank()
+        and (entry.label.is_blank() or not after[i].label.is_blank()))
+  }
+
+  lost = count_lost(before, after)
+  if lost == 0 { return [] }
+  if lost == 1 { return ["1 figure was removed. Undo brings it back."] }
+  ["{lost} figures were removed. Undo brings them back."]
 }
