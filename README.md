@@ -84,6 +84,12 @@ Stet, whose pages are experimental, and it has only been tried in Chromium.
   the whole list.
 - If a paste removes rows that had something in them, or leaves them wholly empty, a message says
   how many, and that Undo brings them back. Rows that get new text don't count.
+- If a paste empties a name and leaves that row with a value, a message says "1 name was erased.
+  Undo brings it back." or "2 names were erased. Undo brings them back." Both messages may show.
+- One filled line that's pasted into a name, with no tab and only empty lines after it, changes that
+  name alone, and goes where the cursor is. That's how a line is copied from a web page. **A limit:**
+  a spreadsheet's column of one name and then empty cells looks just the same, so it doesn't clear
+  the names below.
 - In a name, each run of line breaks becomes one space, and any at either end are dropped. That goes
   for names in saved charts too. A line break is a line feed or a carriage return.
 - A cell of several lines that's pasted alone into a figure's name or value loses the spreadsheet's
@@ -196,7 +202,7 @@ the whole in the rules about warnings and ranking. The files are in site/src.
 | Going by the depth that each chart is said to need, the tip about more room asks for the least that allows a better chart, and none that would fit there has less distortion than the one it offers. | search | That those depths are right, who wins a tie, the tip's words, and that its button puts that chart in use |
 | The figures that are charted and those that are reported as left out add up to the number of rows with anything typed in them. | draft | That they're the right ones, and that one which is left out stops the download |
 | Unless it replaces the whole list, a paste changes no row that it doesn't cover. If it's accepted, each name and value that are pasted together arrive in their row, unchanged unless they have a line break. Pasted cells put no line break in a name. | pasting, draft | Splitting the clipboard into cells, which pastes are refused, pastes of one column, what empty rows clear, what line breaks become, here and in saved charts, and when the chosen unit and grid stay |
-| If a paste removes a filled row or leaves it wholly empty, it's counted as losing a figure. A row that's overwritten, or loses just its name or its value, isn't counted. | pasting | The exact count, and that the page shows it |
+| If a paste removes a filled row, leaves it wholly empty or empties its name, there's a message. If it does none of those, there's no message about a loss. | pasting | The message's words and count, that every paste is checked for this, and that the page shows it |
 | A chart that's set aside goes to the top of the list just as it is. The others keep their order, up to ten in all. None is dropped but the tenth, or one with all the same figures, words and settings as the new one. | earlier | Which charts are worth keeping, that none is listed twice, their titles, that the page sets one aside each time, and that it's saved and opens as it was |
 
 Where the chart's words wrap, the tables, Undo, saving and everything else on the page are only tested. Some limits

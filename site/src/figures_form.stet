@@ -99,10 +99,10 @@ view EntryRow(entry: Entry, number: Int) {
     Window.place_caret("label-{entry.id}", before_cursor)
   }
 
-  // The browser pastes plain text by itself, but if that's blank it can empty the row too.
+  // The browser pastes plain text by itself, but if that's blank it can erase a name or a row too.
   fn enter(input: TextEvent, column: pasting.Column, text: Text) {
-    other_cell = if column == :names { entry.value } else { entry.label }
-    if input.input_type == "insertFromPaste" and text.is_blank() and other_cell.is_blank() {
+    is_blank_paste = input.input_type == "insertFromPaste" and text.is_blank()
+    if is_blank_paste and (column == :names or entry.label.is_blank()) {
       paste_cells(number - 1, column, [[text]])
     } else {
       desk.type_in(if column == :names { :label(entry.id) } else { :value(entry.id) }, input, text)

@@ -93,6 +93,13 @@ test "a new list can both remove figures and erase names, and the page says both
   ]
 }
 
+test "a row that's pasted with only a value owns up to the name that it erased" {
+  tab = open_tab("/")
+  tab.paste("Name 1", "\t5,000\n")
+  expect form_rows(tab) == ["5,000"] + homes[1..]
+  expect messages(tab) == ["1 name was erased. Undo brings it back."]
+}
+
 test "a space that's pasted over a name just typed erases it as a step of its own" {
   tab = open_tab("/")
   tab.type("Name 3", "Ely")

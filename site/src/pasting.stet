@@ -18,11 +18,21 @@ pub table Refusal | advice: Str {
 
 pub fn read(text: Str, column: Column) -> Clipping {
   copied = clipboard_text.read(text)
-  [[cell]] = copied else return :cells(copied)
+  [[cell]] = copied else {
+    if column == :names and only_line(text) is some(line) { return :words(on_one_line(line)) }
+    return :cells(copied)
+  }
 
   // A spreadsheet puts a cell of several lines in quotation marks, which the browser would keep.
   if is_one_line(cell) or not text.starts_with("\"") { return :plain_text }
   if column == :names { :words(on_one_line(cell)) } else { :cells(copied) }
+}
+
+// A line that's copied from a web page has empty ones after it, which aren't cells to clear.
+fn only_line(text: Str) -> Str? {
+  (line, rest) = text.cut('\n')
+  if text.has('\t') or line.is_blank() or not (try rest).is_blank() { return none }
+  line
 }
 
 // Two or more filled rows, in two columns, at the first figure.
@@ -109,6 +119,26 @@ fn count_lost(before: [Entry], after: [Entry]) -> Int {
   lost
 }
 
+// Counts the names that a paste has emptied, in rows that it has left with a value.
+fn count_erased(before: [Entry], after: [Entry]) -> Int {
+  claim (result == 0) == every i, entry in before {
+    entry.label.is_blank()
+      or i >= after.size
+      or after[i].is_blank()
+      or not after[i].label.is_blank()
+  }
+
+  var erased = 0
+  for i, entry in before {
+    now = after.get(i) else continue
+    if not entry.label.is_blank() and now.label.is_blank() and not now.value.is_blank() {
+      erased += 1
+    }
+  }
+
+  erased
+}
+
 // Returns what the designer has to be told about a paste.
 pub fn losses(before: [Entry], after: [Entry]) -> List<Text> {
   // Nothing is said only if every name is still there or has new text, and no row was emptied.
@@ -119,8 +149,14 @@ pub fn losses(before: [Entry], after: [Entry]) -> List<Text> {
         and (entry.label.is_blank() or not after[i].label.is_blank()))
   }
 
-  lost = count_lost(before, after)
-  if lost == 0 { return [] }
-  if lost == 1 { return ["1 figure was removed. Undo brings it back."] }
-  ["{lost} figures were removed. Undo brings them back."]
+  report(count_lost(before, after), "figure", "removed")
+    + report(count_erased(before, after), "name", "erased")
+}
+
+fn report(count: Int, noun: Str, fate: Str) -> List<Text> {
+  match count {
+    0 => []
+    1 => ["1 {noun} was {fate}. Undo brings it back."]
+    else => ["{count} {noun}s were {fate}. Undo brings them back."]
+  }
 }

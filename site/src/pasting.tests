@@ -6,6 +6,9 @@ test read {
   "\"\r\"\n", :names                       => :words("")
   "\"\n\"\n", :values                      => :cells([["\n"]])
   "482\r315\r", :values                    => :plain_text
+  "\"Don't know\"\r\n\r\n \r\n", :names    => :words("\"Don't know\"")
+  "Ely\n\t\n", :names                      => :cells([["Ely"], ["", ""]])
+  "40\n\n", :values                        => :cells([["40"], [""]])
 }
 
 test "a paste is too long only if a figure would come after the twelfth" (
