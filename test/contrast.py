@@ -45,6 +45,11 @@ def each(tab, selector, script):
     }})""")
 
 
+def set_height(tab, height):
+    size = {"width": 1280, "height": height, "deviceScaleFactor": 2, "mobile": False}
+    tab.call("Emulation.setDeviceMetricsOverride", **size)
+
+
 def look(tab):
     """Takes the picture once neither the pointer nor the focus is marking anything."""
     tab.click("h1")
@@ -82,11 +87,30 @@ def the_chosen_card_and_ink_can_be_seen(tab):
     expect_mark_moves(tab, INKS, [0, 1])
 
 
+def every_word_and_choice_can_be_seen(tab):
+    groups = each(tab, "[role=group]:has(> [aria-pressed])", "[it.ariaLabel, it.children.length]")
+    assert len(groups) >= 3
+    for label, size in groups:
+        expect_mark_moves(tab, f"[aria-label='{label}'] > button", range(size))
+
+    # The examples have both kinds of chart and their warnings, and the paste adds the page's advice.
+    set_height(tab, 3200)
+    for example in range(4):
+        tab.click(".masthead [aria-haspopup]")
+        tab.click(f"[role=menuitem]:nth-child({example + 1})")
+        look(tab)
+        expect_readable(tab, ".desk")
+    tab.select("[aria-label='Value 1']")
+    tab.paste("soon\n")
+    look(tab)
+    expect_readable(tab, ".desk")
+
+
 for theme in ["light", "dark"]:
     with open_tab() as tab:
-        size = {"width": 1280, "height": 3200, "deviceScaleFactor": 2, "mobile": False}
-        tab.call("Emulation.setDeviceMetricsOverride", **size)
+        set_height(tab, 900)
         media = {"forced-colors": "active", "prefers-color-scheme": theme}
         features = [{"name": name, "value": value} for name, value in media.items()]
         tab.call("Emulation.setEmulatedMedia", features=features)
         the_chosen_card_and_ink_can_be_seen(tab)
+        every_word_and_choice_can_be_seen(tab)
