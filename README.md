@@ -107,6 +107,11 @@ Stet, whose pages are experimental, and it has only been tried in Chromium.
 - Undo and Redo in the browser's own menus do the same, or nothing, since it's the browser that
   decides when to offer them. Its own history of a field is never used.
 
+## High contrast
+
+With forced colors on, light or dark, the chosen card has the same colors as the others, and a thick
+border. Each ink shows its own color, the chosen one has a ring, and the focus is a dashed one.
+
 ## Earlier charts
 
 - There's one open chart, which all tabs share. Undo is forgotten at a reload, or when another tab
@@ -222,6 +227,8 @@ are no more figures than squares.
   typeset.tests wraps generated words.
 - **Undo.** `test/undo.py` mixes random edits with every route to Undo and Redo in Chromium, and
   expects each to give the form that came before or after.
+- **High contrast.** `test/contrast.py` turns on Chromium's emulation of forced colors, and measures
+  the pixels of the page's words, the inks and the marks on what's chosen.
 - **Overlaps.** drawing.tests tries every grid of every chart, in both kinds, with halves and
   without, and at each depth that's offered. It goes by the page's own widths for letters.
   results.tests compares those with Chromium's, for the common Latin, Greek and Cyrillic ones.

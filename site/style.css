@@ -132,3 +132,12 @@ label.inline > * { flex: 1; min-width: 0; }
   .results :is(th, td) { padding-inline: 0.25rem; }
   .results .wrap { min-width: 0; }
 }
+
+/* High contrast. The browser drops shadows and backgrounds, which mark what's chosen and show the inks. */
+
+@media (forced-colors: active) {
+  .candidate[aria-pressed="true"] { forced-color-adjust: auto; padding: calc(0.6rem - 3px); border: 4px solid Highlight; color: ButtonText; }
+  .inks button { forced-color-adjust: none; border-color: ButtonText; box-shadow: none; }
+  .inks button[aria-pressed="true"] { box-shadow: 0 0 0 1px Canvas, 0 0 0 4px Highlight; }
+  .inks button:focus-visible { outline: 2px dashed ButtonText; outline-offset: 4px; }
+}

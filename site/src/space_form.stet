@@ -103,7 +103,7 @@ pub view LookForm() {
         }
       </div>
     }
-    <div class="swatches" role="group" aria-label="Ink">
+    <div class="swatches inks" role="group" aria-label="Ink">
       for ink in Ink.all {
         <button
           class="plain"
