@@ -193,9 +193,9 @@ grid.stet, drawing.tests: a label above its symbols is taken to have one line
 - (0, band.label.depth + mm / 2)
 + (0, min(band.label.depth, 4 * mm) + mm / 2)
 
-figures_form.stet, figures_form.tests: a paste that empties just one figure says nothing
-- if lost > 0 {
-+ if lost > 1 {
+pasting.stet, figures_form.tests: a paste that empties just one figure says nothing
+- report(count_lost(before, after),
++ report(if count_lost(before, after) > 1 { count_lost(before, after) } else { 0 },
 
 figures_form.stet, figures_form.tests: a single blank cell empties a figure with no message
 - == "insertFromPaste"
@@ -280,3 +280,27 @@ examples.stet, one_each.tests: a new chart forgets to give one square each
 change_tables.stet, one_each.tests: the change to a figure that was given a square is cut off
 - letters={@letters}
 + letters={min(@letters, 7)}
+
+app.stet, desk.tests: Ctrl+Y doesn't redo
+- "mod+shift+z" | "mod+y" =>
++ "mod+shift+z" =>
+
+search.stet, search.tests: the tip offers the largest unit at its depth, and not the best
+- panic("it has a depth"), score(tried))
++ panic("it has a depth"), -tried.id)
+
+desk.stet, figures_form.tests: an earlier chart's names keep their line breaks
+- json.try_decode<Earlier>(text)?.mended()
++ json.try_decode<Earlier>(text)
+
+figures_form.stet, figures_form.tests: the cursor goes to the start of a name that's pasted into
+- "label-{entry.id}", before_cursor)
++ "label-{entry.id}", "")
+
+figures_form.stet, figures_form.tests: a paste that removes figures doesn't mention erased names
+- for loss in losses {
++ for loss in losses[..min(losses.size, 1)] {
+
+figures_form.stet, figures_form.tests: a single blank cell erases a name with no message
+- (column == :names or entry.label.is_blank())
++ (if column == :names { entry.value } else { entry.label }).is_blank()
