@@ -1,5 +1,8 @@
 # Reviews
 
+The four bugs below have since been fixed, and a paste now says when it erases a name. The owner has
+settled the other questions, and the page stays as it is on each.
+
 ## 2027-01-09, at 00c7b93
 
 Two bugs, and neither breaks SPEC.md's three rules. All of this was seen in the built page, in
