@@ -204,15 +204,15 @@ the whole in the rules about warnings and ranking. The files are in site/src.
 | By the page's own measurements, every chart that's offered fits the space with its words and key. The symbols or squares in its grid are at least as tall as the smallest legible one. None runs past the right edge, or into the note's room. | grid, trial, drawing | The widths of letters, that the words and key are where they were measured, the top and left edges, that nothing overlaps, and that an offer of more depth is just enough |
 | In rows, the key's symbol is also at least as tall as the smallest legible one. | trial, drawing | That the key has a symbol, its exact size and centering, and that the screen and the file keep all sizes to a hundredth of a point |
 | Of the charts that were tried and fit, the one that's ranked best has the least distortion, as defined above, and the others follow in order. A tie goes to the one that was tried first. | distortion, scale, flaws, search | Which units and grids are tried and in what order, and which chart is in use |
-| Going by the depth that each chart is said to need, the tip about more room asks for the least that allows a better chart, and none that would fit there has less distortion than the one it offers. | search | That those depths are right, who wins a tie, the tip's words, and that its button puts that chart in use |
+| Going by the depth that each chart is said to need, the tip about more room asks for the fewest whole millimetres that allow a better chart, and none that would fit there has less distortion than the one it offers. | search, trial | That those depths are right, who wins a tie, the tip's words, and that its button puts that chart in use |
 | The figures that are charted and those that are reported as left out add up to the number of rows with anything typed in them. | draft | That they're the right ones, and that one which is left out stops the download |
 | Unless it replaces the whole list, a paste changes no row that it doesn't cover. If it's accepted, each name and value that are pasted together arrive in their row, unchanged unless they have a line break. Pasted cells put no line break in a name. | pasting, draft | Splitting the clipboard into cells, which pastes are refused, pastes of one column, what empty rows clear, what line breaks become, here and in saved charts, and when the chosen unit and grid stay |
 | If a paste removes a filled row, leaves it wholly empty or empties its name, there's a message. If it does none of those, there's no message about a loss. | pasting | The message's words and count, that every paste is checked for this, and that the page shows it |
 | A chart that's set aside goes to the top of the list just as it is. The others keep their order, up to ten in all. None is dropped but the tenth, or one with all the same figures, words and settings as the new one. | earlier | Which charts are worth keeping, that none is listed twice, their titles, that the page sets one aside each time, and that it's saved and opens as it was |
 
-Where the chart's words wrap, the tables, Undo, saving and everything else on the page are only tested. Some limits
-are checked as the page runs, and aren't proved, such as that no depth is below zero, and that there
-are no more figures than squares.
+Wrapping words, the tables, Undo, saving and everything else on the page are only tested. Some
+limits are checked as the page runs, and aren't proved, such as that no depth is below zero, and
+that there are no more figures than squares.
 
 ### How the rest is tested
 

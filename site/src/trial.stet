@@ -223,7 +223,14 @@ fn least_depth(grids: [Grid], space: Space) -> Int? {
 pub fn Trial.fits(self) -> Bool { not @layouts.is_empty() }
 
 // The depth that's needed, in whole millimetres. It's none if no page is that deep.
-pub fn Trial.depth_to_ask_for(self) -> Length? { Length.of((try @depth_needed).ceil_div(mm) * mm) }
+pub fn Trial.depth_to_ask_for(self) -> Length? {
+  claim (result is not none) == @would_fit(1000 * mm)
+  claim if result is some(depth) {
+    depth % mm == 0 and @would_fit(depth) and not @would_fit(depth - mm)
+  }
+
+  Length.of((try @depth_needed).ceil_div(mm) * mm)
+}
 
 pub spec fn Trial.would_fit(self, depth: Int) -> Bool {
   @depth_needed is some(needed) and 0 < needed <= depth
