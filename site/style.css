@@ -133,7 +133,8 @@ label.inline > * { flex: 1; min-width: 0; }
   .results .wrap { min-width: 0; }
 }
 
-/* High contrast. The browser drops shadows and backgrounds, which mark what's chosen and show the inks. */
+/* High contrast. The browser would drop the inks' colors. The look would give the chosen card the
+   system's highlighted text, which can't be read on the card's own background. */
 
 @media (forced-colors: active) {
   .candidate[aria-pressed="true"] { forced-color-adjust: auto; padding: calc(0.6rem - 3px); border: 4px solid Highlight; color: ButtonText; }
