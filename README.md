@@ -12,7 +12,7 @@ for, so that a chart fits its column and distorts the figures least.
 4. Copy the key and the note, or download the chart as an SVG file at its printed size.
 
 It has no server, and keeps your draft and your last ten charts in the browser. It's written in
-Stet, whose pages are experimental, and it has only been tried in Chromium.
+Stet.
 
     stet run --watch    # serves the page, and needs Node 22.15 or later
     stet test           # runs the tests, and with --scripts those in test/ too
@@ -71,8 +71,7 @@ Stet, whose pages are experimental, and it has only been tried in Chromium.
   several have as many, the smallest value gives, so that a larger one never has fewer. Of equal
   values, the later gives first. A giver may end up a square or more below its exact share.
 - The note says "Arts is less than a square but is shown as one.", or "Tram and Ferry are less than
-  a square but are shown as one each." It doesn't name a small figure that won its square in the
-  sharing.
+  a square but are shown as one each."
 - Being given a square has no warning. The previews, tables, file and other warnings go by the new
   counts, so 0.2% and 0.3% with a square each are still said to look equal.
 
@@ -87,17 +86,14 @@ Stet, whose pages are experimental, and it has only been tried in Chromium.
 - If a paste empties a name and leaves that row with a value, a message says "1 name was erased.
   Undo brings it back." or "2 names were erased. Undo brings them back." Both messages may show.
 - One filled line that's pasted into a name, with no tab and only empty lines after it, changes that
-  name alone, and goes where the cursor is. That's how a line is copied from a web page. **A limit:**
-  a spreadsheet's column of one name and then empty cells looks just the same, so it doesn't clear
-  the names below.
+  name alone, and goes where the cursor is. That's how a line is copied from a web page.
 - In a name, each run of line breaks becomes one space, and any at either end are dropped. That goes
   for names in saved charts too. A line break is a line feed or a carriage return.
 - A cell of several lines that's pasted alone into a figure's name or value loses the spreadsheet's
   quotation marks. In a name, it goes where the cursor is. One line that's pasted alone keeps its
   own quotation marks.
 - If a value's cell has two or more filled lines, pasted alone or with others, nothing changes, and
-  a message says "A value has more than one line, so nothing was pasted." Dragged text isn't a cell,
-  and nor is a column that has only carriage returns between its lines.
+  a message says "A value has more than one line, so nothing was pasted."
 - A paste keeps the chosen unit and grid, as typing does, unless it replaces the whole list.
 
 ## Undo
@@ -126,8 +122,6 @@ border. Each ink shows its own color, the chosen one has a ring, and the focus i
 - Choosing one opens it exactly as it was, as one step of Undo. It keeps its place, unless setting
   the open chart aside pushes it out as the oldest, or moves it up because they're identical. Undo
   and Redo never change the menu.
-- If the browser's storage is full, the page says that it couldn't save, and a chart that's set
-  aside then may last only until a reload.
 
 ## Where the brief was silent
 
@@ -145,8 +139,6 @@ border. Each ink shows its own color, the chosen one has a ring, and the focus i
   "41%" alone fills them all, until "Out of" is filled in.
 - **The space** holds the headline, key, labels, note and source too, in Helvetica or Arial at 11,
   7.5 and 6.5 points. Symbols grow to 12 mm tall at most, unless the smallest legible one is larger.
-- **Widths of unusual characters** are guessed. Greek and Cyrillic get more room than they need, and
-  a script that those fonts lack may get too little.
 - **A word of up to thirty letters** is never split, except in a language that has no spaces. A
   longer one that's too wide for its line breaks after its slashes and hyphens, with as many pieces
   to a line as fit, and nothing is added or dropped. Each piece then counts as a word, so only one
@@ -161,8 +153,6 @@ border. Each ink shows its own color, the chosen one has a ring, and the focus i
   zero gets no symbols in ink, and isn't said to vanish. A value that can't be read is left out with
   a warning, and the chart can't be downloaded until it's mended or removed. Thousands are marked by
   commas or by spaces, but not both.
-- **A point always marks decimals, and a sign that's typed once goes for every figure.** So "4.820"
-  is 4.82, and "0.41" next to "35%" is 0.41%. The labels show what was read, but there's no query.
 - **The tip about more room** offers the least depth, in whole millimetres, at which a better chart
   fits. It names and chooses the chart that's "Best" at that depth, and says what it gains over the
   one in use. A button in "Everything that was tried" chooses its own row.
@@ -170,6 +160,29 @@ border. Each ink shows its own color, the chosen one has a ring, and the focus i
   £6.50 and £1.459. If any figure isn't whole, the whole figures get two as well, as in £5.00. Any
   other whole sum has none, such as a unit, a total or what a row looks like. Short forms such as
   £1.2m, percentages and plain numbers have no zeros added.
+
+## Limits
+
+- Stet's pages are experimental, and this one has only been tried in Chromium.
+- A point always marks decimals, "m" always means million, and a sign that's typed once goes for
+  every figure. So "4.820" is 4.82, and "0.41" next to "35%" is 0.41%. The labels show what was
+  read, but the page doesn't query it.
+- Several lines are read as one number if they're dropped in a value, parted only by carriage
+  returns, already saved there, or pasted in "Out of".
+- A pasted heading or total is charted like any other figure.
+- A spreadsheet's column of one name and then empty cells looks just like a line from a web page, so
+  it doesn't clear the names below.
+- A pasted new list doesn't set the old chart aside.
+- Choosing the tenth earlier chart can cost it its place, and a click on the card in use can make a
+  chart count as a new one.
+- If the browser's storage is full, the page says that it couldn't save. "New chart" can then lose
+  the open chart, since one that's set aside may last only until a reload.
+- The key can't be reworded, and it can be copied while a figure is left out.
+- The table shows a share of 0.004% as 0.00%.
+- The note doesn't name a small figure that won its square in the sharing.
+- The widths of unusual characters are guessed. Greek and Cyrillic get more room than they need, and
+  a script that Helvetica and Arial lack may get too little.
+- Right-to-left text isn't supported.
 
 ## The rules that it keeps
 
