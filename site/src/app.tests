@@ -121,6 +121,25 @@ test "another grid can be chosen, and is forgotten with its chart" {
   expect tab.attribute(first_square, "transform") == best
 }
 
+test "the chosen unit and grid are forgotten only when the kind of chart really changes" {
+  tab = open_tab("/")
+  grid = "5 across, labels beside, 4.6 mm tall"
+  pick(tab, 3)
+  at = tab.texts(css(".preview option")).find(grid) else panic("that grid is offered")
+  tab.type("Grid", "{at}")
+  tab.click("Rows of symbols")
+  expect chart_words(tab)[1] == "= 500 homes" and tab.value("Grid") == "{at}"
+
+  tab.click("Hundred squares")
+  tab.click("Rows of symbols")
+  expect tab.texts(css(".candidate[aria-pressed=true] .kicker")) == ["Best"]
+  expect chart_words(tab)[1] == "= 200 homes" and tab.value("Grid") == "0"
+  tab.click("Undo")
+  tab.click("Undo")
+  expect chart_words(tab)[1] == "= 500 homes" and tab.value("Grid") == "{at}"
+  expect tab.texts(css(".preview option"))[at] == grid
+}
+
 test "a name isn't cut in two for being in another alphabet" {
   tab = open_tab("/")
   tab.type("Name 1", "Сельскохозяйственные")

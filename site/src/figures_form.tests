@@ -84,6 +84,29 @@ test "a line from a web page changes one name, and a paste that erases another s
   expect form_rows(tab) == corrected
 }
 
+test "a line from a web page goes over the selection, as one step, and the cursor follows it" {
+  tab = open_tab("/")
+  tab.press_in("Name 3", "end")
+  for _ in 0..4 { tab.press("shift+left") }
+  tab.paste("Name 3", "Quay\n\n")
+  tab.press("s")
+  expect form_rows(tab) == homes[..2] + ["Old Quays 2,040"] + homes[3..] and messages(tab) == []
+  tab.click("Undo")
+  expect tab.value("Name 3") == "Old Quay"
+  tab.click("Undo")
+  expect form_rows(tab) == homes
+}
+
+test "a value that a paste clears is warned of as left out, and isn't called a loss" {
+  tab = open_tab("/")
+  tab.paste("Value 2", "4,000\n\n")
+  expect form_rows(tab) == homes[..1] + ["Northgate 4,000", "Old Town"] + homes[3..]
+  expect messages(tab) == [] and tab.is_disabled("Download SVG")
+  expect tab.is_visible("Old Town is left out of the chart. Give it a value.")
+  tab.click("Undo")
+  expect form_rows(tab) == homes
+}
+
 test "a new list can both remove figures and erase names, and the page says both" {
   tab = open_tab("/")
   tab.paste("Name 1", "\t10\n\t20\nEly\t30\n")
@@ -108,6 +131,27 @@ test "a space that's pasted over a name just typed erases it as a step of its ow
   expect messages(tab) == ["1 name was erased. Undo brings it back."]
   tab.click("Undo")
   expect form_rows(tab)[2] == "Ely 2,040"
+}
+
+test "a lone cell is part of a run of typing, unless it's blank and its row is left with no name" {
+  (name, field, typed, pasted, is_own_step) = each(
+    ("Ely", "Name 1", "Ayr", "Hull", false),
+    ("Ely", "Name 1", "Ayr", " ", true),
+    ("Ely", "Name 1", "", " ", true),
+    ("Ely", "Value 1", "5", " ", false),
+    ("", "Value 1", "5", "6", false),
+    ("", "Value 1", "5", " ", true),
+    ("", "Value 1", "", " ", true),
+  )
+
+  tab = open_draft(Draft { entries: numbered([(name, "40")]) })
+  at_first = tab.value(field)
+  tab.type(field, typed)
+  tab.press_in(field, "ctrl+a")
+  tab.paste(field, pasted)
+  expect tab.value(field) == pasted
+  tab.click("Undo")
+  expect tab.value(field) == if is_own_step { typed } else { at_first }
 }
 
 test "one pasted column leaves the other alone" {
@@ -136,6 +180,19 @@ test "a paste that's too long or too wide changes nothing, and says why" {
   expect tab.is_disabled("Undo")
   tab.paste("Name 1", "A\t1\n".repeat(12))
   expect tab.count(css(".entry")) == 12
+}
+
+test "a paste with several faults is refused as too wide, then as too long, and then for a value" {
+  tab = open_tab("/")
+  row = "A\t\"482\n315\""
+  (text, advice) = each(
+    ("{row}\tx\n".repeat(8), "Paste one column, or two with the names and then the values."),
+    ("{row}\n".repeat(8), "That would make more than twelve figures, so nothing was pasted."),
+    ("{row}\n".repeat(7), "A value has more than one line, so nothing was pasted."),
+  )
+
+  tab.paste("Name 6", text)
+  expect messages(tab) == [advice] and form_rows(tab) == homes and tab.is_disabled("Undo")
 }
 
 test "the figures can be put largest first, by value and not by spelling" {

@@ -4,7 +4,9 @@ import ./draft { Draft, numbered }
 import ./earlier { Earlier }
 import ./examples { Example }
 import ./printed
-import ./reading { begin_chart, chart_words, download, form_rows, open_draft }
+import ./reading {
+  begin_chart, chart_words, download, form_rows, key_and_note, open_draft, pick, squares,
+}
 
 with test_tabs
 
@@ -46,6 +48,18 @@ test "a finished chart comes back after a reload, whichever tab began the next" 
   expect download(tab) == file
   expect printed.read(file).symbols.size == 8
   expect tab.texts(css("#figures tbody tr > :nth-child(3)")) == ["6", "2"]
+}
+
+test "a hundred squares come back in the rectangle that was chosen" {
+  tab = open_tab("/")
+  choose(tab, "Examples", "A council's budget")
+  pick(tab, 2)
+  tab.reload()
+  tab.click("New chart")
+  choose(tab, "Earlier charts", "How the council spends its money")
+  expect tab.texts(css(".candidate[aria-pressed=true] strong")) == ["20 × 5"]
+  expect key_and_note(tab)[0] == "Each square = 1% of £412m"
+  expect squares(tab) == ["41", "30", "13", "9", "5", "2"]
 }
 
 test "an unchanged example and an empty chart aren't kept, and no chart is kept twice" {

@@ -89,6 +89,17 @@ test "of two equal figures the later gives, and the page says that they're equal
       + "For and Against are equal, but the squares do not divide evenly."
 }
 
+test "a rest that gives a square is said to equal its twin, under the name that it has" {
+  tab = open_squares([("Yes", "49.9%"), ("No", "0.2%")], out_of: "100")
+  expect squares(tab) == ["50", "0", "50 pale"]
+  tab.click(one_each)
+  expect squares(tab) == ["50", "1", "49 pale"]
+  for (typed, shown) in [("", "the rest"), ("The rest", "the rest"), ("The Rest", "The Rest")] {
+    tab.type("Call the rest", typed)
+    expect warnings(tab) == ["Yes and {shown} are equal at 49.9%, but get 50 and 49 squares."]
+  }
+}
+
 test "a small figure that won its square in the sharing isn't named, and the file is the same" {
   tab = open_squares([("Yes", "99.4%"), ("No", "0.6%")])
   file = download(tab)

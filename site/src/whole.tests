@@ -3,9 +3,10 @@ import test_tabs { BrowserTab, css, open_tab, role }
 import ./draft { Draft, numbered }
 import ./inks { Ink }
 import ./printed
-import ./symbols
+import ./symbols { Symbol }
 import ./reading {
-  chart_words, download, expect_picture, key_and_note, open_draft, squares, table_rows, warnings,
+  begin_chart, chart_words, download, expect_picture, key_and_note, open_draft, squares, table_rows,
+  warnings,
 }
 
 with test_tabs
@@ -209,7 +210,7 @@ test "a whole with no figure above zero has no chart yet" {
 }
 
 // Returns each row of the file, with a "#" for each half in ink and a "-" for each pale one.
-fn rows(tab: BrowserTab) -> List<Text> {
+fn rows(tab: BrowserTab, drawn_as: Symbol = :person) -> List<Text> {
   file = printed.read(download(tab))
   expect_picture(tab, ".paper", file)
   values = file.words.filter(line => line.is_bold)
@@ -217,7 +218,7 @@ fn rows(tab: BrowserTab) -> List<Text> {
   for symbol in file.symbols {
     at = values.count(line => line.y - line.size < symbol.y + symbol.height) - 1
     half = if symbol.color == inks.pale { "-" } else { "#" }
-    found[at] += half.repeat(if symbol.outline == symbols.outline(:person, :all) { 2 } else { 1 })
+    found[at] += half.repeat(if symbol.outline == symbols.outline(drawn_as, :all) { 2 } else { 1 })
   }
 
   found
@@ -285,6 +286,23 @@ test "a half symbol isn't completed if the row ends there" {
   tab.click("Use 1 = 100")
   expect rows(tab) == [row(2.5, 0.0)]
   expect table_rows(tab, "comparisons") == ["Leeds to the whole | 1.00× | 1.00× | 0%"]
+}
+
+test "a figure that she calls \"The whole\" keeps its capital, its ink and its row" {
+  tab = open_tab("/")
+  begin_chart(tab, [("Leeds", "130"), ("The whole", "240")])
+  tab.type("Out of", "250")
+  tab.click("Use 1 = 100")
+  expect rows(tab, drawn_as: :house) == [row(1.5, 1.0), row(2.5, 0.0)]
+  (all, left, right) =
+    (symbols.outline(:house, :all), symbols.outline(:house, :left), symbols.outline(:house, :right))
+  expect printed.read(download(tab)).symbols.map(symbol => symbol.outline)
+    == [all, left, right, left, all, all, left]
+  expect key_and_note(tab)[1]
+    == "Each figure is out of 250. Rounded to the nearest half symbol. "
+      + "The whole and the whole look equal but are not."
+  tab.click("Hundred squares")
+  expect refusal(tab) == "The figures add up to 370, which is more than the whole, 250."
 }
 
 test "the note words the whole as the key words a unit" {
