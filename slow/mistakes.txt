@@ -193,17 +193,17 @@ grid.stet, drawing.tests: a label above its symbols is taken to have one line
 - (0, band.label.depth + mm / 2)
 + (0, min(band.label.depth, 4 * mm) + mm / 2)
 
-pasting.stet, figures_form.tests: a paste that empties just one figure says nothing
-- report(count_lost(before, after),
-+ report(if count_lost(before, after) > 1 { count_lost(before, after) } else { 0 },
+losses.stet, figures_form.tests: a paste that empties just one figure says nothing
+- match count {
++ match if self == :figure and count == 1 { 0 } else { count } {
 
 figures_form.stet, figures_form.tests: a single blank cell empties a figure with no message
 - == "insertFromPaste"
 + == "insertFromDrop"
 
-pasting.stet, figures_form.tests: empty rows are counted among the figures that a paste removed
-- if is_empty and not entry.is_blank() {
-+ if is_empty {
+losses.stet, figures_form.tests: empty rows are counted among the figures that a paste removed
+- if before.is_blank() { return none }
++ if before.is_blank() and not (after?.is_blank() else true) { return none }
 
 desk.stet, masthead.tests: only "New chart" sets the open chart aside
 - if change is :start_from(_) {
@@ -294,13 +294,13 @@ desk.stet, figures_form.tests: an earlier chart's names keep their line breaks
 + json.try_decode<Earlier>(text)
 
 figures_form.stet, figures_form.tests: the cursor goes to the start of a name that's pasted into
-- "label-{entry.id}", before_cursor)
-+ "label-{entry.id}", "")
+- "label-{entry.id}", text)
++ "label-{entry.id}", text[..0])
 
 figures_form.stet, figures_form.tests: a paste that removes figures doesn't mention erased names
-- for loss in losses {
-+ for loss in losses[..min(losses.size, 1)] {
+- for message in pasted.messages {
++ for message in pasted.messages[..min(pasted.messages.size, 1)] {
 
-figures_form.stet, figures_form.tests: a single blank cell erases a name with no message
-- (column == :names or entry.label.is_blank())
-+ (if column == :names { entry.value } else { entry.label }).is_blank()
+pasting.stet, figures_form.tests: a single blank cell erases a name with no message
+- .over(entry)) is none {
++ .over(entry)) != :figure {

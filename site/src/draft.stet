@@ -5,6 +5,7 @@ import ./amounts { Amount, Signs }
 import ./grid { Shape, Space }
 import ./inks { Ink }
 import ./lengths
+import ./line_breaks { on_one_line }
 import ./story { Story }
 import ./symbols { Symbol }
 import ./tally { Figure, Figures }
@@ -48,30 +49,6 @@ pub data Readings {
 }
 
 pub fn Entry.is_blank(self) -> Bool { @label.is_blank() and @value.is_blank() }
-
-// A field can't show a line break, and would run the words on each side of it together.
-pub fn is_one_line(text: Str) -> Bool { not text.has('\n') and not text.has('\r') }
-
-// Returns the text's lines, leaving out those that have no characters.
-pub fn lines_of(text: Str) -> List<Text> {
-  claim every line in result { is_one_line(line) }
-  claim if is_one_line(text) {
-    result == if text.is_empty() { [] } else { [text] }
-  }
-
-  text.replace("\r", "\n")
-    .split('\n')
-    .list()
-    .filter(line => not line.is_empty())
-    .map(line => Text(line))
-}
-
-pub fn on_one_line(text: Str) -> Text {
-  claim is_one_line(result)
-  claim if is_one_line(text) { result == text }
-
-  lines_of(text).join(" ")
-}
 
 // A chart that an older page saved may have line breaks in its names.
 pub fn Draft.mended(self) -> Draft {

@@ -5,7 +5,7 @@ import widgets/toasts
 import ./desk
 import ./draft { Entry }
 import ./edits
-import ./pasting
+import ./pasting { Clipping, Column }
 import ./tally
 
 pub view FiguresForm() {
@@ -30,7 +30,7 @@ pub view FiguresForm() {
     >
       view row(entry) {
         if edits.position_of(desk.draft, entry.id) is some(at) {
-          <EntryRow entry={entry} number={at + 1}/>
+          <EntryRow entry={entry} at={at}/>
         }
       }
     </Sortable>
@@ -80,57 +80,31 @@ view WholeFields() {
   }
 }
 
-view EntryRow(entry: Entry, number: Int) {
+view EntryRow(entry: Entry, at: Size) {
   live advice = desk.left_out.first_where(other => other.id == entry.id)?.advice
 
-  fn paste(pasted: TextEvent, column: pasting.Column) {
-    match pasting.read(pasted.text, column) {
-      :plain_text => return
-      :words(words) => paste_in_name(words, pasted.selection else panic("a name is a text field"))
-      :cells(lines) => paste_cells(number - 1, column, lines)
-    }
-
-    pasted.prevent_default()
-  }
-
-  fn paste_in_name(words: Str, selection: (Int, Int)) {
-    before_cursor = entry.label[..selection.0] + words
-    paste_cells(number - 1, :names, [[before_cursor + entry.label[selection.1..]]])
-    Window.place_caret("label-{entry.id}", before_cursor)
-  }
-
-  // The browser pastes plain text by itself, but if that's blank it can erase a name or a row too.
-  fn enter(input: TextEvent, column: pasting.Column, text: Text) {
-    is_blank_paste = input.input_type == "insertFromPaste" and text.is_blank()
-    if is_blank_paste and (column == :names or entry.label.is_blank()) {
-      paste_cells(number - 1, column, [[text]])
-    } else {
-      desk.type_in(if column == :names { :label(entry.id) } else { :value(entry.id) }, input, text)
-    }
-  }
-
   <div class="entry">
-    <input
+    <EntryField
+      entry={entry}
+      at={at}
+      column={:names}
       id="label-{entry.id}"
-      aria-label="Name {number}"
+      aria-label="Name {at + 1}"
       placeholder="Name"
-      value={entry.label}
-      on.input={enter(event, :names, value)}
-      on.paste={paste(event, :names)}
     />
-    <input
+    <EntryField
+      entry={entry}
+      at={at}
+      column={:values}
       class="number"
-      aria-label="Value {number}"
+      aria-label="Value {at + 1}"
       aria-invalid={@advice is not none}
       aria-describedby="advice-{entry.id}"
       placeholder="Value"
-      value={entry.value}
-      on.input={enter(event, :values, value)}
-      on.paste={paste(event, :values)}
     />
     <button
       class="icon ghost small"
-      aria-label="Remove figure {number}"
+      aria-label="Remove figure {at + 1}"
       on.click={desk.apply(:remove_entry(entry.id))}
     >
       <Icon name={icons.x}/>
@@ -141,15 +115,40 @@ view EntryRow(entry: Entry, number: Int) {
   </div>
 }
 
-fn paste_cells(at: Size, column: pasting.Column, lines: [List<Text>]) {
-  pasted = pasting.paste(desk.draft.entries, at, column, lines) catch refusal {
-    toasts.show(refusal.advice, kind: :warning)
-    return
+// A figure's name or value. The rules of pasting are all in pasting.stet.
+view EntryField(entry: Entry, at: Size, column: Column, ...input) {
+  fn before_paste(event: TextEvent) {
+    selection = event.selection else panic("it's a text field")
+    paste(pasting.read(event.text, column, selection) else return)
+    event.prevent_default()
   }
 
-  losses = pasting.losses(desk.draft.entries, pasted.entries)
-  desk.apply(if pasted.is_new_list { :new_list(pasted.entries) } else { :pasted(pasted.entries) })
-  for loss in losses { toasts.show(loss, kind: :warning) }
+  fn after_input(event: TextEvent, text: Text) {
+    if event.input_type == "insertFromPaste"
+        and pasting.read_result(text, entry, column) is some(clipping) {
+      paste(clipping)
+    } else {
+      desk.type_in(if column == :names { :label(entry.id) } else { :value(entry.id) }, event, text)
+    }
+  }
+
+  fn paste(clipping: Clipping) {
+    pasted = pasting.paste(desk.draft.entries, at, column, clipping) catch refusal {
+      toasts.show(refusal.advice, kind: :warning)
+      return
+    }
+
+    desk.apply(if pasted.is_new_list { :new_list(pasted.entries) } else { :pasted(pasted.entries) })
+    for message in pasted.messages { toasts.show(message, kind: :warning) }
+    if pasted.before_cursor is some(text) { Window.place_caret("label-{entry.id}", text) }
+  }
+
+  <input
+    value={if column == :names { entry.label } else { entry.value }}
+    on.paste={before_paste(event)}
+    on.input={after_input(event, value)}
+    ...
+  />
 }
 
 pub view WordsForm() {

@@ -1,14 +1,29 @@
-// Fills the form from cells that were copied in a spreadsheet.
+// What a paste in a figure's name or value does. It's read as a Clipping, which `paste` applies.
 import extra/data_table/clipboard_text
-import ./draft { Entry, is_one_line, lines_of, on_one_line }
+import ./draft { Entry }
 import ./edits { add_entry, max_entries }
+import ./line_breaks { is_one_line, lines_of, on_one_line }
+import ./losses
 
 pub type Column = names | values
 
-// Plain text is left to the browser, and words go in a name where the cursor is.
-pub type Clipping = plain_text | words(Text) | cells(List<List<Text>>)
+// Any other paste is plain text, which is left to the browser and counts as typing.
+pub type Clipping =
+  // A spreadsheet's rows, which fill the form from the field down.
+  | cells(List<List<Text>>)
+  // Words that go in a name, in place of what's selected.
+  | words(words: Text, selection: (Int, Int))
+  // All that the browser's own paste has left in the field.
+  | blank(Text)
 
-pub data Pasted { entries: List<Entry>, is_new_list: Bool }
+pub data Pasted {
+  entries: List<Entry>,
+  is_new_list: Bool = false,
+  // What the designer has to be told.
+  messages: List<Text> = [],
+  // The part of the name that the cursor goes after, if it has to be moved.
+  before_cursor: Text? = none,
+}
 
 pub table Refusal | advice: Str {
   too_wide        | "Paste one column, or two with the names and then the values."
@@ -16,16 +31,20 @@ pub table Refusal | advice: Str {
   split_value     | "A value has more than one line, so nothing was pasted."
 }
 
-pub fn read(text: Str, column: Column) -> Clipping {
+// Reads the clipboard, before the browser has pasted it.
+pub fn read(text: Str, column: Column, selection: (Int, Int)) -> Clipping? {
   copied = clipboard_text.read(text)
   [[cell]] = copied else {
-    if column == :names and only_line(text) is some(line) { return :words(on_one_line(line)) }
+    if column == :names and only_line(text) is some(line) {
+      return :words(on_one_line(line), selection)
+    }
+
     return :cells(copied)
   }
 
   // A spreadsheet puts a cell of several lines in quotation marks, which the browser would keep.
-  if is_one_line(cell) or not text.starts_with("\"") { return :plain_text }
-  if column == :names { :words(on_one_line(cell)) } else { :cells(copied) }
+  if is_one_line(cell) or not text.starts_with("\"") { return none }
+  if column == :names { :words(on_one_line(cell), selection) } else { :cells(copied) }
 }
 
 // A line that's copied from a web page has empty ones after it, which aren't cells to clear.
@@ -35,6 +54,55 @@ fn only_line(text: Str) -> Str? {
   line
 }
 
+// Reads the field's text, after the browser has pasted plain text in it. That isn't mere typing if
+// it would be a loss from a filled field, whatever this one held.
+pub fn read_result(text: Str, entry: Entry, column: Column) -> Clipping? {
+  claim if result is none {
+    losses.are_none([entry], [Patch.of_one(column, text).over(entry)])
+  }
+
+  filled = Patch.of_one(column, "anything").over(entry)
+  if losses.in_row(filled, Patch.of_one(column, text).over(entry)) is none { return none }
+  :blank(text)
+}
+
+// Pastes at the entry `at`, in one of its two fields.
+pub fn paste(entries: [Entry], at: Size, column: Column, clipping: Clipping) -> Pasted {
+  // There's a message just when something was lost.
+  claim if succeeds {
+    result.messages.is_empty() == losses.are_none(entries, result.entries)
+  }
+
+  // No paste puts a line break in a name.
+  claim if succeeds and have_one_line_names(entries) { have_one_line_names(result.entries) }
+
+  // Only cells reach beyond their own entry.
+  claim if succeeds and clipping is not :cells(_) {
+    not result.is_new_list
+      and every i, entry in entries { i == at or result.entries.get(i) == entry }
+  }
+
+  pasted = match clipping {
+    :cells(copied) => paste_cells(entries, at, column, copied)
+    :words(words, selection) => paste_words(entries, at, words, selection)
+    :blank(text) => Pasted { entries: patched(entries, at, [Patch.of_one(column, text)]) }
+  }
+
+  messages = losses.messages(entries, pasted.entries)
+  Pasted { ..pasted, messages }
+}
+
+spec fn have_one_line_names(entries: [Entry]) -> Bool {
+  every entry in entries { is_one_line(entry.label) }
+}
+
+fn paste_words(entries: [Entry], at: Size, words: Str, selection: (Int, Int)) -> Pasted {
+  name = entries[at].label
+  before_cursor = name[..selection.0] + words
+  patch = Patch { label: before_cursor + name[selection.1..] }
+  Pasted { entries: patched(entries, at, [patch]), before_cursor }
+}
+
 // Two or more filled rows, in two columns, at the first figure.
 spec fn is_a_new_list(at: Size, copied: [List<Text>]) -> Bool {
   at == 0
@@ -42,12 +110,12 @@ spec fn is_a_new_list(at: Size, copied: [List<Text>]) -> Bool {
     and copied.count(cells => cells.any(cell => not cell.is_blank())) >= 2
 }
 
-// Pastes from the entry `at` down. One column changes only that column. A new list takes the place
-// of all the entries, so that no figure from an earlier chart is left at the bottom.
-pub fn paste(take entries: List<Entry>, at: Size, column: Column, copied: [List<Text>]) -> Pasted {
+// A new list takes the place of all the entries, so that no figure from an earlier chart is left at
+// the bottom.
+fn paste_cells(entries: [Entry], at: Size, column: Column, copied: [List<Text>]) -> Pasted {
   // Only a new list touches an entry that it doesn't cover.
   claim if succeeds and not is_a_new_list(at, copied) {
-    every i, entry in old entries { at <= i < at + copied.size or result.entries.get(i) == entry }
+    every i, entry in entries { at <= i < at + copied.size or result.entries.get(i) == entry }
   }
 
   // Nor is any other paste called one, which would cost the designer her chosen unit and grid.
@@ -64,99 +132,60 @@ pub fn paste(take entries: List<Entry>, at: Size, column: Column, copied: [List<
     }
   }
 
-  // No paste puts a line break in a name.
-  claim if succeeds and every entry in old entries { is_one_line(entry.label) } {
-    every entry in result.entries { is_one_line(entry.label) }
-  }
-
-  // Empty rows at the end clear the entries that they cover, but don't add any.
-  last_filled = copied.find_last_where(cells => is_filled(cells)) else 0
-  lines = copied[..min(copied.size, max(last_filled + 1, entries.size - at))]
-  if lines.any(cells => cells.size > 2) { fail Refusal.too_wide }
-  if at + lines.size > max_entries { fail Refusal.too_long }
-  has_both = lines.any(cells => cells.size == 2)
-  if has_both or column == :values {
-    values = lines.filter_map(cells => cells.get(if has_both { 1 } else { 0 }))
-    if values.any(value => is_split(value)) { fail Refusal.split_value }
-  }
-
-  is_new_list = at == 0 and has_both and copied.count(cells => is_filled(cells)) >= 2
-  if is_new_list { entries.truncate(lines.size) }
-  while entries.size < at + lines.size { add_entry(edit entries) }
-  for i, cells in lines {
-    edit entry = entries[at + i]
-    (first, second) = (on_one_line(cells.get(0) else ""), on_one_line(cells.get(1) else ""))
-    if has_both {
-      (entry.label, entry.value) = (first, second)
-    } else if column == :names {
-      entry.label = first
-    } else {
-      entry.value = first
-    }
-  }
-
-  Pasted { entries, is_new_list }
+  rows = without_spare_rows(copied, entries.size - at)
+  patches = read_patches(rows, at, column)
+  is_new_list = at == 0 and has_two_columns(rows) and copied.count(cells => is_filled(cells)) >= 2
+  kept = if is_new_list { entries[..min(entries.size, rows.size)] } else { entries }
+  Pasted { entries: patched(kept, at, patches), is_new_list }
 }
 
+// Empty rows at the end clear the entries that they cover, but don't add any.
+fn without_spare_rows(copied: [List<Text>], entries_left: Int) -> [List<Text>] {
+  last_filled = copied.find_last_where(cells => is_filled(cells)) else 0
+  copied[..min(copied.size, max(last_filled + 1, entries_left))]
+}
+
+// If there are several reasons to refuse the rows, it gives the first.
+fn read_patches(rows: [List<Text>], at: Size, column: Column) -> List<Patch> {
+  if rows.any(cells => cells.size > 2) { fail Refusal.too_wide }
+  if at + rows.size > max_entries { fail Refusal.too_long }
+  patches = if has_two_columns(rows) {
+    rows.map(cells => Patch { label: cell_at(cells, 0), value: cell_at(cells, 1) })
+  } else {
+    rows.map(cells => Patch.of_one(column, cell_at(cells, 0)))
+  }
+
+  if patches.any(patch => is_split(patch.value else "")) { fail Refusal.split_value }
+  patches
+}
+
+fn has_two_columns(rows: [List<Text>]) -> Bool { rows.any(cells => cells.size == 2) }
+
 fn is_filled(cells: [Text]) -> Bool { cells.any(cell => not cell.is_blank()) }
+
+fn cell_at(cells: [Text], at: Size) -> Text { cells.get(at) else "" }
 
 // On one line, "482" above "315" would be read as 482,315.
 fn is_split(value: Str) -> Bool { lines_of(value).count(line => not line.is_blank()) >= 2 }
 
-// Counts the entries that had something in them, and that a paste has removed or left empty.
-fn count_lost(before: [Entry], after: [Entry]) -> Int {
-  // The count is zero only if each of them is still there, with something in it.
-  claim (result == 0) == every i, entry in before {
-    entry.is_blank() or (i < after.size and not after[i].is_blank())
-  }
+// The new text for one entry. A field that has none is left as it is.
+data Patch { label: Text? = none, value: Text? = none }
 
-  var lost = 0
-  for i, entry in before {
-    is_empty = after.get(i)?.is_blank() else true
-    if is_empty and not entry.is_blank() { lost += 1 }
-  }
-
-  lost
+fn Patch.of_one(column: Column, text: Str) -> Patch {
+  if column == :names { Patch { label: Text(text) } } else { Patch { value: Text(text) } }
 }
 
-// Counts the names that a paste has emptied, in rows that it has left with a value.
-fn count_erased(before: [Entry], after: [Entry]) -> Int {
-  claim (result == 0) == every i, entry in before {
-    entry.label.is_blank()
-      or i >= after.size
-      or after[i].is_blank()
-      or not after[i].label.is_blank()
+fn Patch.over(self, entry: Entry) -> Entry {
+  Entry {
+    ..entry,
+    label: if @label is some(label) { on_one_line(label) } else { entry.label },
+    value: if @value is some(value) { on_one_line(value) } else { entry.value },
   }
-
-  var erased = 0
-  for i, entry in before {
-    now = after.get(i) else continue
-    if not entry.label.is_blank() and now.label.is_blank() and not now.value.is_blank() {
-      erased += 1
-    }
-  }
-
-  erased
 }
 
-// Returns what the designer has to be told about a paste.
-pub fn losses(before: [Entry], after: [Entry]) -> List<Text> {
-  // Nothing is said only if every name is still there or has new text, and no row was emptied.
-  claim result.is_empty() == every i, entry in before {
-    entry.is_blank()
-      or (i < after.size
-        and not after[i].is_blank()
-        and (entry.label.is_blank() or not after[i].label.is_blank()))
-  }
-
-  report(count_lost(before, after), "figure", "removed")
-    + report(count_erased(before, after), "name", "erased")
-}
-
-fn report(count: Int, noun: Str, fate: Str) -> List<Text> {
-  match count {
-    0 => []
-    1 => ["1 {noun} was {fate}. Undo brings it back."]
-    else => ["{count} {noun}s were {fate}. Undo brings them back."]
-  }
+// Patches the entries from `at` down, and adds any more that it needs.
+fn patched(take entries: List<Entry>, at: Size, patches: [Patch]) -> List<Entry> {
+  while entries.size < at + patches.size { add_entry(edit entries) }
+  for i, patch in patches { entries[at + i] = patch.over(entries[at + i]) }
+  entries
 }

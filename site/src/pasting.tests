@@ -1,14 +1,14 @@
 import ./draft { numbered }
 
 test read {
-  "\"Don't know\"\n", :names               => :plain_text
-  "\"Roads\r\nand bridges\n\"\r\n", :names => :words("Roads and bridges")
-  "\"\r\"\n", :names                       => :words("")
-  "\"\n\"\n", :values                      => :cells([["\n"]])
-  "482\r315\r", :values                    => :plain_text
-  "\"Don't know\"\r\n\r\n \r\n", :names    => :words("\"Don't know\"")
-  "Ely\n\t\n", :names                      => :cells([["Ely"], ["", ""]])
-  "40\n\n", :values                        => :cells([["40"], [""]])
+  "\"Don't know\"\n", :names, (1, 2)               => none
+  "\"Roads\r\nand bridges\n\"\r\n", :names, (1, 2) => :words("Roads and bridges", (1, 2))
+  "\"\r\"\n", :names, (1, 2)                       => :words("", (1, 2))
+  "\"\n\"\n", :values, (1, 2)                      => :cells([["\n"]])
+  "482\r315\r", :values, (1, 2)                    => none
+  "\"Don't know\"\r\n\r\n \r\n", :names, (1, 2)    => :words("\"Don't know\"", (1, 2))
+  "Ely\n\t\n", :names, (1, 2)                      => :cells([["Ely"], ["", ""]])
+  "40\n\n", :values, (1, 2)                        => :cells([["40"], [""]])
 }
 
 test "a paste is too long only if a figure would come after the twelfth" (
@@ -26,11 +26,11 @@ test "a paste is too long only if a figure would come after the twelfth" (
   lines = List.filled(figures, List.filled(width, Text("7")))
     + List.filled(Int(empty), List.filled(width, Text("")))
   if at + figures > 12 {
-    expect paste(entries, at, column, lines) fails :too_long
+    expect paste(entries, at, column, :cells(lines)) fails :too_long
     return
   }
 
-  pasted = paste(entries, at, column, lines).entries
+  pasted = paste(entries, at, column, :cells(lines)).entries
   expect at + figures <= pasted.size <= 12
 
   // An empty cell still clears what it's pasted over, so that no old figure is left in its place.
