@@ -1,7 +1,8 @@
 import test_tabs { BrowserTab, css, open_tab }
 import ./inks { Ink }
-import ./reading { begin_chart, chart_words, count_with, enter, pick, symbol_count }
 import ./symbols
+import ./helpers/driving { begin_chart, enter, pick }
+import ./helpers/reading { chart_words, count_with, symbol_count }
 
 with test_tabs
 

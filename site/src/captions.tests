@@ -1,4 +1,4 @@
-import ./samples { lettered }
+import ./helpers/samples { lettered }
 
 fn texts(words: Block) -> List<Text> { words.lines.map(line => line.text) }
 

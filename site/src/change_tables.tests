@@ -1,5 +1,6 @@
 import test_tabs { css, in_row, open_tab }
-import ./reading { enter, pick, table_rows }
+import ./helpers/driving { enter, pick }
+import ./helpers/reading { table_rows }
 
 with test_tabs
 

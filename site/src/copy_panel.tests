@@ -1,15 +1,13 @@
 import test_tabs { BrowserTab, css, open_tab }
-import ./printed
-import ./reading { chart_words, enter, pick }
+import ./helpers/driving { enter, pick }
+import ./helpers/printed
+import ./helpers/reading { all_clear, chart_words, warnings }
 
 with test_tabs
 
-const all_clear = "Nothing vanishes, and no two different values look equal."
-
 test "values that look equal are named, and the key and note can be copied" {
   tab = open_tab("/")
-  expect tab.texts(css(".caution"))
-    == ["Old Town and Harbour look equal: 2,040 and 1,960 each get 10 symbols."]
+  expect warnings(tab) == ["Old Town and Harbour look equal: 2,040 and 1,960 each get 10 symbols."]
   expect not tab.is_visible(all_clear)
   tab.click("Copy the key")
   expect tab.copied() == "Each symbol = 200 homes"
@@ -21,10 +19,10 @@ test "values that look equal are named, and the key and note can be copied" {
 test "a category that vanishes is named on the page and on the chart, in both kinds" {
   tab = open_tab("/")
   enter(tab, ["10,000", "3"])
-  expect tab.texts(css(".caution")) == ["B vanishes: 3 gets no symbols."]
+  expect warnings(tab) == ["B vanishes: 3 gets no symbols."]
   expect chart_words(tab).has("Rounded to the nearest half symbol. B is too small to show.")
   tab.click("Hundred squares")
-  expect tab.texts(css(".caution")) == ["B vanishes: 3 gets no squares."]
+  expect warnings(tab) == ["B vanishes: 3 gets no squares."]
   expect chart_words(tab).has("Shares are rounded to fill 100 squares. B is too small to show.")
 }
 
@@ -34,14 +32,14 @@ test "an exact chart is all clear, until a figure is left out of it" {
   expect tab.is_visible(all_clear)
     and tab.is_visible("Nothing is rounded, so the chart needs no note.")
   tab.type("Value 3", "")
-  expect tab.texts(css(".caution")) == ["C is left out of the chart. Give it a value."]
+  expect warnings(tab) == ["C is left out of the chart. Give it a value."]
   expect not tab.is_visible(all_clear)
 }
 
 test "every entry that's left out is reported, even when there's no chart" {
   tab = open_tab("/")
   enter(tab, ["lots", each("0", "7"), "-2"])
-  expect tab.texts(css(".caution")) == [
+  expect warnings(tab) == [
     "A is left out of the chart. Write a number, such as 4,820 or 1.2m.",
     "C is left out of the chart. Symbols can't show a value below zero.",
   ]
@@ -51,13 +49,13 @@ test "percentages that miss a hundred are pointed out" {
   tab = open_tab("/")
   enter(tab, ["45%", "30%"])
   tab.click("Hundred squares")
-  expect tab.texts(css(".caution")) == [
+  expect warnings(tab) == [
     "These percentages add up to 75%, so they've been scaled to fill 100 squares. Show them out of 100%",
   ]
 
   // These can't be shown out of 100%, so there's no button.
   tab.type("Value 2", "56%")
-  expect tab.texts(css(".caution"))
+  expect warnings(tab)
     == ["These percentages add up to 101%, so they've been scaled to fill 100 squares."]
 }
 

@@ -1,5 +1,6 @@
-import test_tabs { BrowserTab, css, open_tab, role }
-import ./reading { begin_chart, chart_words, form_rows, pick }
+import test_tabs { BrowserTab, css, open_tab }
+import ./helpers/driving { begin_chart, choose, pick }
+import ./helpers/reading { chart_words, form_rows }
 
 with test_tabs
 
@@ -74,8 +75,7 @@ test "Ctrl+Z carries nothing from one chart into another" {
   begin_chart(tab, [("Leeds", "150"), ("York", "50")])
   begin_chart(tab, [("Cats", "70"), ("Dogs", "45")])
   erase(tab, "Value 2")
-  tab.click("Earlier charts")
-  tab.click(role(:menuitem, "Leeds"))
+  choose(tab, "Earlier charts", "Leeds")
   tab.press("ctrl+z")
   expect form_rows(tab)[..2] == ["Cats 70", "Dogs"]
   tab.click("Redo")
@@ -84,8 +84,7 @@ test "Ctrl+Z carries nothing from one chart into another" {
 
 test "a new chart clears the figures and the words, and keeps the space" {
   tab = open_tab("/")
-  tab.click("Examples")
-  tab.click("Football crowds, in one column")
+  choose(tab, "Examples", "Football crowds, in one column")
   tab.click("New chart")
   expect tab.is_focused("Name 1") and tab.count(css(".entry")) == 6
   expect ["Value 1", "Headline", "Source", "What they count"].all(field => tab.value(field) == "")

@@ -1,11 +1,11 @@
 import ./amounts { Amount }
 import ./grid { Space }
 import ./lengths { Length, mm }
-import ./samples { Job, lettered }
 import ./search
 import ./story { Story }
 import ./tally { Figure }
 import ./trial { Brief, Kind, Trial }
+import ./helpers/samples { Job, lettered }
 
 data Area { left: Int, top: Int, right: Int, bottom: Int }
 

@@ -1,9 +1,10 @@
 import json
-import test_tabs { css, open_tab, role }
+import test_tabs { css, open_tab }
 import ./draft { Draft, Entry, numbered }
 import ./grid { Shape }
-import ./printed
-import ./reading { chart_words, download, form_rows, messages, open_draft }
+import ./helpers/driving { choose, open_draft }
+import ./helpers/printed
+import ./helpers/reading { chart_words, download, form_rows, messages, saved_draft }
 
 with test_tabs
 
@@ -322,8 +323,7 @@ test "however a name arrives, each run of line breaks inside it is one space" (
     :saved => {}
     :set_aside => {
       tab.store(:local, "earlier", `{"charts":[` + json.encode(chart) + "]}")
-      tab.click("Earlier charts")
-      tab.click(role(:menuitem, "Old"))
+      choose(tab, "Earlier charts", "Old")
     }
   }
 
@@ -433,7 +433,7 @@ test "any paste changes just what it should, and owns up to each figure and name
   expect messages(tab).map(message => Text(message.cut('.').0)).sorted()
     == said.filter(message => not message.starts_with("0")).sorted()
 
-  saved = json.decode<Draft>(tab.stored(:local, "draft") else panic("it was opened with one"))
+  saved = saved_draft(tab)
   picked: (Int?, Shape?) = if replaces_the_list(at, columns, pasted) {
     (none, none)
   } else {

@@ -1,5 +1,5 @@
-import ./samples { lettered }
 import ./tally { Tally }
+import ./helpers/samples { lettered }
 
 test "a faithful chart has no flaws, even with equal values and a zero" {
   expect find(Tally.in_units(lettered([300, 300, 120, 0]), 100_000, false).rows) == []

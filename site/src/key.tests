@@ -1,6 +1,7 @@
 // How large the key's symbol is, on the page and in the file.
 import test_tabs { BrowserTab, css, open_tab }
-import ./reading { begin_chart, chart_words, download }
+import ./helpers/driving { begin_chart }
+import ./helpers/reading { chart_words, download }
 
 with test_tabs
 

@@ -3,10 +3,9 @@ import test_tabs { BrowserTab, css, open_tab, role }
 import ./draft { Draft, numbered }
 import ./earlier { Earlier }
 import ./examples { Example }
-import ./printed
-import ./reading {
-  begin_chart, chart_words, download, form_rows, key_and_note, open_draft, pick, squares,
-}
+import ./helpers/driving { begin_chart, choose, open_draft, pick }
+import ./helpers/printed
+import ./helpers/reading { chart_words, download, form_rows, key, saved_draft, squares }
 
 with test_tabs
 
@@ -17,11 +16,6 @@ fn listed(tab: BrowserTab) -> List<Text> {
   tab.press("escape")
   expect not titles.is_empty()
   titles
-}
-
-fn choose(tab: BrowserTab, menu: Str, item: Str) {
-  tab.click(menu)
-  tab.click(role(:menuitem, item))
 }
 
 fn charts_down(newest: Int, oldest: Int) -> List<Text> {
@@ -58,7 +52,7 @@ test "a hundred squares come back in the rectangle that was chosen" {
   tab.click("New chart")
   choose(tab, "Earlier charts", "How the council spends its money")
   expect tab.texts(css(".candidate[aria-pressed=true] strong")) == ["20 × 5"]
-  expect key_and_note(tab)[0] == "Each square = 1% of £412m"
+  expect key(tab) == "Each square = 1% of £412m"
   expect squares(tab) == ["41", "30", "13", "9", "5", "2"]
 }
 
@@ -173,11 +167,6 @@ type Step =
 
 type Steps = List<Step> where it.size <= 12
 
-fn open_chart(tab: BrowserTab) -> Draft {
-  saved = tab.stored(:local, "draft") else return Example.homes.draft()
-  json.try_decode<Draft>(saved) else panic("the draft can be read")
-}
-
 // Returns the headline and then the names, leaving out those that are blank.
 fn titles_for(chart: Draft) -> List<Text> {
   ([chart.headline] + chart.entries.map(entry => entry.label)).filter(text => not text.is_blank())
@@ -208,7 +197,7 @@ test "whatever is done in two tabs, the menu holds the last ten charts, exactly 
   var tab = open_draft(Draft { entries: numbered([("Ayr", ""), ("", "")]) }), other = open_tab("/")
   tab.store(:local, "earlier", json.encode(saved))
   for step in steps {
-    before = open_chart(tab)
+    before = saved_draft(tab)
     match step {
       :new_chart => {
         tab.click("New chart")
@@ -222,7 +211,7 @@ test "whatever is done in two tabs, the menu holds the last ten charts, exactly 
         at = Int(place) % kept.size
         tab.click("Earlier charts")
         tab.click(css("[role=menuitem]:nth-child({at + 1})"))
-        expect open_chart(tab) == kept[at]
+        expect saved_draft(tab) == kept[at]
         keep(edit kept, before)
       }
       :typed(field, word) => tab.type(field.label, word.typed)

@@ -7,15 +7,14 @@ import ./drawing { Drawing }
 import ./phrases
 import ./search
 import ./trial { Kind }
-import ./reading { begin_chart, chart_words, download, table_rows }
+import ./helpers/driving { begin_chart }
+import ./helpers/reading { chart_words, download, key, table_rows, warnings }
 
 fn open_prices() -> BrowserTab {
   tab = open_tab("/")
   begin_chart(tab, [("London", "£6.50"), ("Leeds", "£4.80"), ("York", "£5.00"), ("Hull", "£3.90")])
   tab
 }
-
-fn key(tab: BrowserTab) -> Text { tab.texts(css(".wording p"))[0] }
 
 fn printed_values(tab: BrowserTab) -> List<Text> {
   tab.texts(css(".preview text[font-weight='700']"))
@@ -40,8 +39,7 @@ test "a whole unit has no pence, though a whole price in a warning does" with te
   tab = open_prices()
   tab.click("Use 1 = £1")
   expect key(tab) == "Each symbol = £1"
-  expect tab.texts(css(".caution"))
-    == ["Leeds and York look equal: £4.80 and £5.00 each get 5 symbols."]
+  expect warnings(tab) == ["Leeds and York look equal: £4.80 and £5.00 each get 5 symbols."]
 }
 
 test "the best three and the tip about more room keep their pence" with test_tabs {

@@ -1,10 +1,9 @@
 // The switch "At least one square each", on the page and in the file.
-import test_tabs { BrowserTab, css, open_tab, role }
+import test_tabs { BrowserTab, css, open_tab }
 import ./draft { Draft, numbered }
-import ./printed
-import ./reading {
-  download, expect_picture, key_and_note, open_draft, squares, table_rows, warnings,
-}
+import ./helpers/driving { choose, open_draft }
+import ./helpers/printed
+import ./helpers/reading { download, expect_picture, note, squares, table_rows, warnings }
 
 with test_tabs
 
@@ -25,8 +24,6 @@ fn open_switched_on(figures: [(Str, Str)], out_of: Str = "") -> BrowserTab {
 fn open_budget() -> BrowserTab {
   open_squares([("Schools", "£520m"), ("Roads", "£310m"), ("Waste", "£167m"), ("Arts", "£3m")])
 }
-
-fn note(tab: BrowserTab) -> Text { key_and_note(tab)[1] }
 
 test "a small budget line gets a square from the largest, as one step of Undo" {
   tab = open_budget()
@@ -109,8 +106,7 @@ test "a small figure that won its square in the sharing isn't named, and the fil
 
 test "the switch is off in an example, and changes nothing if nothing would vanish" {
   tab = open_switched_on([("Yes", "1")])
-  tab.click("Examples")
-  tab.click("A council's budget")
+  choose(tab, "Examples", "A council's budget")
   expect not tab.is_checked(one_each)
   file = download(tab)
   tab.click(one_each)
@@ -132,8 +128,7 @@ test "the switch does nothing to rows, carries to a new chart, and is set aside 
   tab.click(one_each)
   tab.reload()
   expect not tab.is_checked(one_each)
-  tab.click("Earlier charts")
-  tab.click(role(:menuitem, "Schools"))
+  choose(tab, "Earlier charts", "Schools")
   expect tab.is_checked(one_each) and download(tab) == file
   tab.reload()
   expect tab.is_checked(one_each)
@@ -152,8 +147,7 @@ test "a draft and an earlier chart from before there was a switch open with it o
     expect tab.value("Name 1") == name
     expect not tab.is_checked(one_each) and squares(tab) == ["0", "100 pale"]
     tab.click(one_each)
-    tab.click("Earlier charts")
-    tab.click(role(:menuitem, "York"))
+    choose(tab, "Earlier charts", "York")
   }
 }
 

@@ -1,6 +1,6 @@
 import test_tabs { css, open_tab }
-import ./printed
-import ./reading { download, expect_picture }
+import ./helpers/printed
+import ./helpers/reading { download, expect_picture }
 
 with test_tabs
 

@@ -2,6 +2,7 @@ import test_tabs { BrowserTab, css, open_tab }
 import unicode
 import ./examples { Example }
 import ./typeset { Style }
+import ./helpers/driving { choose }
 
 with test_tabs
 
@@ -44,8 +45,7 @@ test "in a real browser, every example's words and symbols stay inside the ruler
   set_time_limit(120s)
   tab = open_tab("/")
   for example in Example.all {
-    tab.click("Examples")
-    tab.click(example.label)
+    choose(tab, "Examples", example.label)
     across = tab.bounding_box(css(".ruler.across"))
     down = tab.bounding_box(css(".ruler.down"))
     boxes = tab.bounding_boxes(css(".paper text, .paper .marks"))

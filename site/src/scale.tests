@@ -1,5 +1,5 @@
-import ./samples { lettered }
 import ./tally { Tally }
+import ./helpers/samples { lettered }
 
 const hundreds = Scale.units(100_000, false)
 

@@ -1,7 +1,7 @@
 import ./grid { Space }
 import ./lengths { Length, mm }
-import ./samples { Job, lettered }
 import ./tally { Figure }
+import ./helpers/samples { Job, lettered }
 
 fn brief(values: [Int], width: Int, depth: Int) -> Brief {
   space = Space { width: Length(width * mm), depth: Length(depth * mm), smallest: 4 * mm }

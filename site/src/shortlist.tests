@@ -1,14 +1,14 @@
 import test_tabs { css, open_tab }
 import ./examples { Example }
-import ./printed
-import ./reading { download, enter, expect_picture, pick }
+import ./helpers/driving { choose, enter, pick }
+import ./helpers/printed
+import ./helpers/reading { download, expect_picture }
 
 with test_tabs
 
 test "each of the best three shows the chart that picking it gives, and says how large it is" {
   tab = open_tab("/")
-  tab.click("Examples")
-  tab.click(each(Example.homes, Example.budget).label)
+  choose(tab, "Examples", each(Example.homes, Example.budget).label)
   tab.click("Teal")
   tab.type("Width", "150")
   expect tab.count(css(".candidate")) == 3

@@ -1,7 +1,7 @@
-import ./printed { Printed, is_near }
-import ./proofreading { proofread, vanished }
-import ./samples { Job }
 import ./search
+import ./helpers/printed { Printed, is_near }
+import ./helpers/proofreading { proofread, vanished }
+import ./helpers/samples { Job }
 
 fn in_points(length: Int) -> F64 { F64(length) * 72.0 / 25_400.0 }
 

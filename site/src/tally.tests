@@ -1,4 +1,4 @@
-import ./samples { lettered }
+import ./helpers/samples { lettered }
 
 fn symbols(tally: Tally) -> List<Text> { tally.rows.map(row => write_halves(row.halves)) }
 

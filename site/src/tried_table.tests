@@ -1,5 +1,6 @@
 import test_tabs { css, open_tab }
-import ./reading { begin_chart, chart_words, enter, table_rows, warnings }
+import ./helpers/driving { begin_chart, enter }
+import ./helpers/reading { chart_words, table_rows, warnings }
 
 with test_tabs
 
@@ -31,7 +32,7 @@ test "the tip says when more depth would bring back a figure, and it does" {
   expect tab.is_visible("B vanishes: 4 gets no symbols.")
   expect tab.has_text(css(".tip"), "With more room, 1 = 10 would bring back 1 lost figure.")
   tab.click(css(".tip button"))
-  expect chart_words(tab)[1] == "= 10 homes" and tab.count(css(".caution")) == 0
+  expect chart_words(tab)[1] == "= 10 homes" and warnings(tab) == []
 }
 
 test "the tip chooses the best of the charts that its depth allows, and a row's button its own" {

@@ -1,16 +1,15 @@
 // Whatever is wrong with a chart has to be said on the screen, in its note and in its file. These
 // tests download the chart, proofread it, and expect the page to agree with what was counted.
 import test_tabs { BrowserTab, css }
-import ./printed { Printed, Shape }
-import ./proofreading {
+import ./helpers/driving { open_draft }
+import ./helpers/printed { Printed, Shape }
+import ./helpers/proofreading {
   Count, Proof, listed, looking_equal, looking_unequal, names, proofread, squeezed, vanished,
 }
-import ./reading { download, expect_picture, open_draft }
-import ./samples { Job }
+import ./helpers/reading { all_clear, download, expect_picture, key_and_note, warnings }
+import ./helpers/samples { Job }
 
 with test_tabs
-
-const all_clear = "Nothing vanishes, and no two different values look equal."
 
 fn number_of(halves: Int) -> Text {
   if halves == 1 { "½" } else { "{(halves / 2).with_commas()}{"½".repeat(halves % 2)}" }
@@ -27,20 +26,18 @@ fn symbols_in(halves: Int, word: Str) -> Text {
 }
 
 fn warnings_for(counts: [Count], word: Str) -> List<Text> {
-  var warnings = vanished(counts).map(it => "{it.name} vanishes: {it.written} gets no {word}s.")
+  var found = vanished(counts).map(it => "{it.name} vanishes: {it.written} gets no {word}s.")
   for group in looking_equal(counts) {
     values = listed(group, it => it.written)
-    warnings.push(
-      "{names(group)} look equal: {values} each get {symbols_in(group[0].halves, word)}."
-    )
+    found.push("{names(group)} look equal: {values} each get {symbols_in(group[0].halves, word)}.")
   }
 
   for group in looking_unequal(counts) {
     numbers = listed(group, it => number_of(it.halves))
-    warnings.push("{names(group)} are equal at {group[0].written}, but get {numbers} {word}s.")
+    found.push("{names(group)} are equal at {group[0].written}, but get {numbers} {word}s.")
   }
 
-  warnings
+  found
 }
 
 fn badges_for(counts: [Count]) -> List<Text> {
@@ -59,9 +56,9 @@ fn expect_page_agrees(tab: BrowserTab, job: Job) {
   expect_picture(tab, ".paper", file)
 
   word = if job.kind == :rows { "symbol" } else { "square" }
-  warnings = warnings_for(counts, word)
-  expect tab.texts(css(".caution")).sorted() == warnings.sorted()
-  expect tab.is_visible(all_clear) == warnings.is_empty()
+  expected = warnings_for(counts, word)
+  expect warnings(tab).sorted() == expected.sorted()
+  expect tab.is_visible(all_clear) == expected.is_empty()
   expect tab.texts(css("#tried tr:has(strong) .badge")) == badges_for(counts)
   if tab.count(css(".candidate[aria-pressed=true]")) > 0 {
     expect tab.texts(css(".candidate[aria-pressed=true] .badge")) == badges_for(counts)
@@ -74,7 +71,7 @@ fn expect_page_agrees(tab: BrowserTab, job: Job) {
   }
 
   expect tab.texts(css("#tried tr:has(strong) > :nth-child(2)")) == [number_of(halves)]
-  wordings = tab.texts(css(".wording p"))
+  wordings = key_and_note(tab)
   expect squeezed(wordings[0]) == if job.kind == :rows { "Eachsymbol{key}" } else { key }
   expect wordings[1..].join("") == note
   expect tab.is_visible("Nothing is rounded, so the chart needs no note.") == note.is_empty()

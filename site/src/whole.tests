@@ -1,12 +1,12 @@
 // Figures that are part of a whole, on the page and in the file.
-import test_tabs { BrowserTab, css, open_tab, role }
+import test_tabs { BrowserTab, css, open_tab }
 import ./draft { Draft, numbered }
 import ./inks { Ink }
-import ./printed
 import ./symbols { Symbol }
-import ./reading {
-  begin_chart, chart_words, download, expect_picture, key_and_note, open_draft, squares, table_rows,
-  warnings,
+import ./helpers/driving { begin_chart, choose, open_draft }
+import ./helpers/printed
+import ./helpers/reading {
+  chart_words, download, expect_picture, key_and_note, note, squares, table_rows, warnings,
 }
 
 with test_tabs
@@ -28,8 +28,7 @@ fn refusal(tab: BrowserTab) -> Text {
 
 fn open_poll() -> BrowserTab {
   tab = open_tab("/")
-  tab.click("Examples")
-  tab.click("A poll that adds up to 99%")
+  choose(tab, "Examples", "A poll that adds up to 99%")
   tab.type("Out of", "100")
   tab
 }
@@ -65,7 +64,7 @@ test "the rest can be named only in a hundred squares that have a whole" {
   expect not tab.is_visible("Call the rest")
   tab.type("Out of", "100")
   tab.type("Call the rest", " Don't  know ")
-  expect key_and_note(tab)[1].ends_with("Yes and Don't know look equal but are not.")
+  expect note(tab).ends_with("Yes and Don't know look equal but are not.")
   tab.click("Rows of symbols")
   expect not tab.is_visible("Call the rest")
   tab.click("Hundred squares")
@@ -85,8 +84,7 @@ test "both fields outlast a paste and a reload, and are set aside with their cha
   expect tab.value("Out of") == ""
   tab.type("Out of", "10")
   expect tab.value("Call the rest") == ""
-  tab.click("Earlier charts")
-  tab.click(role(:menuitem, "Leeds"))
+  choose(tab, "Earlier charts", "Leeds")
   expect download(tab) == file and chart_words(tab).has("Others")
 }
 
@@ -102,8 +100,7 @@ test "a draft and an earlier chart from before there were wholes open with both 
     expect tab.value("Name 1") == name and tab.value("Out of") == "" and squares(tab) == ["100"]
     tab.type("Out of", "100")
     expect tab.value("Call the rest") == ""
-    tab.click("Earlier charts")
-    tab.click(role(:menuitem, "York"))
+    choose(tab, "Earlier charts", "York")
   }
 }
 
@@ -189,19 +186,18 @@ test "a rest that vanishes, or looks like a figure, is owned up to" {
   tab = open_chart(:hundred, [("Yes", "99.7%")], "100")
   expect squares(tab) == ["100", "0 pale"]
   expect warnings(tab) == ["The rest vanishes: 0.3% gets no squares."]
-  expect key_and_note(tab)[1]
-    == "Shares are rounded to fill 100 squares. The rest is too small to show."
+  expect note(tab) == "Shares are rounded to fill 100 squares. The rest is too small to show."
   tab.type("Value 1", "49.6%")
   expect squares(tab) == ["50", "50 pale"]
   expect warnings(tab) == ["Yes and the rest look equal: 49.6% and 50.4% each get 50 squares."]
-  expect key_and_note(tab)[1]
+  expect note(tab)
     == "Shares are rounded to fill 100 squares. Yes and the rest look equal but are not."
 }
 
 test "a figure that she calls \"The rest\" keeps its capital and its ink" {
   tab = open_chart(:hundred, [("Yes", "49.6%"), ("The rest", "50.4%")], each("", "100"))
   expect squares(tab) == ["50", "50"]
-  expect key_and_note(tab)[1].ends_with("Yes and The rest look equal but are not.")
+  expect note(tab).ends_with("Yes and The rest look equal but are not.")
 }
 
 test "a whole with no figure above zero has no chart yet" {
@@ -258,7 +254,7 @@ test "a figure that looks like the whole, and isn't, is owned up to" {
   tab.click("Use 1 = 10%")
   expect rows(tab) == [row(10.0, 0.0)]
   expect warnings(tab) == ["Vaccinated and the whole look equal: 98% and 100% each get 10 symbols."]
-  expect key_and_note(tab)[1]
+  expect note(tab)
     == "Rounded to the nearest half symbol. Vaccinated and the whole look equal but are not."
   tab.type("Value 1", "100%")
   expect rows(tab) == [row(10.0, 0.0)] and warnings(tab) == [] and key_and_note(tab).size == 1
@@ -269,11 +265,10 @@ test "the whole is rounded as a figure is, and is the last figure in the tables"
   expect tab.texts(css("#tried tbody tr > :first-child"))
     == [250, 200, 100, 50, 25, 20, 10, 5, 2].map(unit => "1 = {unit}")
   expect best(tab) == "1 = 20" and rows(tab) == [row(15.0, 47.0)]
-  expect key_and_note(tab)[1] == "Each figure is out of 1,240 homes."
+  expect note(tab) == "Each figure is out of 1,240 homes."
   tab.click("Use 1 = 100")
   expect rows(tab) == [row(3.0, 9.5)]
-  expect key_and_note(tab)[1]
-    == "Each figure is out of 1,240 homes. Rounded to the nearest half symbol."
+  expect note(tab) == "Each figure is out of 1,240 homes. Rounded to the nearest half symbol."
   expect table_rows(tab, "figures")
     == ["Leeds | 300 | 3 | 300 | 0%", "The whole | 1,240 | 12½ | 1,250 | +0.8%"]
   expect table_rows(tab, "comparisons") == ["The whole to Leeds | 4.13× | 4.17× | +0.8%"]
@@ -298,7 +293,7 @@ test "a figure that she calls \"The whole\" keeps its capital, its ink and its r
     (symbols.outline(:house, :all), symbols.outline(:house, :left), symbols.outline(:house, :right))
   expect printed.read(download(tab)).symbols.map(symbol => symbol.outline)
     == [all, left, right, left, all, all, left]
-  expect key_and_note(tab)[1]
+  expect note(tab)
     == "Each figure is out of 250. Rounded to the nearest half symbol. "
       + "The whole and the whole look equal but are not."
   tab.click("Hundred squares")
@@ -314,7 +309,7 @@ test "the note words the whole as the key words a unit" {
   )
 
   tab = open_chart(:rows, [("A", value)], out_of, noun: noun)
-  expect key_and_note(tab)[1].starts_with("Each figure is out of {expected}.")
+  expect note(tab).starts_with("Each figure is out of {expected}.")
 }
 
 test "figures are too small if every unit would take over a thousand symbols" {
@@ -339,7 +334,6 @@ test "a corrected chart keeps its unit and its whole, and comes back as the same
   tab.click("New chart")
   expect tab.value("Out of") == ""
   tab.reload()
-  tab.click("Earlier charts")
-  tab.click(role(:menuitem, "Leeds"))
+  choose(tab, "Earlier charts", "Leeds")
   expect tab.value("Out of") == "1,240" and download(tab) == file
 }

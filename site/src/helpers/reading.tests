@@ -1,16 +1,17 @@
 // Helpers that read a chart back from the page, as a reader of the newspaper would.
 import json
-import test_tabs { BrowserTab, css, open_blank_tab }
-import ./draft { Draft }
-import ./inks
+import test_tabs { BrowserTab, css }
+import ../draft { Draft }
+import ../examples { Example }
+import ../inks
 import ./printed { Printed, Shape }
 
-// Opens the page in a browser that has this draft saved.
-pub fn open_draft(saved: Draft) -> BrowserTab {
-  tab = open_blank_tab()
-  tab.store(:local, "draft", json.encode(saved))
-  tab.visit("/")
-  tab
+pub const all_clear = "Nothing vanishes, and no two different values look equal."
+
+// Nothing is saved until the first example has been changed.
+pub fn saved_draft(tab: BrowserTab) -> Draft {
+  saved = tab.stored(:local, "draft") else return Example.homes.draft()
+  json.try_decode<Draft>(saved) else panic("the draft can be read")
 }
 
 pub fn chart_words(tab: BrowserTab) -> List<Text> { tab.texts(css(".preview text")) }
@@ -29,37 +30,15 @@ pub fn messages(tab: BrowserTab) -> List<Text> {
   tab.texts(css("[data-kind]")).map(toast => Text(toast.trim_suffix(" ×")))
 }
 
-// Replaces the figures with ones that are called A, B, C and so on.
-pub fn enter(tab: BrowserTab, values: [Str]) {
-  while tab.count(css(".entry")) > 0 { tab.click("Remove figure 1") }
-  for i, value in values {
-    tab.click("Add a figure")
-    tab.type("Name {i + 1}", "{Char(u8(65 + i))}")
-    tab.type("Value {i + 1}", value)
-  }
-}
-
 // Counts the symbols whose attribute has this value, such as a color or an outline.
 pub fn count_with(tab: BrowserTab, attribute: Str, value: Str) -> Int {
   tab.count(css(".preview .marks path[{attribute}='{value}']"))
 }
 
-pub fn pick(tab: BrowserTab, place: Int) { tab.click(css(".candidate:nth-child({place})")) }
-
 // Returns each row of the table in this section, with bars between its cells.
 pub fn table_rows(tab: BrowserTab, section: Str) -> List<Text> {
   cells = tab.texts(css("#{section} tbody tr > *"))
   cells.chunks(tab.count(css("#{section} thead th"))).list().map(row => row.join(" | "))
-}
-
-// Begins a chart that has these names and values, no other words, and a space of 100 mm by 80 mm.
-pub fn begin_chart(tab: BrowserTab, figures: [(Str, Str)]) {
-  tab.click("New chart")
-  tab.type("Depth", "80 mm")
-  for i, figure in figures {
-    tab.type("Name {i + 1}", figure.0)
-    tab.type("Value {i + 1}", figure.1)
-  }
 }
 
 // Downloads the chart, and returns the file's text.
@@ -70,6 +49,10 @@ pub fn download(tab: BrowserTab) -> Text {
 }
 
 pub fn key_and_note(tab: BrowserTab) -> List<Text> { tab.texts(css(".wording p")) }
+
+pub fn key(tab: BrowserTab) -> Text { key_and_note(tab)[0] }
+
+pub fn note(tab: BrowserTab) -> Text { key_and_note(tab)[1] }
 
 pub fn warnings(tab: BrowserTab) -> List<Text> { tab.texts(css(".caution")) }
 

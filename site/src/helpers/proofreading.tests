@@ -1,11 +1,11 @@
 // Checks a printed chart against the form, as a proofreader would: by counting its symbols and
 // reading its words. It never calls the code that counts, finds flaws or writes the note.
-import ./amounts
-import ./inks
+import ../amounts
+import ../inks
 import ./printed { Printed, Shape, Words }
 import ./samples { Job }
-import ./symbols { Symbol }
-import ./tally { Figure }
+import ../symbols { Symbol }
+import ../tally { Figure }
 
 // A figure, how its value is printed, and how many halves of a symbol were counted for it.
 pub data Count { name: Text, value: Int, written: Text, halves: Int }

@@ -1,10 +1,10 @@
 // Helpers that the tests of the rules share.
-import ./amounts { Amount }
-import ./draft { Draft, Entry }
-import ./inks { Ink }
-import ./symbols { Symbol }
-import ./tally { Figure, Figures }
-import ./trial { Kind }
+import ../amounts { Amount }
+import ../draft { Draft, Entry }
+import ../inks { Ink }
+import ../symbols { Symbol }
+import ../tally { Figure, Figures }
+import ../trial { Kind }
 
 // Returns figures called A, B, C and so on, which have these whole values.
 pub fn lettered(values: [Int]) -> Figures {
