@@ -1,14 +1,14 @@
 import test_tabs { BrowserTab, css, open_tab }
 import ./inks { Ink }
 import ./symbols
-import ./helpers/driving { begin_chart, enter, pick }
+import ./helpers/driving { enter, homes_form, houses_form, open_chart, pick, with_letters }
 import ./helpers/reading { chart_words, count_with, symbol_count }
 
 with test_tabs
 
 test "the chart follows the figures and the words as they're typed" {
   tab = open_tab("/")
-  enter(tab, ["1500", "1k"])
+  enter(tab, [("A", "1500"), ("B", "1k")])
   tab.type("What they count", "trees")
   tab.type("Headline", "Planted")
   tab.type("Source", "Parks office")
@@ -32,8 +32,7 @@ test "a new figure gets the focus, and twelve is the most" {
 }
 
 test "halves are drawn only while they're allowed" {
-  tab = open_tab("/")
-  enter(tab, ["1500", "1000"])
+  tab = open_chart(homes_form, with_letters(["1500", "1000"]))
   tab.click("Tree")
   tab.click("Teal")
   half_a_tree = symbols.outline(:tree, :left)
@@ -78,7 +77,7 @@ test "the page says what's missing when there's no chart" {
   expect tab.is_visible("How much room is there?")
   expect tab.is_visible("Give a length from 1 mm to 1000 mm.")
   tab.type("Width", "100")
-  enter(tab, ["0"])
+  enter(tab, [("A", "0")])
   expect tab.is_visible("Start with the figures")
 }
 
@@ -163,8 +162,7 @@ fn name_lines(tab: BrowserTab) -> List<Text> {
 }
 
 test "a long name breaks after its slashes, with as many pieces to a line as fit" {
-  tab = open_tab("/")
-  begin_chart(tab, [(long_name, "400"), ("Farming", "300")])
+  tab = open_chart(houses_form, [(long_name, "400"), ("Farming", "300")])
   grids = tab.texts(css(".preview option"))
   tab.type("Grid", "{grids.find_where(grid => grid.contains("beside")) else panic("none is")}")
   expect name_lines(tab) == ["Transport/Communications/", "Storage"]
@@ -172,8 +170,7 @@ test "a long name breaks after its slashes, with as many pieces to a line as fit
 
 test "in a narrow column, a long name breaks only after its slashes, in every grid" {
   set_time_limit(120s)
-  tab = open_tab("/")
-  begin_chart(tab, [(long_name, "400"), ("Farming", "300")])
+  tab = open_chart(houses_form, [(long_name, "400"), ("Farming", "300")])
   tab.type("Width", "35")
   tab.type("Depth", "100")
   for place in 1..=3 {
@@ -192,8 +189,7 @@ test "in a narrow column, a long name breaks only after its slashes, in every gr
 }
 
 test "the headline, key, legend and source break a long word in the same way" {
-  tab = open_tab("/")
-  begin_chart(tab, [("A", "400"), ("B", "100")])
+  tab = open_chart(houses_form, [("A", "400"), ("B", "100")])
   tab.click(each("Rows of symbols", "Hundred squares"))
   tab.type("Width", "35")
   tab.type("Depth", "150")

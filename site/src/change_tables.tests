@@ -1,5 +1,5 @@
 import test_tabs { css, in_row, open_tab }
-import ./helpers/driving { enter, pick }
+import ./helpers/driving { homes_form, open_chart, pick, with_letters }
 import ./helpers/reading { table_rows }
 
 with test_tabs
@@ -24,8 +24,7 @@ test "each figure's rounding is shown for the chosen chart" {
 }
 
 test "squares are compared with exact shares, and lost comparisons come first" {
-  tab = open_tab("/")
-  enter(tab, ["246", "752", "2"])
+  tab = open_chart(homes_form, with_letters(["246", "752", "2"]))
   tab.click("Hundred squares")
   expect table_rows(tab, "figures") == [
     "A | 24.60% | 25 | 25% | +1.6%",
@@ -40,21 +39,18 @@ test "squares are compared with exact shares, and lost comparisons come first" {
 }
 
 test "one figure has nothing to be compared with" {
-  tab = open_tab("/")
-  enter(tab, ["12"])
+  tab = open_chart(homes_form, with_letters(["12"]))
   expect tab.is_visible("It takes two figures above zero to make a comparison.")
 }
 
 test "a reading that needs four decimal places is marked as rounded" {
-  tab = open_tab("/")
-  enter(tab, ["0.036"])
+  tab = open_chart(homes_form, with_letters(["0.036"]))
   tab.click("Use 1 = 0.025")
   expect table_rows(tab, "figures") == ["A | 0.036 | 1½ | about 0.038 | +4.2%"]
 }
 
 test "a change that's midway between two tenths is shown as it's ranked, rounded up" {
-  tab = open_tab("/")
-  enter(tab, ["160", "103"])
+  tab = open_chart(homes_form, with_letters(["160", "103"]))
   tab.click("Allow half symbols")
   tab.click("Use 1 = 100")
 

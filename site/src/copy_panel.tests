@@ -1,5 +1,5 @@
 import test_tabs { BrowserTab, css, open_tab }
-import ./helpers/driving { enter, pick }
+import ./helpers/driving { homes_form, open_chart, pick, with_letters }
 import ./helpers/printed
 import ./helpers/reading { all_clear, chart_words, warnings }
 
@@ -17,8 +17,7 @@ test "values that look equal are named, and the key and note can be copied" {
 }
 
 test "a category that vanishes is named on the page and on the chart, in both kinds" {
-  tab = open_tab("/")
-  enter(tab, ["10,000", "3"])
+  tab = open_chart(homes_form, with_letters(["10,000", "3"]))
   expect warnings(tab) == ["B vanishes: 3 gets no symbols."]
   expect chart_words(tab).has("Rounded to the nearest half symbol. B is too small to show.")
   tab.click("Hundred squares")
@@ -27,8 +26,7 @@ test "a category that vanishes is named on the page and on the chart, in both ki
 }
 
 test "an exact chart is all clear, until a figure is left out of it" {
-  tab = open_tab("/")
-  enter(tab, ["300", "200", "100"])
+  tab = open_chart(homes_form, with_letters(["300", "200", "100"]))
   expect tab.is_visible(all_clear)
     and tab.is_visible("Nothing is rounded, so the chart needs no note.")
   tab.type("Value 3", "")
@@ -37,8 +35,7 @@ test "an exact chart is all clear, until a figure is left out of it" {
 }
 
 test "every entry that's left out is reported, even when there's no chart" {
-  tab = open_tab("/")
-  enter(tab, ["lots", each("0", "7"), "-2"])
+  tab = open_chart(homes_form, with_letters(["lots", each("0", "7"), "-2"]))
   expect warnings(tab) == [
     "A is left out of the chart. Write a number, such as 4,820 or 1.2m.",
     "C is left out of the chart. Symbols can't show a value below zero.",
@@ -46,8 +43,7 @@ test "every entry that's left out is reported, even when there's no chart" {
 }
 
 test "percentages that miss a hundred are pointed out" {
-  tab = open_tab("/")
-  enter(tab, ["45%", "30%"])
+  tab = open_chart(homes_form, with_letters(["45%", "30%"]))
   tab.click("Hundred squares")
   expect warnings(tab) == [
     "These percentages add up to 75%, so they've been scaled to fill 100 squares. Show them out of 100%",
@@ -107,8 +103,7 @@ test "a control character that's pasted into a name doesn't spoil the file" {
 }
 
 test "a key of one keeps the million in what the figures count" {
-  tab = open_tab("/")
-  enter(tab, ["3", "5", "2"])
+  tab = open_chart(homes_form, with_letters(["3", "5", "2"]))
   tab.type("What they count", "million people")
   tab.click("Use 1 = 1")
   expect chart_words(tab)[1] == "= 1 million people"

@@ -1,5 +1,5 @@
 import test_tabs { BrowserTab, css, open_tab }
-import ./helpers/driving { begin_chart, choose, pick }
+import ./helpers/driving { choose, enter, pick }
 import ./helpers/reading { chart_words, form_rows }
 
 with test_tabs
@@ -72,8 +72,10 @@ test "Ctrl+Z brings back a removed figure, and has nothing to undo after a reloa
 
 test "Ctrl+Z carries nothing from one chart into another" {
   tab = open_tab("/")
-  begin_chart(tab, [("Leeds", "150"), ("York", "50")])
-  begin_chart(tab, [("Cats", "70"), ("Dogs", "45")])
+  tab.click("New chart")
+  enter(tab, [("Leeds", "150"), ("York", "50")])
+  tab.click("New chart")
+  enter(tab, [("Cats", "70"), ("Dogs", "45")])
   erase(tab, "Value 2")
   choose(tab, "Earlier charts", "Leeds")
   tab.press("ctrl+z")

@@ -1,6 +1,6 @@
 // How large the key's symbol is, on the page and in the file.
 import test_tabs { BrowserTab, css, open_tab }
-import ./helpers/driving { begin_chart }
+import ./helpers/driving { houses_form, open_chart }
 import ./helpers/reading { chart_words, download }
 
 with test_tabs
@@ -23,8 +23,7 @@ test "the key's house is as tall as the smallest symbol, but never under 3 mm" {
 
 test "a tall key is clear of its words and the first row, on the page and in the file" {
   set_time_limit(120s)
-  tab = open_tab("/")
-  begin_chart(tab, [("A", "52,300"), ("B", "31,400")])
+  tab = open_chart(houses_form, [("A", "52,300"), ("B", "31,400")])
   tab.click("Person")
   tab.type("Smallest symbol", "8 mm")
   expect samples_at(tab, eight_mm) == 1
@@ -45,8 +44,7 @@ fn between(text: Str, start: Str, end: Str) -> Str {
 }
 
 test "a legend's patches stay at 3 mm" {
-  tab = open_tab("/")
-  begin_chart(tab, [("A", "€12.50"), ("B", "€37")])
+  tab = open_chart(houses_form, [("A", "€12.50"), ("B", "€37")])
   tab.click("Hundred squares")
   tab.type("Smallest symbol", each("2 mm", "4 mm", "6 mm"))
   expect samples_at(tab, three_mm) == 2

@@ -3,7 +3,7 @@ import test_tabs { BrowserTab, css, open_tab, role }
 import ./draft { Draft, numbered }
 import ./earlier { Earlier }
 import ./examples { Example }
-import ./helpers/driving { begin_chart, choose, open_draft, pick }
+import ./helpers/driving { choose, enter, open_draft, pick }
 import ./helpers/printed
 import ./helpers/reading { chart_words, download, form_rows, key, saved_draft, squares }
 
@@ -24,7 +24,9 @@ fn charts_down(newest: Int, oldest: Int) -> List<Text> {
 
 test "a finished chart comes back after a reload, whichever tab began the next" {
   tab = open_tab("/")
-  begin_chart(tab, [("Leeds", "1,500"), ("York", "500")])
+  tab.click("New chart")
+  tab.type("Depth", "80 mm")
+  enter(tab, [("Leeds", "1,500"), ("York", "500")])
   (headline, title) = each(("Two cities", "Two cities"), ("", "Leeds"))
   tab.type("Headline", headline)
   tab.type("Width", "65 mm")

@@ -1,5 +1,5 @@
 // How sums of money are written, on the page and in the file.
-import test_tabs { BrowserTab, css, open_tab }
+import test_tabs { BrowserTab, css }
 import ./amounts
 import ./change_lines
 import ./draft { Draft, Entry }
@@ -7,21 +7,19 @@ import ./drawing { Drawing }
 import ./phrases
 import ./search
 import ./trial { Kind }
-import ./helpers/driving { begin_chart }
+import ./helpers/driving { enter, houses_form, open_chart, open_draft, with_letters }
 import ./helpers/reading { chart_words, download, key, table_rows, warnings }
 
-fn open_prices() -> BrowserTab {
-  tab = open_tab("/")
-  begin_chart(tab, [("London", "£6.50"), ("Leeds", "£4.80"), ("York", "£5.00"), ("Hull", "£3.90")])
-  tab
-}
+const pints: List<(Str, Str)> = [
+  ("London", "£6.50"), ("Leeds", "£4.80"), ("York", "£5.00"), ("Hull", "£3.90"),
+]
 
 fn printed_values(tab: BrowserTab) -> List<Text> {
   tab.texts(css(".preview text[font-weight='700']"))
 }
 
 test "prices keep their pence in the chart, the file, the key and the tables" with test_tabs {
-  tab = open_prices()
+  tab = open_chart(houses_form, pints)
   tab.click("Use 1 = £0.50")
   expect key(tab) == "Each symbol = £0.50" and chart_words(tab)[0] == "= £0.50"
   expect printed_values(tab) == ["£6.50", "£4.80", "£5.00", "£3.90"]
@@ -36,22 +34,21 @@ test "prices keep their pence in the chart, the file, the key and the tables" wi
 }
 
 test "a whole unit has no pence, though a whole price in a warning does" with test_tabs {
-  tab = open_prices()
+  tab = open_chart(houses_form, pints)
   tab.click("Use 1 = £1")
   expect key(tab) == "Each symbol = £1"
   expect warnings(tab) == ["Leeds and York look equal: £4.80 and £5.00 each get 5 symbols."]
 }
 
 test "the best three and the tip about more room keep their pence" with test_tabs {
-  tab = open_prices()
+  tab = open_chart(houses_form, pints)
   tab.type("Depth", "35")
   expect tab.texts(css(".candidate strong")) == ["1 = £0.50", "1 = £1", "1 = £2"]
   expect tab.has_text(css(".tip"), "With more room, 1 = £0.20 would")
 }
 
 test "whole prices have no cents, though what they look like may" with test_tabs {
-  tab = open_tab("/")
-  begin_chart(tab, [("A", "$12"), ("B", "$7")])
+  tab = open_chart(houses_form, [("A", "$12"), ("B", "$7")])
   tab.click("Use 1 = $5")
   expect printed_values(tab) == ["$12", "$7"]
   expect table_rows(tab, "figures")
@@ -59,7 +56,7 @@ test "whole prices have no cents, though what they look like may" with test_tabs
 }
 
 test "third decimals, short forms, percentages and plain numbers are kept" with test_tabs {
-  tab = open_tab("/")
+  tab = open_draft(houses_form)
   for (first, second, printed) in [
     ("£1.459", "£1.5", "£1.459 £1.50"),
     ("£1.2m", "£850,000", "£1.2m £850,000"),
@@ -67,14 +64,13 @@ test "third decimals, short forms, percentages and plain numbers are kept" with 
     ("6.50", "5", "6.5 5"),
     ("6.50%", "5%", "6.5% 5%"),
   ] {
-    begin_chart(tab, [("A", first), ("B", second)])
+    enter(tab, with_letters([first, second]))
     expect printed_values(tab).join(" ") == printed
   }
 }
 
 test "a hundred squares' total and legend keep their cents" with test_tabs {
-  tab = open_tab("/")
-  begin_chart(tab, [("A", "€12.50"), ("B", "€37")])
+  tab = open_chart(houses_form, [("A", "€12.50"), ("B", "€37")])
   tab.click("Hundred squares")
   expect key(tab) == "Each square = 1% of €49.50"
   expect printed_values(tab) == ["€12.50", "€37.00"]

@@ -1,7 +1,6 @@
 // The switch "At least one square each", on the page and in the file.
-import test_tabs { BrowserTab, css, open_tab }
-import ./draft { Draft, numbered }
-import ./helpers/driving { choose, open_draft }
+import test_tabs { css, open_tab }
+import ./helpers/driving { choose, open_chart, squares_form }
 import ./helpers/printed
 import ./helpers/reading { download, expect_picture, note, squares, table_rows, warnings }
 
@@ -10,23 +9,12 @@ with test_tabs
 const one_each = "At least one square each"
 const rounded = "Shares are rounded to fill 100 squares."
 
-// Opens a hundred squares of 100 mm by 120 mm, with the switch as it starts.
-fn open_squares(figures: [(Str, Str)], out_of: Str = "") -> BrowserTab {
-  open_draft(Draft { entries: numbered(figures), out_of, kind: :hundred, depth: "120 mm" })
-}
-
-fn open_switched_on(figures: [(Str, Str)], out_of: Str = "") -> BrowserTab {
-  tab = open_squares(figures, out_of: out_of)
-  tab.click(one_each)
-  tab
-}
-
-fn open_budget() -> BrowserTab {
-  open_squares([("Schools", "£520m"), ("Roads", "£310m"), ("Waste", "£167m"), ("Arts", "£3m")])
-}
+const budget: List<(Str, Str)> = [
+  ("Schools", "£520m"), ("Roads", "£310m"), ("Waste", "£167m"), ("Arts", "£3m"),
+]
 
 test "a small budget line gets a square from the largest, as one step of Undo" {
-  tab = open_budget()
+  tab = open_chart(squares_form, budget)
   expect not tab.is_checked(one_each) and squares(tab) == ["52", "31", "17", "0"]
   expect warnings(tab) == ["Arts vanishes: £3m gets no squares."]
 
@@ -51,16 +39,18 @@ test "a small budget line gets a square from the largest, as one step of Undo" {
 }
 
 test "several figures get one each, and a true zero gets none" {
-  tab = open_switched_on([
+  tab = open_chart(squares_form, [
     ("Car", "80%"), ("Bus", "19.6%"), ("Tram", "0.2%"), ("Ferry", "0.2%"), ("Boat", "0%"),
   ])
 
+  tab.click(one_each)
   expect squares(tab) == ["78", "20", "1", "1", "0"] and warnings(tab) == []
   expect note(tab) == "{rounded} Tram and Ferry are less than a square but are shown as one each."
 }
 
 test "the rest can give a square, or be given one" {
-  tab = open_switched_on([("Upheld", "0.3%")], out_of: "100")
+  tab = open_chart(squares_form, [("Upheld", "0.3%")], out_of: "100")
+  tab.click(one_each)
   expect squares(tab) == ["1", "99 pale"]
   expect note(tab) == "{rounded} Upheld is less than a square but is shown as one."
   tab.type("Value 1", "99.7%")
@@ -69,7 +59,8 @@ test "the rest can give a square, or be given one" {
 }
 
 test "different figures that get one each are still said to look equal" {
-  tab = open_switched_on([("Yes", "99.7%"), ("No", "0.1%")], out_of: "100")
+  tab = open_chart(squares_form, [("Yes", "99.7%"), ("No", "0.1%")], out_of: "100")
+  tab.click(one_each)
   expect squares(tab) == ["98", "1", "1 pale"]
   expect warnings(tab) == ["No and the rest look equal: 0.1% and 0.2% each get 1 square."]
   expect note(tab)
@@ -78,7 +69,8 @@ test "different figures that get one each are still said to look equal" {
 }
 
 test "of two equal figures the later gives, and the page says that they're equal" {
-  tab = open_switched_on([("For", "49.9%"), ("Against", "49.9%"), ("Spoilt", "0.2%")])
+  tab = open_chart(squares_form, [("For", "49.9%"), ("Against", "49.9%"), ("Spoilt", "0.2%")])
+  tab.click(one_each)
   expect squares(tab) == ["50", "49", "1"]
   expect warnings(tab) == ["For and Against are equal at 49.9%, but get 50 and 49 squares."]
   expect note(tab)
@@ -87,7 +79,7 @@ test "of two equal figures the later gives, and the page says that they're equal
 }
 
 test "a rest that gives a square is said to equal its twin, under the name that it has" {
-  tab = open_squares([("Yes", "49.9%"), ("No", "0.2%")], out_of: "100")
+  tab = open_chart(squares_form, [("Yes", "49.9%"), ("No", "0.2%")], out_of: "100")
   expect squares(tab) == ["50", "0", "50 pale"]
   tab.click(one_each)
   expect squares(tab) == ["50", "1", "49 pale"]
@@ -98,14 +90,15 @@ test "a rest that gives a square is said to equal its twin, under the name that 
 }
 
 test "a small figure that won its square in the sharing isn't named, and the file is the same" {
-  tab = open_squares([("Yes", "99.4%"), ("No", "0.6%")])
+  tab = open_chart(squares_form, [("Yes", "99.4%"), ("No", "0.6%")])
   file = download(tab)
   tab.click(one_each)
   expect squares(tab) == ["99", "1"] and note(tab) == rounded and download(tab) == file
 }
 
 test "the switch is off in an example, and changes nothing if nothing would vanish" {
-  tab = open_switched_on([("Yes", "1")])
+  tab = open_chart(squares_form, [("Yes", "1")])
+  tab.click(one_each)
   choose(tab, "Examples", "A council's budget")
   expect not tab.is_checked(one_each)
   file = download(tab)
@@ -114,7 +107,7 @@ test "the switch is off in an example, and changes nothing if nothing would vani
 }
 
 test "the switch does nothing to rows, carries to a new chart, and is set aside with its own" {
-  tab = open_budget()
+  tab = open_chart(squares_form, budget)
   tab.click(one_each)
   file = download(tab)
   expect not tab.is_visible("Allow half symbols")
@@ -152,7 +145,8 @@ test "a draft and an earlier chart from before there was a switch open with it o
 }
 
 test "the smallest figure can be given a square beside eleven of the largest" {
-  tab = open_switched_on(List.filled(11, ("", "500tn")) + [("Speck", "0.001")])
+  tab = open_chart(squares_form, List.filled(11, ("", "500tn")) + [("Speck", "0.001")])
+  tab.click(one_each)
   expect squares(tab) == List.filled(11, Text("9")) + ["1"]
 
   // It's drawn 55 million billion times too large.
@@ -162,7 +156,8 @@ test "the smallest figure can be given a square beside eleven of the largest" {
 
 test "in a real browser, a very large change stays in its cell and its card" {
   set_time_limit(120s)
-  tab = open_switched_on([("Schools", each("£520m", "£500tn")), ("Arts", "£3,000")])
+  tab = open_chart(squares_form, [("Schools", each("£520m", "£500tn")), ("Arts", "£3,000")])
+  tab.click(one_each)
   for width in [1400, 960, 390] {
     tab.resize(width, 800)
     for part in ["html", ".candidate:first-child", "#figures tr:last-child td:last-child"] {

@@ -1,6 +1,6 @@
 import test_tabs { css, open_tab }
 import ./examples { Example }
-import ./helpers/driving { choose, enter, pick }
+import ./helpers/driving { choose, homes_form, open_chart, pick, with_letters }
 import ./helpers/printed
 import ./helpers/reading { download, expect_picture }
 
@@ -24,8 +24,7 @@ test "each of the best three shows the chart that picking it gives, and says how
 }
 
 test "each of the best three has its own badges" {
-  tab = open_tab("/")
-  enter(tab, ["1000", "110", "90"])
+  tab = open_chart(homes_form, with_letters(["1000", "110", "90"]))
   tab.click("Allow half symbols")
   tab.type("Depth", "50")
 

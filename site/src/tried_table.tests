@@ -1,5 +1,5 @@
 import test_tabs { css, open_tab }
-import ./helpers/driving { begin_chart, enter }
+import ./helpers/driving { homes_form, houses_form, open_chart, with_letters }
 import ./helpers/reading { chart_words, table_rows, warnings }
 
 with test_tabs
@@ -26,8 +26,7 @@ test "the page offers the next better chart that more depth would allow" {
 }
 
 test "the tip says when more depth would bring back a figure, and it does" {
-  tab = open_tab("/")
-  enter(tab, ["1000", "4"])
+  tab = open_chart(homes_form, with_letters(["1000", "4"]))
   tab.type("Depth", "40")
   expect tab.is_visible("B vanishes: 4 gets no symbols.")
   expect tab.has_text(css(".tip"), "With more room, 1 = 10 would bring back 1 lost figure.")
@@ -36,8 +35,7 @@ test "the tip says when more depth would bring back a figure, and it does" {
 }
 
 test "the tip chooses the best of the charts that its depth allows, and a row's button its own" {
-  tab = open_tab("/")
-  begin_chart(tab, [
+  tab = open_chart(houses_form, [
     ("A", "4810"), ("B", "4660"), ("C", "3800"), ("D", "450"), ("E", "370"), ("F", "250"),
   ])
   for (field, length) in [("Width", "152"), ("Depth", "60"), ("Smallest symbol", "6")] {
@@ -57,8 +55,7 @@ test "the tip chooses the best of the charts that its depth allows, and a row's 
 }
 
 test "an offer of more depth gives its own chart, though a better one fits too" {
-  tab = open_tab("/")
-  enter(tab, ["1000", "500"])
+  tab = open_chart(homes_form, with_letters(["1000", "500"]))
   tab.type("Depth", "40")
   tab.click(css("#tried [aria-label$='deep, for 1 = 10']"))
   expect tab.texts(css(".candidate strong"))[0] == "1 = 1,000"
@@ -82,8 +79,7 @@ test "a shape that's too wide isn't offered" {
 }
 
 test "a chart that draws four figures alike doesn't beat one that draws two and two" {
-  tab = open_tab("/")
-  enter(tab, ["306", "453", "926", "840", "929", "815"])
+  tab = open_chart(homes_form, with_letters(["306", "453", "926", "840", "929", "815"]))
   tab.type("Smallest symbol", "12")
   tab.type("Width", "56")
   tab.type("Depth", "130")
@@ -98,8 +94,7 @@ test "a chart that draws four figures alike doesn't beat one that draws two and 
 }
 
 test "the tip says what would be gained over the chart that's in use" {
-  tab = open_tab("/")
-  enter(tab, ["1000", "500", "63"])
+  tab = open_chart(homes_form, with_letters(["1000", "500", "63"]))
   expect tab.has_text(css(".tip"), "With more room, 1 = 2 would cut the worst change to 0%.")
 
   // This chart's worst change is 0% already, since it has lost C.

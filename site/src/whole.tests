@@ -1,9 +1,10 @@
 // Figures that are part of a whole, on the page and in the file.
 import test_tabs { BrowserTab, css, open_tab }
-import ./draft { Draft, numbered }
+import ./draft { Draft }
+import ./examples { Example }
 import ./inks { Ink }
 import ./symbols { Symbol }
-import ./helpers/driving { begin_chart, choose, open_draft }
+import ./helpers/driving { choose, enter, open_chart, open_draft, people_form, squares_form }
 import ./helpers/printed
 import ./helpers/reading {
   chart_words, download, expect_picture, key_and_note, note, squares, table_rows, warnings,
@@ -11,12 +12,7 @@ import ./helpers/reading {
 
 with test_tabs
 
-// Opens a chart of 100 mm by 120 mm, with 4 mm people who may be cut in half.
-fn open_chart(kind: Kind, figures: [(Str, Str)], out_of: Str, noun: Str = "") -> BrowserTab {
-  tab = open_draft(Draft { entries: numbered(figures), kind, noun, depth: "120 mm" })
-  tab.type("Out of", out_of)
-  tab
-}
+const poll = Draft { ..Example.poll.draft(), out_of: "100" }
 
 // Returns why there's no chart, which the field has to say too.
 fn refusal(tab: BrowserTab) -> Text {
@@ -26,15 +22,8 @@ fn refusal(tab: BrowserTab) -> Text {
   tab.texts(css(".no-chart p"))[0]
 }
 
-fn open_poll() -> BrowserTab {
-  tab = open_tab("/")
-  choose(tab, "Examples", "A poll that adds up to 99%")
-  tab.type("Out of", "100")
-  tab
-}
-
 test "one press shows a lone percentage out of 100%, and the rest can be named" {
-  tab = open_chart(:hundred, [("Can't swim", "27%")], "", noun: "children")
+  tab = open_chart(Draft { ..squares_form, noun: "children" }, [("Can't swim", "27%")])
   expect squares(tab) == ["100"] and warnings(tab).size == 1
   tab.click("Show them out of 100%")
   expect tab.value("Out of") == "100%" and squares(tab) == ["27", "73 pale"]
@@ -49,7 +38,7 @@ test "one press shows a lone percentage out of 100%, and the rest can be named" 
 }
 
 test "the button is its own step to undo, even between two runs of typing in the field" {
-  tab = open_chart(:hundred, [("Yes", "27%")], "9")
+  tab = open_chart(squares_form, [("Yes", "27%")], out_of: "9")
   tab.type("Out of", " ")
   tab.click("Show them out of 100%")
   tab.type("Out of", "100")
@@ -60,7 +49,7 @@ test "the button is its own step to undo, even between two runs of typing in the
 }
 
 test "the rest can be named only in a hundred squares that have a whole" {
-  tab = open_chart(:hundred, [("Yes", "49.6%")], "")
+  tab = open_chart(squares_form, [("Yes", "49.6%")])
   expect not tab.is_visible("Call the rest")
   tab.type("Out of", "100")
   tab.type("Call the rest", " Don't  know ")
@@ -74,7 +63,7 @@ test "the rest can be named only in a hundred squares that have a whole" {
 }
 
 test "both fields outlast a paste and a reload, and are set aside with their chart" {
-  tab = open_chart(:hundred, [("Reds", "326")], "650")
+  tab = open_chart(squares_form, [("Reds", "326")], out_of: "650")
   tab.type("Call the rest", "Others")
   tab.paste("Name 1", "Leeds\t300\nYork\t100")
   tab.reload()
@@ -105,14 +94,14 @@ test "a draft and an earlier chart from before there were wholes open with both 
 }
 
 test "a poll that adds up to 99% gets one pale square, and nothing is rounded" {
-  tab = open_poll()
+  tab = open_draft(poll)
   expect squares(tab) == ["41", "41", "17", "1 pale"] and warnings(tab) == []
   expect tab.texts(css(".score"))[0] == "Worst change 0%"
   expect key_and_note(tab) == ["Each square = 1% of voters"]
 }
 
 test "figures that add up to more than the whole can be rows, but not a hundred squares" {
-  tab = open_poll()
+  tab = open_draft(poll)
   tab.type("Value 3", "19%")
   expect refusal(tab) == "The figures add up to 101%, which is more than the whole, 100%."
   tab.click("Rows of symbols")
@@ -120,7 +109,7 @@ test "figures that add up to more than the whole can be rows, but not a hundred 
 }
 
 test "a whole that can't be read, or doesn't suit percentages, gives no chart of either kind" {
-  tab = open_poll()
+  tab = open_draft(poll)
   tab.click(each("Hundred squares", "Rows of symbols"))
   for (typed, advice) in [
     ("1,200", "With percentages, the whole must be 100%."),
@@ -137,7 +126,7 @@ test "a whole that can't be read, or doesn't suit percentages, gives no chart of
 }
 
 test "in rows, a whole that's too small is set against the largest figure" {
-  tab = open_chart(:rows, [("Bike", "110"), ("Car", "120"), ("Boat", "0")], "100")
+  tab = open_chart(people_form, [("Bike", "110"), ("Car", "120"), ("Boat", "0")], out_of: "100")
   expect refusal(tab) == "Car is 120, which is more than the whole, 100."
   tab.type("Out of", "50%")
   expect refusal(tab)
@@ -147,7 +136,7 @@ test "in rows, a whole that's too small is set against the largest figure" {
 }
 
 test "a sign that's typed only in the whole goes for the figures too" {
-  tab = open_chart(:hundred, [("Rent", "4")], "£10.50")
+  tab = open_chart(squares_form, [("Rent", "4")], out_of: "£10.50")
   expect chart_words(tab)[..5]
     == ["Each square = 1% of £10.50", "Rent", "£4.00", "The rest", "£6.50"]
   tab.type("Out of", "100%")
@@ -155,7 +144,11 @@ test "a sign that's typed only in the whole goes for the figures too" {
 }
 
 test "the rest is one more figure in the sharing, the key, the legend and the tables" {
-  tab = open_chart(:hundred, [("Reds", "326"), ("Blues", "121")], "650", noun: "seats")
+  tab = open_chart(
+    Draft { ..squares_form, noun: "seats" },
+    [("Reds", "326"), ("Blues", "121")],
+    out_of: "650",
+  )
   expect squares(tab) == ["50", "19", "31 pale"]
   expect chart_words(tab)[..7]
     == ["Each square = 1% of 650 seats", "Reds", "326", "Blues", "121", "The rest", "203"]
@@ -168,7 +161,11 @@ test "the rest is one more figure in the sharing, the key, the legend and the ta
 }
 
 test "figures that make up the whole have no rest, and the file is as it is without one" {
-  tab = open_chart(:hundred, [("Reds", "326"), ("Blues", "121")], "447", noun: "seats")
+  tab = open_chart(
+    Draft { ..squares_form, noun: "seats" },
+    [("Reds", "326"), ("Blues", "121")],
+    out_of: "447",
+  )
   expect squares(tab) == ["73", "27"]
   file = download(tab)
   tab.type("Out of", "")
@@ -176,14 +173,14 @@ test "figures that make up the whole have no rest, and the file is as it is with
 }
 
 test "the rest doesn't count toward the twelve, and takes none of their inks" {
-  tab = open_chart(:hundred, [("", "5"); 12], "100")
+  tab = open_chart(squares_form, [("", "5"); 12], out_of: "100")
   expect squares(tab) == List.filled(12, Text("5")) + ["40 pale"]
   expect printed.read(download(tab)).samples[..12].map(patch => patch.color)
     == Ink.all.map(ink => Text(ink.color))
 }
 
 test "a rest that vanishes, or looks like a figure, is owned up to" {
-  tab = open_chart(:hundred, [("Yes", "99.7%")], "100")
+  tab = open_chart(squares_form, [("Yes", "99.7%")], out_of: "100")
   expect squares(tab) == ["100", "0 pale"]
   expect warnings(tab) == ["The rest vanishes: 0.3% gets no squares."]
   expect note(tab) == "Shares are rounded to fill 100 squares. The rest is too small to show."
@@ -195,13 +192,13 @@ test "a rest that vanishes, or looks like a figure, is owned up to" {
 }
 
 test "a figure that she calls \"The rest\" keeps its capital and its ink" {
-  tab = open_chart(:hundred, [("Yes", "49.6%"), ("The rest", "50.4%")], each("", "100"))
+  tab = open_chart(squares_form, [("Yes", "49.6%"), ("The rest", "50.4%")], out_of: each("", "100"))
   expect squares(tab) == ["50", "50"]
   expect note(tab).ends_with("Yes and The rest look equal but are not.")
 }
 
 test "a whole with no figure above zero has no chart yet" {
-  tab = open_chart(each(Kind.hundred, Kind.rows), [("Yes", "0")], "100")
+  tab = open_chart(each(squares_form, people_form), [("Yes", "0")], out_of: "100")
   expect tab.is_visible("Start with the figures")
 }
 
@@ -228,7 +225,7 @@ fn row(in_ink: F64, pale: F64) -> Text {
 fn best(tab: BrowserTab) -> Text { tab.texts(css(".candidate strong"))[0] }
 
 test "every row is as long as the whole, and a half symbol is completed in pale" {
-  tab = open_chart(:rows, [("Car", "70%"), ("Bike", "40%"), ("Boat", "0%")], "100%")
+  tab = open_chart(people_form, [("Car", "70%"), ("Bike", "40%"), ("Boat", "0%")], out_of: "100%")
   expect best(tab) == "1 = 20%"
     and tab.texts(css(".candidate .muted"))[0].starts_with("15 symbols,")
   expect table_rows(tab, "tried").has("1 = 20% | 15 | 0% |  | In use")
@@ -249,7 +246,7 @@ test "every row is as long as the whole, and a half symbol is completed in pale"
 }
 
 test "a figure that looks like the whole, and isn't, is owned up to" {
-  tab = open_chart(:rows, [("Vaccinated", "98%")], "100%")
+  tab = open_chart(people_form, [("Vaccinated", "98%")], out_of: "100%")
   expect best(tab) == "1 = 2%" and rows(tab) == [row(49.0, 1.0)] and warnings(tab) == []
   tab.click("Use 1 = 10%")
   expect rows(tab) == [row(10.0, 0.0)]
@@ -261,7 +258,7 @@ test "a figure that looks like the whole, and isn't, is owned up to" {
 }
 
 test "the whole is rounded as a figure is, and is the last figure in the tables" {
-  tab = open_chart(:rows, [("Leeds", "300")], "1,240", noun: "homes")
+  tab = open_chart(Draft { ..people_form, noun: "homes" }, [("Leeds", "300")], out_of: "1,240")
   expect tab.texts(css("#tried tbody tr > :first-child"))
     == [250, 200, 100, 50, 25, 20, 10, 5, 2].map(unit => "1 = {unit}")
   expect best(tab) == "1 = 20" and rows(tab) == [row(15.0, 47.0)]
@@ -277,7 +274,7 @@ test "the whole is rounded as a figure is, and is the last figure in the tables"
 }
 
 test "a half symbol isn't completed if the row ends there" {
-  tab = open_chart(:rows, [("Leeds", "250")], "250")
+  tab = open_chart(people_form, [("Leeds", "250")], out_of: "250")
   tab.click("Use 1 = 100")
   expect rows(tab) == [row(2.5, 0.0)]
   expect table_rows(tab, "comparisons") == ["Leeds to the whole | 1.00× | 1.00× | 0%"]
@@ -285,7 +282,8 @@ test "a half symbol isn't completed if the row ends there" {
 
 test "a figure that she calls \"The whole\" keeps its capital, its ink and its row" {
   tab = open_tab("/")
-  begin_chart(tab, [("Leeds", "130"), ("The whole", "240")])
+  tab.click("New chart")
+  enter(tab, [("Leeds", "130"), ("The whole", "240")])
   tab.type("Out of", "250")
   tab.click("Use 1 = 100")
   expect rows(tab, drawn_as: :house) == [row(1.5, 1.0), row(2.5, 0.0)]
@@ -308,13 +306,13 @@ test "the note words the whole as the key words a unit" {
     ("4", "10", "million people", "10 million people"),
   )
 
-  tab = open_chart(:rows, [("A", value)], out_of, noun: noun)
+  tab = open_chart(Draft { ..people_form, noun }, [("A", value)], out_of: out_of)
   expect note(tab).starts_with("Each figure is out of {expected}.")
 }
 
 test "figures are too small if every unit would take over a thousand symbols" {
   too_small = "The figures are too small to draw out of that whole"
-  tab = open_chart(:rows, [("Leeds", "3"), ("York", "0")], "10,000")
+  tab = open_chart(people_form, [("Leeds", "3"), ("York", "0")], out_of: "10,000")
   expect tab.is_visible(too_small) and tab.count(css(".paper")) == 0
   tab.type("Out of", "1,001")
   expect tab.is_visible(too_small)
@@ -326,7 +324,7 @@ test "figures are too small if every unit would take over a thousand symbols" {
 }
 
 test "a corrected chart keeps its unit and its whole, and comes back as the same file" {
-  tab = open_chart(:rows, [("Leeds", "300")], "1,240")
+  tab = open_chart(people_form, [("Leeds", "300")], out_of: "1,240")
   tab.click("Use 1 = 100")
   tab.paste("Name 1", "Leeds\t400")
   expect chart_words(tab)[0] == "= 100" and rows(tab) == [row(4.0, 8.5)]
