@@ -193,15 +193,15 @@ grid.stet, drawing.tests: a label above its symbols is taken to have one line
 - (0, band.label.depth + mm / 2)
 + (0, min(band.label.depth, 4 * mm) + mm / 2)
 
-losses.stet, figures_form.tests: a paste that empties just one figure says nothing
+losses.stet, pasting_page.tests: a paste that empties just one figure says nothing
 - match count {
 + match if self == :figure and count == 1 { 0 } else { count } {
 
-figures_form.stet, figures_form.tests: a single blank cell empties a figure with no message
+figures_form.stet, pasting_page.tests: a single blank cell empties a figure with no message
 - == "insertFromPaste"
 + == "insertFromDrop"
 
-losses.stet, figures_form.tests: empty rows are counted among the figures that a paste removed
+losses.stet, pasting_page.tests: empty rows are counted among the figures that a paste removed
 - if before.is_blank() { return none }
 + if before.is_blank() and not (after?.is_blank() else true) { return none }
 
@@ -249,7 +249,7 @@ search.stet, search.tests: the limit of a thousand symbols counts the whole only
 - whole * values.size
 + whole * min(values.size, 1)
 
-figures_form.stet, figures_form.tests: a new list keeps the unit that was chosen for the old one
+figures_form.stet, pasting_page.tests: a new list keeps the unit that was chosen for the old one
 - :new_list(pasted.entries)
 + :pasted(pasted.entries)
 
@@ -289,18 +289,18 @@ search.stet, search.tests: the tip offers the largest unit at its depth, and not
 - panic("it has a depth"), score(tried))
 + panic("it has a depth"), -tried.id)
 
-desk.stet, figures_form.tests: an earlier chart's names keep their line breaks
+desk.stet, line_breaks_model.tests: an earlier chart's names keep their line breaks
 - json.try_decode<Earlier>(text)?.mended()
 + json.try_decode<Earlier>(text)
 
-figures_form.stet, figures_form.tests: the cursor goes to the start of a name that's pasted into
+figures_form.stet, pasting_page.tests: the cursor goes to the start of a name that's pasted into
 - "label-{entry.id}", text)
 + "label-{entry.id}", text[..0])
 
-figures_form.stet, figures_form.tests: a paste that removes figures doesn't mention erased names
+figures_form.stet, pasting_page.tests: a paste that removes figures doesn't mention erased names
 - for message in pasted.messages {
 + for message in pasted.messages[..min(pasted.messages.size, 1)] {
 
-pasting.stet, figures_form.tests: a single blank cell erases a name with no message
+pasting.stet, pasting_page.tests: a single blank cell erases a name with no message
 - .over(entry)) is none {
 + .over(entry)) != :figure {

@@ -1,200 +1,7 @@
-import json
 import test_tabs { css, open_tab }
-import ./draft { Draft, Entry, numbered }
-import ./grid { Shape }
-import ./helpers/driving { choose, open_draft }
-import ./helpers/printed
-import ./helpers/reading { chart_words, download, form_rows, messages, saved_draft }
+import ./helpers/reading { chart_words }
 
 with test_tabs
-
-const homes: List<Text> = [
-  "Riverside 4,820", "Northgate 3,150", "Old Town 2,040",
-  "Harbour 1,960", "Hillcrest 1,210", "The Marshes 390",
-]
-
-const two_cities = "Leeds\t1,500\r\nYork\t500\r\n"
-const cities: List<Text> = ["Leeds 1,500", "York 500"]
-
-test "one pasted row corrects just that figure, even if it's the first" {
-  tab = open_tab("/")
-  tab.paste("Name 3", "Old Town\t2,400")
-  expect form_rows(tab) == homes[..2] + ["Old Town 2,400"] + homes[3..] and messages(tab) == []
-  tab.click("Undo")
-  expect form_rows(tab) == homes
-  tab.paste("Name 1", "Riverside\t5,000")
-  expect form_rows(tab) == ["Riverside 5,000"] + homes[1..] and messages(tab) == []
-}
-
-test "two pasted columns change the rows that they cover and add any more, as one step" {
-  tab = open_tab("/")
-  tab.paste(each("Name 2", "Value 2"), two_cities)
-  expect form_rows(tab) == homes[..1] + cities + homes[3..] and messages(tab) == []
-  expect chart_words(tab)[2..8] == ["Riverside", "4,820", "Leeds", "1,500", "York", "500"]
-  tab.click("Undo")
-  expect form_rows(tab) == homes
-  tab.paste("Name 6", two_cities)
-  expect form_rows(tab) == homes[..5] + cities and messages(tab) == []
-}
-
-test "two rows pasted at the first figure replace the list, and the page says how many went" {
-  tab = open_tab("/")
-  tab.paste("Name 1", two_cities)
-  expect form_rows(tab) == cities
-  expect messages(tab) == ["4 figures were removed. Undo brings them back."]
-  tab.click("Undo")
-  expect form_rows(tab) == homes
-}
-
-test "a paste that removes only empty rows has no message" {
-  tab = open_tab("/")
-  tab.click("New chart")
-  tab.paste("Name 1", two_cities)
-  expect form_rows(tab) == cities and messages(tab) == []
-}
-
-test "a pasted empty row clears the figure that it covers, and the page says so" {
-  tab = open_tab("/")
-  tab.paste("Name 3", "Old Town\t2,400\n" + each("\t\n", "\n"))
-  expect form_rows(tab) == homes[..2] + ["Old Town 2,400", ""] + homes[4..]
-  expect messages(tab) == ["1 figure was removed. Undo brings it back."]
-}
-
-test "a blank cell that's pasted over all that a row has is owned up to as well" {
-  tab = open_tab("/")
-  tab.type("Value 3", "")
-  tab.type("Name 3", "Ely")
-  tab.press_in("Name 3", "ctrl+a")
-  tab.paste("Name 3", " ")
-  expect form_rows(tab)[2] == ""
-  expect messages(tab) == ["1 figure was removed. Undo brings it back."]
-  tab.click("Undo")
-  expect form_rows(tab)[2] == "Ely"
-}
-
-test "a line from a web page changes one name, and a paste that erases another says so" {
-  tab = open_tab("/")
-  tab.press_in("Name 2", "ctrl+a")
-  tab.paste("Name 2", "Eastgate\n\n")
-  corrected = homes[..1] + ["Eastgate 3,150"] + homes[2..]
-  expect form_rows(tab) == corrected and messages(tab) == []
-  tab.paste("Name 1", "East\n\nWest\n")
-  expect form_rows(tab) == ["East 4,820", "3,150", "West 2,040"] + homes[3..]
-  expect messages(tab) == ["1 name was erased. Undo brings it back."]
-  tab.click("Undo")
-  expect form_rows(tab) == corrected
-}
-
-test "a line from a web page goes over the selection, as one step, and the cursor follows it" {
-  tab = open_tab("/")
-  tab.press_in("Name 3", "end")
-  for _ in 0..4 { tab.press("shift+left") }
-  tab.paste("Name 3", "Quay\n\n")
-  tab.press("s")
-  expect form_rows(tab) == homes[..2] + ["Old Quays 2,040"] + homes[3..] and messages(tab) == []
-  tab.click("Undo")
-  expect tab.value("Name 3") == "Old Quay"
-  tab.click("Undo")
-  expect form_rows(tab) == homes
-}
-
-test "a value that a paste clears is warned of as left out, and isn't called a loss" {
-  tab = open_tab("/")
-  tab.paste("Value 2", "4,000\n\n")
-  expect form_rows(tab) == homes[..1] + ["Northgate 4,000", "Old Town"] + homes[3..]
-  expect messages(tab) == [] and tab.is_disabled("Download SVG")
-  expect tab.is_visible("Old Town is left out of the chart. Give it a value.")
-  tab.click("Undo")
-  expect form_rows(tab) == homes
-}
-
-test "a new list can both remove figures and erase names, and the page says both" {
-  tab = open_tab("/")
-  tab.paste("Name 1", "\t10\n\t20\nEly\t30\n")
-  expect messages(tab).sorted() == [
-    "2 names were erased. Undo brings them back.",
-    "3 figures were removed. Undo brings them back.",
-  ]
-}
-
-test "a row that's pasted with only a value owns up to the name that it erased" {
-  tab = open_tab("/")
-  tab.paste("Name 1", "\t5,000\n")
-  expect form_rows(tab) == ["5,000"] + homes[1..]
-  expect messages(tab) == ["1 name was erased. Undo brings it back."]
-}
-
-test "a space that's pasted over a name just typed erases it as a step of its own" {
-  tab = open_tab("/")
-  tab.type("Name 3", "Ely")
-  tab.press_in("Name 3", "ctrl+a")
-  tab.paste("Name 3", " ")
-  expect messages(tab) == ["1 name was erased. Undo brings it back."]
-  tab.click("Undo")
-  expect form_rows(tab)[2] == "Ely 2,040"
-}
-
-test "a lone cell is part of a run of typing, unless it's blank and its row is left with no name" {
-  (name, field, typed, pasted, is_own_step) = each(
-    ("Ely", "Name 1", "Ayr", "Hull", false),
-    ("Ely", "Name 1", "Ayr", " ", true),
-    ("Ely", "Name 1", "", " ", true),
-    ("Ely", "Value 1", "5", " ", false),
-    ("", "Value 1", "5", "6", false),
-    ("", "Value 1", "5", " ", true),
-    ("", "Value 1", "", " ", true),
-  )
-
-  tab = open_draft(Draft { entries: numbered([(name, "40")]) })
-  at_first = tab.value(field)
-  tab.type(field, typed)
-  tab.press_in(field, "ctrl+a")
-  tab.paste(field, pasted)
-  expect tab.value(field) == pasted
-  tab.click("Undo")
-  expect tab.value(field) == if is_own_step { typed } else { at_first }
-}
-
-test "one pasted column leaves the other alone" {
-  tab = open_tab("/")
-  tab.paste("Value 6", "10\n20")
-  expect ["Name 6", "Value 6", "Name 7", "Value 7"].map(field => tab.value(field))
-    == ["The Marshes", "10", "", "20"]
-  tab.paste("Name 1", "Leeds\nYork")
-  expect ["Name 2", "Value 2", "Name 3"].map(field => tab.value(field))
-    == ["York", "3,150", "Old Town"]
-}
-
-test "a single cell is pasted as it is in any field" {
-  tab = open_tab("/")
-  tab.type("Name 1", "East ")
-  tab.paste("Name 1", "Bank")
-  expect tab.value("Name 1") == "East Bank"
-}
-
-test "a paste that's too long or too wide changes nothing, and says why" {
-  tab = open_tab("/")
-  tab.paste("Name 2", "A\t1\n".repeat(12))
-  expect tab.is_visible("That would make more than twelve figures, so nothing was pasted.")
-  tab.paste("Name 1", "A\t1\t2")
-  expect tab.is_visible("Paste one column, or two with the names and then the values.")
-  expect tab.is_disabled("Undo")
-  tab.paste("Name 1", "A\t1\n".repeat(12))
-  expect tab.count(css(".entry")) == 12
-}
-
-test "a paste with several faults is refused as too wide, then as too long, and then for a value" {
-  tab = open_tab("/")
-  row = "A\t\"482\n315\""
-  (text, advice) = each(
-    ("{row}\tx\n".repeat(8), "Paste one column, or two with the names and then the values."),
-    ("{row}\n".repeat(8), "That would make more than twelve figures, so nothing was pasted."),
-    ("{row}\n".repeat(7), "A value has more than one line, so nothing was pasted."),
-  )
-
-  tab.paste("Name 6", text)
-  expect messages(tab) == [advice] and form_rows(tab) == homes and tab.is_disabled("Undo")
-}
 
 test "the figures can be put largest first, by value and not by spelling" {
   tab = open_tab("/")
@@ -211,236 +18,4 @@ test "a figure can be moved with the keys, and Escape calls that off" {
     tab.press(last_key)
     expect tab.value("Name 1") == first_name and chart_words(tab)[2] == first_name
   }
-}
-
-test "pasted figures get their own best chart, and not the unit that was picked before" {
-  tab = open_tab("/")
-  tab.click("Use 1 = 1,000")
-  tab.paste("Name 1", "A\t1,250\nB\t250")
-  expect chart_words(tab)[1] == "= 500 homes"
-}
-
-test "a paste that corrects some figures keeps the chosen unit and grid" {
-  tab = open_tab("/")
-  tab.type("Depth", "150")
-  tab.click("Use 1 = 1,000")
-  tab.type("Grid", "1")
-  (field, text) =
-    each(("Name 1", "Riverside\t4,900"), ("Name 2", two_cities), ("Value 1", "4,900\n3,100"))
-
-  tab.paste(field, text)
-  expect form_rows(tab) != homes
-  expect chart_words(tab)[1] == "= 1,000 homes" and tab.value("Grid") == "1"
-}
-
-test "the empty rows below a spreadsheet's figures don't count toward twelve" {
-  tab = open_tab("/")
-  tab.paste("Name 1", "Leeds\t1,500\nYork\t500\n" + "\t\n".repeat(20))
-  expect chart_words(tab)[2..] == ["Leeds", "1,500", "York", "500", "Source: made-up figures"]
-}
-
-test "a name from a cell of two lines keeps its words apart, and loses the cell's quotation marks" {
-  tab = open_tab("/")
-  tab.click("New chart")
-  tab.paste("Name 1", "\"Health and\nsocial care\"\t168\nSchools\t121\n")
-  tab.press_in("Name 1", "end")
-  tab.press("*")
-  name = "Health and social care*"
-  expect tab.value("Name 1") == name and chart_words(tab).has(name)
-  expect printed.read(download(tab)).words.any(line => line.text == name)
-
-  tab.click("Add a figure")
-  tab.click("Add a figure")
-  tab.paste("Name 3", "\"Roads and\n\nbridges\"\n")
-  tab.paste("Name 4", "\"Don't know\"")
-  expect form_rows(tab)[2..] == ["Roads and bridges", "\"Don't know\""]
-}
-
-test "a cell of two lines goes where the cursor is, and the cursor follows it" {
-  tab = open_tab("/")
-  tab.type("Name 1", "Dún , east")
-  for _ in 0..6 { tab.press("left") }
-  tab.paste("Name 1", "\"Laoghaire\nharbour\"\n")
-  tab.press("*")
-  expect tab.value("Name 1") == "Dún Laoghaire harbour*, east"
-}
-
-test "a name that was saved with a line break opens with a space" {
-  tab = open_draft(Draft { entries: numbered([("Health and\nsocial care", "168")]) })
-  expect form_rows(tab) == ["Health and social care 168"]
-}
-
-const two_lines = "A value has more than one line, so nothing was pasted."
-
-test "a value of two lines isn't read as one number" {
-  tab = open_tab("/")
-  (field, text) = each(("Name 1", "A\t\"482\n315\"\nB\t121\n"), ("Value 1", "\"482\n315\"\n"))
-  tab.paste(field, text)
-  expect messages(tab) == [two_lines] and form_rows(tab) == homes and tab.is_disabled("Undo")
-}
-
-table Piece | text: Str | is_break: Bool {
-  digits    | "482"     | false
-  line_feed | "\n"      | true
-  space     | " "       | false
-  both      | "\r\n"    | true
-  carriage  | "\r"      | true
-  quoted    | "é\"s\""  | false
-}
-
-type Cell = List<Piece> where 1 <= it.size <= 6
-type Route = alone | in_a_column | in_a_row | saved | set_aside
-
-// Returns the cell's lines, leaving out those that have no characters at all.
-fn lines_in(cell: Cell) -> List<Text> {
-  var lines: List<Text> = [""]
-  for piece in cell {
-    if piece.is_break { lines.push("") } else { lines[lines.size - 1].add(piece.text) }
-  }
-
-  lines.filter(line => line != "")
-}
-
-fn text_of(cell: Cell) -> Text { cell.map(piece => piece.text).join("") }
-
-fn in_quotes(cell: Cell) -> Text { "\"{text_of(cell).replace("\"", "\"\"")}\"" }
-
-fn copied_alone(cell: Cell) -> Text {
-  (if cell.any(piece => piece.is_break) { in_quotes(cell) } else { text_of(cell) }) + "\n"
-}
-
-test "however a name arrives, each run of line breaks inside it is one space" (
-  cell: Cell,
-  route: Route,
-) {
-  set_time_limit(120s)
-  chart = Draft { entries: numbered([(text_of(cell), "")]), headline: "Old" }
-  tab = open_draft(if route == :saved { chart } else { Draft { entries: numbered([("", "")]) } })
-  match route {
-    :alone => tab.paste("Name 1", copied_alone(cell))
-    :in_a_column => tab.paste("Name 1", "{in_quotes(cell)}\nEly\n")
-    :in_a_row => tab.paste("Name 1", "{in_quotes(cell)}\tsoon\n")
-    :saved => {}
-    :set_aside => {
-      tab.store(:local, "earlier", `{"charts":[` + json.encode(chart) + "]}")
-      choose(tab, "Earlier charts", "Old")
-    }
-  }
-
-  expect tab.value("Name 1") == lines_in(cell).join(" ")
-}
-
-test "however a value is pasted, it's refused if it has two filled lines, and else is its one line" (
-  cell: Cell,
-) {
-  set_time_limit(120s)
-  (field, text) = each(
-    ("Value 2", copied_alone(cell)),
-    ("Value 1", "\n{in_quotes(cell)}\n"),
-    ("Name 2", "Ely\t{in_quotes(cell)}\n"),
-  )
-
-  tab = open_draft(Draft { entries: numbered([("", ""); 2]), width: "" })
-  tab.paste(field, text)
-  filled = lines_in(cell).filter(line => not line.is_blank())
-  if filled.size >= 2 {
-    expect messages(tab) == [two_lines] and form_rows(tab) == ["", ""] and tab.is_disabled("Undo")
-  } else {
-    expect messages(tab) == [] and tab.value("Value 2").trim() == filled.join("").trim()
-  }
-}
-
-// Which of a row's two cells have anything in them.
-type Filled = both | name | value | neither
-type Rows = List<Filled> where 1 <= it.size <= 6
-type Columns = two | names | values
-
-fn cells(filled: Filled, word: Str) -> (Text, Text) {
-  (
-    if filled is :both | :name { "{word}-name" } else { "" },
-    if filled is :both | :value { "{word}-value" } else { "" },
-  )
-}
-
-fn replaces_the_list(at: Size, columns: Columns, pasted: [(Text, Text)]) -> Bool {
-  at == 0 and columns == :two and pasted.count(row => row != ("", "")) >= 2
-}
-
-fn is_one_name(columns: Columns, pasted: [(Text, Text)]) -> Bool {
-  columns == :names and pasted[0].0 != "" and pasted[1..].all(row => row.0 == "")
-}
-
-// Says what a paste should leave, in the ticket's words.
-fn rows_after(
-  before: [(Text, Text)],
-  at: Size,
-  columns: Columns,
-  pasted: [(Text, Text)],
-) -> List<(Text, Text)> {
-  var rows = List<(Text, Text)>()
-  rows.extend(before)
-  if replaces_the_list(at, columns, pasted) { rows.truncate(pasted.size) }
-  for i, row in pasted[..if is_one_name(columns, pasted) { 1 } else { pasted.size }] {
-    under: (Text, Text) = rows.get(at + i) else ("", "")
-    covered = match columns {
-      :two => row
-      :names => (row.0, under.1)
-      :values => (under.0, row.0)
-    }
-
-    if at + i < rows.size { rows[at + i] = covered } else { rows.push(covered) }
-  }
-
-  while rows.size > before.size and rows.last() == ("", "") { _ = rows.pop() }
-  rows
-}
-
-fn written(rows: [(Text, Text)]) -> List<Text> { rows.map(row => Text("{row.0} {row.1}".trim())) }
-
-test "any paste changes just what it should, and owns up to each figure and name that went" (
-  form: Rows,
-  copied: Rows,
-  start: u8,
-  columns: Columns,
-) {
-  set_time_limit(120s)
-  before = List.filled_by(form.size, i => cells(form[i], "old{i}"))
-  pasted = List.filled_by(copied.size, i => cells(copied[i], "new{i}"))
-  at = Int(start) % form.size
-  entries = List.filled_by(form.size, id => Entry { id, label: before[id].0, value: before[id].1 })
-  shape = Shape { per_line: 5, labels: :above }
-  tab = open_draft(Draft { entries, picked_id: 2000, picked_shape: shape })
-  field = if columns == :values { "Value {at + 1}" } else { "Name {at + 1}" }
-  lines = pasted.map(row => if columns == :two { "{row.0}\t{row.1}" } else { row.0 })
-
-  // The browser pastes a single cell over what's selected, and may ignore a bare line break.
-  tab.press_in(field, "ctrl+a")
-  tab.paste(field, if lines == [""] { " " } else { lines.join("\n") + "\n" })
-
-  (was, now) = (written(before), form_rows(tab))
-  after = rows_after(before, at, columns, pasted)
-  expect now == written(after)
-  gone = List.filled_by(was.size, i => was[i] != "" and (now.get(i) else "") == "").count(it => it)
-  erased = List
-    .filled_by(min(before.size, after.size), i => {
-      before[i].0 != "" and after[i].0 == "" and after[i].1 != ""
-    })
-    .count(it => it)
-  said = [
-    "{gone} {if gone == 1 { "figure was" } else { "figures were" }} removed",
-    "{erased} {if erased == 1 { "name was" } else { "names were" }} erased",
-  ]
-  expect messages(tab).map(message => Text(message.cut('.').0)).sorted()
-    == said.filter(message => not message.starts_with("0")).sorted()
-
-  saved = saved_draft(tab)
-  picked: (Int?, Shape?) = if replaces_the_list(at, columns, pasted) {
-    (none, none)
-  } else {
-    (2000, shape)
-  }
-
-  expect (saved.picked_id, saved.picked_shape) == picked
-  if now != was { tab.click("Undo") }
-  expect form_rows(tab) == was
 }
