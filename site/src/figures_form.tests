@@ -19,3 +19,17 @@ test "a figure can be moved with the keys, and Escape calls that off" {
     expect tab.value("Name 1") == first_name and chart_words(tab)[2] == first_name
   }
 }
+
+test "a value that can't be read gets advice until it's mended" {
+  tab = open_tab("/")
+  tab.type("Value 2", "3,15")
+  expect tab.texts(css(".advice")) == ["Use commas for thousands, and a point for decimals."]
+  tab.type("Value 2", "3,150")
+  expect tab.count(css(".advice")) == 0
+}
+
+test "a new figure gets the focus, and twelve is the most" {
+  tab = open_tab("/")
+  for _ in 0..6 { tab.click("Add a figure") }
+  expect tab.is_focused("Name 12") and tab.is_disabled("Add a figure")
+}

@@ -1,6 +1,9 @@
 import test_tabs { css, open_tab }
+import ./inks { Ink }
+import ./symbols
+import ./helpers/driving { pick }
 import ./helpers/printed
-import ./helpers/reading { download, expect_picture }
+import ./helpers/reading { chart_words, count_with, download, expect_picture, symbol_count }
 
 with test_tabs
 
@@ -28,4 +31,27 @@ test "each grid is drawn and downloaded as its name says, and outlasts a reload"
     side = if first.x == 0.0 { "above" } else { "beside" }
     expect name == "{across} across, labels {side}, {first.millimetres()} mm tall"
   }
+}
+
+test "another grid can be chosen, and is forgotten with its chart" {
+  tab = open_tab("/")
+  tab.click("Hundred squares")
+  tab.type("Depth", "120")
+  first_square = css(".preview .marks path:first-child")
+  best = tab.attribute(first_square, "transform")
+  tab.type("Grid", "1")
+  expect tab.attribute(first_square, "transform") != best
+  pick(tab, 2)
+  pick(tab, 1)
+  expect tab.attribute(first_square, "transform") == best
+}
+
+test "a hundred squares are shared out by color" {
+  tab = open_tab("/")
+  tab.click("Hundred squares")
+  expect count_with(tab, "d", symbols.outline(:square, :all)) == 100 and symbol_count(tab) == 100
+
+  // The exact shares are 35.52, 23.21, 15.03, 14.44, 8.92 and 2.87.
+  expect Ink.all[..6].map(ink => count_with(tab, "fill", ink.color)) == [36, 23, 15, 14, 9, 3]
+  expect chart_words(tab)[1] == "Each square = 1% of 13,570 homes"
 }

@@ -2,7 +2,8 @@ import test_tabs { BrowserTab, css, open_tab }
 import unicode
 import ./examples { Example }
 import ./typeset { Style }
-import ./helpers/driving { choose }
+import ./helpers/driving { choose, enter }
+import ./helpers/reading { symbol_count }
 
 with test_tabs
 
@@ -113,4 +114,26 @@ test "in a real browser, no Latin, Greek or Cyrillic letter is wider than it was
 
 fn chars_from(first: Int, last: Int) -> List<Char> {
   List.filled_by(last - first + 1, i => Char(first + i))
+}
+
+test "when nothing fits, the page offers the least depth that works" {
+  tab = open_tab("/")
+  tab.type("Depth", "20")
+  tab.click(css(".no-chart button"))
+  expect symbol_count(tab) > 0
+  offered = tab.value("Depth").trim_suffix(" mm").to_int() else panic("a whole number")
+  tab.type("Depth", "{offered - 1}")
+  expect tab.is_visible("Nothing fits that space")
+}
+
+test "the page says what's missing when there's no chart" {
+  tab = open_tab("/")
+  tab.type("Width", "8")
+  expect tab.is_visible("That column is too narrow")
+  tab.type("Width", "")
+  expect tab.is_visible("How much room is there?")
+  expect tab.is_visible("Give a length from 1 mm to 1000 mm.")
+  tab.type("Width", "100")
+  enter(tab, [("A", "0")])
+  expect tab.is_visible("Start with the figures")
 }
