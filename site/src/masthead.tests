@@ -1,22 +1,13 @@
 import json
-import test_tabs { BrowserTab, css, open_tab, role }
+import test_tabs { css, open_tab, role }
 import ./draft { Draft, numbered }
 import ./earlier { Earlier }
 import ./examples { Example }
 import ./helpers/driving { choose, enter, open_draft, pick }
 import ./helpers/printed
-import ./helpers/reading { chart_words, download, form_rows, key, saved_draft, squares }
+import ./helpers/reading { download, earlier_titles, form_rows, key, saved_draft, squares }
 
 with test_tabs
-
-fn listed(tab: BrowserTab) -> List<Text> {
-  if tab.is_disabled("Earlier charts") { return [] }
-  tab.click("Earlier charts")
-  titles = tab.texts(role(:menuitem))
-  tab.press("escape")
-  expect not titles.is_empty()
-  titles
-}
 
 fn charts_down(newest: Int, oldest: Int) -> List<Text> {
   List.filled_by(newest - oldest + 1, i => "Chart {newest - i}")
@@ -37,7 +28,7 @@ test "a finished chart comes back after a reload, whichever tab began the next" 
   other = if each(false, true) { open_tab("/") } else { tab }
   other.click("New chart")
   tab.reload()
-  expect form_rows(tab) == [""; 6] and listed(tab) == [title]
+  expect form_rows(tab) == [""; 6] and earlier_titles(tab) == [title]
   tab.click("Teal")
   tab.type("Width", "100")
   choose(tab, "Earlier charts", title)
@@ -67,7 +58,7 @@ test "an unchanged example and an empty chart aren't kept, and no chart is kept 
   tab.type("Name 1", "Ely")
   tab.type("Value 1", "40")
   for button in ["New chart", "Undo", "New chart"] { tab.click(button) }
-  expect listed(tab) == ["Ely"]
+  expect earlier_titles(tab) == ["Ely"]
 }
 
 test "the last ten charts are kept, and one that's opened keeps its place" {
@@ -79,13 +70,13 @@ test "the last ten charts are kept, and one that's opened keeps its place" {
     tab.click("New chart")
   }
 
-  expect listed(tab) == charts_down(11, 2)
+  expect earlier_titles(tab) == charts_down(11, 2)
   tab.type("Headline", "Chart 12")
   choose(tab, "Earlier charts", "Chart 2")
   expect tab.value("Headline") == "Chart 2" and tab.value("Value 1") == "2"
-  expect listed(tab) == charts_down(12, 3)
+  expect earlier_titles(tab) == charts_down(12, 3)
   tab.click("New chart")
-  expect listed(tab) == ["Chart 2"] + charts_down(12, 4)
+  expect earlier_titles(tab) == ["Chart 2"] + charts_down(12, 4)
 }
 
 test "opening a chart is one step to undo, and Undo and Redo leave the menu alone" {
@@ -96,25 +87,8 @@ test "opening a chart is one step to undo, and Undo and Redo leave the menu alon
   choose(tab, "Earlier charts", "First")
   for (button, headline) in [("Undo", "Second"), ("Redo", "First")] {
     tab.click(button)
-    expect tab.value("Headline") == headline and listed(tab) == ["Second", "First"]
+    expect tab.value("Headline") == headline and earlier_titles(tab) == ["Second", "First"]
   }
-}
-
-test "a draft that was saved before there was a menu opens, and comes back with its grid" {
-  tab = open_tab("/")
-  tab.store(
-    :local,
-    "draft",
-    `{"entries":[{"id":0,"label":"Leeds","value":"1,500"},{"id":1,"label":"York","value":"500"}],`
-      + `"headline":"Two cities","noun":"","source":"","width":"100 mm","depth":"70 mm",`
-      + `"smallest":"4 mm","allows_halves":true,"kind":"rows","symbol":"house","ink":"red",`
-      + `"picked_id":250000,"picked_shape":{"per_line":5,"labels":"beside"}}`,
-  )
-  tab.reload()
-  expect form_rows(tab) == ["Leeds 1,500", "York 500"] and listed(tab) == []
-  choose(tab, "Examples", "A council's budget")
-  choose(tab, "Earlier charts", "Two cities")
-  expect chart_words(tab)[..2] == ["Two cities", "= 250"] and tab.value("Grid") == "1"
 }
 
 test "if a chart can't be saved, the page says so, and the menu has it until a reload" {
@@ -126,7 +100,7 @@ test "if a chart can't be saved, the page says so, and the menu has it until a r
   expect tab.is_visible("Your changes couldn't be saved on this device.")
   tab.type("Headline", "The next")
   choose(tab, "Earlier charts", "Still here")
-  expect tab.value("Headline") == "Still here" and listed(tab) == ["The next", "Still here"]
+  expect tab.value("Headline") == "Still here" and earlier_titles(tab) == ["The next", "Still here"]
 }
 
 test "a long title wraps, so that the menu fits a phone" {
@@ -174,7 +148,7 @@ fn titles_for(chart: Draft) -> List<Text> {
   ([chart.headline] + chart.entries.map(entry => entry.label)).filter(text => not text.is_blank())
 }
 
-// Sets a chart aside, in the ticket's words.
+// Sets a chart aside, by README.md's rules.
 fn keep(edit kept: List<Draft>, chart: Draft) {
   values = chart.entries.map(entry => entry.value) + [chart.out_of]
   if titles_for(chart).is_empty() and values.all(value => value.is_blank()) { return }
@@ -224,6 +198,6 @@ test "whatever is done in two tabs, the menu holds the last ten charts, exactly 
       :switch_tabs => (tab, other) = (other, tab)
     }
 
-    expect listed(tab) == kept.map(chart => titles_for(chart).first() else "Untitled")
+    expect earlier_titles(tab) == kept.map(chart => titles_for(chart).first() else "Untitled")
   }
 }

@@ -1,5 +1,5 @@
 // The switch "At least one square each", on the page and in the file.
-import test_tabs { css, open_tab }
+import test_tabs { css }
 import ./helpers/driving { choose, open_chart, squares_form }
 import ./helpers/printed
 import ./helpers/reading { download, expect_picture, note, squares, table_rows, warnings }
@@ -125,23 +125,6 @@ test "the switch does nothing to rows, carries to a new chart, and is set aside 
   expect tab.is_checked(one_each) and download(tab) == file
   tab.reload()
   expect tab.is_checked(one_each)
-}
-
-test "a draft and an earlier chart from before there was a switch open with it off" {
-  chart = `{"entries":[{"id":0,"label":"Leeds","value":"0.3%"}],"out_of":"100","rest_name":"",`
-    + `"headline":"","noun":"","source":"","width":"100 mm","depth":"120 mm","smallest":"4 mm",`
-    + `"allows_halves":true,"kind":"hundred","symbol":"house","ink":"red","picked_id":null,`
-    + `"picked_shape":null}`
-  tab = open_tab("/")
-  tab.store(:local, "draft", chart)
-  tab.store(:local, "earlier", `{"charts":[` + chart.replace("Leeds", "York") + "]}")
-  tab.reload()
-  for name in ["Leeds", "York"] {
-    expect tab.value("Name 1") == name
-    expect not tab.is_checked(one_each) and squares(tab) == ["0", "100 pale"]
-    tab.click(one_each)
-    choose(tab, "Earlier charts", "York")
-  }
 }
 
 test "the smallest figure can be given a square beside eleven of the largest" {

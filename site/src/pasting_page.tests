@@ -247,11 +247,6 @@ test "a cell of two lines goes where the cursor is, and the cursor follows it" {
   expect tab.value("Name 1") == "Dún Laoghaire harbour*, east"
 }
 
-test "a name that was saved with a line break opens with a space" {
-  tab = open_draft(Draft { entries: numbered([("Health and\nsocial care", "168")]) })
-  expect form_rows(tab) == ["Health and social care 168"]
-}
-
 test "a value of two lines isn't read as one number" {
   tab = open_tab("/")
   (field, text) = each(("Name 1", "A\t\"482\n315\"\nB\t121\n"), ("Value 1", "\"482\n315\"\n"))

@@ -46,7 +46,7 @@ test "any chart's file has the right symbols for its key, and a note that owns u
   expect_true_files(job, grid)
 }
 
-test "so does the file of a chart of twelve figures" {
+test "the file of a chart of twelve figures has the right symbols, and owns up to every flaw" {
   expect_true_files(samples.each_crowded_job(), each(0, 1))
 }
 

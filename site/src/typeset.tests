@@ -32,7 +32,7 @@ fn pieces_of(word: Word) -> List<List<Text>> {
   all
 }
 
-// Returns the parts of a word that a line may end after, in the ticket's words.
+// Returns the parts of a word that a line may end after, by README.md's rules.
 fn parts_of(word: Word, style: Style, room: Int) -> List<Text> {
   pieces = pieces_of(word)
   whole = pieces.map(letters => letters.join("")).join("")

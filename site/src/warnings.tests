@@ -136,7 +136,7 @@ test "taking the tip does what it says, whichever chart was in use" (drawn_job: 
 }
 
 // Generated jobs seldom get this tip.
-test "so does a tip that only tells more values apart" {
+test "taking a tip that only tells more values apart does just that" {
   job = Job {
     first: 41,
     others: [:just_over_the_last, :of(41, :tens)],

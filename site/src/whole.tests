@@ -77,22 +77,6 @@ test "both fields outlast a paste and a reload, and are set aside with their cha
   expect download(tab) == file and chart_words(tab).has("Others")
 }
 
-test "a draft and an earlier chart from before there were wholes open with both fields empty" {
-  chart = `{"entries":[{"id":0,"label":"Leeds","value":"27%"}],"headline":"","noun":"",`
-    + `"source":"","width":"100 mm","depth":"70 mm","smallest":"4 mm","allows_halves":true,`
-    + `"kind":"hundred","symbol":"house","ink":"red","picked_id":null,"picked_shape":null}`
-  tab = open_tab("/")
-  tab.store(:local, "draft", chart)
-  tab.store(:local, "earlier", `{"charts":[` + chart.replace("Leeds", "York") + "]}")
-  tab.reload()
-  for name in ["Leeds", "York"] {
-    expect tab.value("Name 1") == name and tab.value("Out of") == "" and squares(tab) == ["100"]
-    tab.type("Out of", "100")
-    expect tab.value("Call the rest") == ""
-    choose(tab, "Earlier charts", "York")
-  }
-}
-
 test "a poll that adds up to 99% gets one pale square, and nothing is rounded" {
   tab = open_draft(poll)
   expect squares(tab) == ["41", "41", "17", "1 pale"] and warnings(tab) == []

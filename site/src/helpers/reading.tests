@@ -1,6 +1,6 @@
 // Helpers that read a chart back from the page, as a reader of the newspaper would.
 import json
-import test_tabs { BrowserTab, css }
+import test_tabs { BrowserTab, css, role }
 import ../draft { Draft }
 import ../examples { Example }
 import ../inks
@@ -93,4 +93,14 @@ fn expect_children(tab: BrowserTab, parent: Str, tag: Str, selectors: [Text]) {
   expect tab.count(css("{parent} > {tag}")) == selectors.size
   placed = List.filled_by(selectors.size, i => "{selectors[i]}:nth-child({i + 1})")
   expect tab.count(css("{parent} > {tag}:is({placed.join(", ")})")) == selectors.size
+}
+
+// Returns the titles in the "Earlier charts" menu.
+pub fn earlier_titles(tab: BrowserTab) -> List<Text> {
+  if tab.is_disabled("Earlier charts") { return [] }
+  tab.click("Earlier charts")
+  titles = tab.texts(role(:menuitem))
+  tab.press("escape")
+  expect not titles.is_empty()
+  titles
 }
