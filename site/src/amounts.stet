@@ -51,8 +51,8 @@ pub fn parse(typed: Str) -> Reading fails Misread {
 
 // Returns the number with its decimal point moved `places` to the right.
 fn parse_number(text: Str, places: Size) -> Amount fails Misread {
-  (whole, decimals) = text.cut('.')
-  grouped = whole.replace(" ", ",")
+  (integer_part, decimals) = text.cut('.')
+  grouped = integer_part.replace(" ", ",")
   groups = grouped.split_text(",")
   all_digits = groups.join("") + (decimals else "")
   if all_digits.is_empty() or not all_digits.bytes.all(c => c.is_digit()) {
@@ -60,7 +60,10 @@ fn parse_number(text: Str, places: Size) -> Amount fails Misread {
   }
 
   // Where spaces mark the thousands, as in "1 234,567", a comma marks the decimals.
-  if (whole.has(' ') and whole.has(',')) or not are_thousands(groups) { fail Misread.stray_comma }
+  if (integer_part.has(' ') and integer_part.has(',')) or not are_thousands(groups) {
+    fail Misread.stray_comma
+  }
+
   fraction = (decimals else "").trim_end_chars(ascii_set("0"))
   if fraction.size > places { fail Misread.too_precise }
   shifted = (groups.join("") + fraction.pad_end(places, '0')).to_int() else fail Misread.too_large
@@ -74,23 +77,23 @@ fn are_thousands(groups: [Str]) -> Bool {
 }
 
 // How one chart writes its numbers. A short notation has "£1.2m" for "£1,200,000".
-pub data Notation { signs: Signs = Signs {}, is_short: Bool = false, are_all_whole: Bool = true }
+pub data Notation { signs: Signs = Signs {}, is_short: Bool = false, are_all_integers: Bool = true }
 
 // A chart only abbreviates if all its large values can be, so that they're easy to compare.
 pub fn Notation.suiting(values: [Amount], signs: Signs) -> Notation {
   Notation {
     signs,
     is_short: values.all(value => value < million or abbreviate(value) is not none),
-    are_all_whole: values.all(value => is_whole(value)),
+    are_all_integers: values.all(value => is_integer(value)),
   }
 }
 
 // Writes an amount that isn't one of the chart's figures, such as a unit or a total.
-pub fn Notation.write(self, amount: Int) -> Text { @write_exactly(amount, not is_whole(amount)) }
+pub fn Notation.write(self, amount: Int) -> Text { @write_exactly(amount, not is_integer(amount)) }
 
-// A whole figure has pence if another one does, so that "£5.00" lines up with "£4.80".
+// Every figure has pence if one does, so that "£5.00" lines up with "£4.80".
 pub fn Notation.write_figure(self, value: Amount) -> Text {
-  @write_exactly(value, not (is_whole(value) and @are_all_whole))
+  @write_exactly(value, not (is_integer(value) and @are_all_integers))
 }
 
 // Never rounds the amount. Only money that's written in full can have pence.
@@ -101,7 +104,7 @@ fn Notation.write_exactly(self, amount: Int, wants_pence: Bool) -> Text {
   "{@signs.before}{short else full}{@signs.after}"
 }
 
-fn is_whole(amount: Int) -> Bool { amount % one == 0 }
+fn is_integer(amount: Int) -> Bool { amount % one == 0 }
 
 fn abbreviate(amount: Int) -> Text? {
   for (scale, letters) in [(trillion, "tn"), (billion, "bn"), (million, "m")] {

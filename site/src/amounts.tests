@@ -56,9 +56,9 @@ test "a number in any country's marks is read as it was meant, or refused" (
   thousandths: u16,
 ) {
   (separator, point) = each_convention()
-  whole = Int(digits) + each(0, 1000, 1_000_000)
+  integer_part = Int(digits) + each(0, 1000, 1_000_000)
   decimals = (thousandths % 1000).zero_pad(3).first_bytes(each(0..=3))
-  typed = whole.with_commas().replace(",", separator)
+  typed = integer_part.with_commas().replace(",", separator)
     + if decimals.is_empty() { "" } else { point + decimals }
 
   // Nothing tells a German's "1.234" or "1,234" from a Briton's.
@@ -72,5 +72,6 @@ test "a number in any country's marks is read as it was meant, or refused" (
     return
   }
 
-  expect reading.amount == whole * one + (decimals.pad_end(3, '0').to_int() else panic("digits"))
+  expect reading.amount
+    == integer_part * one + (decimals.pad_end(3, '0').to_int() else panic("digits"))
 }

@@ -52,14 +52,14 @@ pub fn Block.stack(parts: [Block], gap: Int) -> Block {
   claim result.sample_sizes()
     == parts.filter(part => part.depth > 0).flat_map(part => part.sample_sizes())
 
-  var whole = Block {}
+  var stacked = Block {}
   for part in parts {
     if part.depth > 0 {
-      whole.add(part, 0, if whole.depth == 0 { 0 } else { whole.depth + gap })
+      stacked.add(part, 0, if stacked.depth == 0 { 0 } else { stacked.depth + gap })
     }
   }
 
-  whole
+  stacked
 }
 
 // Puts the part's top left corner at (x, y), and grows to hold it.

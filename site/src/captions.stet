@@ -33,9 +33,9 @@ fn key(story: Story, scale: Scale, symbol: Symbol, space: Space) -> Block {
 
   // The symbol and its words are centered on each other, whichever is deeper.
   depth = max(size, worth.depth)
-  var whole = Block { samples: [Mark { size, y: (depth - size) / 2 }], depth }
-  whole.add(worth, indent, (depth - worth.depth) / 2)
-  whole
+  var block = Block { samples: [Mark { size, y: (depth - size) / 2 }], depth }
+  block.add(worth, indent, (depth - worth.depth) / 2)
+  block
 }
 
 // The note and the source. Its depth includes the gap after the symbols.
@@ -81,20 +81,20 @@ pub fn legend(story: Story, room: Int, max_columns: Int) -> Block {
   entries = List.filled_by(names.size, i => after_patch(i, story.figures[i], names[i]))
   pitch = widest(entries) + column_gap
   columns = ((room + column_gap) / pitch).clamp(1, max_columns)
-  var whole = Block {}, x = 0
+  var side_by_side = Block {}, x = 0
   for column in entries.chunks(entries.size.ceil_div(columns)) {
-    whole.add(Block.stack(column, mm), x, 0)
+    side_by_side.add(Block.stack(column, mm), x, 0)
     x += pitch
   }
 
-  Block { ..whole, depth: whole.depth + 2 * mm }
+  Block { ..side_by_side, depth: side_by_side.depth + 2 * mm }
 }
 
 fn after_patch(row: Size, figure: Figure, words: Block) -> Block {
   patch = Mark { row, is_pale: figure.role == :rest, size: patch_size }
-  var whole = Block { samples: [patch], depth: patch_size }
-  whole.add(words, sample_room(:square, patch_size), 0)
-  whole
+  var entry = Block { samples: [patch], depth: patch_size }
+  entry.add(words, sample_room(:square, patch_size), 0)
+  entry
 }
 
 fn sample_room(symbol: Symbol, size: Int) -> Int { size * symbol.width / 100 + word_gap }

@@ -79,14 +79,14 @@ test "a hundred squares' total and legend keep their cents" with test_tabs {
 }
 
 // Expects the text to show just these sums. One that's written in full has the decimals that it
-// needs, but two in place of one, and `if_whole` in place of none.
-fn expect_sums(text: Str, sign: Str, sums: [Int], if_whole: Int) {
+// needs, but two in place of one, and `if_integer` in place of none.
+fn expect_sums(text: Str, sign: Str, sums: [Int], if_integer: Int) {
   words = text.words().list().filter(word => word.starts_with(sign))
   shown = words.map(word => "{word.utf8_lossy().trim_end_chars(ascii_set(",."))}")
   expect shown.map(sum => Int(amounts.parse(sum).amount)) == sums
   for i, sum in shown {
     is_short = sum.ends_with("m") or sum.ends_with("n")
-    decimals = if sums[i] % 1000 == 0 { if_whole } else if sums[i] % 10 == 0 { 2 } else { 3 }
+    decimals = if sums[i] % 1000 == 0 { if_integer } else if sums[i] % 10 == 0 { 2 } else { 3 }
     expect is_short or (sum.cut('.').1 else "").size == decimals
   }
 }
@@ -96,7 +96,7 @@ table Step             | thousandths: Int {
   mills                | 1
   cents                | 10
   dimes                | 100
-  whole                | 1000
+  ones                 | 1000
   hundred_thousands    | 100_000_000
   too_exact_to_shorten | 1_234_567_500
 }
@@ -116,13 +116,13 @@ test "every sum that's shown is the true one, with a price's decimals" (
   })
 
   brief = Draft { entries, kind, width: "1000", depth: "1000" }.brief() else return
-  if_whole_figure = if values.all(value => value % 1000 == 0) { 0 } else { 2 }
+  if_integer_figure = if values.all(value => value % 1000 == 0) { 0 } else { 2 }
   for tried in search.try_all(brief) {
     worth = if kind == :rows { tried.id } else { values.sum() }
     expect_sums(brief.story.key(tried.scale), sign, [worth], 0)
     printed = Drawing(tried, tried.layouts[0], :red).words.lines.map(line => line.text)
     expect_sums(printed[0], sign, [worth], 0)
-    expect_sums(printed[1..].join(" "), sign, values, if_whole_figure)
+    expect_sums(printed[1..].join(" "), sign, values, if_integer_figure)
     for flaw in tried.flaws {
       named: List<Int> = match flaw {
         :vanishes(row) => [row.value]
@@ -130,13 +130,13 @@ test "every sum that's shown is the true one, with a price's decimals" (
         :look_unequal(group) => [group[0].value]
       }
 
-      expect_sums(brief.story.warning(tried.scale, flaw), sign, named, if_whole_figure)
+      expect_sums(brief.story.warning(tried.scale, flaw), sign, named, if_integer_figure)
     }
 
     if kind == :hundred { continue }
     expect_sums(phrases.title(tried), sign, [worth], 0)
     for i, line in change_lines.of_figures(tried) {
-      expect_sums(line.truth, sign, [values[i]], if_whole_figure)
+      expect_sums(line.truth, sign, [values[i]], if_integer_figure)
       expect_sums(line.drawn, sign, [(tried.tally.rows[i].halves * worth).ceil_div(2)], 0)
     }
   }

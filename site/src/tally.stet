@@ -183,6 +183,6 @@ fn Figure.with_halves(self, halves: Int) -> Row {
 
 // Writes seven halves as "3½".
 pub fn write_halves(halves: Int) -> Text {
-  whole = if halves == 1 { "" } else { (halves / 2).with_commas() }
-  if halves % 2 == 1 { "{whole}½" } else { whole }
+  integer_part = if halves == 1 { "" } else { (halves / 2).with_commas() }
+  if halves % 2 == 1 { "{integer_part}½" } else { integer_part }
 }

@@ -94,14 +94,14 @@ fn is_written_without_spaces(c: Char) -> Bool {
   unicode.script(c) is :han | :hiragana | :katakana | :thai | :lao | :khmer | :myanmar | :tibetan
 }
 
-fn Style.stays_whole(self, word: Str, room: Int) -> Bool {
+fn Style.stays_unbroken(self, word: Str, room: Int) -> Bool {
   is_ordinary(word) or @width(word) <= room
 }
 
 fn Style.unbreakable_parts(self, word: Str, room: Int) -> List<Str> {
-  if @stays_whole(word, room) { return [word] }
+  if @stays_unbroken(word, room) { return [word] }
   pieces: List<Str> = if is_long(word) { split_after_marks(word) } else { [word] }
-  pieces.flat_map(piece => if @stays_whole(piece, room) {
+  pieces.flat_map(piece => if @stays_unbroken(piece, room) {
     [piece]
   } else {
     unicode.graphemes(piece).list()

@@ -35,9 +35,9 @@ fn pieces_of(word: Word) -> List<List<Text>> {
 // Returns the parts of a word that a line may end after, by README.md's rules.
 fn parts_of(word: Word, style: Style, room: Int) -> List<Text> {
   pieces = pieces_of(word)
-  whole = pieces.map(letters => letters.join("")).join("")
-  if whole.is_empty() { return [] }
-  if pieces.sum(letters => letters.size) <= 30 or style.width(whole) <= room { return [whole] }
+  joined = pieces.map(letters => letters.join("")).join("")
+  if joined.is_empty() { return [] }
+  if pieces.sum(letters => letters.size) <= 30 or style.width(joined) <= room { return [joined] }
   var parts = List<Text>()
   for letters in pieces {
     piece = letters.join("")

@@ -94,23 +94,23 @@ fn thousandths(written: Str) -> Int {
     else => 3
   }
 
-  (whole, decimals) = number.cut('.')
-  digits = whole.replace(",", "") + (decimals else "").pad_end(zeros, '0')
+  (integer_part, decimals) = number.cut('.')
+  digits = integer_part.replace(",", "") + (decimals else "").pad_end(zeros, '0')
   digits.to_int() else panic("{written} isn't a number")
 }
 
 // Returns each row's halves in ink and then, if there's a whole, how long all the rows are. A
 // symbol belongs to the last label that begins above its foot.
 fn count_rows(chart: Printed, values: [Words], job: Job) -> List<Int> {
-  (whole, left) = (symbols.outline(job.symbol, :all), symbols.outline(job.symbol, :left))
-  expect chart.samples.map(sample => (sample.outline, sample.color)) == [(whole, job.ink.color)]
+  (uncut, left) = (symbols.outline(job.symbol, :all), symbols.outline(job.symbol, :left))
+  expect chart.samples.map(sample => (sample.outline, sample.color)) == [(uncut, job.ink.color)]
   var inked = List.filled(values.size, 0), lengths = List.filled(values.size, 0)
   for i, symbol in chart.symbols {
     at = values.count(line => line.y - line.size < symbol.y + symbol.height) - 1
-    halves = if symbol.outline == whole { 2 } else { 1 }
+    halves = if symbol.outline == uncut { 2 } else { 1 }
     expect halves == 2 or job.allows_halves
     if lengths[at] % 2 == 0 {
-      expect symbol.outline == whole or symbol.outline == left
+      expect symbol.outline == uncut or symbol.outline == left
     } else {
       // Nothing follows a half symbol, unless it's in ink and its other half is pale.
       expect symbol.outline == symbols.outline(job.symbol, :right) and symbol.color == inks.pale
