@@ -238,16 +238,16 @@ captions.stet, svg_file.tests: the rest's patch in the legend isn't pale
 + is_pale: figure.role == :whole
 
 tally.stet, warnings.tests: the pale symbols aren't in a chart's number of symbols
-- @runs().sum(run => run.halves())
-+ @runs().sum(run => run.ink)
+- @runs.sum(run => run.halves())
++ @runs.sum(run => run.ink)
 
-tally.stet, svg_file.tests: the whole is misspelled inside a sentence
-- :whole => "the whole"
-+ :whole => "THE WHOLE"
+whole.stet, svg_file.tests: the whole is misspelled inside a sentence
+- whole_name.lower_ascii()
++ whole_name.upper_ascii()
 
 search.stet, search.tests: the limit of a thousand symbols counts the whole only once
-- whole * values.size
-+ whole * min(values.size, 1)
+- whole.value * values.size
++ whole.value * min(values.size, 1)
 
 figures_form.stet, pasting_page.tests: a new list keeps the unit that was chosen for the old one
 - :new_list(pasted.entries)

@@ -53,7 +53,7 @@ pub fn footer(story: Story, note: Str, room: Int) -> Block {
 pub fn labels(story: Story, room: Int) -> List<Block> {
   claim every words in result { words.samples.is_empty() }
 
-  story.figures.map(figure => label(story, figure, room, 0))
+  story.drawn_figures().map(figure => label(story, figure, room, 0))
 }
 
 // A label for each figure, with the values lined up on the right.
@@ -61,7 +61,7 @@ pub fn aligned_labels(story: Story, room: Int) -> List<Block> {
   claim every words in result { words.samples.is_empty() }
 
   width = widest(labels(story, room))
-  story.figures.map(figure => label(story, figure, room, width))
+  story.drawn_figures().map(figure => label(story, figure, room, width))
 }
 
 fn label(story: Story, figure: Figure, room: Int, least_width: Int) -> Block {
@@ -78,7 +78,8 @@ pub fn legend(story: Story, room: Int, max_columns: Int) -> Block {
   // Beside another column, a value that's lined up on the right would seem to belong to that one.
   name_room = room - sample_room(:square, patch_size)
   names = if max_columns == 1 { aligned_labels(story, name_room) } else { labels(story, name_room) }
-  entries = List.filled_by(names.size, i => after_patch(i, story.figures[i], names[i]))
+  figures = story.drawn_figures()
+  entries = List.filled_by(names.size, i => after_patch(i, figures[i], names[i]))
   pitch = widest(entries) + column_gap
   columns = ((room + column_gap) / pitch).clamp(1, max_columns)
   var side_by_side = Block {}, x = 0

@@ -5,6 +5,7 @@ import ./scale { Comparison }
 import ./story { Story }
 import ./tally { Row }
 import ./trial { Trial }
+import ./whole { mid_sentence }
 
 // `change` is none if a figure has vanished. The tables sort by `severity`.
 pub data ChangeLine {
@@ -50,7 +51,7 @@ pub fn of_comparisons(chart: Trial) -> List<ChangeLine> {
 fn comparison_line(id: Int, pair: Comparison) -> ChangeLine {
   ChangeLine {
     id,
-    subject: "{pair.larger.label} to {pair.smaller.mid_sentence()}",
+    subject: "{pair.larger.label} to {mid_sentence(pair.smaller)}",
     truth: times(pair.true_ratio()),
     drawn: pair.drawn_ratio().map(ratio => times(ratio)) else "–",
     change: pair.change(),

@@ -141,7 +141,7 @@ pub fn Draft.brief(self) -> Brief? {
 
   // The figures are just those that were typed, and in a hundred squares, any rest of the whole.
   claim if result is some(brief) {
-    figures = brief.story.figures
+    figures = brief.story.drawn_figures()
     if @kind == :hundred
         and @readings().out_of is :whole(amount)
         and typed.sum(it => it.value) < amount {
@@ -157,37 +157,36 @@ pub fn Draft.brief(self) -> Brief? {
   // Rows are out of the whole that was typed, if one was.
   claim if result is some(brief) and @kind == :rows {
     if @readings().out_of is :whole(amount) {
-      brief.story.whole == amount
+      brief.story.whole()?.value == amount
     } else {
-      brief.story.whole is none
+      brief.story.whole() is none
     }
   }
 
   readings = @readings()
-  if readings.out_of is :refused(_) { return none }
-  var figures: List<Figure> = try Figures.of(readings.figures)
-  out_of: Amount? = if readings.out_of is :whole(amount) { amount } else { none }
-  if @kind == :hundred and out_of is some(amount) {
-    if whole.rest(amount, figures, tidy(@rest_name)) is some(rest) { figures.push(rest) }
+  figures = try Figures.of(readings.figures)
+  rest_or_whole: Figure? = match readings.out_of {
+    :blank => none
+    :whole(amount) => whole.as_figure(amount, figures, @kind, tidy(@rest_name))
+    :refused(_) => return none
   }
 
   story = Story {
-    figures: Figures(figures),
-    whole: if @kind == :rows { out_of } else { none },
+    figures,
+    rest_or_whole,
     signs: readings.signs,
     headline: tidy(@headline),
     noun: tidy(@noun),
     source: tidy(@source),
   }
 
-  symbol = if @kind == :hundred { Symbol.square } else { @symbol }
   Brief {
     story,
     space: try @space(),
     kind: @kind,
     allows_halves: @allows_halves,
     gives_one_each: @gives_one_each,
-    symbol,
+    symbol: if @kind == :hundred { :square } else { @symbol },
   }
 }
 

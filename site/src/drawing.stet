@@ -50,7 +50,7 @@ spec fn has_all_its_words(words: Block, tried: Trial, layout: Layout) -> Bool {
 }
 
 pub fn Drawing.new(tried: Trial, layout: Layout, ink: Ink) -> Drawing {
-  spec figures = tried.brief.story.figures
+  spec figures = tried.brief.story.drawn_figures()
   spec rows = tried.tally.rows
   claim every i, figure in figures { halves_of(result.marks, i, figure) == rows[i].halves }
   claim every mark in result.marks { mark.row < figures.size }
@@ -100,20 +100,20 @@ pub fn Drawing.new(tried: Trial, layout: Layout, ink: Ink) -> Drawing {
   // the figure's own.
   claim every i in 0..figures.size {
     inked(result.marks, i) + pale(result.marks, i)
-      == rows[if tried.brief.story.whole is none { i } else { figures.size }].halves
+      == rows[if tried.brief.story.whole() is none { i } else { figures.size }].halves
   }
 
   // So one who counts a whole row is as near to the whole as to any figure.
-  claim if tried.scale is :units(unit, _) and tried.brief.story.whole is some(whole) {
+  claim if tried.scale is :units(unit, _) and tried.brief.story.whole() is some(whole) {
     every i in 0..figures.size {
-      ((inked(result.marks, i) + pale(result.marks, i)) * unit - 2 * whole).abs() <= unit
+      ((inked(result.marks, i) + pale(result.marks, i)) * unit - 2 * whole.value).abs() <= unit
     }
   }
 
   // A figure that's less than the whole never has all of its row, unless the page owns up to that.
-  claim if tried.brief.story.whole is some(whole) {
+  claim if tried.brief.story.whole() is some(whole) {
     every i, figure in figures {
-      if figure.value < whole and pale(result.marks, i) == 0 {
+      if figure.value < whole.value and pale(result.marks, i) == 0 {
         tried.admits_likeness(rows[i], rows[figures.size])
       }
     }
@@ -145,9 +145,9 @@ pub fn Drawing.new(tried: Trial, layout: Layout, ink: Ink) -> Drawing {
       and bottom + tried.footer.depth <= tried.brief.space.depth
   }
 
-  if tried.brief.story.whole is some(whole) {
+  if tried.brief.story.whole() is some(whole) {
     prove every i, figure in figures {
-      if figure.value < whole and tried.runs[i].pale == 0 {
+      if figure.value < whole.value and tried.tally.runs[i].pale == 0 {
         tried.admits_likeness(rows[i], rows[figures.size])
       }
     } by {
@@ -169,9 +169,9 @@ pub fn Drawing.new(tried: Trial, layout: Layout, ink: Ink) -> Drawing {
     width: tried.brief.space.width,
     depth: words.depth,
     words,
-    marks: place_marks(tried.runs, layout, tried.header.depth, is_hundred),
+    marks: place_marks(tried.tally.runs, layout, tried.header.depth, is_hundred),
     symbol: tried.brief.symbol,
-    inks: List.filled_by(tried.runs.size, i => if is_hundred { ink.plus(i) } else { ink }),
+    inks: List.filled_by(tried.tally.runs.size, i => if is_hundred { ink.plus(i) } else { ink }),
   }
 }
 

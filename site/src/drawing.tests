@@ -5,7 +5,7 @@ import ./search
 import ./story { Story }
 import ./tally { Figure }
 import ./trial { Brief, Kind, Trial }
-import ./helpers/samples { Job, lettered }
+import ./helpers/samples { Job, lettered, whole_of }
 
 data Area { left: Int, top: Int, right: Int, bottom: Int }
 
@@ -109,7 +109,7 @@ test "twelve rows can be out of the largest whole" {
   huge = 500_000_000_000_000
   story = Story {
     figures: lettered(List.filled(11, huge / 3) + [each(0, huge)]),
-    whole: Amount(huge * 1000),
+    rest_or_whole: whole_of(Amount(huge * 1000)),
   }
 
   space = Space { width: 100 * mm, depth: 200 * mm, smallest: 3 * mm }

@@ -6,7 +6,7 @@ import ./desk
 import ./draft { Entry }
 import ./edits
 import ./pasting { Clipping, Column }
-import ./tally
+import ./whole
 
 pub view FiguresForm() {
   fn add() {
@@ -72,7 +72,7 @@ view WholeFields() {
     <label class="inline">
       "Call the rest"
       <input
-        placeholder={tally.rest_name}
+        placeholder={whole.rest_name}
         value={desk.draft.rest_name}
         on.input={desk.type_in(:rest_name, event, value)}
       />

@@ -104,10 +104,11 @@ fn try_units(brief: Brief) -> List<Trial> {
 
   beside = captions.aligned_labels(brief.story, brief.space.width * 2 / 5)
   above = captions.labels(brief.story, brief.space.width)
+  whole = brief.story.whole()
   var trials = List<Trial>()
   for unit in round_units(brief.story) {
-    counted = Tally.in_units(brief.story.figures_and_whole(), unit, brief.allows_halves)
-    runs = counted.runs()
+    counted = Tally.in_units(brief.story.figures, unit, brief.allows_halves, whole: whole)
+    runs = counted.runs
     grids = row_grids(brief, runs, beside, :beside) + row_grids(brief, runs, above, :above)
     trials.push(Trial(unit, brief, :units(unit, brief.allows_halves), counted, grids))
   }
@@ -121,7 +122,7 @@ fn round_units(story: Story) -> List<Unit> {
   values = story.figures.map(figure => Int(figure.value))
   precision =
     [amounts.one, 100, 10].first_where(step => values.all(value => value % step == 0)) else 1
-  to_draw = if story.whole is some(whole) { whole * values.size } else { story.total() }
+  to_draw = if story.whole() is some(whole) { whole.value * values.size } else { story.total() }
   var units = List<Unit>()
   for zeros in reverse 0..=17 {
     for tenths in [50, 25, 20, 10] {
@@ -164,11 +165,12 @@ fn try_hundreds(brief: Brief) -> List<Trial> {
 
   beside = captions.legend(brief.story, brief.space.width / 2, 1)
   above = captions.legend(brief.story, brief.space.width, 6)
-  counted = Tally.in_hundredths(brief.story.figures, gives_one_each: brief.gives_one_each)
+  counted = Tally.in_hundredths(brief.story.drawn_figures(), gives_one_each: brief.gives_one_each)
+  total = brief.story.total()
   var trials = List<Trial>()
   for per_line in squares_per_line {
     grids = [square_grid(per_line, beside, :beside), square_grid(per_line, above, :above)]
-    trials.push(Trial(per_line, brief, :hundredths(brief.story.total()), counted, grids))
+    trials.push(Trial(per_line, brief, :hundredths(total), counted, grids))
   }
 
   trials

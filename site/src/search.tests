@@ -1,7 +1,7 @@
 import ./grid { Space }
 import ./lengths { Length, mm }
 import ./tally { Figure }
-import ./helpers/samples { Job, lettered }
+import ./helpers/samples { Job, lettered, whole_of }
 
 fn brief(values: [Int], width: Int, depth: Int) -> Brief {
   space = Space { width: Length(width * mm), depth: Length(depth * mm), smallest: 4 * mm }
@@ -24,12 +24,14 @@ test "units stop at a thousand symbols" {
 }
 
 test "with a whole, the thousand symbols are those of all its rows" {
-  story = Story { figures: lettered([60, 0]), whole: 5_000_000 }
+  story = Story { figures: lettered([60, 0]), rest_or_whole: whole_of(5_000_000) }
   expect round_units(story) == [50_000, 25_000, 20_000, 10_000]
-  expect round_units(Story { ..story, whole: 5_000_001 }) == [50_000, 25_000, 20_000]
+  expect round_units(Story { ..story, rest_or_whole: whole_of(5_000_001) })
+    == [50_000, 25_000, 20_000]
 
   // The whole's decimals don't allow finer units.
-  expect round_units(Story { figures: lettered([3]), whole: 10_500 }) == [2000, 1000]
+  expect round_units(Story { figures: lettered([3]), rest_or_whole: whole_of(10_500) })
+    == [2000, 1000]
 }
 
 test "of the exact charts, the one with the fewest symbols is best" {

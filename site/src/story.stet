@@ -3,32 +3,37 @@ import ./amounts { Amount, Notation, Signs }
 import ./flaws { Flaw }
 import ./scale { Scale }
 import ./tally { Figure, Figures, Row }
+import ./whole { mid_sentence }
 
 pub data Story {
-  // In a hundred squares, the last may be the rest.
+  // These are just the ones that were typed.
   figures: Figures,
-  // In rows, what each figure is out of.
-  whole: Amount? = none,
+  // The figure that "Out of" adds.
+  rest_or_whole: Figure? = none,
   signs: Signs = Signs {},
   headline: Text = "",
   noun: Text = "",
   source: Text = "",
 }
   where every figure in figures {
-    if whole is some(amount) {
-      figure.role == :typed and figure.value <= amount
-    } else {
-      figure.role != :whole
-    }
+    figure.role == :typed
+      and if rest_or_whole is some(added) {
+        added.role == :rest or (added.role == :whole and figure.value <= added.value)
+      } else {
+        true
+      }
   }
 
-// A whole is rounded, ranked and owned up to as one more figure, though it has no row in the chart.
-pub fn Story.figures_and_whole(self) -> List<Figure> {
-  whole = @whole else return @figures
-  @figures + [Figure { label: tally.whole_name, value: whole, role: :whole }]
+// The figures that have a label and symbols of their own.
+pub fn Story.drawn_figures(self) -> Figures {
+  if @rest_or_whole is some(added) and added.role == :rest { @figures + [added] } else { @figures }
 }
 
-pub fn Story.total(self) -> Int { @figures.sum(figure => Int(figure.value)) }
+pub fn Story.whole(self) -> Figure? {
+  if @rest_or_whole is some(added) and added.role == :whole { added } else { none }
+}
+
+pub fn Story.total(self) -> Int { tally.total(@drawn_figures()) }
 
 // Writes a unit, a total or any other amount that isn't one of the figures.
 pub fn Story.write(self, amount: Int) -> Text { @notation().write(amount) }
@@ -36,7 +41,9 @@ pub fn Story.write(self, amount: Int) -> Text { @notation().write(amount) }
 pub fn Story.write_figure(self, value: Amount) -> Text { @notation().write_figure(value) }
 
 fn Story.notation(self) -> Notation {
-  Notation.suiting(@figures_and_whole().map(figure => figure.value), @signs)
+  var values = @figures.map(figure => figure.value)
+  if @rest_or_whole is some(added) { values.push(added.value) }
+  Notation.suiting(values, @signs)
 }
 
 // Says what one symbol stands for, as in "500 homes" or "1% of £412m".
@@ -115,8 +122,8 @@ pub fn Story.note(self, scale: Scale, rows: [Row], flaws: [Flaw]) -> Text {
   claim every row in rows { row.gained <= 0 or owns_up_to_gift(result, row) }
 
   var sentences = List<Text>()
-  if @whole is some(whole) and @signs.after != "%" {
-    sentences.push("Each figure is out of {@quantity(whole)}.")
+  if @whole() is some(whole) and @signs.after != "%" {
+    sentences.push("Each figure is out of {@quantity(whole.value)}.")
   }
 
   if scale is :hundredths(total) and @has_odd_percentages() {
@@ -197,7 +204,7 @@ fn names(rows: [Row]) -> Text {
   join_with_and(List.filled_by(rows.size, i => if i == 0 {
     rows[i].label
   } else {
-    rows[i].mid_sentence()
+    mid_sentence(rows[i])
   }))
 }
 

@@ -3,13 +3,12 @@ import ./amounts { Amount }
 import ./apportion { apportion, give_one_each }
 import ./lengths { Extent }
 
-// The rest of a hundred squares, or the whole of a chart in rows, is counted as one more figure.
+// A figure is typed in the form, or else it's the one that "Out of" adds, as whole.stet explains.
 pub type Role = typed | rest | whole
 
-pub const rest_name = "The rest"
-pub const whole_name = "The whole"
-
 pub data Figure { label: Text, value: Amount, role: Role = :typed }
+
+pub fn total(figures: [Figure]) -> Int { figures.sum(figure => Int(figure.value)) }
 
 // There's no chart to draw until something is above zero.
 pub type Figures = List<Figure> where any figure in it { figure.value > 0 }
@@ -37,24 +36,6 @@ pub spec fn Row.would_vanish(self) -> Bool { @value > 0 and @first_share() == 0 
 // A half symbol takes up as much of the grid as a whole one.
 pub fn Row.places(self) -> Int { (@halves + 1) / 2 }
 
-// A name that the page gave loses its capital after the start of a sentence. Hers never change.
-pub fn Row.mid_sentence(self) -> Text {
-  match @role {
-    :rest if @label == rest_name => "the rest"
-    :whole => "the whole"
-    else => @label
-  }
-}
-
-pub type Tally { pub readonly rows: List<Row> }
-  // A larger value never gets fewer symbols than a smaller one.
-  claim every a in @rows {
-    every b in @rows {
-      if a.value > b.value { a.halves >= b.halves }
-    }
-  }
-  claim every row in @rows { row.halves >= 0 }
-
 // What's drawn for one figure, in halves: its symbols in ink, and then the pale ones.
 pub data Run { ink: Extent, pale: Extent }
 
@@ -64,42 +45,42 @@ pub fn Run.places(self) -> Int { (@halves() + 1) / 2 }
 
 pub spec fn Run.is_uncut(self) -> Bool { @ink % 2 == 0 and @pale % 2 == 0 }
 
-// A whole has no run of its own, but makes every figure's as long as it is.
-pub fn Tally.runs(self) -> List<Run> {
-  claim if @rows.all(row => row.role != :whole) {
-    result.sum(run => run.places()) == @rows.sum(row => row.places())
+// There's a row for each figure that's drawn, and then one for any whole, which has no run.
+pub type Tally { pub readonly rows: List<Row>, pub readonly runs: List<Run> }
+  // A larger value never gets fewer symbols than a smaller one.
+  claim every a in @rows {
+    every b in @rows {
+      if a.value > b.value { a.halves >= b.halves }
+    }
+  }
+  claim every row in @rows { row.halves >= 0 }
+  // Each run has its row's symbols, and is as long as the whole if there is one.
+  claim @runs.size <= @rows.size and every i, run in @runs {
+    (if @rows[i].role == :rest { run.pale } else { run.ink }) == @rows[i].halves
+      and run.halves() == @rows[if @rows.size == @runs.size { i } else { @runs.size }].halves
   }
 
-  if @rows.last() is some(whole) and whole.role == :whole {
-    return @rows[..@rows.size - 1].map(row => Run {
-      ink: row.halves,
-      pale: whole.halves - row.halves,
-    })
-  }
+pub fn Tally.total_halves(self) -> Int { @runs.sum(run => run.halves()) }
 
-  @rows.map(row => if row.role == :rest {
-    Run { ink: 0, pale: row.halves }
-  } else {
-    Run { ink: row.halves, pale: 0 }
-  })
+// No figure is dropped, renamed or changed, and nor is the whole.
+pub spec fn Tally.is_of(self, figures: [Figure], whole: Figure?) -> Bool {
+  @runs.size == figures.size
+    and @rows.size == figures.size + (if whole is none { 0 } else { 1 })
+    and (every i, figure in figures { @rows[i].is_of(figure) })
+    and if whole is some(figure) { @rows[figures.size].is_of(figure) } else { true }
 }
 
-pub fn Tally.total_halves(self) -> Int { @runs().sum(run => run.halves()) }
-
-// No figure is dropped, renamed or changed.
-pub spec fn Tally.is_of(self, figures: [Figure]) -> Bool {
-  @rows.size == figures.size and every i, figure in figures {
-    @rows[i].label == figure.label
-      and @rows[i].value == figure.value
-      and @rows[i].role == figure.role
-  }
+spec fn Row.is_of(self, figure: Figure) -> Bool {
+  @label == figure.label and @value == figure.value and @role == figure.role
 }
 
 // There are exactly a hundred squares, and none is cut in half.
 pub spec fn Tally.is_a_hundred(self) -> Bool {
   @rows.sum(row => row.places()) == 100
     and @rows.sum(row => row.halves) == 200
-    and every row in @rows { row.halves % 2 == 0 }
+    and @runs.sum(run => run.places()) == 100
+    and (every row in @rows { row.halves % 2 == 0 })
+    and every run in @runs { run.is_uncut() }
 }
 
 // Each figure has the nearest symbol, or the nearest half of one. From midway it goes up.
@@ -144,23 +125,36 @@ pub spec fn Tally.gives_one_each(self) -> Bool {
   }
 }
 
-// Rounds each figure to the nearest symbol, or the nearest half of one.
-pub fn Tally.in_units(figures: [Figure], unit: Unit, allows_halves: Bool) -> Tally {
-  claim result.is_of(figures)
+// Rounds each figure to the nearest symbol, or the nearest half of one. Any whole is rounded in the
+// same way, and pale symbols make every run up to it.
+pub fn Tally.in_units(
+  figures: [Figure],
+  unit: Unit,
+  allows_halves: Bool,
+  whole: Figure? = none,
+) -> Tally {
+  proved require every figure in figures { figure.role == :typed }
+  claim result.is_of(figures, whole)
   claim result.is_rounded_to(unit, allows_halves) and result.moves_none()
 
-  Tally {
-    rows: figures.map(figure => figure.with_halves(round(figure.value, unit, allows_halves))),
-  }
+  var rows = figures.map(figure => figure.with_halves(round(figure.value, unit, allows_halves)))
+  whole_row = whole.map(figure => figure.with_halves(round(figure.value, unit, allows_halves)))
+  runs = rows.map(row => Run {
+    ink: row.halves,
+    pale: if whole_row is some(longest) { longest.halves - row.halves } else { 0 },
+  })
+
+  if whole_row is some(row) { rows.push(row) }
+  Tally { rows, runs }
 }
 
 fn round(value: Amount, unit: Unit, allows_halves: Bool) -> Int {
   if allows_halves { (4 * value + unit) / (2 * unit) } else { (2 * value + unit) / (2 * unit) * 2 }
 }
 
-// Shares a hundred whole squares among the figures.
+// Shares a hundred uncut squares among the figures. The rest's are pale.
 pub fn Tally.in_hundredths(figures: Figures, gives_one_each: Bool = false) -> Tally {
-  claim result.is_of(figures)
+  claim result.is_of(figures, none)
   claim result.is_a_hundred()
   claim result.has_fair_shares_of(figures.sum(figure => figure.value))
   claim result.favors_largest_remainders(figures.sum(figure => figure.value))
@@ -174,7 +168,13 @@ pub fn Tally.in_hundredths(figures: Figures, gives_one_each: Bool = false) -> Ta
     rows.push(Row { ..figure.with_halves(2 * counts[i]), gained: 2 * (counts[i] - shared[i]) })
   }
 
-  Tally { rows }
+  runs = rows.map(row => if row.role == :rest {
+    Run { ink: 0, pale: row.halves }
+  } else {
+    Run { ink: row.halves, pale: 0 }
+  })
+
+  Tally { rows, runs }
 }
 
 fn Figure.with_halves(self, halves: Int) -> Row {

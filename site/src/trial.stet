@@ -9,7 +9,7 @@ import ./lengths { Length, mm }
 import ./scale { Scale }
 import ./story { Story }
 import ./symbols { Symbol }
-import ./tally { Row, Run, Tally }
+import ./tally { Role, Row, Run, Tally }
 
 pub table Kind | label: Str {
   rows         | "Rows of symbols"
@@ -24,13 +24,16 @@ pub data Brief {
   allows_halves: Bool = false,
   gives_one_each: Bool = false,
   symbol: Symbol = :square,
-} where kind == :rows or story.whole is none
+}
+  where story.rest_or_whole is none
+    or story.rest_or_whole?.role == if kind == :rows { Role.whole } else { Role.rest }
 
 // The scale is for the kind of chart that was asked for, and has halves just as the form says.
 spec fn Brief.calls_for(self, scale: Scale) -> Bool {
   match scale {
     :units(_, allows_halves) => @kind == :rows and allows_halves == @allows_halves
-    :hundredths(total) => @kind == :hundred and total == @story.figures.sum(figure => figure.value)
+    :hundredths(total) =>
+      @kind == :hundred and total == @story.drawn_figures().sum(figure => figure.value)
   }
 }
 
@@ -51,18 +54,6 @@ spec fn holds(shape: Grid, scale: Scale, runs: [Run], symbol: Symbol) -> Bool {
   }
 }
 
-// Each figure's run has its own symbols, and is as long as the whole if there is one.
-spec fn are_runs_of(runs: [Run], rows: [Row], story: Story) -> Bool {
-  figures = story.figures
-  runs.size == figures.size
-    and rows.size == figures.size + (if story.whole is none { 0 } else { 1 })
-    and every i, run in runs {
-      rows[i].value == figures[i].value
-        and (if figures[i].role == :rest { run.pale } else { run.ink }) == rows[i].halves
-        and run.halves() == rows[if story.whole is none { i } else { figures.size }].halves
-    }
-}
-
 // A grid, and the height of its symbols.
 pub data Layout { grid: Grid, size: Int }
 
@@ -72,7 +63,6 @@ pub type Trial {
   pub readonly brief: Brief,
   pub readonly scale: Scale,
   pub readonly tally: Tally,
-  pub readonly runs: List<Run>,
   pub readonly flaws: List<Flaw>,
   pub readonly worst_change: Change,
   pub readonly note: Text,
@@ -83,11 +73,9 @@ pub type Trial {
   // The least depth at which a grid would fit, or none if they're all too wide.
   pub readonly depth_needed: Int?,
 }
-  claim @tally.is_of(@brief.story.figures_and_whole())
-  claim are_runs_of(@runs, @tally.rows, @brief.story)
-  claim if @scale is :hundredths(_) { @runs.sum(run => run.places()) == 100 }
+  claim @tally.is_of(@brief.story.drawn_figures(), @brief.story.whole())
   claim if @scale is not :units(_, true) {
-    every run in @runs { run.is_uncut() }
+    every run in @tally.runs { run.is_uncut() }
   }
   claim @brief.calls_for(@scale)
   // The symbols are counted at the scale that the key was set for.
@@ -107,7 +95,7 @@ pub type Trial {
   claim @flaws.size - @vanished_count() == flaws.misleading_groups(@tally.rows)
   claim distortion.is_worst_change(@worst_change.tenths(), @scale, @tally.rows)
   claim if @scale is :hundredths(_) { @tally.is_a_hundred() }
-  claim every layout in @layouts { holds(layout.grid, @scale, @runs, @brief.symbol) }
+  claim every layout in @layouts { holds(layout.grid, @scale, @tally.runs, @brief.symbol) }
   // Every layout that's offered is legible, and fits the space along with its words.
   claim every layout in @layouts {
     layout.size >= @brief.space.smallest
@@ -145,11 +133,11 @@ pub proof fn filling_is_admitted(tried: Trial, at: Size) {
   require tried.scale is :hundredths(_),
     at < tried.tally.rows.size,
     tried.tally.rows[at].halves == 200
-  require tried.tally.rows[at].value < tried.brief.story.figures.sum(figure => figure.value)
+  require tried.tally.rows[at].value < tried.brief.story.drawn_figures().sum(figure => figure.value)
   claim tried.admits_a_loss()
 
   rows = tried.tally.rows
-  prove rows.sum(row => row.value) == tried.brief.story.figures.sum(figure => figure.value)
+  prove rows.sum(row => row.value) == tried.brief.story.drawn_figures().sum(figure => figure.value)
   others_are_lost(rows, at)
 }
 
@@ -166,9 +154,10 @@ proof fn others_are_lost(rows: [Row], at: Size) {
 // `proposed` are the grids to try.
 pub fn Trial.new(id: Int, brief: Brief, scale: Scale, counted: Tally, proposed: [Grid]) -> Trial {
   proved require brief.calls_for(scale)
-  proved require counted.is_of(brief.story.figures_and_whole()) and scale.gives(counted)
+  proved require counted.is_of(brief.story.drawn_figures(), brief.story.whole())
+  proved require scale.gives(counted)
   proved require brief.is_heeded_by(counted)
-  proved require every shape in proposed { holds(shape, scale, counted.runs(), brief.symbol) }
+  proved require every shape in proposed { holds(shape, scale, counted.runs, brief.symbol) }
   proved require if scale is :units(_, _) {
     every shape in proposed { shape.has_only_words() }
   }
@@ -188,7 +177,6 @@ pub fn Trial.new(id: Int, brief: Brief, scale: Scale, counted: Tally, proposed: 
     brief,
     scale,
     worst_change: scale.worst_change(counted.rows),
-    runs: counted.runs(),
     tally: counted,
     flaws: found,
     note,

@@ -1,7 +1,14 @@
-// The whole that the figures are part of: when it can't be one, and what's left of it.
+// The whole that the figures are out of. Once "Out of" has been read and found to suit them, it's
+// one more figure, which is counted, ranked and owned up to after the others:
+//
+// - In a hundred squares that figure is the rest, and its squares are pale.
+// - In rows it's the whole itself. That isn't drawn, but pale symbols make every row as long as it.
 import ./amounts { Amount, Notation, Signs }
-import ./tally { Figure }
+import ./tally { Figure, Row, total }
 import ./trial { Kind }
+
+pub const rest_name = "The rest"
+const whole_name = "The whole"
 
 // People may give several answers, so in rows the figures can add up to more than the whole.
 pub spec fn suits(whole: Amount, figures: [Figure], signs: Signs, kind: Kind) -> Bool {
@@ -34,12 +41,24 @@ pub fn objections(whole: Amount, figures: [Figure], signs: Signs, kind: Kind) ->
   found
 }
 
-// There's no rest if the figures make up the whole.
-pub fn rest(whole: Amount, figures: [Figure], name: Str) -> Figure? {
-  left = whole - total(figures)
-  if left <= 0 { return none }
-  label = if name.is_empty() { tally.rest_name } else { name }
-  Figure { label, value: Amount(left), role: :rest }
+// There's no rest if the figures make up the whole. `chosen_name` is hers for the rest, if any.
+pub fn as_figure(whole: Amount, figures: [Figure], kind: Kind, chosen_name: Str) -> Figure? {
+  match kind {
+    :rows => Figure { label: whole_name, value: whole, role: :whole }
+    :hundred => {
+      rest = whole - total(figures)
+      if rest <= 0 { return none }
+      label = if chosen_name.is_empty() { rest_name } else { chosen_name }
+      Figure { label, value: Amount(rest), role: :rest }
+    }
+  }
 }
 
-fn total(figures: [Figure]) -> Int { figures.sum(figure => Int(figure.value)) }
+// A name that the page gave loses its capital after the start of a sentence. Hers never change.
+pub fn mid_sentence(row: Row) -> Text {
+  match row.role {
+    :rest if row.label == rest_name => rest_name.lower_ascii()
+    :whole => whole_name.lower_ascii()
+    else => row.label
+  }
+}

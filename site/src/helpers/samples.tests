@@ -14,6 +14,10 @@ pub fn lettered(values: [Int]) -> Figures {
   })
 }
 
+pub fn whole_of(thousandths: Amount) -> Figure {
+  Figure { label: "The whole", value: thousandths, role: :whole }
+}
+
 // A value is some number of these, so that one chart mixes sizes and precisions.
 pub table Magnitude | thousandths: Int {
   ones              | 1000
