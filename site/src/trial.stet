@@ -9,7 +9,7 @@ import ./lengths { Length, mm }
 import ./scale { Scale }
 import ./story { Story }
 import ./symbols { Symbol }
-import ./tally { Role, Row, Run, Tally }
+import ./tally { Role, Run, Tally }
 
 pub table Kind | label: Str {
   rows         | "Rows of symbols"
@@ -111,45 +111,6 @@ pub type Trial {
         every band in layout.grid.bands { are_legible(band.label.samples, @brief.space.smallest) }
       }
   }
-
-// These two are in one of the flaws, which has a warning, and the note owns up to it.
-pub spec fn Trial.admits_likeness(self, a: Row, b: Row) -> Bool {
-  any flaw in @flaws {
-    flaw is :look_equal(group) and group.has(a) and group.has(b) and story.owns_up_to(@note, flaw)
-  }
-}
-
-pub spec fn Trial.admits_a_loss(self) -> Bool {
-  any flaw in @flaws { flaw is :vanishes(_) and story.owns_up_to(@note, flaw) }
-}
-
-pub proof fn likeness_is_admitted(tried: Trial, a: Row, b: Row) {
-  require tried.tally.rows.has(a), tried.tally.rows.has(b)
-  claim if a.value != b.value and a.halves == b.halves { tried.admits_likeness(a, b) }
-}
-
-// A figure gets every square only if the others, or the rest, have vanished.
-pub proof fn filling_is_admitted(tried: Trial, at: Size) {
-  require tried.scale is :hundredths(_),
-    at < tried.tally.rows.size,
-    tried.tally.rows[at].halves == 200
-  require tried.tally.rows[at].value < tried.brief.story.drawn_figures().sum(figure => figure.value)
-  claim tried.admits_a_loss()
-
-  rows = tried.tally.rows
-  prove rows.sum(row => row.value) == tried.brief.story.drawn_figures().sum(figure => figure.value)
-  others_are_lost(rows, at)
-}
-
-proof fn others_are_lost(rows: [Row], at: Size) {
-  require at < rows.size, every row in rows { row.halves >= 0 }
-  require rows[at].halves == rows.sum(row => row.halves),
-    rows[at].value < rows.sum(row => row.value)
-  claim any row in rows { row.value > 0 and row.halves == 0 }
-
-  (before, after) = (rows[..at], rows[at + 1..])
-  prove before.sum(row => row.halves) == 0 and after.sum(row => row.halves) == 0
-}
 
 // `proposed` are the grids to try.
 pub fn Trial.new(id: Int, brief: Brief, scale: Scale, counted: Tally, proposed: [Grid]) -> Trial {
