@@ -1,19 +1,22 @@
 // Shares a hundred squares among some values, by the method of largest remainders.
 import ./amounts { Amount }
 
+// A larger value never has fewer squares than a smaller one.
+spec fn are_in_order(counts: [Int], values: [Amount]) -> Bool {
+  every i, larger in values {
+    every j, smaller in values {
+      if larger > smaller { counts[i] >= counts[j] }
+    }
+  }
+}
+
 // Returns how many squares each value gets. They're handed out one at a time, each to the value
 // that's furthest short of its exact share.
 pub fn apportion(values: [Amount]) -> List<Int> {
   proved require any value in values { value > 0 }
   claim result.size == values.size and result.sum() == 100
   claim every count in result { count >= 0 }
-
-  // A larger value never gets fewer squares than a smaller one.
-  claim every i, larger in values {
-    every j, smaller in values {
-      if larger > smaller { result[i] >= result[j] }
-    }
-  }
+  claim are_in_order(result, values)
 
   // Each value is less than one square away from its exact share.
   claim every i, value in values {
@@ -62,15 +65,6 @@ fn most_owed(owed: [i128], values: [Amount]) -> Size {
   }
 
   most
-}
-
-// A larger value never has fewer squares than a smaller one.
-spec fn are_in_order(counts: [Int], values: [Amount]) -> Bool {
-  every i, larger in values {
-    every j, smaller in values {
-      if larger > smaller { counts[i] >= counts[j] }
-    }
-  }
 }
 
 // Takes the squares as they were shared, and gives one to each value that would vanish. They're

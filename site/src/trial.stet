@@ -28,32 +28,6 @@ pub data Brief {
   where story.rest_or_whole is none
     or story.rest_or_whole?.role == if kind == :rows { Role.whole } else { Role.rest }
 
-// The scale is for the kind of chart that was asked for, and has halves just as the form says.
-spec fn Brief.calls_for(self, scale: Scale) -> Bool {
-  match scale {
-    :units(_, allows_halves) => @kind == :rows and allows_halves == @allows_halves
-    :hundredths(total) =>
-      @kind == :hundred and total == @story.drawn_figures().sum(figure => figure.value)
-  }
-}
-
-// Squares are moved only in a hundred squares that have the switch on.
-spec fn Brief.is_heeded_by(self, counted: Tally) -> Bool {
-  if @kind == :hundred and @gives_one_each {
-    counted.gives_one_each()
-  } else {
-    counted.moves_none()
-  }
-}
-
-// The grid has a place for each symbol that was counted, and none is too narrow.
-spec fn holds(shape: Grid, scale: Scale, runs: [Run], symbol: Symbol) -> Bool {
-  match scale {
-    :units(_, _) => shape.holds_runs(runs, symbol.width)
-    :hundredths(_) => shape.holds_a_run_of(100, symbol.width)
-  }
-}
-
 // A grid, and the height of its symbols.
 pub data Layout { grid: Grid, size: Int }
 
@@ -73,43 +47,38 @@ pub type Trial {
   // The least depth at which a grid would fit, or none if they're all too wide.
   pub readonly depth_needed: Int?,
 }
-  claim @tally.is_of(@brief.story.drawn_figures(), @brief.story.whole())
-  claim if @scale is not :units(_, true) {
-    every run in @tally.runs { run.is_uncut() }
-  }
-  claim @brief.calls_for(@scale)
-  // The symbols are counted at the scale that the key was set for.
+  // The counts. Scale.gives has SPEC.md's first rule, that there are exactly a hundred squares. The
+  // second, that a larger value never gets fewer symbols, is a claim of every Tally.
   claim @scale.gives(@tally)
-  claim @brief.is_heeded_by(@tally)
-  // If nothing would vanish, the switch moves nothing.
-  claim @tally.moves_none() or any row in @tally.rows { row.would_vanish() }
-  claim @header == captions.header(@brief.story, @scale, @brief.symbol, @brief.space)
+  claim @tally.is_of(@brief.story.drawn_figures(), @brief.story.whole())
+  claim @brief.calls_for(@scale)
+  claim @scale is :units(_, true) or every run in @tally.runs { run.is_uncut() }
+
+  // The flaws. This is SPEC.md's third rule: each is found, and the note owns up to it.
   claim flaws.leaves_none_out(@flaws, @tally.rows)
-  claim every flaw in @flaws { flaw.is_true_of(@tally.rows) }
-  // The note owns up to each flaw and each square that was given, and it's what the footer was set
-  // from.
-  claim every flaw in @flaws { story.owns_up_to(@note, flaw) }
+  claim every flaw in @flaws {
+    flaw.is_true_of(@tally.rows) and story.owns_up_to(@note, flaw)
+  }
+
+  // "At least one square each" moves squares only if something would vanish, and the note says so.
+  claim @brief.is_heeded_by(@tally)
+  claim @tally.moves_none() or any row in @tally.rows { row.would_vanish() }
   claim every row in @tally.rows { row.gained <= 0 or story.owns_up_to_gift(@note, row) }
-  claim @footer == captions.footer(@brief.story, @note, @brief.space.width)
+
+  // The measures that it's ranked by.
   claim @vanished_count() == distortion.lost_figures(@tally.rows)
   claim @flaws.size - @vanished_count() == flaws.misleading_groups(@tally.rows)
   claim distortion.is_worst_change(@worst_change.tenths(), @scale, @tally.rows)
-  claim if @scale is :hundredths(_) { @tally.is_a_hundred() }
+
+  // The words are set from this scale and this note.
+  claim @header == captions.header(@brief.story, @scale, @brief.symbol, @brief.space)
+  claim @footer == captions.footer(@brief.story, @note, @brief.space.width)
+
+  // Every layout that's offered has room for the symbols, fits the space, and is legible.
   claim every layout in @layouts { holds(layout.grid, @scale, @tally.runs, @brief.symbol) }
-  // Every layout that's offered is legible, and fits the space along with its words.
-  claim every layout in @layouts {
-    layout.size >= @brief.space.smallest
-      and max(layout.grid.width(layout.size), max(@header.width, @footer.width))
-        <= @brief.space.width
-      and @header.depth + layout.grid.depth(layout.size) + @footer.depth <= @brief.space.depth
-  }
-  // In a chart of rows, so is any symbol that's set among the words, as the key's is.
+  claim every layout in @layouts { layout.fits_between(@header, @footer, @brief.space) }
   claim if @scale is :units(_, _) {
-    are_legible(@header.samples, @brief.space.smallest)
-      and are_legible(@footer.samples, @brief.space.smallest)
-      and every layout in @layouts {
-        every band in layout.grid.bands { are_legible(band.label.samples, @brief.space.smallest) }
-      }
+    have_legible_samples(@header, @footer, @layouts, @brief.space.smallest)
   }
 
 // `proposed` are the grids to try.
@@ -191,3 +160,52 @@ pub fn Trial.find_layout(self, shape: Shape?) -> Size {
 }
 
 pub fn Trial.vanished_count(self) -> Int { @flaws.count(flaw => flaw is :vanishes(_)) }
+
+// The rest of this file defines the words that a trial's claims use.
+
+// The scale is for the kind of chart that was asked for, and has halves just as the form says.
+spec fn Brief.calls_for(self, scale: Scale) -> Bool {
+  match scale {
+    :units(_, allows_halves) => @kind == :rows and allows_halves == @allows_halves
+    :hundredths(total) =>
+      @kind == :hundred and total == @story.drawn_figures().sum(figure => figure.value)
+  }
+}
+
+// Squares are moved only in a hundred squares that have the switch on.
+spec fn Brief.is_heeded_by(self, counted: Tally) -> Bool {
+  if @kind == :hundred and @gives_one_each {
+    counted.gives_one_each()
+  } else {
+    counted.moves_none()
+  }
+}
+
+// The grid has a place for each symbol that was counted, and none is too narrow.
+spec fn holds(shape: Grid, scale: Scale, runs: [Run], symbol: Symbol) -> Bool {
+  match scale {
+    :units(_, _) => shape.holds_runs(runs, symbol.width)
+    :hundredths(_) => shape.holds_a_run_of(100, symbol.width)
+  }
+}
+
+// Its symbols are legible, and it fits the space along with its words.
+spec fn Layout.fits_between(self, header: Block, footer: Block, space: Space) -> Bool {
+  @size >= space.smallest
+    and max(@grid.width(@size), max(header.width, footer.width)) <= space.width
+    and header.depth + @grid.depth(@size) + footer.depth <= space.depth
+}
+
+// Any symbol that's set among the words, as the key's is, is legible too.
+spec fn have_legible_samples(
+  header: Block,
+  footer: Block,
+  layouts: [Layout],
+  smallest: Int,
+) -> Bool {
+  are_legible(header.samples, smallest)
+    and are_legible(footer.samples, smallest)
+    and every layout in layouts {
+      every band in layout.grid.bands { are_legible(band.label.samples, smallest) }
+    }
+}
