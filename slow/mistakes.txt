@@ -230,8 +230,8 @@ svg_file.stet, svg_file.tests: the file's pale symbols are in ink
 + drawn.color(Mark { ..mark, is_pale: false })
 
 drawing.stet, svg_file.tests: a pale half is drawn over the half in ink, and not beside it
-- => :right
-+ => :left
+- part: :right,
++ part: :left,
 
 captions.stet, svg_file.tests: the rest's patch in the legend isn't pale
 - is_pale: figure.role == :rest

@@ -3,9 +3,9 @@
 import ./block { Block, Mark, are_legible }
 import ./inks { Ink }
 import ./promises { are_inside, has_all_its_words, inked, pale }
-import ./symbols { Part, Symbol }
+import ./symbols { Symbol }
 import ./tally { Run }
-import ./trial { Layout, Trial }
+import ./trial { Kind, Layout, Trial }
 
 pub data Drawing {
   width: Int,
@@ -40,15 +40,15 @@ pub fn Drawing.new(tried: Trial, layout: Layout, ink: Ink) -> Drawing {
   claim if tried.layouts.has(layout) { promises.fits_its_space(result, tried, layout) }
 
   proof promises.flaws_are_admitted(tried)
-  is_hundred = tried.scale is :hundredths(_)
+  (runs, kind) = (tried.tally.runs, tried.brief.kind)
   words = place_words(tried, layout)
   Drawing {
     width: tried.brief.space.width,
     depth: words.depth,
     words,
-    marks: place_marks(tried.tally.runs, layout, tried.header.depth, is_hundred),
+    marks: place_marks(runs, layout, tried.header.depth, kind),
     symbol: tried.brief.symbol,
-    inks: List.filled_by(tried.tally.runs.size, i => if is_hundred { ink.plus(i) } else { ink }),
+    inks: List.filled_by(runs.size, i => if kind == :hundred { ink.plus(i) } else { ink }),
   }
 }
 
@@ -72,17 +72,14 @@ fn place_words(tried: Trial, layout: Layout) -> Block {
   words
 }
 
-spec fn has_places(layout: Layout, runs: [Run], share_a_band: Bool) -> Bool {
-  layout.size >= 0
-    and if share_a_band {
-      layout.grid.holds_a_run_of(runs.sum(run => run.places()), 0)
-    } else {
-      layout.grid.holds_runs(runs, 0)
-    }
+spec fn has_places(layout: Layout, runs: [Run], kind: Kind) -> Bool {
+  layout.size >= 0 and match kind {
+    :rows => layout.grid.holds_runs(runs, 0)
+    :hundred => layout.grid.holds_a_run_of(runs.sum(run => run.places()), 0)
+  }
 }
 
-// If the runs share a band, each goes on from where the one before it stopped.
-fn place_marks(runs: [Run], layout: Layout, top: Int, share_a_band: Bool) -> List<Mark> {
+fn place_marks(runs: [Run], layout: Layout, top: Int, kind: Kind) -> List<Mark> {
   claim every i, run in runs { inked(result, i) == run.ink and pale(result, i) == run.pale }
   claim result.count(mark => mark.part != :right) == runs.sum(run => run.places())
   claim every mark in result { mark.size == layout.size and mark.row < runs.size }
@@ -90,7 +87,7 @@ fn place_marks(runs: [Run], layout: Layout, top: Int, share_a_band: Bool) -> Lis
     result.size == runs.sum(run => run.places()) and every mark in result { mark.part == :all }
   }
 
-  claim if has_places(layout, runs, share_a_band) {
+  claim if has_places(layout, runs, kind) {
     are_inside(
       result,
       layout.grid.pattern.symbol_width,
@@ -117,18 +114,13 @@ fn place_marks(runs: [Run], layout: Layout, top: Int, share_a_band: Bool) -> Lis
         inked(marks, i) == min(done, other.ink) and pale(marks, i) == max(done - other.ink, 0)
       }
 
-      (band, its_place) = if share_a_band { (0, filled) } else { (at, place) }
-      (x, y) = layout.grid.corner(band, its_place, layout.size)
-      mark = Mark { row: at, size: layout.size, x, y: top + y }
-      (ink_left, all_left) = (run.ink - 2 * place, run.halves() - 2 * place)
-      if ink_left > 0 {
-        marks.push(Mark { ..mark, part: if ink_left == 1 { :left } else { :all } })
+      // In rows each run has a band of its own. A hundred squares all follow on in one band.
+      (x, y) = match kind {
+        :rows => layout.grid.corner(at, place, layout.size)
+        :hundred => layout.grid.corner(0, filled, layout.size)
       }
 
-      if pale_part(ink_left, all_left) is some(part) {
-        marks.push(Mark { ..mark, part, is_pale: true })
-      }
-
+      fill_place(edit marks, run, place, Mark { row: at, size: layout.size, x, y: top + y })
       filled += 1
     }
   }
@@ -136,12 +128,22 @@ fn place_marks(runs: [Run], layout: Layout, top: Int, share_a_band: Bool) -> Lis
   marks
 }
 
-// Takes how many halves a run has from this place on. Its last one may end in the middle of it.
-table pale_part(in_ink: Int, in_all: Int) -> Part? {
-  ..=0 | 1   => :left
-  ..=0 | _   => :all
-  1    | 2.. => :right
-  _    | _   => none
+// A place has one symbol if its two halves are alike, and otherwise has each half that shows.
+fn fill_place(edit marks: List<Mark>, run: Run, place: Int, mark: Mark) {
+  (left, right) = (shade_of(run, 2 * place), shade_of(run, 2 * place + 1))
+  if left == right {
+    marks.push(Mark { ..mark, part: :all, is_pale: left == :pale })
+  } else {
+    marks.push(Mark { ..mark, part: :left, is_pale: left == :pale })
+    if right == :pale { marks.push(Mark { ..mark, part: :right, is_pale: true }) }
+  }
+}
+
+type Shade = ink | pale | empty
+
+// A run's halves in ink come first, and then the pale ones. It may end in the middle of a place.
+fn shade_of(run: Run, half: Int) -> Shade {
+  if half < run.ink { :ink } else if half < run.halves() { :pale } else { :empty }
 }
 
 pub fn Drawing.color(self, mark: Mark) -> Literal {
