@@ -98,7 +98,7 @@ tried_table.stet, tried_table.tests: the table counts a half symbol as a whole o
 + tally.write_halves(2 * tried.tally.rows.sum(row => row.places()))
 
 tried_table.stet, tried_table.tests: an offer of more depth doesn't pick its chart
-- use(:make_room(tried.id, depth))
+- use(:make_room(tried.id(), depth))
 + use(:typed(:depth, lengths.write(depth)))
 
 change_tables.stet, warnings.tests: the comparisons stop after twenty
@@ -287,7 +287,7 @@ app.stet, desk.tests: Ctrl+Y doesn't redo
 
 search.stet, search.tests: the tip offers the largest unit at its depth, and not the best
 - panic("it has a depth"), score(tried))
-+ panic("it has a depth"), -tried.id)
++ panic("it has a depth"), -tried.id())
 
 desk.stet, line_breaks_model.tests: an earlier chart's names keep their line breaks
 - json.try_decode<Earlier>(text)?.mended()

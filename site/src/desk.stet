@@ -35,7 +35,7 @@ pub live trials = if @draft.brief() is some(brief) { search.try_all(brief) } els
 pub live ranked = search.rank(@trials)
 
 // While the designer's pick doesn't fit, the best chart stands in for it.
-pub live chosen = @ranked.first_where(tried => tried.id == @draft.picked_id) else @ranked.first()
+pub live chosen = @ranked.first_where(tried => tried.id() == @draft.picked_id) else @ranked.first()
 
 pub fn apply(change: Edit) {
   before = copy @draft

@@ -121,8 +121,9 @@ test "a hundred squares fill their rectangle in the figures' order" {
   brief = Brief { story: Story { figures: lettered([13, 87]) }, space, kind: :hundred }
   for tried in search.try_all(brief) {
     marks = Drawing(tried, tried.layouts[0], :red).marks
-    expect Set.of(marks.map(mark => mark.x)).size == tried.id
-    expect Set.of(marks.map(mark => mark.y)).size == 100 / tried.id
+    :rectangle(squares) = tried.choice else panic("it's a hundred squares")
+    expect Set.of(marks.map(mark => mark.x)).size == squares.across
+    expect Set.of(marks.map(mark => mark.y)).size == squares.down
     expect marks.sorted_by(mark => (mark.y, mark.x)).find_where(mark => mark.row == 1) == 13
   }
 }

@@ -118,7 +118,7 @@ test "every sum that's shown is the true one, with a price's decimals" (
   brief = Draft { entries, kind, width: "1000", depth: "1000" }.brief() else return
   if_integer_figure = if values.all(value => value % 1000 == 0) { 0 } else { 2 }
   for tried in search.try_all(brief) {
-    worth = if kind == :rows { tried.id } else { values.sum() }
+    worth = if kind == :rows { tried.id() } else { values.sum() }
     expect_sums(brief.story.key(tried.scale), sign, [worth], 0)
     printed = Drawing(tried, tried.layouts[0], :red).words.lines.map(line => line.text)
     expect_sums(printed[0], sign, [worth], 0)

@@ -4,9 +4,9 @@ import ./lengths
 import ./trial { Layout, Trial }
 
 pub fn title(tried: Trial) -> Text {
-  match tried.scale {
-    :units(unit, _) => "1 = {tried.brief.story.write(unit)}"
-    :hundredths(_) => "{tried.id} × {100 / tried.id}"
+  match tried.choice {
+    :unit(unit) => "1 = {tried.brief.story.write(unit)}"
+    :rectangle(squares) => "{squares.across} × {squares.down}"
   }
 }
 

@@ -7,14 +7,17 @@ import ./flaws
 import ./grid { Band, Grid, LabelSide, Pattern, PerLine }
 import ./story { Story }
 import ./tally { Run, Tally, Unit }
-import ./trial { Brief, Trial }
+import ./trial { Brief, Rectangle, Trial }
 
 // Nobody counts more symbols than this, so finer units aren't tried.
 pub const max_symbols = 1000
 
-// The trial is of this brief, and if it's in rows, the id that the page knows it by is its unit.
+// The trial is of this brief, and if it's in rows, the page names it and knows it by its unit.
 spec fn answers(tried: Trial, brief: Brief) -> Bool {
-  tried.brief == brief and if tried.scale is :units(unit, _) { tried.id == unit } else { true }
+  tried.brief == brief and match tried.scale {
+    :units(unit, _) => tried.choice == :unit(unit) and tried.id() == unit
+    :hundredths(_) => tried.choice is :rectangle(_)
+  }
 }
 
 pub fn try_all(brief: Brief) -> List<Trial> {
@@ -110,7 +113,7 @@ fn try_units(brief: Brief) -> List<Trial> {
     counted = Tally.in_units(brief.story.figures, unit, brief.allows_halves, whole: whole)
     runs = counted.runs
     grids = row_grids(brief, runs, beside, :beside) + row_grids(brief, runs, above, :above)
-    trials.push(Trial(unit, brief, :units(unit, brief.allows_halves), counted, grids))
+    trials.push(Trial(:unit(unit), brief, :units(unit, brief.allows_halves), counted, grids))
   }
 
   trials
@@ -156,8 +159,15 @@ fn row_grids(brief: Brief, runs: [Run], labels: [Block], side: LabelSide) -> Lis
   })
 }
 
-// These are the rectangles that hold just a hundred squares, with the easiest to read first.
-const squares_per_line: List<PerLine> = [10, 20, 5, 25, 4, 50]
+// The easiest to read are first.
+const rectangles: List<Rectangle> = [
+  Rectangle { across: 10, down: 10 },
+  Rectangle { across: 20, down: 5 },
+  Rectangle { across: 5, down: 20 },
+  Rectangle { across: 25, down: 4 },
+  Rectangle { across: 4, down: 25 },
+  Rectangle { across: 50, down: 2 },
+]
 
 fn try_hundreds(brief: Brief) -> List<Trial> {
   proved require brief.kind == :hundred
@@ -168,9 +178,10 @@ fn try_hundreds(brief: Brief) -> List<Trial> {
   counted = Tally.in_hundredths(brief.story.drawn_figures(), gives_one_each: brief.gives_one_each)
   total = brief.story.total()
   var trials = List<Trial>()
-  for per_line in squares_per_line {
+  for rectangle in rectangles {
+    per_line = rectangle.across
     grids = [square_grid(per_line, beside, :beside), square_grid(per_line, above, :above)]
-    trials.push(Trial(per_line, brief, :hundredths(total), counted, grids))
+    trials.push(Trial(:rectangle(rectangle), brief, :hundredths(total), counted, grids))
   }
 
   trials

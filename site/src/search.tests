@@ -8,7 +8,7 @@ fn brief(values: [Int], width: Int, depth: Int) -> Brief {
   Brief { story: Story { figures: lettered(values) }, space }
 }
 
-fn ranked_units(asked: Brief) -> List<Int> { rank(try_all(asked)).map(tried => tried.id / 1000) }
+fn ranked_units(asked: Brief) -> List<Int> { rank(try_all(asked)).map(tried => tried.id() / 1000) }
 
 test "units are round, and no finer than the figures" {
   expect round_units(Story { figures: lettered([30, 7]) })
@@ -51,7 +51,7 @@ test "close values are drawn alike, and not far apart" {
 test "a hundred is ten by ten if that fits, and otherwise follows the space" {
   for (width, depth, per_line) in [(100, 100, 10), (120, 35, 20), (30, 150, 5)] {
     asked = Brief { ..brief([3, 1], width, depth), kind: :hundred }
-    expect rank(try_all(asked))[0].id == per_line
+    expect rank(try_all(asked))[0].id() == per_line
   }
 }
 
@@ -85,7 +85,7 @@ test "each tip in turn is the best chart at its depth, and a millimetre less gai
   var best = best_at(asked, least_depth) else panic("that depth was asked for")
   while next_better(trials, best) is some(offer) {
     depth = offer.depth_to_ask_for() else panic("an offer has a depth")
-    expect best_at(asked, depth)?.id == offer.id
+    expect best_at(asked, depth)?.id() == offer.id()
     expect best_at(asked, depth - mm).map(tried => score(tried)) == score(best)
     best = offer
   }
@@ -156,21 +156,21 @@ test "the units that are tried, their order and the next better one match a plai
   in_rows = Job { ..job, kind: :rows }
   whole = in_rows.whole().map(amount => Int(amount))
   trials = try_all(in_rows.draft().brief() else panic("the job can be read"))
-  expect trials.map(tried => tried.id) == model_units(values, whole)
+  expect trials.map(tried => tried.id()) == model_units(values, whole)
 
   counted = if whole is some(last) { values + [last] } else { values }
   scores =
-    Map.of(trials, tried => (tried.id, model_distortion(counted, tried.id, job.allows_halves)))
-  fitting = trials.filter(tried => tried.fits()).map(tried => tried.id)
+    Map.of(trials, tried => (tried.id(), model_distortion(counted, tried.id(), job.allows_halves)))
+  fitting = trials.filter(tried => tried.fits()).map(tried => tried.id())
   ranked = rank(trials)
-  expect ranked.map(tried => tried.id) == fitting.sorted_by(unit => (scores[unit], -unit))
+  expect ranked.map(tried => tried.id()) == fitting.sorted_by(unit => (scores[unit], -unit))
 
   best = ranked.first() else return
   offers = trials.filter(
-    tried => scores[tried.id] < scores[best.id] and tried.depth_to_ask_for() is not none
+    tried => scores[tried.id()] < scores[best.id()] and tried.depth_to_ask_for() is not none
   )
   least_depth = offers.filter_map(tried => tried.depth_to_ask_for()).min()
   shallowest = offers.filter(tried => tried.depth_to_ask_for() == least_depth)
-  expect next_better(trials, best)?.id
-    == shallowest.map(tried => tried.id).min_by(unit => (scores[unit], -unit))
+  expect next_better(trials, best)?.id()
+    == shallowest.map(tried => tried.id()).min_by(unit => (scores[unit], -unit))
 }

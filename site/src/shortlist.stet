@@ -22,8 +22,8 @@ view Candidate(tried: Trial, place: Str) {
 
   <button
     class="plain candidate"
-    aria-pressed={desk.chosen?.id == tried.id}
-    on.click={desk.apply(:pick(tried.id))}
+    aria-pressed={desk.chosen?.id() == tried.id()}
+    on.click={desk.apply(:pick(tried.id()))}
   >
     <Picture drawn={@drawn} depth={tried.brief.space.depth} aria-hidden="true"/>
     <span class="facts">

@@ -4,12 +4,12 @@ import ./captions
 import ./change { Change }
 import ./distortion
 import ./flaws { Flaw }
-import ./grid { Grid, Shape, Space }
+import ./grid { Grid, PerLine, Shape, Space }
 import ./lengths { Length, mm }
 import ./scale { Scale }
 import ./story { Story }
 import ./symbols { Symbol }
-import ./tally { Role, Run, Tally }
+import ./tally { Role, Run, Tally, Unit }
 
 pub table Kind | label: Str {
   rows         | "Rows of symbols"
@@ -31,9 +31,13 @@ pub data Brief {
 // A grid, and the height of its symbols.
 pub data Layout { grid: Grid, size: Int }
 
+pub data Rectangle { across: PerLine, down: Int } where across * down == 100
+
+// What sets a trial apart from the others of its brief.
+pub type Choice = unit(Unit) | rectangle(Rectangle)
+
 pub type Trial {
-  // This is the unit of a chart in rows, or how many squares are in a line of a hundred.
-  pub readonly id: Int,
+  pub readonly choice: Choice,
   pub readonly brief: Brief,
   pub readonly scale: Scale,
   pub readonly tally: Tally,
@@ -82,7 +86,13 @@ pub type Trial {
   }
 
 // `proposed` are the grids to try.
-pub fn Trial.new(id: Int, brief: Brief, scale: Scale, counted: Tally, proposed: [Grid]) -> Trial {
+pub fn Trial.new(
+  choice: Choice,
+  brief: Brief,
+  scale: Scale,
+  counted: Tally,
+  proposed: [Grid],
+) -> Trial {
   proved require brief.calls_for(scale)
   proved require counted.is_of(brief.story.drawn_figures(), brief.story.whole())
   proved require scale.gives(counted)
@@ -92,7 +102,7 @@ pub fn Trial.new(id: Int, brief: Brief, scale: Scale, counted: Tally, proposed: 
     every shape in proposed { shape.has_only_words() }
   }
 
-  claim result.id == id and result.brief == brief and result.scale == scale
+  claim result.choice == choice and result.brief == brief and result.scale == scale
 
   (story, space) = (brief.story, brief.space)
   found = flaws.find(counted.rows)
@@ -103,7 +113,7 @@ pub fn Trial.new(id: Int, brief: Brief, scale: Scale, counted: Tally, proposed: 
   grids: [Grid] = if max(header.width, footer.width) <= space.width { proposed } else { [] }
 
   Trial {
-    id,
+    choice,
     brief,
     scale,
     worst_change: scale.worst_change(counted.rows),
@@ -136,6 +146,14 @@ fn layouts_that_fit(grids: [Grid], space: Space, words_depth: Int) -> List<Layou
 fn least_depth(grids: [Grid], space: Space) -> Int? {
   narrow_enough = grids.filter(shape => shape.width(space.smallest) <= space.width)
   narrow_enough.map(shape => shape.depth(space.smallest)).min()
+}
+
+// The number that the page knows it by. Saved charts have this as their pick, so it can't change.
+pub fn Trial.id(self) -> Int {
+  match @choice {
+    :unit(unit) => unit
+    :rectangle(squares) => squares.across
+  }
 }
 
 pub fn Trial.fits(self) -> Bool { not @layouts.is_empty() }

@@ -16,7 +16,7 @@ TriedLine is fields.Fields
 fn line_for(tried: Trial) -> TriedLine {
   symbols = tally.write_halves(tried.tally.total_halves())
   worst_change = tried.worst_change.fraction().abs()
-  TriedLine { id: tried.id, title: phrases.title(tried), symbols, worst_change }
+  TriedLine { id: tried.id(), title: phrases.title(tried), symbols, worst_change }
 }
 
 pub view TriedTable() {
@@ -43,7 +43,7 @@ pub view TriedTable() {
     </p>
     <data_table.Table table={@table} label="Charts tried">
       view cell(line, field) {
-        tried = desk.trials.first_where(other => other.id == line.id) else return
+        tried = desk.trials.first_where(other => other.id() == line.id) else return
         // On a phone each row is a card, which has no headings to name its numbers.
         if field is "symbols" | "worst_change" and @table.column_for(field) is some(heading) {
           <span class="narrow-only muted">"{heading.label}: "</span>
@@ -68,16 +68,16 @@ fn use(change: Edit) {
 pub view UseButton(tried: Trial) {
   title = phrases.title(tried)
 
-  if desk.chosen?.id == tried.id {
+  if desk.chosen?.id() == tried.id() {
     <strong>"In use"</strong>
   } else if tried.fits() {
-    <button class="link" aria-label="Use {title}" on.click={use(:pick(tried.id))}>"Use"</button>
+    <button class="link" aria-label="Use {title}" on.click={use(:pick(tried.id()))}>"Use"</button>
   } else if tried.depth_to_ask_for() is some(depth) {
     offer = "Make it {lengths.write(depth)} deep"
     <button
       class="link"
       aria-label="{offer}, for {title}"
-      on.click={use(:make_room(tried.id, depth))}
+      on.click={use(:make_room(tried.id(), depth))}
     >
       {offer}
     </button>
