@@ -290,12 +290,12 @@ search.stet, search.tests: the tip offers the largest unit at its depth, and not
 + panic("it has a depth"), -tried.id())
 
 desk.stet, line_breaks_model.tests: an earlier chart's names keep their line breaks
-- json.try_decode<Earlier>(text)?.mended()
+- json.try_decode<Earlier>(text)?.with_one_line_names()
 + json.try_decode<Earlier>(text)
 
 figures_form.stet, pasting_page.tests: the cursor goes to the start of a name that's pasted into
-- "label-{entry.id}", text)
-+ "label-{entry.id}", text[..0])
+- name_field(entry), text)
++ name_field(entry), text[..0])
 
 figures_form.stet, pasting_page.tests: a paste that removes figures doesn't mention erased names
 - for message in pasted.messages {

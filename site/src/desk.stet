@@ -69,9 +69,9 @@ fn restore(restored: Draft) {
   @typing_in = none
 }
 
-fn read_draft(text: Str) -> Draft? { json.try_decode<Draft>(text)?.mended() }
+fn read_draft(text: Str) -> Draft? { json.try_decode<Draft>(text)?.with_one_line_names() }
 
-fn read_earlier(text: Str) -> Earlier? { json.try_decode<Earlier>(text)?.mended() }
+fn read_earlier(text: Str) -> Earlier? { json.try_decode<Earlier>(text)?.with_one_line_names() }
 
 // Undo would otherwise erase what another tab has done.
 fn forget_history() {

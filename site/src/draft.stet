@@ -51,11 +51,17 @@ pub data Readings {
 pub fn Entry.is_blank(self) -> Bool { @label.is_blank() and @value.is_blank() }
 
 // A chart that an older page saved may have line breaks in its names.
-pub fn Draft.mended(self) -> Draft {
+pub fn Draft.with_one_line_names(self) -> Draft {
   Draft {
     ..self,
     entries: @entries.map(entry => Entry { ..entry, label: on_one_line(entry.label) }),
   }
+}
+
+// Chooses a trial, or with none the best one. A grid belongs to its trial, so that's forgotten.
+pub fn Draft.pick(edit self, trial_id: Int?) {
+  @picked_id = trial_id
+  @picked_shape = none
 }
 
 pub fn Draft.readings(self) -> Readings {

@@ -12,7 +12,9 @@ pub Earlier is Json
 
 pub fn Earlier.new() -> Earlier { Earlier {} }
 
-pub fn Earlier.mended(self) -> Earlier { Earlier { charts: @charts.map(chart => chart.mended()) } }
+pub fn Earlier.with_one_line_names(self) -> Earlier {
+  Earlier { charts: @charts.map(chart => chart.with_one_line_names()) }
+}
 
 pub fn Earlier.set_aside(edit self, chart: Draft) {
   spec others = (old @charts).filter(other => not are_identical(other, chart))

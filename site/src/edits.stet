@@ -50,21 +50,23 @@ pub fn apply(edit draft: Draft, change: Edit) {
     :move_entry(move) => move.apply(edit draft.entries, entry => entry.id)
     :sort_entries => draft.entries.sort_by(entry => largest_first(entry))
     :pasted(entries) => draft.entries = entries
-    :new_list(entries) => draft = Draft { ..draft, entries, picked_id: none, picked_shape: none }
+    :new_list(entries) => {
+      draft.entries = entries
+      draft.pick(none)
+    }
     :out_of_100_percent => draft.out_of = "100%"
     :allow_halves(is_allowed) => draft.allows_halves = is_allowed
     :give_one_each(is_on) => draft.gives_one_each = is_on
     :kind(kind) => if kind != draft.kind {
-      draft = Draft { ..draft, kind, picked_id: none, picked_shape: none }
+      draft.kind = kind
+      draft.pick(none)
     }
     :symbol(symbol) => draft.symbol = symbol
     :ink(ink) => draft.ink = ink
-    :pick(id) => draft = Draft { ..draft, picked_id: id, picked_shape: none }
-    :make_room(id, depth) => draft = Draft {
-      ..draft,
-      depth: lengths.write(depth),
-      picked_id: id,
-      picked_shape: none,
+    :pick(id) => draft.pick(id)
+    :make_room(id, depth) => {
+      draft.depth = lengths.write(depth)
+      draft.pick(id)
     }
     :shape(shape) => draft.picked_shape = shape
     :start_from(other) => draft = other

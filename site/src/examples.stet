@@ -11,7 +11,7 @@ pub table Example | label: Str {
 // The space and the look carry over, since the next chart is for the same newspaper.
 pub fn blank(last: Draft) -> Draft {
   entries = numbered([("", ""); 6])
-  Draft {
+  var next = Draft {
     ..last,
     entries,
     out_of: "",
@@ -19,9 +19,10 @@ pub fn blank(last: Draft) -> Draft {
     headline: "",
     noun: "",
     source: "",
-    picked_id: none,
-    picked_shape: none,
   }
+
+  next.pick(none)
+  next
 }
 
 pub fn Example.draft(self) -> Draft {

@@ -11,7 +11,7 @@ import ./whole
 pub view FiguresForm() {
   fn add() {
     desk.apply(:add_entry)
-    if desk.draft.entries.last() is some(added) { Window.focus("label-{added.id}") }
+    if desk.draft.entries.last() is some(added) { focus_name(added) }
   }
 
   <section class="stack" tabindex="-1">
@@ -54,6 +54,10 @@ pub view FiguresForm() {
   </section>
 }
 
+pub fn focus_name(entry: Entry) { Window.focus(name_field(entry)) }
+
+fn name_field(entry: Entry) -> HtmlName { "label-{entry.id}" }
+
 view WholeFields() {
   <label class="inline">
     "Out of"
@@ -88,7 +92,7 @@ view EntryRow(entry: Entry, at: Size) {
       entry={entry}
       at={at}
       column={:names}
-      id="label-{entry.id}"
+      id={name_field(entry)}
       aria-label="Name {at + 1}"
       placeholder="Name"
     />
@@ -140,7 +144,7 @@ view EntryField(entry: Entry, at: Size, column: Column, ...input) {
 
     desk.apply(if pasted.is_new_list { :new_list(pasted.entries) } else { :pasted(pasted.entries) })
     for message in pasted.messages { toasts.show(message, kind: :warning) }
-    if pasted.before_cursor is some(text) { Window.place_caret("label-{entry.id}", text) }
+    if pasted.before_cursor is some(text) { Window.place_caret(name_field(entry), text) }
   }
 
   <input

@@ -4,6 +4,7 @@ import widgets/menus
 import ./desk
 import ./earlier
 import ./examples { Example }
+import ./figures_form
 
 pub view Masthead() {
   <header class="masthead">
@@ -52,5 +53,5 @@ pub view Masthead() {
 
 fn start_afresh() {
   desk.apply(:start_from(examples.blank(desk.draft)))
-  Window.focus("label-0")
+  if desk.draft.entries.first() is some(first) { figures_form.focus_name(first) }
 }
