@@ -281,8 +281,8 @@ change_tables.stet, one_each.tests: the change to a figure that was given a squa
 - letters={@letters}
 + letters={min(@letters, 7)}
 
-app.stet, desk.tests: Ctrl+Y doesn't redo
-- "mod+shift+z" | "mod+y" =>
+browser_undo.stet, desk.tests: Ctrl+Y doesn't redo
+- "mod+shift+z" or "mod+y" =>
 + "mod+shift+z" =>
 
 search.stet, search.tests: the tip offers the largest unit at its depth, and not the best

@@ -1,9 +1,8 @@
 // One Icon Stands For chooses what each symbol of a pictogram should stand for.
 import site
-import widgets/shortcuts
 import widgets/toasts
 import widgets/tooltips
-import ./desk
+import ./browser_undo { step_by_key, step_by_menu }
 import ./figures_form { FiguresForm, WordsForm }
 import ./masthead { Masthead }
 import ./results { Results }
@@ -24,26 +23,4 @@ view Page() {
     <toasts.ToastList/>
     <tooltips.Tooltips/>
   </div>
-}
-
-// The browser has a history of its own, which would mix old typing with whatever the page has since
-// put in a field. So it's kept from running, even when the page has no step to take.
-fn step_by_key(pressed: KeyEvent) {
-  match shortcuts.keys_of(pressed) else "" {
-    "mod+z" => desk.step_back()
-    "mod+shift+z" | "mod+y" => desk.step_forward()
-    else => return
-  }
-
-  pressed.prevent_default()
-}
-
-fn step_by_menu(input: TextEvent) {
-  match input.input_type {
-    "historyUndo" => desk.step_back()
-    "historyRedo" => desk.step_forward()
-    else => return
-  }
-
-  input.prevent_default()
 }

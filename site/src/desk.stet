@@ -48,12 +48,6 @@ pub fn apply(change: Edit) {
   @typing_in = field
 }
 
-// An extension can run the browser's own undo in a way that can't be prevented. What that leaves in
-// a field is ignored, and the field goes back to the draft's text.
-pub fn type_in(field: Field, input: TextEvent, text: Text) {
-  if input.input_type is not "historyUndo" | "historyRedo" { apply(:typed(field, text)) }
-}
-
 pub fn step_back() {
   var restored = copy @draft
   if @history.undo(edit restored) { restore(restored) }

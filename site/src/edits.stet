@@ -44,7 +44,7 @@ pub type Edit =
 
 pub fn apply(edit draft: Draft, change: Edit) {
   match change {
-    :typed(field, text) => set(edit draft, field, text)
+    :typed(field, text) => if edit text_of(edit draft, field) is some(typed) { typed = text }
     :add_entry => if has_room(draft) { add_entry(edit draft.entries) }
     :remove_entry(id) => draft.entries.retain(entry => entry.id != id)
     :move_entry(move) => move.apply(edit draft.entries, entry => entry.id)
@@ -73,18 +73,19 @@ pub fn apply(edit draft: Draft, change: Edit) {
   }
 }
 
-fn set(edit draft: Draft, field: Field, text: Str) {
+// It's none if the field's entry has been removed.
+pub fn text_of(draft: Draft, field: Field) -> edit Text? {
   match field {
-    :label(id) => if position_of(draft, id) is some(at) { draft.entries[at].label = text }
-    :value(id) => if position_of(draft, id) is some(at) { draft.entries[at].value = text }
-    :out_of => draft.out_of = text
-    :rest_name => draft.rest_name = text
-    :headline => draft.headline = text
-    :noun => draft.noun = text
-    :source => draft.source = text
-    :width => draft.width = text
-    :depth => draft.depth = text
-    :smallest => draft.smallest = text
+    :label(id) => draft.entries[try position_of(draft, id)].label
+    :value(id) => draft.entries[try position_of(draft, id)].value
+    :out_of => draft.out_of
+    :rest_name => draft.rest_name
+    :headline => draft.headline
+    :noun => draft.noun
+    :source => draft.source
+    :width => draft.width
+    :depth => draft.depth
+    :smallest => draft.smallest
   }
 }
 

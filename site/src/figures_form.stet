@@ -6,6 +6,7 @@ import ./desk
 import ./draft { Entry }
 import ./edits
 import ./pasting { Clipping, Column }
+import ./text_field { TextField, type_in }
 import ./whole
 
 pub view FiguresForm() {
@@ -45,11 +46,7 @@ pub view FiguresForm() {
     <WholeFields/>
     <label class="inline">
       "What they count"
-      <input
-        placeholder="people, homes…"
-        value={desk.draft.noun}
-        on.input={desk.type_in(:noun, event, value)}
-      />
+      <TextField field={:noun} placeholder="people, homes…"/>
     </label>
   </section>
 }
@@ -61,12 +58,11 @@ fn name_field(entry: Entry) -> HtmlName { "label-{entry.id}" }
 view WholeFields() {
   <label class="inline">
     "Out of"
-    <input
+    <TextField
+      field={:out_of}
       placeholder="100%, 650… (optional)"
       aria-invalid={desk.whole_advice is not none}
       aria-describedby="whole-advice"
-      value={desk.draft.out_of}
-      on.input={desk.type_in(:out_of, event, value)}
     />
   </label>
   if desk.whole_advice is some(advice) {
@@ -75,11 +71,7 @@ view WholeFields() {
   if desk.draft.kind == :hundred and desk.draft.has_whole() {
     <label class="inline">
       "Call the rest"
-      <input
-        placeholder={whole.rest_name}
-        value={desk.draft.rest_name}
-        on.input={desk.type_in(:rest_name, event, value)}
-      />
+      <TextField field={:rest_name} placeholder={whole.rest_name}/>
     </label>
   }
 }
@@ -132,7 +124,7 @@ view EntryField(entry: Entry, at: Size, column: Column, ...input) {
         and pasting.read_result(text, entry, column) is some(clipping) {
       paste(clipping)
     } else {
-      desk.type_in(if column == :names { :label(entry.id) } else { :value(entry.id) }, event, text)
+      type_in(if column == :names { :label(entry.id) } else { :value(entry.id) }, event, text)
     }
   }
 
@@ -160,10 +152,10 @@ pub view WordsForm() {
     <h2>"The words"</h2>
     <label>
       "Headline"
-      <input value={desk.draft.headline} on.input={desk.type_in(:headline, event, value)}/>
+      <TextField field={:headline}/>
     </label>
     <label>
-      "Source" <input value={desk.draft.source} on.input={desk.type_in(:source, event, value)}/>
+      "Source" <TextField field={:source}/>
     </label>
   </section>
 }

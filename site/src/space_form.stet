@@ -4,34 +4,14 @@ import ./edits { Field }
 import ./inks { Ink }
 import ./lengths
 import ./symbols { Symbol }
+import ./text_field { TextField, text_in }
 
 pub view SpaceForm() {
   <section class="stack">
     <h2>"The space"</h2>
-    <LengthField
-      label="Width"
-      field={:width}
-      text={desk.draft.width}
-      least={20}
-      most={300}
-      step={1.0}
-    />
-    <LengthField
-      label="Depth"
-      field={:depth}
-      text={desk.draft.depth}
-      least={20}
-      most={300}
-      step={1.0}
-    />
-    <LengthField
-      label="Smallest symbol"
-      field={:smallest}
-      text={desk.draft.smallest}
-      least={1}
-      most={12}
-      step={0.5}
-    />
+    <LengthField label="Width" field={:width} least={20} most={300} step={1.0}/>
+    <LengthField label="Depth" field={:depth} least={20} most={300} step={1.0}/>
+    <LengthField label="Smallest symbol" field={:smallest} least={1} most={12} step={0.5}/>
     <small class="muted">"Type mm, cm, in, pt, or picas such as 20p6."</small>
     if desk.draft.kind == :rows {
       <Switch
@@ -57,8 +37,8 @@ view Switch(label: Str, is_on: Bool, on.flip: Bool) {
 }
 
 // The slider covers the usual sizes, and any other can be typed.
-view LengthField(label: Str, field: Field, text: Text, least: Int, most: Int, step: F64) {
-  live length = lengths.parse(text)
+view LengthField(label: Str, field: Field, least: Int, most: Int, step: F64) {
+  live length = lengths.parse(text_in(field))
 
   <div class="length">
     <span aria-hidden="true">{label}</span>
@@ -71,13 +51,7 @@ view LengthField(label: Str, field: Field, text: Text, least: Int, most: Int, st
       value={F64(@length else 0) / F64(lengths.mm)}
       on.input={desk.apply(:typed(field, "{value.to_fixed(1).without_trailing_zeros()} mm"))}
     />
-    <input
-      class="number"
-      aria-label={label}
-      aria-invalid={@length is none}
-      value={text}
-      on.input={desk.type_in(field, event, value)}
-    />
+    <TextField field={field} class="number" aria-label={label} aria-invalid={@length is none}/>
     if @length is none {
       <small class="advice" role="alert">"Give a length from 1 mm to 1000 mm."</small>
     }
