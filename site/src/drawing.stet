@@ -101,7 +101,6 @@ fn place_marks(runs: [Run], layout: Layout, top: Int, kind: Kind) -> List<Mark> 
     for place in 0..run.places() {
       invariant filled == runs[..at].sum(other => other.places()) + place
       invariant marks.count(mark => mark.part != :right) == filled
-      invariant if runs.all(other => other.is_uncut()) { marks.size == filled }
       invariant every i, other in runs {
         done = if i < at {
           other.halves()

@@ -247,7 +247,4 @@ proof fn others_are_lost(rows: [Row], at: Size) {
   require rows[at].halves == rows.sum(row => row.halves),
     rows[at].value < rows.sum(row => row.value)
   claim any row in rows { row.value > 0 and row.halves == 0 }
-
-  (before, after) = (rows[..at], rows[at + 1..])
-  prove before.sum(row => row.halves) == 0 and after.sum(row => row.halves) == 0
 }

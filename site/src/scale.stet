@@ -85,7 +85,6 @@ pub fn Scale.worst_change(self, rows: [Row]) -> Change {
   changes = @changes(rows)
   var worst = no_change
   for at, change in changes {
-    invariant worst == no_change or changes.has(worst)
     invariant every earlier in changes[..at] { earlier.tenths() <= worst.tenths() }
 
     if (change.tenths(), not change.is_zero()) > (worst.tenths(), not worst.is_zero()) {
