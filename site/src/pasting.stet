@@ -54,8 +54,8 @@ fn only_line(text: Str) -> Str? {
   line
 }
 
-// Reads the field's text, after the browser has pasted plain text in it. That isn't mere typing if
-// it would be a loss from a filled field, whatever this one held.
+// Reads the field's text, after the browser has pasted plain text in it. That counts as typing,
+// unless it would have been a loss had the field been filled.
 pub fn read_result(text: Str, entry: Entry, column: Column) -> Clipping? {
   claim if result is none {
     losses.are_none([entry], [Patch.of_one(column, text).over(entry)])
@@ -76,7 +76,11 @@ pub fn paste(entries: [Entry], at: Size, column: Column, clipping: Clipping) -> 
   // No paste puts a line break in a name.
   claim if succeeds and have_one_line_names(entries) { have_one_line_names(result.entries) }
 
-  // Only cells reach beyond their own entry.
+  // Cells keep the claims of paste_cells, and nothing else reaches beyond its own entry.
+  claim if succeeds and clipping is :cells(copied) {
+    result == Pasted { ..paste_cells(entries, at, column, copied), messages: result.messages }
+  }
+
   claim if succeeds and clipping is not :cells(_) {
     not result.is_new_list
       and every i, entry in entries { i == at or result.entries.get(i) == entry }
