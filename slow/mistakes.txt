@@ -209,7 +209,7 @@ desk.stet, masthead.tests: only "New chart" sets the open chart aside
 - if change is :start_from(_) {
 + if change is :start_from(next) and next.headline.is_empty() {
 
-masthead.stet, masthead.tests: an earlier chart comes back without its chosen grid
+masthead.stet, saved_charts.tests: an earlier chart comes back without its chosen grid
 - desk.apply(:start_from(chart))
 + var opened = chart; opened.picked_shape = none; desk.apply(:start_from(opened))
 
